@@ -1,0 +1,16 @@
+# Notes
+
+## Open questions
+- SPEC.md doesn't list the choices that a merge takes. Keys on one side only are kept or dropped
+  all together, since anything else would have to visit them. A closure decides each key that is on
+  both sides. So both maps have to hold the same type of value.
+- SPEC.md doesn't say how wide a key is. It is any `Int`, which has 64 bits.
+
+## Rules that must always hold
+1. A key gives me the value that I last stored under it, and editing one key changes no other.
+2. No edit or merge changes a version that I already have.
+3. A merge gives each key just what I chose for its case: left only, right only or both.
+4. Maps with the same keys have the same shape, however they were made.
+5. Iteration gives me every entry once, from the most negative key to the most positive.
+6. No lookup tests more than 64 branches.
+7. A merge keeps or drops a one-sided branch without visiting its entries.
