@@ -1,0 +1,42 @@
+import ./samples { Key, Pairs, numbered }
+
+test "storing a value leaves the earlier version as it was" {
+  before = IntMap<Text>.of_pairs([(1, "one"), (-1, "minus one")])
+  after = before.with_entry(1, "uno").with_entry(2, "dos")
+  expect before.get(1) == "one" and not before.has(2) and before.size() == 2
+  expect after.get(1) == "uno" and after.get(-1) == "minus one" and after.size() == 3
+}
+
+test "an empty map has nothing" {
+  map = IntMap<Text>.new()
+  expect map.is_empty() and map.size() == 0 and map.get(0) is none
+  expect not map.with_entry(0, "zero").is_empty()
+}
+
+test "lookups agree with a Map" (pairs: Pairs, other: Key) {
+  map = IntMap.of_pairs(numbered(pairs))
+  model = Map.of_pairs(numbered(pairs))
+  expect map.size() == model.size
+  for key, value in model { expect map.get(key) == value }
+  expect map.get(other.number()) == model.get(other.number())
+}
+
+test "the order of insertion doesn't change the shape" (pairs: Pairs) {
+  var distinct = Map.of_pairs(numbered(pairs)).map((key, value) => (key, value))
+  map = IntMap.of_pairs(distinct)
+  distinct.sort()
+  expect IntMap.of_pairs(distinct).root == map.root
+  expect IntMap.of_pairs(distinct.reversed()).root == map.root
+}
+
+fn height(node: tree.Node<u8>) -> Int {
+  :branch(branch) = node else return 0
+  1 + max(height(branch.left), height(branch.right))
+}
+
+test "the deepest map has one branch for each bit" {
+  var map = IntMap<u8>.of_pairs([(0, 0), (-1, 0)])
+  for bit in 0..63 { map = map.with_entry(1 << bit, 1) }
+  expect height(try map.root) == 64
+  expect map.get(0) == 0 and map.get(1) == 1 and not map.has(3)
+}

@@ -1,0 +1,28 @@
+// Keys and maps for generated tests.
+
+// Keys drawn from all the Ints would seldom meet or share a branch. So most are near a landmark,
+// where long runs of bits change at once.
+pub type Key = near(Landmark, Offset) | power_of_two(Bit, Bool) | anywhere(Int)
+pub type Offset = Int where -4 <= it < 4
+pub type Bit = Int where 0 <= it < 63
+
+pub table Landmark | key: Int {
+  zero             | 0
+  sixteen          | 16
+  least            | Int.min_value() + 4
+  greatest         | Int.max_value() - 3
+}
+
+pub fn Key.number(self) -> Int {
+  match self {
+    :near(landmark, offset) => landmark.key + offset
+    :power_of_two(bit, is_negative) => if is_negative { -(1 << bit) } else { 1 << bit }
+    :anywhere(number) => number
+  }
+}
+
+pub type Pairs = List<(Key, u8)>
+
+pub fn numbered(pairs: Pairs) -> List<(Int, u8)> {
+  pairs.map(((key, value)) => (key.number(), value))
+}

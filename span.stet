@@ -1,0 +1,31 @@
+// The arithmetic of a branch's keys.
+//
+// The keys under a branch agree on all the bits above its branching bit, so they lie in a *span*:
+// an aligned range whose size is a power of two. One number describes it. That's its *middle*, the
+// first key of its upper half, which is the shared bits, then a 1, and then zeros. So testing the
+// branching bit is just `key < middle`.
+//
+// The sign bit works the other way round, since keys that have it come first. Its span is all the
+// Ints, and its middle is 0, so the same test gives signed order.
+
+// The least Int has no keys below it, so it's the middle of no span.
+pub type Middle = Int where it > Int.min_value()
+
+// The first key of the span around `middle`.
+pub fn low(middle: Middle) -> Int {
+  if middle == 0 { Int.min_value() } else { middle & (middle - 1) }
+}
+
+// The last key of the span around `middle`.
+pub fn high(middle: Middle) -> Int {
+  if middle == 0 { Int.max_value() } else { middle | (middle - 1) }
+}
+
+// The middle of the span that has `lesser` in its lower half and `greater` in its upper half. It
+// branches on the highest bit where they differ.
+pub fn middle_between(lesser: Int, greater: Int) -> Middle {
+  require lesser < greater
+
+  bit = u64.wrap(lesser ^ greater).bit_width() - 1
+  (greater >> bit) << bit
+}
