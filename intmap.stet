@@ -6,7 +6,9 @@
 
 pub module
 
-import ./tree { Tree }
+import ./tree { Node, Tree }
+
+pub type Entry<V: Owned> = tree.Entry<V>
 
 pub type IntMap<V: Owned> { root: Tree<V>? }
 
@@ -38,4 +40,49 @@ pub fn IntMap.has(self, key: Int) -> Bool { @get(key) is not none }
 pub fn IntMap.with_entry(self, key: Int, take value: V) -> IntMap<V> {
   root = @root else return IntMap { root: tree.leaf(key, value) }
   IntMap { root: tree.with_entry(root, key, value) }
+}
+
+// Goes through the entries in ascending order of key, without copying them.
+//
+//     for entry in map.iter() { Console.print("{entry.key}: {entry.value}") }
+pub fn IntMap.iter(self) -> Iter<V> {
+  var pending = List<read Node<V>>()
+  if @root is some(root) { pending.push(root.value) }
+  Iter { pending }
+}
+
+// `pending` has the subtrees that are still to come, with the next one last.
+pub type Iter<V: Owned> { pending: List<read Node<V>> }
+
+pub Iter<V> is Iterator {
+  fn next(edit self) -> read Entry<V>? {
+    var at = try @pending.pop()
+    loop {
+      match at {
+        :leaf(entry) => return entry
+        :branch(node) => {
+          @pending.push(node.right.value)
+          at = node.left.value
+        }
+      }
+    }
+  }
+}
+
+// The keys, in ascending order.
+pub fn IntMap.keys(self) -> List<Int> { @iter().map(entry => entry.key) }
+
+// The entry with the least key.
+pub fn IntMap.first(self) -> read Entry<V>? { (try @root).first() }
+
+// The entry with the greatest key.
+pub fn IntMap.last(self) -> read Entry<V>? { (try @root).last() }
+
+// A map prints as in `IntMap { -1: a, 2: b }`.
+IntMap<V: Owned + Shown> is Shown {
+  fn text(self) -> Text {
+    if @is_empty() { return "IntMap \{}" }
+    entries = @iter().map(entry => "{entry.key}: {entry.value}")
+    "IntMap \{ {entries.join(", ")} }"
+  }
 }

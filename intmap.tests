@@ -40,3 +40,28 @@ test "the deepest map has one branch for each bit" {
   expect height(try map.root) == 64
   expect map.get(0) == 0 and map.get(1) == 1 and not map.has(3)
 }
+
+fn pairs_of(map: IntMap<u8>) -> List<(Int, u8)> {
+  map.iter().map(entry => (entry.key, entry.value))
+}
+
+fn sorted_pairs(model: Map<Int, u8>) -> List<(Int, u8)> {
+  model.map((key, value) => (key, value)).sorted()
+}
+
+test "negative keys come first" {
+  (least, greatest) = (Int.min_value(), Int.max_value())
+  map = IntMap<u8>.of_pairs([(1, 0), (greatest, 0), (-1, 0), (0, 0), (least, 0), (-2, 0)])
+  expect map.keys() == [least, -2, -1, 0, 1, greatest]
+}
+
+test "iteration gives each entry once, in order" (pairs: Pairs) {
+  map = IntMap.of_pairs(numbered(pairs))
+  expected = sorted_pairs(Map.of_pairs(numbered(pairs)))
+  expect pairs_of(map) == expected
+  expect map.first().map(entry => (entry.key, entry.value)) == expected.first()
+  expect map.last().map(entry => (entry.key, entry.value)) == expected.last()
+}
+
+expect "{IntMap<Text>.of_pairs([(2, "b"), (-1, "a")])}" == `IntMap { -1: a, 2: b }`
+expect "{IntMap<Text>.new()}" == `IntMap {}`

@@ -79,3 +79,17 @@ pub fn with_entry<V: Owned>(tree: Tree<V>, key: Int, take value: V) -> Tree<V> {
     branch(node.middle, node.left, with_entry(node.right, key, value))
   }
 }
+
+pub fn Node.first(self) -> read Entry<V> {
+  match self {
+    :leaf(entry) => entry
+    :branch(node) => node.left.first()
+  }
+}
+
+pub fn Node.last(self) -> read Entry<V> {
+  match self {
+    :leaf(entry) => entry
+    :branch(node) => node.right.last()
+  }
+}
