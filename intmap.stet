@@ -42,6 +42,26 @@ pub fn IntMap.with_entry(self, key: Int, take value: V) -> IntMap<V> {
   IntMap { root: tree.with_entry(root, key, value) }
 }
 
+// Returns a map that doesn't have `key`, whether or not this one does.
+pub fn IntMap.without(self, key: Int) -> IntMap<V> {
+  root = @root else return self
+  IntMap { root: root.without(key).applied_to(root) }
+}
+
+// Returns a map of the entries that pass a test. They're tested in ascending order of key.
+pub fn IntMap.filter<V: Owned, E>(self, keep: fn(Int, V) -> Bool fails E) -> IntMap<V> fails E {
+  root = @root else return self
+  IntMap { root: root.filter(keep).applied_to(root) }
+}
+
+// Returns a map with the same keys, and the values that `f` gives. It's called in ascending order
+// of key.
+pub fn IntMap.map_values<V: Owned, R: Owned, E>(self, f: fn(Int, V) -> R fails E) -> IntMap<R>
+    fails E {
+  root = @root else return IntMap<R>.new()
+  IntMap { root: root.map_values(f) }
+}
+
 // Goes through the entries in ascending order of key, without copying them.
 //
 //     for entry in map.iter() { Console.print("{entry.key}: {entry.value}") }

@@ -65,3 +65,73 @@ test "iteration gives each entry once, in order" (pairs: Pairs) {
 
 expect "{IntMap<Text>.of_pairs([(2, "b"), (-1, "a")])}" == `IntMap { -1: a, 2: b }`
 expect "{IntMap<Text>.new()}" == `IntMap {}`
+
+// Comparing the trees checks the shape and the stored sizes, as well as the entries.
+fn expect_matches(map: IntMap<u8>, model: Map<Int, u8>) {
+  expect pairs_of(map) == sorted_pairs(model) and map.size() == model.size
+  expect map.root == IntMap.of_pairs(sorted_pairs(model)).root
+}
+
+type Edit = store(Key, u8) | remove(Key) | remove_existing(u8) | keep_below(u8) | halve
+
+// Each step starts from an earlier version, which its number picks.
+test "edits agree with a Map, and no version ever changes" (start: Pairs, steps: List<(u8, Edit)>) {
+  var versions: List<(IntMap<u8>, Map<Int, u8>)> = []
+  versions.push((IntMap.of_pairs(numbered(start)), Map.of_pairs(numbered(start))))
+  for (pick, step) in steps {
+    at = versions.size - 1 - Int(pick) % versions.size
+    map = versions[at].0
+    var model = copy versions[at].1
+    edited = match step {
+      :store(key, value) => {
+        model[key.number()] = value
+        map.with_entry(key.number(), value)
+      }
+      :remove(key) => {
+        _ = model.swap_remove(key.number())
+        map.without(key.number())
+      }
+      :remove_existing(position) => {
+        if model.size == 0 { continue }
+        key = model.keys()[Int(position) % model.size]
+        _ = model.swap_remove(key)
+        map.without(key)
+      }
+      :keep_below(limit) => {
+        model.retain((_, value) => value < limit)
+        map.filter((_, value) => value < limit)
+      }
+      :halve => {
+        model = Map.of_pairs(model.map((key, value) => (key, value / 2)))
+        map.map_values((_, value) => value / 2)
+      }
+    }
+
+    versions.push((edited, model))
+  }
+
+  for (map, model) in versions { expect_matches(map, model) }
+}
+
+test "an edit that changes nothing builds nothing" {
+  root = try IntMap<u8>.of_pairs([(-3, 0), (1, 0), (2, 0)]).root
+  expect root.without(0) is :unchanged
+  expect root.filter((_, _) => true) is :unchanged
+}
+
+data Refused { key: Int }
+
+test "filter and map_values stop at the least key that their closure fails on" {
+  map = IntMap<u8>.of_pairs([(5, 1), (-9, 0), (-2, 1)])
+  expect map.filter((key, value) => if value > 0 {
+    fail Refused { key }
+  } else {
+    true
+  }) fails Refused { key: -2 }
+
+  expect map.map_values((key, value) => if value > 0 {
+    fail Refused { key }
+  } else {
+    "ok"
+  }) fails Refused { key: -2 }
+}

@@ -93,3 +93,54 @@ pub fn Node.last(self) -> read Entry<V> {
     :branch(node) => node.right.last()
   }
 }
+
+// What an edit did to a tree. Telling `unchanged` apart lets a caller reuse its own node too, so
+// the new version shares as much as it can with the old one.
+pub type Outcome<V: Owned> = unchanged | emptied | replaced(Tree<V>)
+
+// The tree that this outcome makes of `original`.
+pub fn Outcome.applied_to(take self, original: Tree<V>) -> Tree<V>? {
+  match take self {
+    :unchanged => original
+    :emptied => none
+    :replaced(tree) => tree
+  }
+}
+
+// The outcome for a branch, given the outcome for each of its halves. A branch that loses a half
+// gives way to the other one, which keeps the shape the same as if those keys had never been there.
+pub fn Branch.rebuilt(self, take left: Outcome<V>, take right: Outcome<V>) -> Outcome<V> {
+  if left is :unchanged and right is :unchanged { return :unchanged }
+  joined(@middle, left.applied_to(@left), right.applied_to(@right))
+}
+
+// Puts two halves together, either of which may be empty.
+pub fn joined<V: Owned>(middle: Middle, take left: Tree<V>?, take right: Tree<V>?) -> Outcome<V> {
+  match (left, right) {
+    (some(lower), some(upper)) => :replaced(branch(middle, lower, upper))
+    (some(only), none) | (none, some(only)) => :replaced(only)
+    (none, none) => :emptied
+  }
+}
+
+pub fn Node.without(self, key: Int) -> Outcome<V> {
+  match self {
+    :leaf(entry) => if entry.key == key { :emptied } else { :unchanged }
+    :branch(node) if key < node.middle => node.rebuilt(node.left.without(key), :unchanged)
+    :branch(node) => node.rebuilt(:unchanged, node.right.without(key))
+  }
+}
+
+pub fn Node.filter<V: Owned, E>(self, keep: fn(Int, V) -> Bool fails E) -> Outcome<V> fails E {
+  match self {
+    :leaf(entry) => if keep(entry.key, entry.value) { :unchanged } else { :emptied }
+    :branch(node) => node.rebuilt(node.left.filter(keep), node.right.filter(keep))
+  }
+}
+
+pub fn Node.map_values<V: Owned, R: Owned, E>(self, f: fn(Int, V) -> R fails E) -> Tree<R> fails E {
+  match self {
+    :leaf(entry) => leaf(entry.key, f(entry.key, entry.value))
+    :branch(node) => branch(node.middle, node.left.map_values(f), node.right.map_values(f))
+  }
+}
