@@ -81,8 +81,8 @@ pub Iter<V> is Iterator {
       match at {
         :leaf(entry) => return entry
         :branch(node) => {
-          @pending.push(node.right.value)
-          at = node.left.value
+          @pending.push(node.upper.value)
+          at = node.lower.value
         }
       }
     }

@@ -31,7 +31,7 @@ test "the order of insertion doesn't change the shape" (pairs: Pairs) {
 
 fn height(node: tree.Node<u8>) -> Int {
   :branch(branch) = node else return 0
-  1 + max(height(branch.left), height(branch.right))
+  1 + max(height(branch.lower), height(branch.upper))
 }
 
 test "the deepest map has one branch for each bit" {

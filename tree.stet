@@ -4,13 +4,13 @@ import ./span { Middle }
 
 pub data Entry<V: Owned> { key: Int, value: V }
 
-// The keys below `middle` are on the left, and the rest are on the right. Storing the size lets a
+// The keys below `middle` are in `lower`, and the rest are in `upper`. Storing the size lets a
 // merge keep a branch without counting its entries.
 pub type Branch<V: Owned> {
   pub readonly middle: Middle,
   pub readonly size: Int,
-  pub readonly left: Tree<V>,
-  pub readonly right: Tree<V>,
+  pub readonly lower: Tree<V>,
+  pub readonly upper: Tree<V>,
 }
 
 // Both cases are behind one kind of pointer, so a lookup picks a child without a jump. That made
@@ -22,8 +22,8 @@ pub fn leaf<V: Owned>(key: Int, take value: V) -> Tree<V> {
   Frozen.of(Node.leaf(Entry { key, value }))
 }
 
-pub fn branch<V: Owned>(middle: Middle, take left: Tree<V>, take right: Tree<V>) -> Tree<V> {
-  Frozen.of(Node.branch(Branch { middle, size: left.size() + right.size(), left, right }))
+pub fn branch<V: Owned>(middle: Middle, take lower: Tree<V>, take upper: Tree<V>) -> Tree<V> {
+  Frozen.of(Node.branch(Branch { middle, size: lower.size() + upper.size(), lower, upper }))
 }
 
 // Joins two trees whose spans don't overlap, in either order.
@@ -65,7 +65,7 @@ pub fn Node.get(self, key: Int) -> read V? {
   loop {
     match at {
       :leaf(entry) => return if entry.key == key { entry.value } else { none }
-      :branch(node) => at = if key < node.middle { node.left.value } else { node.right.value }
+      :branch(node) => at = if key < node.middle { node.lower.value } else { node.upper.value }
     }
   }
 }
@@ -74,23 +74,23 @@ pub fn with_entry<V: Owned>(tree: Tree<V>, key: Int, take value: V) -> Tree<V> {
   if not (tree.low() <= key <= tree.high()) { return link(tree, leaf(key, value)) }
   :branch(node) = tree else return leaf(key, value)
   if key < node.middle {
-    branch(node.middle, with_entry(node.left, key, value), node.right)
+    branch(node.middle, with_entry(node.lower, key, value), node.upper)
   } else {
-    branch(node.middle, node.left, with_entry(node.right, key, value))
+    branch(node.middle, node.lower, with_entry(node.upper, key, value))
   }
 }
 
 pub fn Node.first(self) -> read Entry<V> {
   match self {
     :leaf(entry) => entry
-    :branch(node) => node.left.first()
+    :branch(node) => node.lower.first()
   }
 }
 
 pub fn Node.last(self) -> read Entry<V> {
   match self {
     :leaf(entry) => entry
-    :branch(node) => node.right.last()
+    :branch(node) => node.upper.last()
   }
 }
 
@@ -109,15 +109,15 @@ pub fn Outcome.applied_to(take self, original: Tree<V>) -> Tree<V>? {
 
 // The outcome for a branch, given the outcome for each of its halves. A branch that loses a half
 // gives way to the other one, which keeps the shape the same as if those keys had never been there.
-pub fn Branch.rebuilt(self, take left: Outcome<V>, take right: Outcome<V>) -> Outcome<V> {
-  if left is :unchanged and right is :unchanged { return :unchanged }
-  joined(@middle, left.applied_to(@left), right.applied_to(@right))
+pub fn Branch.rebuilt(self, take lower: Outcome<V>, take upper: Outcome<V>) -> Outcome<V> {
+  if lower is :unchanged and upper is :unchanged { return :unchanged }
+  joined(@middle, lower.applied_to(@lower), upper.applied_to(@upper))
 }
 
 // Puts two halves together, either of which may be empty.
-pub fn joined<V: Owned>(middle: Middle, take left: Tree<V>?, take right: Tree<V>?) -> Outcome<V> {
-  match (left, right) {
-    (some(lower), some(upper)) => :replaced(branch(middle, lower, upper))
+pub fn joined<V: Owned>(middle: Middle, take lower: Tree<V>?, take upper: Tree<V>?) -> Outcome<V> {
+  match (lower, upper) {
+    (some(first), some(second)) => :replaced(branch(middle, first, second))
     (some(only), none) | (none, some(only)) => :replaced(only)
     (none, none) => :emptied
   }
@@ -126,21 +126,21 @@ pub fn joined<V: Owned>(middle: Middle, take left: Tree<V>?, take right: Tree<V>
 pub fn Node.without(self, key: Int) -> Outcome<V> {
   match self {
     :leaf(entry) => if entry.key == key { :emptied } else { :unchanged }
-    :branch(node) if key < node.middle => node.rebuilt(node.left.without(key), :unchanged)
-    :branch(node) => node.rebuilt(:unchanged, node.right.without(key))
+    :branch(node) if key < node.middle => node.rebuilt(node.lower.without(key), :unchanged)
+    :branch(node) => node.rebuilt(:unchanged, node.upper.without(key))
   }
 }
 
 pub fn Node.filter<V: Owned, E>(self, keep: fn(Int, V) -> Bool fails E) -> Outcome<V> fails E {
   match self {
     :leaf(entry) => if keep(entry.key, entry.value) { :unchanged } else { :emptied }
-    :branch(node) => node.rebuilt(node.left.filter(keep), node.right.filter(keep))
+    :branch(node) => node.rebuilt(node.lower.filter(keep), node.upper.filter(keep))
   }
 }
 
 pub fn Node.map_values<V: Owned, R: Owned, E>(self, f: fn(Int, V) -> R fails E) -> Tree<R> fails E {
   match self {
     :leaf(entry) => leaf(entry.key, f(entry.key, entry.value))
-    :branch(node) => branch(node.middle, node.left.map_values(f), node.right.map_values(f))
+    :branch(node) => branch(node.middle, node.lower.map_values(f), node.upper.map_values(f))
   }
 }
