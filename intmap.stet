@@ -6,9 +6,12 @@
 
 pub module
 
+import ./merge { Sides }
 import ./tree { Node, Tree }
 
 pub type Entry<V: Owned> = tree.Entry<V>
+pub type Side = merge.Side
+pub type Choice<V: Owned> = merge.Choice<V>
 
 pub type IntMap<V: Owned> { root: Tree<V>? }
 
@@ -60,6 +63,40 @@ pub fn IntMap.map_values<V: Owned, R: Owned, E>(self, f: fn(Int, V) -> R fails E
     fails E {
   root = @root else return IntMap<R>.new()
   IntMap { root: root.map_values(f) }
+}
+
+// Merges this map, which is the left one, with `right`. The keys that only one map has are kept or
+// dropped a branch at a time, without being visited. `both` is called once for each key that both
+// have, in ascending order, with the key, the left value and the right value.
+//
+//     totals = a.merge(b, left_only: :keep, right_only: :keep, both: (_, x, y) => :value(x + y))
+pub fn IntMap.merge<V: Owned, E>(
+  self,
+  right: IntMap<V>,
+  left_only: Side,
+  right_only: Side,
+  both: fn(Int, V, V) -> Choice<V> fails E,
+) -> IntMap<V> fails E {
+  @merged(right, Sides { left_only, right_only }, (_, _) => none, both)
+}
+
+fn IntMap.merged<V: Owned, E>(
+  self,
+  right: IntMap<V>,
+  sides: Sides,
+  settle: fn(Tree<V>, Tree<V>) -> Side?,
+  both: fn(Int, V, V) -> Choice<V> fails E,
+) -> IntMap<V> fails E {
+  ours = @root else return right.kept(sides.right_only)
+  theirs = right.root else return @kept(sides.left_only)
+  IntMap { root: merge.merge(ours, theirs, sides, settle, both).applied_to(ours) }
+}
+
+fn IntMap.kept(self, side: Side) -> IntMap<V> {
+  match side {
+    :keep => self
+    :drop => IntMap.new()
+  }
 }
 
 // Goes through the entries in ascending order of key, without copying them.

@@ -135,3 +135,94 @@ test "filter and map_values stop at the least key that their closure fails on" {
     "ok"
   }) fails Refused { key: -2 }
 }
+
+// Gives each of the four choices for some values, and doesn't treat the two sides alike.
+fn choose(key: Int, left: u8, right: u8) -> Choice<u8> {
+  match (key.floor_mod(4) + Int(left) + 2 * Int(right)) % 4 {
+    0 => :left
+    1 => :right
+    2 => :drop
+    else => :value(left -% right)
+  }
+}
+
+// A merge as SPEC.md describes it, one key at a time.
+fn plain_merge(
+  left: Map<Int, u8>,
+  right: Map<Int, u8>,
+  left_only: Side,
+  right_only: Side,
+  both: fn(Int, u8, u8) -> Choice<u8>,
+) -> Map<Int, u8> {
+  var merged = Map<Int, u8>()
+  for key, value in left {
+    if right.get(key) is some(other) {
+      match both(key, value, other) {
+        :left => merged[key] = value
+        :right => merged[key] = other
+        :value(combined) => merged[key] = combined
+        :drop => {}
+      }
+    } else if left_only is :keep {
+      merged[key] = value
+    }
+  }
+
+  for key, value in right {
+    if not left.has(key) and right_only is :keep { merged[key] = value }
+  }
+
+  merged
+}
+
+fn expect_plain_merge(left_pairs: [(Int, u8)], right_pairs: [(Int, u8)]) {
+  (left, right) = (IntMap.of_pairs(left_pairs), IntMap.of_pairs(right_pairs))
+  (left_model, right_model) = (Map.of_pairs(left_pairs), Map.of_pairs(right_pairs))
+  for left_only in Side.all {
+    for right_only in Side.all {
+      var asked = List<Int>()
+      merged = left.merge(right, left_only, right_only, (key, a, b) => {
+        asked.push(key)
+        choose(key, a, b)
+      })
+
+      expect_matches(merged, plain_merge(left_model, right_model, left_only, right_only, choose))
+      expect asked == left_model.keys().filter(key => right_model.has(key)).sorted()
+    }
+  }
+
+  expect_matches(left, left_model)
+  expect_matches(right, right_model)
+}
+
+test "a merge agrees with a plain one" (left: Pairs, right: Pairs) {
+  expect_plain_merge(numbered(left), numbered(right))
+}
+
+// The entries for those of the keys whose bit is set in `members`.
+fn subset(keys: [Int], members: Int, value: u8) -> List<(Int, u8)> {
+  var pairs = List<(Int, u8)>()
+  for at, key in keys {
+    if (members >> at) & 1 == 1 { pairs.push((key, value)) }
+  }
+
+  pairs
+}
+
+test "every pair of maps over six keys merges as a plain one does" {
+  keys = [Int.min_value(), -1, 0, 1, 3, Int.max_value()]
+  for left in 0..64 {
+    for right in 0..64 {
+      expect_plain_merge(subset(keys, left, 8), subset(keys, right, 2))
+    }
+  }
+}
+
+test "a merge stops at its closure's first failure" {
+  map = IntMap<u8>.of_pairs([(5, 1), (-9, 0), (-2, 1)])
+  expect map.merge(map, :keep, :keep, (key, a, _) => if a > 0 {
+    fail Refused { key }
+  } else {
+    :left
+  }) fails Refused { key: -2 }
+}

@@ -58,6 +58,11 @@ pub fn Node.high(self) -> Int {
   }
 }
 
+// Whether all of the other node's span is in this one's.
+pub fn Node.covers(self, other: Node<V>) -> Bool {
+  @low() <= other.low() and other.high() <= @high()
+}
+
 // Only the leaf's key is compared. Checking each span on the way would end a miss sooner, but slow
 // down every hit.
 pub fn Node.get(self, key: Int) -> read V? {

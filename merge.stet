@@ -1,0 +1,82 @@
+// The one merge that every public merge is made from.
+import ./tree { Branch, Outcome, Tree }
+
+// What a merge does with a whole group of entries, which it then has no need to visit.
+pub type Side = keep | drop
+
+// What a merge does with a key that both maps have. `:left` and `:right` reuse that map's entry, so
+// they take less time and memory than a `:value` that's equal to it.
+pub type Choice<V: Owned> = left | right | drop | value(V)
+
+pub data Sides { left_only: Side, right_only: Side }
+
+// Returns what the merge makes of `left`. Before it looks inside two trees, it lets `settle` keep
+// or drop the left one in place of merging them.
+//
+// Two spans are the same, or one is inside a half of the other, or they don't overlap at all.
+pub fn merge<V: Owned, E>(
+  left: Tree<V>,
+  right: Tree<V>,
+  sides: Sides,
+  settle: fn(Tree<V>, Tree<V>) -> Side?,
+  both: fn(Int, V, V) -> Choice<V> fails E,
+) -> Outcome<V> fails E {
+  if settle(left, right) is some(side) { return whole(side) }
+
+  if left is :leaf(ours) and right is :leaf(theirs) and ours.key == theirs.key {
+    return chosen(both(ours.key, ours.value, theirs.value), ours.key, right)
+  }
+
+  if left is :branch(ours) and right is :branch(theirs) and ours.middle == theirs.middle {
+    lower = merge(ours.lower, theirs.lower, sides, settle, both)
+    upper = merge(ours.upper, theirs.upper, sides, settle, both)
+    return ours.rebuilt(lower, upper)
+  }
+
+  if left is :branch(outer) and left.covers(right) {
+    return if right.low() < outer.middle {
+      outer.rebuilt(merge(outer.lower, right, sides, settle, both), whole(sides.left_only))
+    } else {
+      outer.rebuilt(whole(sides.left_only), merge(outer.upper, right, sides, settle, both))
+    }
+  }
+
+  if right is :branch(outer) and right.covers(left) {
+    is_lower = left.low() < outer.middle
+    inner = merge(left, if is_lower { outer.lower } else { outer.upper }, sides, settle, both)
+    if sides.right_only is :drop { return inner }
+    return if is_lower {
+      tree.joined(outer.middle, inner.applied_to(left), outer.upper)
+    } else {
+      tree.joined(outer.middle, outer.lower, inner.applied_to(left))
+    }
+  }
+
+  apart(left, right, sides)
+}
+
+fn whole<V: Owned>(side: Side) -> Outcome<V> {
+  match side {
+    :keep => :unchanged
+    :drop => :emptied
+  }
+}
+
+// Merges two leaves that have the same key.
+fn chosen<V: Owned>(take choice: Choice<V>, key: Int, right: Tree<V>) -> Outcome<V> {
+  match take choice {
+    :left => :unchanged
+    :right => :replaced(right)
+    :drop => :emptied
+    :value(value) => :replaced(tree.leaf(key, value))
+  }
+}
+
+// Merges two trees whose spans don't overlap, without looking inside either.
+fn apart<V: Owned>(left: Tree<V>, right: Tree<V>, sides: Sides) -> Outcome<V> {
+  match (sides.left_only, sides.right_only) {
+    (side, :drop) => whole(side)
+    (:drop, :keep) => :replaced(right)
+    (:keep, :keep) => :replaced(tree.link(left, right))
+  }
+}

@@ -1,0 +1,39 @@
+fn tree_of(from: Int, to: Int) -> Tree<Int> {
+  var root = tree.leaf(from, 0)
+  for key in from + 1..to { root = tree.with_entry(root, key, 0) }
+  root
+}
+
+// How many pairs of nodes a merge looks at.
+fn visits(left: Tree<Int>, right: Tree<Int>, sides: Sides) -> Int {
+  var count = 0
+  _ = merge(
+    left,
+    right,
+    sides,
+    (_, _) => {
+      count += 1
+      none
+    },
+    (_, _, _) => :right,
+  )
+
+  count
+}
+
+test "a one-sided branch is kept or dropped without a look inside it" {
+  sides = Sides { left_only: each(Side.all), right_only: each(Side.all) }
+  large = tree_of(0, 1024)
+  expect visits(large, tree_of(1024, 2048), sides) == 1
+  expect visits(large, tree_of(-1024, 0), sides) == 1
+
+  // These go down one path of ten branches, and pass a one-sided branch at each.
+  expect visits(large, tree.leaf(700, 0), sides) == 11
+  expect visits(tree.leaf(700, 0), large, sides) == 11
+}
+
+test "a merge that changes nothing on the left builds nothing" {
+  sides = Sides { left_only: :keep, right_only: each(Side.all) }
+  outcome = merge(tree_of(-50, 50), tree_of(-7, 20), sides, (_, _) => none, (_, _, _) => :left)
+  expect outcome is :unchanged
+}
