@@ -80,6 +80,58 @@ pub fn IntMap.merge<V: Owned, E>(
   @merged(right, Sides { left_only, right_only }, (_, _) => none, both)
 }
 
+// A merge that skips what the two maps agree on. The entries that are equal in both are kept or
+// dropped as `equal` says, and `different` is called for the other keys that both have.
+//
+// A branch that the maps share is skipped at once. So for two versions of one map, the time depends
+// on how much they differ, and not on their size. That doesn't hold if the values contain floats,
+// which have to be compared, since a NaN isn't equal to itself.
+pub fn IntMap.merge_versions<V: Owned + Equal, E>(
+  self,
+  right: IntMap<V>,
+  left_only: Side,
+  right_only: Side,
+  equal: Side,
+  different: fn(Int, V, V) -> Choice<V> fails E,
+) -> IntMap<V> fails E {
+  // `==` doesn't look inside a node that both trees point to, and it stops at the first difference.
+  sides = Sides { left_only, right_only }
+  @merged(right, sides, (ours, theirs) => if ours == theirs { equal } else { none }, different)
+}
+
+// The entries of both maps. A key that both have gets this map's value.
+pub fn IntMap.union<V: Owned + Equal>(self, other: IntMap<V>) -> IntMap<V> {
+  @merge_versions(
+    other,
+    left_only: :keep,
+    right_only: :keep,
+    equal: :keep,
+    different: (_, _, _) => :left,
+  )
+}
+
+// The entries of this map whose keys `other` has too.
+pub fn IntMap.intersection<V: Owned + Equal>(self, other: IntMap<V>) -> IntMap<V> {
+  @merge_versions(
+    other,
+    left_only: :drop,
+    right_only: :drop,
+    equal: :keep,
+    different: (_, _, _) => :left,
+  )
+}
+
+// The entries of this map whose keys `other` doesn't have.
+pub fn IntMap.difference<V: Owned + Equal>(self, other: IntMap<V>) -> IntMap<V> {
+  @merge_versions(
+    other,
+    left_only: :keep,
+    right_only: :drop,
+    equal: :drop,
+    different: (_, _, _) => :drop,
+  )
+}
+
 fn IntMap.merged<V: Owned, E>(
   self,
   right: IntMap<V>,

@@ -226,3 +226,59 @@ test "a merge stops at its closure's first failure" {
     :left
   }) fails Refused { key: -2 }
 }
+
+// A map, and two later versions of it that share its nodes. An edit with no value removes its key.
+data Versions { base: Pairs, left: List<(Key, u8?)>, right: List<(Key, u8?)> }
+
+fn Versions.maps(self) -> (IntMap<u8>, IntMap<u8>) {
+  base = IntMap.of_pairs(numbered(@base))
+  (edited(base, @left), edited(base, @right))
+}
+
+fn edited(base: IntMap<u8>, edits: [(Key, u8?)]) -> IntMap<u8> {
+  var map = base
+  for (key, value) in edits {
+    map = if value is some(stored) {
+      map.with_entry(key.number(), stored)
+    } else {
+      map.without(key.number())
+    }
+  }
+
+  map
+}
+
+fn model_of(map: IntMap<u8>) -> Map<Int, u8> { Map.of_pairs(pairs_of(map)) }
+
+test "merge_versions asks only about the values that differ" (versions: Versions) {
+  (left, right) = versions.maps()
+  (left_only, right_only, equal) = (each(Side.all), each(Side.all), each(Side.all))
+  var asked = List<Int>()
+  merged = left.merge_versions(right, left_only, right_only, equal, (key, a, b) => {
+    asked.push(key)
+    choose(key, a, b)
+  })
+
+  expected = plain_merge(model_of(left), model_of(right), left_only, right_only, (key, a, b) => {
+    if a != b { choose(key, a, b) } else if equal is :keep { :left } else { :drop }
+  })
+
+  expect_matches(merged, expected)
+  expect asked == left.keys().filter(key => right.has(key) and left.get(key) != right.get(key))
+}
+
+test "union, intersection and difference agree with those of Maps" (versions: Versions) {
+  (left, right) = versions.maps()
+  expect_matches(left.union(right), Map.of_pairs(pairs_of(right) + pairs_of(left)))
+
+  shared = pairs_of(left).filter(((key, _)) => right.has(key))
+  expect_matches(left.intersection(right), Map.of_pairs(shared))
+
+  unshared = pairs_of(left).filter(((key, _)) => not right.has(key))
+  expect_matches(left.difference(right), Map.of_pairs(unshared))
+}
+
+test "a value that isn't equal to itself is different, even in a shared branch" {
+  map = IntMap<F64>.of_pairs([(1, 0.0 / 0.0), (2, 0.5)])
+  expect map.merge_versions(map, :drop, :drop, :drop, (_, _, _) => :left).keys() == [1]
+}
