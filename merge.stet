@@ -1,4 +1,5 @@
 // The one merge that every public merge is made from.
+import ./span
 import ./tree { Branch, Outcome, Tree }
 
 // What a merge does with a whole group of entries, which it then has no need to visit.
@@ -21,6 +22,16 @@ pub fn merge<V: Owned, E>(
   settle: fn(Tree<V>, Tree<V>) -> Side?,
   both: fn(Int, V, V) -> Choice<V> fails E,
 ) -> Outcome<V> fails E {
+  claim if succeeds {
+    result.is_within(min(left.least(), right.least()), max(left.greatest(), right.greatest()))
+  }
+
+  proof {
+    tree.keys_are_in_span(left)
+    tree.keys_are_in_span(right)
+  }
+
+  proof if left is :branch(a) and right is :branch(b) { span.nested_or_apart(a.middle, b.middle) }
   if settle(left, right) is some(side) { return whole(side) }
 
   if left is :leaf(ours) and right is :leaf(theirs) and ours.key == theirs.key {
@@ -74,6 +85,8 @@ fn chosen<V: Owned>(take choice: Choice<V>, key: Int, right: Tree<V>) -> Outcome
 
 // Merges two trees whose spans don't overlap, without looking inside either.
 fn apart<V: Owned>(left: Tree<V>, right: Tree<V>, sides: Sides) -> Outcome<V> {
+  require left.high() < right.low() or right.high() < left.low()
+
   match (sides.left_only, sides.right_only) {
     (side, :drop) => whole(side)
     (:drop, :keep) => :replaced(right)

@@ -13,11 +13,15 @@ pub type Middle = Int where it > Int.min_value()
 
 // The first key of the span around `middle`.
 pub fn low(middle: Middle) -> Int {
+  claim result < middle
+
   if middle == 0 { Int.min_value() } else { middle & (middle - 1) }
 }
 
 // The last key of the span around `middle`.
 pub fn high(middle: Middle) -> Int {
+  claim result >= middle
+
   if middle == 0 { Int.max_value() } else { middle | (middle - 1) }
 }
 
@@ -25,7 +29,22 @@ pub fn high(middle: Middle) -> Int {
 // branches on the highest bit where they differ.
 pub fn middle_between(lesser: Int, greater: Int) -> Middle {
   require lesser < greater
+  claim low(result) <= lesser < result <= greater <= high(result) by bits
 
   bit = u64.wrap(lesser ^ greater).bit_width() - 1
   (greater >> bit) << bit
+}
+
+// Whether the span around `inner` is inside one half of the span around `outer`.
+pub spec fn is_in_a_half(inner: Middle, outer: Middle) -> Bool {
+  (low(outer) <= low(inner) and high(inner) < outer)
+    or (outer <= low(inner) and high(inner) <= high(outer))
+}
+
+pub proof fn nested_or_apart(a: Middle, b: Middle) {
+  claim a == b
+    or is_in_a_half(a, b)
+    or is_in_a_half(b, a)
+    or high(a) < low(b)
+    or high(b) < low(a) by bits
 }

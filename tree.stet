@@ -12,6 +12,8 @@ pub type Branch<V: Owned> {
   pub readonly lower: Tree<V>,
   pub readonly upper: Tree<V>,
 }
+  claim are_halves(@middle, @lower, @upper)
+  claim @size == @lower.size() + @upper.size()
 
 // Both cases are behind one kind of pointer, so a lookup picks a child without a jump. That made
 // lookups more than twice as fast as a pointer for each case did.
@@ -23,16 +25,22 @@ pub fn leaf<V: Owned>(key: Int, take value: V) -> Tree<V> {
 }
 
 pub fn branch<V: Owned>(middle: Middle, take lower: Tree<V>, take upper: Tree<V>) -> Tree<V> {
+  proved require are_halves(middle, lower, upper)
+
   Frozen.of(Node.branch(Branch { middle, size: lower.size() + upper.size(), lower, upper }))
 }
 
 // Joins two trees whose spans don't overlap, in either order.
 pub fn link<V: Owned>(take a: Tree<V>, take b: Tree<V>) -> Tree<V> {
-  if a.low() < b.low() {
-    branch(span.middle_between(a.low(), b.low()), a, b)
-  } else {
-    branch(span.middle_between(b.low(), a.low()), b, a)
-  }
+  require a.high() < b.low() or b.high() < a.low()
+  claim result.least() == min((old a).least(), (old b).least())
+  claim result.greatest() == max((old a).greatest(), (old b).greatest())
+
+  (lower, upper) = if a.low() < b.low() { (a, b) } else { (b, a) }
+  middle = span.middle_between(lower.low(), upper.low())
+  proof if lower is :branch(node) { span.nested_or_apart(node.middle, middle) }
+  proof if upper is :branch(node) { span.nested_or_apart(node.middle, middle) }
+  branch(middle, lower, upper)
 }
 
 pub fn Node.size(self) -> Int {
@@ -76,6 +84,8 @@ pub fn Node.get(self, key: Int) -> read V? {
 }
 
 pub fn with_entry<V: Owned>(tree: Tree<V>, key: Int, take value: V) -> Tree<V> {
+  claim result.least() == min(tree.least(), key) and result.greatest() == max(tree.greatest(), key)
+
   if not (tree.low() <= key <= tree.high()) { return link(tree, leaf(key, value)) }
   :branch(node) = tree else return leaf(key, value)
   if key < node.middle {
@@ -115,12 +125,19 @@ pub fn Outcome.applied_to(take self, original: Tree<V>) -> Tree<V>? {
 // The outcome for a branch, given the outcome for each of its halves. A branch that loses a half
 // gives way to the other one, which keeps the shape the same as if those keys had never been there.
 pub fn Branch.rebuilt(self, take lower: Outcome<V>, take upper: Outcome<V>) -> Outcome<V> {
+  proved require lower.is_within(span.low(@middle), @middle - 1)
+  proved require upper.is_within(@middle, span.high(@middle))
+
   if lower is :unchanged and upper is :unchanged { return :unchanged }
   joined(@middle, lower.applied_to(@lower), upper.applied_to(@upper))
 }
 
 // Puts two halves together, either of which may be empty.
 pub fn joined<V: Owned>(middle: Middle, take lower: Tree<V>?, take upper: Tree<V>?) -> Outcome<V> {
+  proved require if lower is some(first) and upper is some(second) {
+    are_halves(middle, first, second)
+  }
+
   match (lower, upper) {
     (some(first), some(second)) => :replaced(branch(middle, first, second))
     (some(only), none) | (none, some(only)) => :replaced(only)
@@ -129,6 +146,8 @@ pub fn joined<V: Owned>(middle: Middle, take lower: Tree<V>?, take upper: Tree<V
 }
 
 pub fn Node.without(self, key: Int) -> Outcome<V> {
+  claim result.is_within(@least(), @greatest())
+
   match self {
     :leaf(entry) => if entry.key == key { :emptied } else { :unchanged }
     :branch(node) if key < node.middle => node.rebuilt(node.lower.without(key), :unchanged)
@@ -137,6 +156,8 @@ pub fn Node.without(self, key: Int) -> Outcome<V> {
 }
 
 pub fn Node.filter<V: Owned, E>(self, keep: fn(Int, V) -> Bool fails E) -> Outcome<V> fails E {
+  claim if succeeds { result.is_within(@least(), @greatest()) }
+
   match self {
     :leaf(entry) => if keep(entry.key, entry.value) { :unchanged } else { :emptied }
     :branch(node) => node.rebuilt(node.lower.filter(keep), node.upper.filter(keep))
@@ -144,8 +165,51 @@ pub fn Node.filter<V: Owned, E>(self, keep: fn(Int, V) -> Bool fails E) -> Outco
 }
 
 pub fn Node.map_values<V: Owned, R: Owned, E>(self, f: fn(Int, V) -> R fails E) -> Tree<R> fails E {
+  claim if succeeds {
+    result.least() == @least() and result.greatest() == @greatest()
+  }
+
   match self {
     :leaf(entry) => leaf(entry.key, f(entry.key, entry.value))
     :branch(node) => branch(node.middle, node.lower.map_values(f), node.upper.map_values(f))
+  }
+}
+
+// The claims above are written in terms of these definitions, which are never compiled.
+
+pub spec fn Node.least(self) -> Int {
+  match self {
+    :leaf(entry) => entry.key
+    :branch(node) => node.lower.least()
+  }
+}
+
+pub spec fn Node.greatest(self) -> Int {
+  match self {
+    :leaf(entry) => entry.key
+    :branch(node) => node.upper.greatest()
+  }
+}
+
+// Whether each tree's keys are in its own half of the span around `middle`.
+pub spec fn are_halves<V: Owned>(middle: Middle, lower: Node<V>, upper: Node<V>) -> Bool {
+  span.low(middle) <= lower.least()
+    and lower.greatest() < middle
+    and middle <= upper.least()
+    and upper.greatest() <= span.high(middle)
+}
+
+// Whether the keys of any new tree are in this range.
+pub spec fn Outcome.is_within(self, from: Int, to: Int) -> Bool {
+  if self is :replaced(tree) { from <= tree.least() and tree.greatest() <= to }
+}
+
+pub proof fn keys_are_in_span<V: Owned>(node: Node<V>) {
+  about node.least()
+  claim node.low() <= node.least() <= node.greatest() <= node.high()
+
+  if node is :branch(halves) {
+    keys_are_in_span(halves.lower)
+    keys_are_in_span(halves.upper)
   }
 }
