@@ -18,7 +18,11 @@ pub type IntMap<V: Owned> { root: Tree<V>? }
 // A tree's shape depends only on its keys, so comparing two trees compares their entries.
 IntMap is Equal
 
-pub fn IntMap.new() -> IntMap<V> { IntMap { root: none } }
+pub fn IntMap.new() -> IntMap<V> {
+  claim every key: Int { result.get(key) is none }
+
+  IntMap { root: none }
+}
 
 // If a key comes more than once, its last value is kept.
 pub fn IntMap.of_pairs(take pairs: List<(Int, V)>) -> IntMap<V> {
@@ -41,18 +45,36 @@ pub fn IntMap.has(self, key: Int) -> Bool { @get(key) is not none }
 
 // Returns a map in which `key` has `value`, whether or not it had one before.
 pub fn IntMap.with_entry(self, key: Int, take value: V) -> IntMap<V> {
+  claim identical(result.get(key), some(old value))
+  claim every other: Int { other == key or identical(result.get(other), @get(other)) }
+
   root = @root else return IntMap { root: tree.leaf(key, value) }
   IntMap { root: tree.with_entry(root, key, value) }
 }
 
 // Returns a map that doesn't have `key`, whether or not this one does.
 pub fn IntMap.without(self, key: Int) -> IntMap<V> {
+  claim result.get(key) is none
+  claim every other: Int { other == key or identical(result.get(other), @get(other)) }
+
   root = @root else return self
   IntMap { root: root.without(key).applied_to(root) }
 }
 
 // Returns a map of the entries that pass a test. They're tested in ascending order of key.
 pub fn IntMap.filter<V: Owned, E>(self, keep: fn(Int, V) -> Bool fails E) -> IntMap<V> fails E {
+  claim if succeeds {
+    every key: Int {
+      if @get(key) is some(value) {
+        if keep(key, value) returns is_kept {
+          identical(result.get(key), if is_kept { @get(key) } else { none })
+        }
+      } else {
+        result.get(key) is none
+      }
+    }
+  }
+
   root = @root else return self
   IntMap { root: root.filter(keep).applied_to(root) }
 }
@@ -61,6 +83,16 @@ pub fn IntMap.filter<V: Owned, E>(self, keep: fn(Int, V) -> Bool fails E) -> Int
 // of key.
 pub fn IntMap.map_values<V: Owned, R: Owned, E>(self, f: fn(Int, V) -> R fails E) -> IntMap<R>
     fails E {
+  claim if succeeds {
+    every key: Int {
+      if @get(key) is some(value) {
+        if f(key, value) returns mapped { identical(result.get(key), some(mapped)) }
+      } else {
+        result.get(key) is none
+      }
+    }
+  }
+
   root = @root else return IntMap<R>.new()
   IntMap { root: root.map_values(f) }
 }

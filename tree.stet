@@ -35,6 +35,9 @@ pub fn link<V: Owned>(take a: Tree<V>, take b: Tree<V>) -> Tree<V> {
   require a.high() < b.low() or b.high() < a.low()
   claim result.least() == min((old a).least(), (old b).least())
   claim result.greatest() == max((old a).greatest(), (old b).greatest())
+  claim every key: Int {
+    identical(result.value_at(key), (old a).value_at(key) else (old b).value_at(key))
+  }
 
   (lower, upper) = if a.low() < b.low() { (a, b) } else { (b, a) }
   middle = span.middle_between(lower.low(), upper.low())
@@ -74,8 +77,12 @@ pub fn Node.covers(self, other: Node<V>) -> Bool {
 // Only the leaf's key is compared. Checking each span on the way would end a miss sooner, but slow
 // down every hit.
 pub fn Node.get(self, key: Int) -> read V? {
+  claim identical(result, @value_at(key))
+
   var at: read Node<V> = self
   loop {
+    invariant identical(at.value_at(key), @value_at(key))
+
     match at {
       :leaf(entry) => return if entry.key == key { entry.value } else { none }
       :branch(node) => at = if key < node.middle { node.lower.value } else { node.upper.value }
@@ -85,6 +92,12 @@ pub fn Node.get(self, key: Int) -> read V? {
 
 pub fn with_entry<V: Owned>(tree: Tree<V>, key: Int, take value: V) -> Tree<V> {
   claim result.least() == min(tree.least(), key) and result.greatest() == max(tree.greatest(), key)
+  claim identical(result.value_at(key), some(old value))
+  claim every other: Int {
+    other == key or identical(result.value_at(other), tree.value_at(other))
+  }
+
+  claim result.size() == tree.size() + Int(tree.value_at(key) is none)
 
   if not (tree.low() <= key <= tree.high()) { return link(tree, leaf(key, value)) }
   :branch(node) = tree else return leaf(key, value)
@@ -147,6 +160,9 @@ pub fn joined<V: Owned>(middle: Middle, take lower: Tree<V>?, take upper: Tree<V
 
 pub fn Node.without(self, key: Int) -> Outcome<V> {
   claim result.is_within(@least(), @greatest())
+  claim every other: Int {
+    identical(result.value_at(self, other), if other == key { none } else { @value_at(other) })
+  }
 
   match self {
     :leaf(entry) => if entry.key == key { :emptied } else { :unchanged }
@@ -157,6 +173,17 @@ pub fn Node.without(self, key: Int) -> Outcome<V> {
 
 pub fn Node.filter<V: Owned, E>(self, keep: fn(Int, V) -> Bool fails E) -> Outcome<V> fails E {
   claim if succeeds { result.is_within(@least(), @greatest()) }
+  claim if succeeds {
+    every key: Int {
+      if @value_at(key) is some(value) {
+        if keep(key, value) returns is_kept {
+          identical(result.value_at(self, key), if is_kept { some(value) } else { none })
+        }
+      } else {
+        result.value_at(self, key) is none
+      }
+    }
+  }
 
   match self {
     :leaf(entry) => if keep(entry.key, entry.value) { :unchanged } else { :emptied }
@@ -169,6 +196,16 @@ pub fn Node.map_values<V: Owned, R: Owned, E>(self, f: fn(Int, V) -> R fails E) 
     result.least() == @least() and result.greatest() == @greatest()
   }
 
+  claim if succeeds {
+    every key: Int {
+      if @value_at(key) is some(value) {
+        if f(key, value) returns mapped { identical(result.value_at(key), some(mapped)) }
+      } else {
+        result.value_at(key) is none
+      }
+    }
+  }
+
   match self {
     :leaf(entry) => leaf(entry.key, f(entry.key, entry.value))
     :branch(node) => branch(node.middle, node.lower.map_values(f), node.upper.map_values(f))
@@ -176,6 +213,26 @@ pub fn Node.map_values<V: Owned, R: Owned, E>(self, f: fn(Int, V) -> R fails E) 
 }
 
 // The claims above are written in terms of these definitions, which are never compiled.
+
+pub spec fn Node.value_at(self, key: Int) -> V? {
+  match self {
+    :leaf(entry) => if entry.key == key { entry.value } else { none }
+    :branch(node) => if key < node.middle {
+      node.lower.value_at(key)
+    } else {
+      node.upper.value_at(key)
+    }
+  }
+}
+
+// The key's value in the tree that this outcome makes of `original`.
+pub spec fn Outcome.value_at(self, original: Node<V>, key: Int) -> V? {
+  match self {
+    :unchanged => original.value_at(key)
+    :emptied => none
+    :replaced(tree) => tree.value_at(key)
+  }
+}
 
 pub spec fn Node.least(self) -> Int {
   match self {
@@ -211,5 +268,15 @@ pub proof fn keys_are_in_span<V: Owned>(node: Node<V>) {
   if node is :branch(halves) {
     keys_are_in_span(halves.lower)
     keys_are_in_span(halves.upper)
+  }
+}
+
+pub proof fn keys_are_in_range<V: Owned>(node: Node<V>, key: Int) {
+  about node.value_at(key)
+  claim if node.value_at(key) is not none { node.least() <= key <= node.greatest() }
+
+  if node is :branch(halves) {
+    keys_are_in_range(halves.lower, key)
+    keys_are_in_range(halves.upper, key)
   }
 }
