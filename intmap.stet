@@ -109,7 +109,21 @@ pub fn IntMap.merge<V: Owned, E>(
   right_only: Side,
   both: fn(Int, V, V) -> Choice<V> fails E,
 ) -> IntMap<V> fails E {
-  @merged(right, Sides { left_only, right_only }, (_, _) => none, both)
+  claim if succeeds {
+    every key: Int {
+      merged = result.get(key)
+      match (@get(key), right.get(key)) {
+        (some(a), some(b)) => if both(key, a, b) returns choice {
+          identical(merged, choice.applied_to(a, b))
+        }
+        (some(a), none) => identical(merged, left_only.applied_to(some(a)))
+        (none, some(b)) => identical(merged, right_only.applied_to(some(b)))
+        (none, none) => merged is none
+      }
+    }
+  }
+
+  @merged(right, Sides { left_only, right_only }, (_, _) => false, both)
 }
 
 // A merge that skips what the two maps agree on. The entries that are equal in both are kept or
@@ -126,13 +140,30 @@ pub fn IntMap.merge_versions<V: Owned + Equal, E>(
   equal: Side,
   different: fn(Int, V, V) -> Choice<V> fails E,
 ) -> IntMap<V> fails E {
+  claim if succeeds {
+    every key: Int {
+      merged = result.get(key)
+      match (@get(key), right.get(key)) {
+        (some(a), some(b)) => if a == b {
+          identical(merged, equal.applied_to(some(a)))
+        } else {
+          if different(key, a, b) returns choice { identical(merged, choice.applied_to(a, b)) }
+        }
+        (some(a), none) => identical(merged, left_only.applied_to(some(a)))
+        (none, some(b)) => identical(merged, right_only.applied_to(some(b)))
+        (none, none) => merged is none
+      }
+    }
+  }
+
   // `==` doesn't look inside a node that both trees point to, and it stops at the first difference.
-  sides = Sides { left_only, right_only }
-  @merged(right, sides, (ours, theirs) => if ours == theirs { equal } else { none }, different)
+  @merged(right, Sides { left_only, right_only, equal }, (a, b) => a == b, different)
 }
 
 // The entries of both maps. A key that both have gets this map's value.
 pub fn IntMap.union<V: Owned + Equal>(self, other: IntMap<V>) -> IntMap<V> {
+  claim every key: Int { identical(result.get(key), @get(key) else other.get(key)) }
+
   @merge_versions(
     other,
     left_only: :keep,
@@ -144,6 +175,10 @@ pub fn IntMap.union<V: Owned + Equal>(self, other: IntMap<V>) -> IntMap<V> {
 
 // The entries of this map whose keys `other` has too.
 pub fn IntMap.intersection<V: Owned + Equal>(self, other: IntMap<V>) -> IntMap<V> {
+  claim every key: Int {
+    identical(result.get(key), if other.has(key) { @get(key) } else { none })
+  }
+
   @merge_versions(
     other,
     left_only: :drop,
@@ -155,6 +190,10 @@ pub fn IntMap.intersection<V: Owned + Equal>(self, other: IntMap<V>) -> IntMap<V
 
 // The entries of this map whose keys `other` doesn't have.
 pub fn IntMap.difference<V: Owned + Equal>(self, other: IntMap<V>) -> IntMap<V> {
+  claim every key: Int {
+    identical(result.get(key), if other.has(key) { none } else { @get(key) })
+  }
+
   @merge_versions(
     other,
     left_only: :keep,
@@ -168,12 +207,16 @@ fn IntMap.merged<V: Owned, E>(
   self,
   right: IntMap<V>,
   sides: Sides,
-  settle: fn(Tree<V>, Tree<V>) -> Side?,
+  are_equal: fn(Tree<V>, Tree<V>) -> Bool,
   both: fn(Int, V, V) -> Choice<V> fails E,
 ) -> IntMap<V> fails E {
+  proved require sides.equal is none or every a: Tree<V> {
+    every b: Tree<V> { are_equal(a, b) == (a == b) }
+  }
+
   ours = @root else return right.kept(sides.right_only)
   theirs = right.root else return @kept(sides.left_only)
-  IntMap { root: merge.merge(ours, theirs, sides, settle, both).applied_to(ours) }
+  IntMap { root: merge.merge(ours, theirs, sides, are_equal, both).applied_to(ours) }
 }
 
 fn IntMap.kept(self, side: Side) -> IntMap<V> {

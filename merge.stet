@@ -9,19 +9,39 @@ pub type Side = keep | drop
 // they take less time and memory than a `:value` that's equal to it.
 pub type Choice<V: Owned> = left | right | drop | value(V)
 
-pub data Sides { left_only: Side, right_only: Side }
+// `equal` is for the entries that are equal in both maps. If it's none, values aren't compared.
+pub data Sides { left_only: Side, right_only: Side, equal: Side? = none }
 
-// Returns what the merge makes of `left`. Before it looks inside two trees, it lets `settle` keep
-// or drop the left one in place of merging them.
+// Returns what the merge makes of `left`. `are_equal` stands for `==`, which V may not have.
 //
 // Two spans are the same, or one is inside a half of the other, or they don't overlap at all.
 pub fn merge<V: Owned, E>(
   left: Tree<V>,
   right: Tree<V>,
   sides: Sides,
-  settle: fn(Tree<V>, Tree<V>) -> Side?,
+  are_equal: fn(Tree<V>, Tree<V>) -> Bool,
   both: fn(Int, V, V) -> Choice<V> fails E,
 ) -> Outcome<V> fails E {
+  proved require sides.equal is none or every a: Tree<V> {
+    every b: Tree<V> { are_equal(a, b) == (a == b) }
+  }
+
+  claim if succeeds {
+    every key: Int {
+      merged = result.value_at(left, key)
+      match (left.value_at(key), right.value_at(key)) {
+        (some(a), some(b)) => if sides.equal is some(side) and a == b {
+          identical(merged, side.applied_to(some(a)))
+        } else {
+          if both(key, a, b) returns choice { identical(merged, choice.applied_to(a, b)) }
+        }
+        (some(a), none) => identical(merged, sides.left_only.applied_to(some(a)))
+        (none, some(b)) => identical(merged, sides.right_only.applied_to(some(b)))
+        (none, none) => merged is none
+      }
+    }
+  }
+
   claim if succeeds {
     result.is_within(min(left.least(), right.least()), max(left.greatest(), right.greatest()))
   }
@@ -32,29 +52,29 @@ pub fn merge<V: Owned, E>(
   }
 
   proof if left is :branch(a) and right is :branch(b) { span.nested_or_apart(a.middle, b.middle) }
-  if settle(left, right) is some(side) { return whole(side) }
+  if sides.equal is some(side) and are_equal(left, right) { return whole(side) }
 
   if left is :leaf(ours) and right is :leaf(theirs) and ours.key == theirs.key {
     return chosen(both(ours.key, ours.value, theirs.value), ours.key, right)
   }
 
   if left is :branch(ours) and right is :branch(theirs) and ours.middle == theirs.middle {
-    lower = merge(ours.lower, theirs.lower, sides, settle, both)
-    upper = merge(ours.upper, theirs.upper, sides, settle, both)
+    lower = merge(ours.lower, theirs.lower, sides, are_equal, both)
+    upper = merge(ours.upper, theirs.upper, sides, are_equal, both)
     return ours.rebuilt(lower, upper)
   }
 
   if left is :branch(outer) and left.covers(right) {
     return if right.low() < outer.middle {
-      outer.rebuilt(merge(outer.lower, right, sides, settle, both), whole(sides.left_only))
+      outer.rebuilt(merge(outer.lower, right, sides, are_equal, both), whole(sides.left_only))
     } else {
-      outer.rebuilt(whole(sides.left_only), merge(outer.upper, right, sides, settle, both))
+      outer.rebuilt(whole(sides.left_only), merge(outer.upper, right, sides, are_equal, both))
     }
   }
 
   if right is :branch(outer) and right.covers(left) {
     is_lower = left.low() < outer.middle
-    inner = merge(left, if is_lower { outer.lower } else { outer.upper }, sides, settle, both)
+    inner = merge(left, if is_lower { outer.lower } else { outer.upper }, sides, are_equal, both)
     if sides.right_only is :drop { return inner }
     return if is_lower {
       tree.joined(outer.middle, inner.applied_to(left), outer.upper)
@@ -91,5 +111,20 @@ fn apart<V: Owned>(left: Tree<V>, right: Tree<V>, sides: Sides) -> Outcome<V> {
     (side, :drop) => whole(side)
     (:drop, :keep) => :replaced(right)
     (:keep, :keep) => :replaced(tree.link(left, right))
+  }
+}
+
+// The claims are written in terms of these definitions, which are never compiled.
+
+pub spec fn Side.applied_to<V>(self, value: V?) -> V? {
+  if self is :keep { value } else { none }
+}
+
+pub spec fn Choice.applied_to(self, left: V, right: V) -> V? {
+  match self {
+    :left => left
+    :right => right
+    :drop => none
+    :value(value) => value
   }
 }

@@ -4,16 +4,16 @@ fn tree_of(from: Int, to: Int) -> Tree<Int> {
   root
 }
 
-// How many pairs of nodes a merge looks at.
+// How many pairs of nodes a merge looks at. It asks whether each pair is equal.
 fn visits(left: Tree<Int>, right: Tree<Int>, sides: Sides) -> Int {
   var count = 0
   _ = merge(
     left,
     right,
-    sides,
+    Sides { ..sides, equal: :keep },
     (_, _) => {
       count += 1
-      none
+      false
     },
     (_, _, _) => :right,
   )
@@ -34,6 +34,6 @@ test "a one-sided branch is kept or dropped without a look inside it" {
 
 test "a merge that changes nothing on the left builds nothing" {
   sides = Sides { left_only: :keep, right_only: each(Side.all) }
-  outcome = merge(tree_of(-50, 50), tree_of(-7, 20), sides, (_, _) => none, (_, _, _) => :left)
+  outcome = merge(tree_of(-50, 50), tree_of(-7, 20), sides, (_, _) => false, (_, _, _) => :left)
   expect outcome is :unchanged
 }
