@@ -6,6 +6,7 @@
 
 pub module
 
+import cost
 import ./merge { Sides }
 import ./tree { Node, Tree }
 
@@ -39,7 +40,12 @@ pub fn IntMap.size(self) -> Int {
 
 pub fn IntMap.is_empty(self) -> Bool { @root is none }
 
-pub fn IntMap.get(self, key: Int) -> read V? { (try @root).get(key) }
+pub fn IntMap.get(self, key: Int) -> read V? {
+  // That's a step for each of at most 64 branches, and one for the leaf.
+  claim cost.steps() <= 65
+
+  (try @root).get(key)
+}
 
 pub fn IntMap.has(self, key: Int) -> Bool { @get(key) is not none }
 
@@ -268,5 +274,32 @@ IntMap<V: Owned + Shown> is Shown {
     if @is_empty() { return "IntMap \{}" }
     entries = @iter().map(entry => "{entry.key}: {entry.value}")
     "IntMap \{ {entries.join(", ")} }"
+  }
+}
+
+// Maps with the same keys have the same shape, however they were made.
+pub proof fn keys_decide_shape<V: Owned, W: Owned>(a: IntMap<V>, b: IntMap<W>) {
+  require every key: Int { a.has(key) == b.has(key) }
+  claim match (a.root, b.root) {
+    (some(x), some(y)) => tree.have_same_shape(x, y)
+    (x, y) => x is none and y is none
+  }
+
+  if a.root is some(x) {
+    tree.has_its_ends(x)
+    prove a.has(x.least())
+  }
+
+  if b.root is some(y) {
+    tree.has_its_ends(y)
+    prove b.has(y.least())
+  }
+
+  if a.root is some(x) and b.root is some(y) {
+    prove every key: Int { (x.value_at(key) is none) == (y.value_at(key) is none) } by {
+      prove a.has(key) == b.has(key)
+    }
+
+    tree.keys_decide_shape(x, y)
   }
 }

@@ -48,3 +48,15 @@ pub proof fn nested_or_apart(a: Middle, b: Middle) {
     or high(a) < low(b)
     or high(b) < low(a) by bits
 }
+
+// How many of a key's bits can vary within the span.
+pub spec fn free_bits(middle: Middle) -> Int {
+  claim 1 <= result <= 64
+
+  if middle == 0 { 64 } else { middle.trailing_zeros() + 1 }
+}
+
+pub proof fn a_half_has_fewer_bits(inner: Middle, outer: Middle) {
+  require is_in_a_half(inner, outer)
+  claim free_bits(inner) < free_bits(outer) by bits
+}

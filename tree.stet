@@ -1,5 +1,8 @@
 // A big-endian Patricia tree that has at least one entry. Versions share their nodes, so an edit
 // copies only the path to its key.
+part proofs/tree
+
+import cost
 import ./span { Middle }
 
 pub data Entry<V: Owned> { key: Int, value: V }
@@ -78,10 +81,13 @@ pub fn Node.covers(self, other: Node<V>) -> Bool {
 // down every hit.
 pub fn Node.get(self, key: Int) -> read V? {
   claim identical(result, @value_at(key))
+  claim cost.steps() <= 65
 
   var at: read Node<V> = self
   loop {
     invariant identical(at.value_at(key), @value_at(key))
+    invariant cost.steps() + at.height() <= @height()
+    decreases at.height()
 
     match at {
       :leaf(entry) => return if entry.key == key { entry.value } else { none }
@@ -234,6 +240,16 @@ pub spec fn Outcome.value_at(self, original: Node<V>, key: Int) -> V? {
   }
 }
 
+// The most branches on any path down from this node.
+pub spec fn Node.height(self) -> Int {
+  claim result >= 0
+
+  match self {
+    :leaf(_) => 0
+    :branch(node) => 1 + max(node.lower.height(), node.upper.height())
+  }
+}
+
 pub spec fn Node.least(self) -> Int {
   match self {
     :leaf(entry) => entry.key
@@ -259,24 +275,4 @@ pub spec fn are_halves<V: Owned>(middle: Middle, lower: Node<V>, upper: Node<V>)
 // Whether the keys of any new tree are in this range.
 pub spec fn Outcome.is_within(self, from: Int, to: Int) -> Bool {
   if self is :replaced(tree) { from <= tree.least() and tree.greatest() <= to }
-}
-
-pub proof fn keys_are_in_span<V: Owned>(node: Node<V>) {
-  about node.least()
-  claim node.low() <= node.least() <= node.greatest() <= node.high()
-
-  if node is :branch(halves) {
-    keys_are_in_span(halves.lower)
-    keys_are_in_span(halves.upper)
-  }
-}
-
-pub proof fn keys_are_in_range<V: Owned>(node: Node<V>, key: Int) {
-  about node.value_at(key)
-  claim if node.value_at(key) is not none { node.least() <= key <= node.greatest() }
-
-  if node is :branch(halves) {
-    keys_are_in_range(halves.lower, key)
-    keys_are_in_range(halves.upper, key)
-  }
 }

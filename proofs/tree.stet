@@ -1,0 +1,89 @@
+// Lemmas about every tree. They all follow from Branch's claims.
+part of tree
+
+pub proof fn keys_are_in_span<V: Owned>(node: Node<V>) {
+  about node.least()
+  claim node.low() <= node.least() <= node.greatest() <= node.high()
+
+  if node is :branch(halves) {
+    keys_are_in_span(halves.lower)
+    keys_are_in_span(halves.upper)
+  }
+}
+
+pub proof fn keys_are_in_range<V: Owned>(node: Node<V>, key: Int) {
+  about node.value_at(key)
+  claim if node.value_at(key) is not none { node.least() <= key <= node.greatest() }
+
+  if node is :branch(halves) {
+    keys_are_in_range(halves.lower, key)
+    keys_are_in_range(halves.upper, key)
+  }
+}
+
+// No path has more branches than a key has bits.
+pub proof fn height_is_limited<V: Owned>(node: Node<V>) {
+  about node.height()
+  claim node.height() <= 64
+  claim if node is :branch(outer) { node.height() <= span.free_bits(outer.middle) }
+
+  if node is :branch(outer) {
+    height_is_limited(outer.lower)
+    height_is_limited(outer.upper)
+    if outer.lower is :branch(inner) {
+      span.nested_or_apart(inner.middle, outer.middle)
+      span.a_half_has_fewer_bits(inner.middle, outer.middle)
+    }
+
+    if outer.upper is :branch(inner) {
+      span.nested_or_apart(inner.middle, outer.middle)
+      span.a_half_has_fewer_bits(inner.middle, outer.middle)
+    }
+  }
+}
+
+pub spec fn have_same_shape<V: Owned, W: Owned>(a: Node<V>, b: Node<W>) -> Bool {
+  match (a, b) {
+    (:leaf(x), :leaf(y)) => x.key == y.key
+    (:branch(x), :branch(y)) => x.middle == y.middle
+      and have_same_shape(x.lower, y.lower)
+      and have_same_shape(x.upper, y.upper)
+    else => false
+  }
+}
+
+pub proof fn has_its_ends<V: Owned>(node: Node<V>) {
+  claim node.value_at(node.least()) is not none and node.value_at(node.greatest()) is not none
+
+  if node is :branch(halves) {
+    has_its_ends(halves.lower)
+    has_its_ends(halves.upper)
+  }
+}
+
+pub proof fn keys_decide_shape<V: Owned, W: Owned>(a: Node<V>, b: Node<W>) {
+  require every key: Int { (a.value_at(key) is none) == (b.value_at(key) is none) }
+  claim have_same_shape(a, b)
+
+  has_its_ends(a)
+  has_its_ends(b)
+  prove a.least() == b.least() and a.greatest() == b.greatest()
+  if a is :branch(x) and b is :branch(y) {
+    span.nested_or_apart(x.middle, y.middle)
+    prove x.middle == y.middle
+    prove every key: Int {
+      (x.lower.value_at(key) is none) == (y.lower.value_at(key) is none)
+    } by {
+      prove (a.value_at(key) is none) == (b.value_at(key) is none)
+    }
+
+    prove every key: Int {
+      (x.upper.value_at(key) is none) == (y.upper.value_at(key) is none)
+    } by {
+      prove (a.value_at(key) is none) == (b.value_at(key) is none)
+    }
+
+    keys_decide_shape(x.lower, y.lower)
+    keys_decide_shape(x.upper, y.upper)
+  }
+}
