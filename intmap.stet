@@ -27,18 +27,33 @@ pub fn IntMap.new() -> IntMap<V> {
 
 // If a key comes more than once, its last value is kept.
 pub fn IntMap.of_pairs(take pairs: List<(Int, V)>) -> IntMap<V> {
+  claim every key: Int { identical(result.get(key), last_value(old pairs, key)) }
+
   var map = IntMap<V>.new()
-  for (key, value) in take pairs { map = map.with_entry(key, value) }
+  for at, (key, value) in take pairs {
+    invariant every other: Int {
+      identical(map.get(other), last_value((old pairs)[..at], other))
+    }
+
+    map = map.with_entry(key, value)
+  }
+
   map
 }
 
 // The number of entries, in constant time.
 pub fn IntMap.size(self) -> Int {
+  claim result == @entries().size
+
   root = @root else return 0
   root.size()
 }
 
-pub fn IntMap.is_empty(self) -> Bool { @root is none }
+pub fn IntMap.is_empty(self) -> Bool {
+  claim result == (@entries().size == 0)
+
+  @root is none
+}
 
 pub fn IntMap.get(self, key: Int) -> read V? {
   // That's a step for each of at most 64 branches, and one for the leaf.
@@ -236,6 +251,8 @@ fn IntMap.kept(self, side: Side) -> IntMap<V> {
 //
 //     for entry in map.iter() { Console.print("{entry.key}: {entry.value}") }
 pub fn IntMap.iter(self) -> Iter<V> {
+  claim identical(result.remaining(), @entries())
+
   var pending = List<read Node<V>>()
   if @root is some(root) { pending.push(root.value) }
   Iter { pending }
@@ -246,8 +263,17 @@ pub type Iter<V: Owned> { pending: List<read Node<V>> }
 
 pub Iter<V> is Iterator {
   fn next(edit self) -> read Entry<V>? {
+    claim if result is some(entry) {
+      identical((old self).remaining(), [entry] + @remaining())
+    } else {
+      (old self).remaining().size == 0
+    }
+
     var at = try @pending.pop()
     loop {
+      invariant identical((old self).remaining(), at.entries() + @remaining())
+      decreases at.height()
+
       match at {
         :leaf(entry) => return entry
         :branch(node) => {
@@ -260,13 +286,25 @@ pub Iter<V> is Iterator {
 }
 
 // The keys, in ascending order.
-pub fn IntMap.keys(self) -> List<Int> { @iter().map(entry => entry.key) }
+pub fn IntMap.keys(self) -> List<Int> {
+  claim result == @entries().map(entry => entry.key)
+
+  @iter().map(entry => entry.key)
+}
 
 // The entry with the least key.
-pub fn IntMap.first(self) -> read Entry<V>? { (try @root).first() }
+pub fn IntMap.first(self) -> read Entry<V>? {
+  claim identical(result, @entries().first())
+
+  (try @root).first()
+}
 
 // The entry with the greatest key.
-pub fn IntMap.last(self) -> read Entry<V>? { (try @root).last() }
+pub fn IntMap.last(self) -> read Entry<V>? {
+  claim identical(result, @entries().last())
+
+  (try @root).last()
+}
 
 // A map prints as in `IntMap { -1: a, 2: b }`.
 IntMap<V: Owned + Shown> is Shown {
@@ -274,6 +312,52 @@ IntMap<V: Owned + Shown> is Shown {
     if @is_empty() { return "IntMap \{}" }
     entries = @iter().map(entry => "{entry.key}: {entry.value}")
     "IntMap \{ {entries.join(", ")} }"
+  }
+}
+
+// The claims above are written in terms of these definitions, which are never compiled.
+
+// What iteration gives.
+pub spec fn IntMap.entries(self) -> [Entry<V>] {
+  if @root is some(root) { root.entries() } else { [] }
+}
+
+pub spec fn Iter.remaining(self) -> [Entry<V>] { entries_of(@pending) }
+
+spec fn entries_of<V: Owned>(pending: [read Node<V>]) -> [Entry<V>] {
+  next = pending.last() else return []
+  next.entries() + entries_of(pending[..pending.size - 1])
+}
+
+spec fn last_value<V: Owned>(pairs: [(Int, V)], key: Int) -> V? {
+  last = pairs.last() else return none
+  if last.0 == key { last.1 } else { last_value(pairs[..pairs.size - 1], key) }
+}
+
+// Iteration gives just the entries that `get` finds, once each, in ascending order of key.
+pub proof fn entries_match_lookups<V: Owned>(map: IntMap<V>) {
+  spec entries = map.entries()
+  claim every j in 0..entries.size {
+    every i in 0..j { entries[i].key < entries[j].key }
+  }
+
+  claim every entry in entries { identical(map.get(entry.key), some(entry.value)) }
+  claim every key: Int {
+    if map.has(key) {
+      any entry in entries { entry.key == key }
+    }
+  }
+
+  if map.root is some(root) {
+    tree.entries_ascend(root)
+    tree.entries_are_found(root)
+    prove every key: Int {
+      if root.value_at(key) is not none {
+        any entry in entries { entry.key == key }
+      }
+    } by {
+      tree.entries_are_complete(root, key)
+    }
   }
 }
 

@@ -115,6 +115,8 @@ pub fn with_entry<V: Owned>(tree: Tree<V>, key: Int, take value: V) -> Tree<V> {
 }
 
 pub fn Node.first(self) -> read Entry<V> {
+  claim identical(result, @entries()[0])
+
   match self {
     :leaf(entry) => entry
     :branch(node) => node.lower.first()
@@ -122,6 +124,8 @@ pub fn Node.first(self) -> read Entry<V> {
 }
 
 pub fn Node.last(self) -> read Entry<V> {
+  claim identical(result, @entries()[@entries().size - 1])
+
   match self {
     :leaf(entry) => entry
     :branch(node) => node.upper.last()
@@ -237,6 +241,16 @@ pub spec fn Outcome.value_at(self, original: Node<V>, key: Int) -> V? {
     :unchanged => original.value_at(key)
     :emptied => none
     :replaced(tree) => tree.value_at(key)
+  }
+}
+
+// The leaves, from first to last.
+pub spec fn Node.entries(self) -> [Entry<V>] {
+  claim result.size == @size() and result.size >= 1
+
+  match self {
+    :leaf(entry) => [entry]
+    :branch(node) => node.lower.entries() + node.upper.entries()
   }
 }
 

@@ -87,3 +87,36 @@ pub proof fn keys_decide_shape<V: Owned, W: Owned>(a: Node<V>, b: Node<W>) {
     keys_decide_shape(x.upper, y.upper)
   }
 }
+
+pub proof fn entries_are_found<V: Owned>(node: Node<V>) {
+  claim every entry in node.entries() { identical(node.value_at(entry.key), some(entry.value)) }
+
+  if node is :branch(halves) {
+    entries_are_found(halves.lower)
+    entries_are_found(halves.upper)
+  }
+}
+
+pub proof fn entries_are_complete<V: Owned>(node: Node<V>, key: Int) {
+  claim if node.value_at(key) is not none {
+    any entry in node.entries() { entry.key == key }
+  }
+
+  if node is :branch(halves) {
+    entries_are_complete(halves.lower, key)
+    entries_are_complete(halves.upper, key)
+  }
+}
+
+pub proof fn entries_ascend<V: Owned>(node: Node<V>) {
+  claim every j in 0..node.entries().size {
+    every i in 0..j { node.entries()[i].key < node.entries()[j].key }
+  }
+
+  if node is :branch(halves) {
+    entries_ascend(halves.lower)
+    entries_ascend(halves.upper)
+    entries_are_found(halves.lower)
+    entries_are_found(halves.upper)
+  }
+}
