@@ -46,13 +46,21 @@ pub fn merge<V: Owned, E>(
     result.is_within(min(left.least(), right.least()), max(left.greatest(), right.greatest()))
   }
 
+  // Every visit to a pair of nodes starts with `shortcut`, so these count the visits. There's just
+  // one if the spans don't overlap, and however large one tree is, the other's size limits them.
+  claim if left.high() < right.low() or right.high() < left.low() { shortcut.calls.size <= 1 }
+  claim shortcut.calls.size
+    <= 1 + left.height() + right.height() + 129 * (min(left.size(), right.size()) - 1)
+
   proof {
     tree.keys_are_in_span(left)
     tree.keys_are_in_span(right)
+    tree.height_is_limited(left)
+    tree.height_is_limited(right)
   }
 
   proof if left is :branch(a) and right is :branch(b) { span.nested_or_apart(a.middle, b.middle) }
-  if sides.equal is some(side) and are_equal(left, right) { return whole(side) }
+  if shortcut(left, right, sides, are_equal) is some(side) { return whole(side) }
 
   if left is :leaf(ours) and right is :leaf(theirs) and ours.key == theirs.key {
     return chosen(both(ours.key, ours.value, theirs.value), ours.key, right)
@@ -84,6 +92,17 @@ pub fn merge<V: Owned, E>(
   }
 
   apart(left, right, sides)
+}
+
+// The choice for two trees that are equal, if the merge has one.
+fn shortcut<V: Owned>(
+  left: Tree<V>,
+  right: Tree<V>,
+  sides: Sides,
+  are_equal: fn(Tree<V>, Tree<V>) -> Bool,
+) -> Side? {
+  side = try sides.equal
+  if are_equal(left, right) { side } else { none }
 }
 
 fn whole<V: Owned>(side: Side) -> Outcome<V> {

@@ -16,7 +16,7 @@ pub type Branch<V: Owned> {
   pub readonly upper: Tree<V>,
 }
   claim are_halves(@middle, @lower, @upper)
-  claim @size == @lower.size() + @upper.size()
+  claim @size == @lower.size() + @upper.size() and @size >= 2
 
 // Both cases are behind one kind of pointer, so a lookup picks a child without a jump. That made
 // lookups more than twice as fast as a pointer for each case did.
@@ -50,6 +50,8 @@ pub fn link<V: Owned>(take a: Tree<V>, take b: Tree<V>) -> Tree<V> {
 }
 
 pub fn Node.size(self) -> Int {
+  claim result >= 1
+
   match self {
     :leaf(_) => 1
     :branch(node) => node.size
