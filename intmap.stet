@@ -30,14 +30,7 @@ pub fn IntMap.of_pairs(take pairs: List<(Int, V)>) -> IntMap<V> {
   claim every key: Int { identical(result.get(key), last_value(old pairs, key)) }
 
   var map = IntMap<V>.new()
-  for at, (key, value) in take pairs {
-    invariant every other: Int {
-      identical(map.get(other), last_value((old pairs)[..at], other))
-    }
-
-    map = map.with_entry(key, value)
-  }
-
+  for (key, value) in take pairs { map = map.with_entry(key, value) }
   map
 }
 
@@ -369,21 +362,8 @@ pub proof fn keys_decide_shape<V: Owned, W: Owned>(a: IntMap<V>, b: IntMap<W>) {
     (x, y) => x is none and y is none
   }
 
-  if a.root is some(x) {
-    tree.has_its_ends(x)
-    prove a.has(x.least())
-  }
-
-  if b.root is some(y) {
-    tree.has_its_ends(y)
-    prove b.has(y.least())
-  }
-
-  if a.root is some(x) and b.root is some(y) {
-    prove every key: Int { (x.value_at(key) is none) == (y.value_at(key) is none) } by {
-      prove a.has(key) == b.has(key)
-    }
-
-    tree.keys_decide_shape(x, y)
-  }
+  // A tree has a key, so it can't have the same keys as an empty map.
+  if a.root is some(x) { tree.has_its_ends(x) }
+  if b.root is some(y) { tree.has_its_ends(y) }
+  if a.root is some(x) and b.root is some(y) { tree.keys_decide_shape(x, y) }
 }

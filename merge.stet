@@ -55,8 +55,6 @@ pub fn merge<V: Owned, E>(
   proof {
     tree.keys_are_in_span(left)
     tree.keys_are_in_span(right)
-    tree.height_is_limited(left)
-    tree.height_is_limited(right)
   }
 
   proof if left is :branch(a) and right is :branch(b) { span.nested_or_apart(a.middle, b.middle) }

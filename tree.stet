@@ -87,7 +87,6 @@ pub fn Node.get(self, key: Int) -> read V? {
 
   var at: read Node<V> = self
   loop {
-    invariant identical(at.value_at(key), @value_at(key))
     invariant cost.steps() + at.height() <= @height()
     decreases at.height()
 

@@ -65,24 +65,12 @@ pub proof fn keys_decide_shape<V: Owned, W: Owned>(a: Node<V>, b: Node<W>) {
   require every key: Int { (a.value_at(key) is none) == (b.value_at(key) is none) }
   claim have_same_shape(a, b)
 
+  // Both trees have the same least and greatest keys, and only one span has those in its two
+  // halves.
   has_its_ends(a)
   has_its_ends(b)
-  prove a.least() == b.least() and a.greatest() == b.greatest()
   if a is :branch(x) and b is :branch(y) {
     span.nested_or_apart(x.middle, y.middle)
-    prove x.middle == y.middle
-    prove every key: Int {
-      (x.lower.value_at(key) is none) == (y.lower.value_at(key) is none)
-    } by {
-      prove (a.value_at(key) is none) == (b.value_at(key) is none)
-    }
-
-    prove every key: Int {
-      (x.upper.value_at(key) is none) == (y.upper.value_at(key) is none)
-    } by {
-      prove (a.value_at(key) is none) == (b.value_at(key) is none)
-    }
-
     keys_decide_shape(x.lower, y.lower)
     keys_decide_shape(x.upper, y.upper)
   }
@@ -117,6 +105,5 @@ pub proof fn entries_ascend<V: Owned>(node: Node<V>) {
     entries_ascend(halves.lower)
     entries_ascend(halves.upper)
     entries_are_found(halves.lower)
-    entries_are_found(halves.upper)
   }
 }
