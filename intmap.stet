@@ -15,6 +15,7 @@ pub type Side = merge.Side
 pub type Choice<V: Owned> = merge.Choice<V>
 
 pub type IntMap<V: Owned> { root: Tree<V>? }
+  claim if @root is some(root) { root.is_valid() }
 
 // A tree's shape depends only on its keys, so comparing two trees compares their entries.
 IntMap is Equal
@@ -224,10 +225,6 @@ fn IntMap.merged<V: Owned, E>(
   are_equal: fn(Tree<V>, Tree<V>) -> Bool,
   both: fn(Int, V, V) -> Choice<V> fails E,
 ) -> IntMap<V> fails E {
-  proved require sides.equal is none or every a: Tree<V> {
-    every b: Tree<V> { are_equal(a, b) == (a == b) }
-  }
-
   ours = @root else return right.kept(sides.right_only)
   theirs = right.root else return @kept(sides.left_only)
   IntMap { root: merge.merge(ours, theirs, sides, are_equal, both).applied_to(ours) }

@@ -22,11 +22,12 @@ pub fn merge<V: Owned, E>(
   are_equal: fn(Tree<V>, Tree<V>) -> Bool,
   both: fn(Int, V, V) -> Choice<V> fails E,
 ) -> Outcome<V> fails E {
-  proved require sides.equal is none or every a: Tree<V> {
+  spec are_valid = left.is_valid() and right.is_valid()
+  spec is_exact = every a: Tree<V> {
     every b: Tree<V> { are_equal(a, b) == (a == b) }
   }
 
-  claim if succeeds {
+  claim if succeeds and are_valid and (sides.equal is none or is_exact) {
     every key: Int {
       merged = result.value_at(left, key)
       match (left.value_at(key), right.value_at(key)) {
@@ -42,17 +43,20 @@ pub fn merge<V: Owned, E>(
     }
   }
 
-  claim if succeeds {
+  claim if succeeds and are_valid {
     result.is_within(min(left.least(), right.least()), max(left.greatest(), right.greatest()))
   }
 
   // Every visit to a pair of nodes starts with `shortcut`, so these count the visits. There's just
   // one if the spans don't overlap, and however large one tree is, the other's size limits them.
   claim if left.high() < right.low() or right.high() < left.low() { shortcut.calls.size <= 1 }
-  claim shortcut.calls.size
-    <= 1 + left.height() + right.height() + 129 * (min(left.size(), right.size()) - 1)
+  claim if are_valid {
+    shortcut.calls.size
+      <= 1 + left.height() + right.height() + 129 * (min(left.size(), right.size()) - 1)
+  }
 
-  proof {
+  proof if are_valid {
+    prove left.entries().size == left.size() and right.entries().size == right.size()
     tree.keys_are_in_span(left)
     tree.keys_are_in_span(right)
   }

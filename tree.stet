@@ -15,8 +15,6 @@ pub type Branch<V: Owned> {
   pub readonly lower: Tree<V>,
   pub readonly upper: Tree<V>,
 }
-  claim are_halves(@middle, @lower, @upper)
-  claim @size == @lower.size() + @upper.size() and @size >= 2
 
 // Both cases are behind one kind of pointer, so a lookup picks a child without a jump. That made
 // lookups more than twice as fast as a pointer for each case did.
@@ -28,18 +26,19 @@ pub fn leaf<V: Owned>(key: Int, take value: V) -> Tree<V> {
 }
 
 pub fn branch<V: Owned>(middle: Middle, take lower: Tree<V>, take upper: Tree<V>) -> Tree<V> {
-  proved require are_halves(middle, lower, upper)
-
   Frozen.of(Node.branch(Branch { middle, size: lower.size() + upper.size(), lower, upper }))
 }
 
 // Joins two trees whose spans don't overlap, in either order.
 pub fn link<V: Owned>(take a: Tree<V>, take b: Tree<V>) -> Tree<V> {
   require a.high() < b.low() or b.high() < a.low()
-  claim result.least() == min((old a).least(), (old b).least())
-  claim result.greatest() == max((old a).greatest(), (old b).greatest())
-  claim every key: Int {
-    identical(result.value_at(key), (old a).value_at(key) else (old b).value_at(key))
+  claim if (old a).is_valid() and (old b).is_valid() {
+    result.is_valid()
+      and result.least() == min((old a).least(), (old b).least())
+      and result.greatest() == max((old a).greatest(), (old b).greatest())
+      and every key: Int {
+        identical(result.value_at(key), (old a).value_at(key) else (old b).value_at(key))
+      }
   }
 
   (lower, upper) = if a.low() < b.low() { (a, b) } else { (b, a) }
@@ -50,8 +49,6 @@ pub fn link<V: Owned>(take a: Tree<V>, take b: Tree<V>) -> Tree<V> {
 }
 
 pub fn Node.size(self) -> Int {
-  claim result >= 1
-
   match self {
     :leaf(_) => 1
     :branch(node) => node.size
@@ -83,7 +80,7 @@ pub fn Node.covers(self, other: Node<V>) -> Bool {
 // down every hit.
 pub fn Node.get(self, key: Int) -> read V? {
   claim identical(result, @value_at(key))
-  claim cost.steps() <= 65
+  claim cost.steps() <= @height() + 1
 
   var at: read Node<V> = self
   loop {
@@ -98,13 +95,20 @@ pub fn Node.get(self, key: Int) -> read V? {
 }
 
 pub fn with_entry<V: Owned>(tree: Tree<V>, key: Int, take value: V) -> Tree<V> {
-  claim result.least() == min(tree.least(), key) and result.greatest() == max(tree.greatest(), key)
-  claim identical(result.value_at(key), some(old value))
-  claim every other: Int {
-    other == key or identical(result.value_at(other), tree.value_at(other))
+  claim if tree.is_valid() {
+    result.is_valid()
+      and result.least() == min(tree.least(), key)
+      and result.greatest() == max(tree.greatest(), key)
   }
 
-  claim result.size() == tree.size() + Int(tree.value_at(key) is none)
+  claim if tree.is_valid() {
+    every other: Int {
+      identical(
+        result.value_at(other),
+        if other == key { some(old value) } else { tree.value_at(other) },
+      )
+    }
+  }
 
   if not (tree.low() <= key <= tree.high()) { return link(tree, leaf(key, value)) }
   :branch(node) = tree else return leaf(key, value)
@@ -149,19 +153,12 @@ pub fn Outcome.applied_to(take self, original: Tree<V>) -> Tree<V>? {
 // The outcome for a branch, given the outcome for each of its halves. A branch that loses a half
 // gives way to the other one, which keeps the shape the same as if those keys had never been there.
 pub fn Branch.rebuilt(self, take lower: Outcome<V>, take upper: Outcome<V>) -> Outcome<V> {
-  proved require lower.is_within(span.low(@middle), @middle - 1)
-  proved require upper.is_within(@middle, span.high(@middle))
-
   if lower is :unchanged and upper is :unchanged { return :unchanged }
   joined(@middle, lower.applied_to(@lower), upper.applied_to(@upper))
 }
 
 // Puts two halves together, either of which may be empty.
 pub fn joined<V: Owned>(middle: Middle, take lower: Tree<V>?, take upper: Tree<V>?) -> Outcome<V> {
-  proved require if lower is some(first) and upper is some(second) {
-    are_halves(middle, first, second)
-  }
-
   match (lower, upper) {
     (some(first), some(second)) => :replaced(branch(middle, first, second))
     (some(only), none) | (none, some(only)) => :replaced(only)
@@ -170,9 +167,11 @@ pub fn joined<V: Owned>(middle: Middle, take lower: Tree<V>?, take upper: Tree<V
 }
 
 pub fn Node.without(self, key: Int) -> Outcome<V> {
-  claim result.is_within(@least(), @greatest())
-  claim every other: Int {
-    identical(result.value_at(self, other), if other == key { none } else { @value_at(other) })
+  claim if @is_valid() { result.is_within(@least(), @greatest()) }
+  claim if @is_valid() {
+    every other: Int {
+      identical(result.value_at(self, other), if other == key { none } else { @value_at(other) })
+    }
   }
 
   match self {
@@ -183,8 +182,8 @@ pub fn Node.without(self, key: Int) -> Outcome<V> {
 }
 
 pub fn Node.filter<V: Owned, E>(self, keep: fn(Int, V) -> Bool fails E) -> Outcome<V> fails E {
-  claim if succeeds { result.is_within(@least(), @greatest()) }
-  claim if succeeds {
+  claim if succeeds and @is_valid() { result.is_within(@least(), @greatest()) }
+  claim if succeeds and @is_valid() {
     every key: Int {
       if @value_at(key) is some(value) {
         if keep(key, value) returns is_kept {
@@ -203,11 +202,14 @@ pub fn Node.filter<V: Owned, E>(self, keep: fn(Int, V) -> Bool fails E) -> Outco
 }
 
 pub fn Node.map_values<V: Owned, R: Owned, E>(self, f: fn(Int, V) -> R fails E) -> Tree<R> fails E {
-  claim if succeeds {
-    result.least() == @least() and result.greatest() == @greatest()
+  claim if succeeds and @is_valid() {
+    result.is_valid()
+      and result.size() == @size()
+      and result.least() == @least()
+      and result.greatest() == @greatest()
   }
 
-  claim if succeeds {
+  claim if succeeds and @is_valid() {
     every key: Int {
       if @value_at(key) is some(value) {
         if f(key, value) returns mapped { identical(result.value_at(key), some(mapped)) }
@@ -224,6 +226,20 @@ pub fn Node.map_values<V: Owned, R: Owned, E>(self, f: fn(Int, V) -> R fails E) 
 }
 
 // The claims above are written in terms of these definitions, which are never compiled.
+
+// Every branch has its keys in the right halves of its span, and knows its size.
+//
+// This isn't a claim on Branch, since the functions that build one would then need a
+// `proved require`, and each program that imports the package would have to prove those again.
+pub spec fn Node.is_valid(self) -> Bool {
+  :branch(node) = self else return true
+  node.lower.is_valid()
+    and node.upper.is_valid()
+    and span.low(node.middle) <= node.lower.least()
+    and node.lower.greatest() < node.middle <= node.upper.least()
+    and node.upper.greatest() <= span.high(node.middle)
+    and node.size == node.lower.size() + node.upper.size()
+}
 
 pub spec fn Node.value_at(self, key: Int) -> V? {
   match self {
@@ -247,7 +263,8 @@ pub spec fn Outcome.value_at(self, original: Node<V>, key: Int) -> V? {
 
 // The leaves, from first to last.
 pub spec fn Node.entries(self) -> [Entry<V>] {
-  claim result.size == @size() and result.size >= 1
+  claim result.size >= 1
+  claim if @is_valid() { result.size == @size() }
 
   match self {
     :leaf(entry) => [entry]
@@ -279,15 +296,9 @@ pub spec fn Node.greatest(self) -> Int {
   }
 }
 
-// Whether each tree's keys are in its own half of the span around `middle`.
-pub spec fn are_halves<V: Owned>(middle: Middle, lower: Node<V>, upper: Node<V>) -> Bool {
-  span.low(middle) <= lower.least()
-    and lower.greatest() < middle
-    and middle <= upper.least()
-    and upper.greatest() <= span.high(middle)
-}
-
-// Whether the keys of any new tree are in this range.
+// Whether any new tree is valid, and has only keys in this range.
 pub spec fn Outcome.is_within(self, from: Int, to: Int) -> Bool {
-  if self is :replaced(tree) { from <= tree.least() and tree.greatest() <= to }
+  if self is :replaced(tree) {
+    tree.is_valid() and from <= tree.least() and tree.greatest() <= to
+  }
 }

@@ -1,7 +1,9 @@
-// Lemmas about every tree. They all follow from Branch's claims.
+// Lemmas about valid trees.
 part of tree
 
 pub proof fn keys_are_in_span<V: Owned>(node: Node<V>) {
+  require node.is_valid()
+
   about node.least()
   claim node.low() <= node.least() <= node.greatest() <= node.high()
 
@@ -12,6 +14,8 @@ pub proof fn keys_are_in_span<V: Owned>(node: Node<V>) {
 }
 
 pub proof fn keys_are_in_range<V: Owned>(node: Node<V>, key: Int) {
+  require node.is_valid()
+
   about node.value_at(key)
   claim if node.value_at(key) is not none { node.least() <= key <= node.greatest() }
 
@@ -23,6 +27,8 @@ pub proof fn keys_are_in_range<V: Owned>(node: Node<V>, key: Int) {
 
 // No path has more branches than a key has bits.
 pub proof fn height_is_limited<V: Owned>(node: Node<V>) {
+  require node.is_valid()
+
   about node.height()
   claim node.height() <= 64
   claim if node is :branch(outer) { node.height() <= span.free_bits(outer.middle) }
@@ -53,6 +59,7 @@ pub spec fn have_same_shape<V: Owned, W: Owned>(a: Node<V>, b: Node<W>) -> Bool 
 }
 
 pub proof fn has_its_ends<V: Owned>(node: Node<V>) {
+  require node.is_valid()
   claim node.value_at(node.least()) is not none and node.value_at(node.greatest()) is not none
 
   if node is :branch(halves) {
@@ -62,6 +69,7 @@ pub proof fn has_its_ends<V: Owned>(node: Node<V>) {
 }
 
 pub proof fn keys_decide_shape<V: Owned, W: Owned>(a: Node<V>, b: Node<W>) {
+  require a.is_valid(), b.is_valid()
   require every key: Int { (a.value_at(key) is none) == (b.value_at(key) is none) }
   claim have_same_shape(a, b)
 
@@ -77,6 +85,7 @@ pub proof fn keys_decide_shape<V: Owned, W: Owned>(a: Node<V>, b: Node<W>) {
 }
 
 pub proof fn entries_are_found<V: Owned>(node: Node<V>) {
+  require node.is_valid()
   claim every entry in node.entries() { identical(node.value_at(entry.key), some(entry.value)) }
 
   if node is :branch(halves) {
@@ -86,6 +95,7 @@ pub proof fn entries_are_found<V: Owned>(node: Node<V>) {
 }
 
 pub proof fn entries_are_complete<V: Owned>(node: Node<V>, key: Int) {
+  require node.is_valid()
   claim if node.value_at(key) is not none {
     any entry in node.entries() { entry.key == key }
   }
@@ -97,6 +107,7 @@ pub proof fn entries_are_complete<V: Owned>(node: Node<V>, key: Int) {
 }
 
 pub proof fn entries_ascend<V: Owned>(node: Node<V>) {
+  require node.is_valid()
   claim every j in 0..node.entries().size {
     every i in 0..j { node.entries()[i].key < node.entries()[j].key }
   }
