@@ -14,3 +14,9 @@
 5. Iteration gives me every entry once, from the most negative key to the most positive.
 6. No lookup tests more than 64 branches.
 7. A merge keeps or drops a one-sided branch without visiting its entries.
+
+## Other rules
+- Where `merge_versions` keeps values that are equal but can be told apart, such as 0.0 and -0.0, it
+  keeps the left one. A NaN is never equal, so it goes to `different`.
+- Importing the package adds nothing for a program to prove. So it has no `proved require`, which
+  each importer's release would prove again for its own value types.

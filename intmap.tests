@@ -282,3 +282,26 @@ test "a value that isn't equal to itself is different, even in a shared branch" 
   map = IntMap<F64>.of_pairs([(1, 0.0 / 0.0), (2, 0.5)])
   expect map.merge_versions(map, :drop, :drop, :drop, (_, _, _) => :left).keys() == [1]
 }
+
+test "of two values that are equal but not identical, the left one is kept" {
+  (left, right) = (IntMap<F64>.of_pairs([(1, -0.0)]), IntMap<F64>.of_pairs([(1, 0.0)]))
+  expect (try left.union(right).get(1)).bits() == (-0.0).bits()
+}
+
+test "maps are equal just when their entries are" (versions: Versions) {
+  (left, right) = versions.maps()
+  expect (left == right) == (pairs_of(left) == pairs_of(right))
+  expect left == IntMap.of_pairs(pairs_of(left).reversed())
+}
+
+test "filter and map_values call their closure once for each key, in order" (pairs: Pairs) {
+  map = IntMap.of_pairs(numbered(pairs))
+  var asked = List<Int>()
+  _ = map.filter((key, value) => {
+    asked.push(key)
+    value % 2 == 0
+  })
+
+  _ = map.map_values((key, _) => asked.push(key))
+  expect asked == map.keys() + map.keys()
+}

@@ -36,11 +36,14 @@ pub proof fn height_is_limited<V: Owned>(node: Node<V>) {
   if node is :branch(outer) {
     height_is_limited(outer.lower)
     height_is_limited(outer.upper)
+
+    // A branch in either half has fewer bits left to branch on.
     if outer.lower is :branch(inner) {
       span.nested_or_apart(inner.middle, outer.middle)
       span.a_half_has_fewer_bits(inner.middle, outer.middle)
     }
 
+    // The same goes for the upper half.
     if outer.upper is :branch(inner) {
       span.nested_or_apart(inner.middle, outer.middle)
       span.a_half_has_fewer_bits(inner.middle, outer.middle)
