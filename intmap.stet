@@ -6,7 +6,6 @@
 
 pub module
 
-import cost
 import ./merge { Sides }
 import ./tree { Node, Tree }
 
@@ -50,8 +49,8 @@ pub fn IntMap.is_empty(self) -> Bool {
 }
 
 pub fn IntMap.get(self, key: Int) -> read V? {
-  // That's a step for each of at most 64 branches, and one for the leaf.
-  claim cost.steps() <= 65
+  // No lookup tests more branches than a key has bits.
+  claim tree.Branch.half_for.calls.size <= 64
 
   (try @root).get(key)
 }

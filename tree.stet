@@ -2,7 +2,6 @@
 // copies only the path to its key.
 part proofs/tree
 
-import cost
 import ./span { Middle }
 
 pub data Entry<V: Owned> { key: Int, value: V }
@@ -76,20 +75,25 @@ pub fn Node.covers(self, other: Node<V>) -> Bool {
   @low() <= other.low() and other.high() <= @high()
 }
 
+// Tests the branching bit. A lookup does that only here, so that a claim can count its tests.
+pub fn Branch.half_for(self, key: Int) -> read Node<V> {
+  if key < @middle { @lower.value } else { @upper.value }
+}
+
 // Only the leaf's key is compared. Checking each span on the way would end a miss sooner, but slow
 // down every hit.
 pub fn Node.get(self, key: Int) -> read V? {
   claim identical(result, @value_at(key))
-  claim cost.steps() <= @height() + 1
+  claim Branch.half_for.calls.size <= @height()
 
   var at: read Node<V> = self
   loop {
-    invariant cost.steps() + at.height() <= @height()
+    invariant Branch.half_for.calls.size + at.height() <= @height()
     decreases at.height()
 
     match at {
       :leaf(entry) => return if entry.key == key { entry.value } else { none }
-      :branch(node) => at = if key < node.middle { node.lower.value } else { node.upper.value }
+      :branch(node) => at = node.half_for(key)
     }
   }
 }
