@@ -14,20 +14,20 @@ pub type Side = merge.Side
 pub type Choice<V: Owned> = merge.Choice<V>
 
 pub type IntMap<V: Owned> { root: Tree<V>? }
-  claim if @root is some(root) { root.is_valid() }
+  tested claim if @root is some(root) { root.is_valid() }
 
 // A tree's shape depends only on its keys, so comparing two trees compares their entries.
 IntMap is Equal
 
 pub fn IntMap.new() -> IntMap<V> {
-  claim every key: Int { result.get(key) is none }
+  tested claim every key: Int { result.get(key) is none }
 
   IntMap { root: none }
 }
 
 // If a key comes more than once, its last value is kept.
 pub fn IntMap.of_pairs(take pairs: List<(Int, V)>) -> IntMap<V> {
-  claim every key: Int { identical(result.get(key), last_value(old pairs, key)) }
+  tested claim every key: Int { identical(result.get(key), last_value(old pairs, key)) }
 
   var map = IntMap<V>.new()
   for (key, value) in take pairs { map = map.with_entry(key, value) }
@@ -36,21 +36,21 @@ pub fn IntMap.of_pairs(take pairs: List<(Int, V)>) -> IntMap<V> {
 
 // The number of entries, in constant time.
 pub fn IntMap.size(self) -> Int {
-  claim result == @entries().size
+  tested claim result == @entries().size
 
   root = @root else return 0
   root.size()
 }
 
 pub fn IntMap.is_empty(self) -> Bool {
-  claim result == (@entries().size == 0)
+  tested claim result == (@entries().size == 0)
 
   @root is none
 }
 
 pub fn IntMap.get(self, key: Int) -> read V? {
   // No lookup tests more branches than a key has bits.
-  claim tree.Branch.half_for.calls.size <= 64
+  tested claim tree.Branch.half_for.calls.size <= 64
 
   (try @root).get(key)
 }
@@ -59,8 +59,8 @@ pub fn IntMap.has(self, key: Int) -> Bool { @get(key) is not none }
 
 // Returns a map in which `key` has `value`, whether or not it had one before.
 pub fn IntMap.with_entry(self, key: Int, take value: V) -> IntMap<V> {
-  claim identical(result.get(key), some(old value))
-  claim every other: Int { other == key or identical(result.get(other), @get(other)) }
+  tested claim identical(result.get(key), some(old value))
+  tested claim every other: Int { other == key or identical(result.get(other), @get(other)) }
 
   root = @root else return IntMap { root: tree.leaf(key, value) }
   IntMap { root: tree.with_entry(root, key, value) }
@@ -68,8 +68,8 @@ pub fn IntMap.with_entry(self, key: Int, take value: V) -> IntMap<V> {
 
 // Returns a map that doesn't have `key`, whether or not this one does.
 pub fn IntMap.without(self, key: Int) -> IntMap<V> {
-  claim result.get(key) is none
-  claim every other: Int { other == key or identical(result.get(other), @get(other)) }
+  tested claim result.get(key) is none
+  tested claim every other: Int { other == key or identical(result.get(other), @get(other)) }
 
   root = @root else return self
   IntMap { root: root.without(key).applied_to(root) }
@@ -77,7 +77,7 @@ pub fn IntMap.without(self, key: Int) -> IntMap<V> {
 
 // Returns a map of the entries that pass a test. They're tested in ascending order of key.
 pub fn IntMap.filter<V: Owned, E>(self, keep: fn(Int, V) -> Bool fails E) -> IntMap<V> fails E {
-  claim if succeeds {
+  tested claim if succeeds {
     every key: Int {
       if @get(key) is some(value) {
         if keep(key, value) returns is_kept {
@@ -97,7 +97,7 @@ pub fn IntMap.filter<V: Owned, E>(self, keep: fn(Int, V) -> Bool fails E) -> Int
 // of key.
 pub fn IntMap.map_values<V: Owned, R: Owned, E>(self, f: fn(Int, V) -> R fails E) -> IntMap<R>
     fails E {
-  claim if succeeds {
+  tested claim if succeeds {
     every key: Int {
       if @get(key) is some(value) {
         if f(key, value) returns mapped { identical(result.get(key), some(mapped)) }
@@ -123,7 +123,7 @@ pub fn IntMap.merge<V: Owned, E>(
   right_only: Side,
   both: fn(Int, V, V) -> Choice<V> fails E,
 ) -> IntMap<V> fails E {
-  claim if succeeds {
+  tested claim if succeeds {
     every key: Int {
       merged = result.get(key)
       match (@get(key), right.get(key)) {
@@ -154,7 +154,7 @@ pub fn IntMap.merge_versions<V: Owned + Equal, E>(
   equal: Side,
   different: fn(Int, V, V) -> Choice<V> fails E,
 ) -> IntMap<V> fails E {
-  claim if succeeds {
+  tested claim if succeeds {
     every key: Int {
       merged = result.get(key)
       match (@get(key), right.get(key)) {
@@ -176,7 +176,7 @@ pub fn IntMap.merge_versions<V: Owned + Equal, E>(
 
 // The entries of both maps. A key that both have gets this map's value.
 pub fn IntMap.union<V: Owned + Equal>(self, other: IntMap<V>) -> IntMap<V> {
-  claim every key: Int { identical(result.get(key), @get(key) else other.get(key)) }
+  tested claim every key: Int { identical(result.get(key), @get(key) else other.get(key)) }
 
   @merge_versions(
     other,
@@ -189,7 +189,7 @@ pub fn IntMap.union<V: Owned + Equal>(self, other: IntMap<V>) -> IntMap<V> {
 
 // The entries of this map whose keys `other` has too.
 pub fn IntMap.intersection<V: Owned + Equal>(self, other: IntMap<V>) -> IntMap<V> {
-  claim every key: Int {
+  tested claim every key: Int {
     identical(result.get(key), if other.has(key) { @get(key) } else { none })
   }
 
@@ -204,7 +204,7 @@ pub fn IntMap.intersection<V: Owned + Equal>(self, other: IntMap<V>) -> IntMap<V
 
 // The entries of this map whose keys `other` doesn't have.
 pub fn IntMap.difference<V: Owned + Equal>(self, other: IntMap<V>) -> IntMap<V> {
-  claim every key: Int {
+  tested claim every key: Int {
     identical(result.get(key), if other.has(key) { none } else { @get(key) })
   }
 
@@ -240,7 +240,7 @@ fn IntMap.kept(self, side: Side) -> IntMap<V> {
 //
 //     for entry in map.iter() { Console.print("{entry.key}: {entry.value}") }
 pub fn IntMap.iter(self) -> Iter<V> {
-  claim identical(result.remaining(), @entries())
+  tested claim identical(result.remaining(), @entries())
 
   var pending = List<read Node<V>>()
   if @root is some(root) { pending.push(root.value) }
@@ -252,7 +252,7 @@ pub type Iter<V: Owned> { pending: List<read Node<V>> }
 
 pub Iter<V> is Iterator {
   fn next(edit self) -> read Entry<V>? {
-    claim if result is some(entry) {
+    tested claim if result is some(entry) {
       identical((old self).remaining(), [entry] + @remaining())
     } else {
       (old self).remaining().size == 0
@@ -276,21 +276,21 @@ pub Iter<V> is Iterator {
 
 // The keys, in ascending order.
 pub fn IntMap.keys(self) -> List<Int> {
-  claim result == @entries().map(entry => entry.key)
+  tested claim result == @entries().map(entry => entry.key)
 
   @iter().map(entry => entry.key)
 }
 
 // The entry with the least key.
 pub fn IntMap.first(self) -> read Entry<V>? {
-  claim identical(result, @entries().first())
+  tested claim identical(result, @entries().first())
 
   (try @root).first()
 }
 
 // The entry with the greatest key.
 pub fn IntMap.last(self) -> read Entry<V>? {
-  claim identical(result, @entries().last())
+  tested claim identical(result, @entries().last())
 
   (try @root).last()
 }
@@ -326,12 +326,12 @@ spec fn last_value<V: Owned>(pairs: [(Int, V)], key: Int) -> V? {
 // Iteration gives just the entries that `get` finds, once each, in ascending order of key.
 pub proof fn entries_match_lookups<V: Owned>(map: IntMap<V>) {
   spec entries = map.entries()
-  claim every j in 0..entries.size {
+  tested claim every j in 0..entries.size {
     every i in 0..j { entries[i].key < entries[j].key }
   }
 
-  claim every entry in entries { identical(map.get(entry.key), some(entry.value)) }
-  claim every key: Int {
+  tested claim every entry in entries { identical(map.get(entry.key), some(entry.value)) }
+  tested claim every key: Int {
     if map.has(key) {
       any entry in entries { entry.key == key }
     }
@@ -353,7 +353,7 @@ pub proof fn entries_match_lookups<V: Owned>(map: IntMap<V>) {
 // Maps with the same keys have the same shape, however they were made.
 pub proof fn keys_decide_shape<V: Owned, W: Owned>(a: IntMap<V>, b: IntMap<W>) {
   require every key: Int { a.has(key) == b.has(key) }
-  claim match (a.root, b.root) {
+  tested claim match (a.root, b.root) {
     (some(x), some(y)) => tree.have_same_shape(x, y)
     (x, y) => x is none and y is none
   }

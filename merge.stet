@@ -27,7 +27,7 @@ pub fn merge<V: Owned, E>(
     every b: Tree<V> { are_equal(a, b) == (a == b) }
   }
 
-  claim if succeeds and are_valid and (sides.equal is none or is_exact) {
+  tested claim if succeeds and are_valid and (sides.equal is none or is_exact) {
     every key: Int {
       merged = result.value_at(left, key)
       match (left.value_at(key), right.value_at(key)) {
@@ -43,14 +43,17 @@ pub fn merge<V: Owned, E>(
     }
   }
 
-  claim if succeeds and are_valid {
+  tested claim if succeeds and are_valid {
     result.is_within(min(left.least(), right.least()), max(left.greatest(), right.greatest()))
   }
 
   // Every visit to a pair of nodes starts with `shortcut`, so these count the visits. There's just
   // one if the spans don't overlap, and however large one tree is, the other's size limits them.
-  claim if left.high() < right.low() or right.high() < left.low() { shortcut.calls.size <= 1 }
-  claim if are_valid {
+  tested claim if left.high() < right.low() or right.high() < left.low() {
+    shortcut.calls.size <= 1
+  }
+
+  tested claim if are_valid {
     shortcut.calls.size
       <= 1 + left.height() + right.height() + 129 * (min(left.size(), right.size()) - 1)
   }

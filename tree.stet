@@ -31,7 +31,7 @@ pub fn branch<V: Owned>(middle: Middle, take lower: Tree<V>, take upper: Tree<V>
 // Joins two trees whose spans don't overlap, in either order.
 pub fn link<V: Owned>(take a: Tree<V>, take b: Tree<V>) -> Tree<V> {
   require a.high() < b.low() or b.high() < a.low()
-  claim if (old a).is_valid() and (old b).is_valid() {
+  tested claim if (old a).is_valid() and (old b).is_valid() {
     result.is_valid()
       and result.least() == min((old a).least(), (old b).least())
       and result.greatest() == max((old a).greatest(), (old b).greatest())
@@ -83,8 +83,8 @@ pub fn Branch.half_for(self, key: Int) -> read Node<V> {
 // Only the leaf's key is compared. Checking each span on the way would end a miss sooner, but slow
 // down every hit.
 pub fn Node.get(self, key: Int) -> read V? {
-  claim identical(result, @value_at(key))
-  claim Branch.half_for.calls.size <= @height()
+  tested claim identical(result, @value_at(key))
+  tested claim Branch.half_for.calls.size <= @height()
 
   var at: read Node<V> = self
   loop {
@@ -99,13 +99,13 @@ pub fn Node.get(self, key: Int) -> read V? {
 }
 
 pub fn with_entry<V: Owned>(tree: Tree<V>, key: Int, take value: V) -> Tree<V> {
-  claim if tree.is_valid() {
+  tested claim if tree.is_valid() {
     result.is_valid()
       and result.least() == min(tree.least(), key)
       and result.greatest() == max(tree.greatest(), key)
   }
 
-  claim if tree.is_valid() {
+  tested claim if tree.is_valid() {
     every other: Int {
       identical(
         result.value_at(other),
@@ -124,7 +124,7 @@ pub fn with_entry<V: Owned>(tree: Tree<V>, key: Int, take value: V) -> Tree<V> {
 }
 
 pub fn Node.first(self) -> read Entry<V> {
-  claim identical(result, @entries()[0])
+  tested claim identical(result, @entries()[0])
 
   match self {
     :leaf(entry) => entry
@@ -133,7 +133,7 @@ pub fn Node.first(self) -> read Entry<V> {
 }
 
 pub fn Node.last(self) -> read Entry<V> {
-  claim identical(result, @entries()[@entries().size - 1])
+  tested claim identical(result, @entries()[@entries().size - 1])
 
   match self {
     :leaf(entry) => entry
@@ -171,8 +171,8 @@ pub fn joined<V: Owned>(middle: Middle, take lower: Tree<V>?, take upper: Tree<V
 }
 
 pub fn Node.without(self, key: Int) -> Outcome<V> {
-  claim if @is_valid() { result.is_within(@least(), @greatest()) }
-  claim if @is_valid() {
+  tested claim if @is_valid() { result.is_within(@least(), @greatest()) }
+  tested claim if @is_valid() {
     every other: Int {
       identical(result.value_at(self, other), if other == key { none } else { @value_at(other) })
     }
@@ -186,8 +186,8 @@ pub fn Node.without(self, key: Int) -> Outcome<V> {
 }
 
 pub fn Node.filter<V: Owned, E>(self, keep: fn(Int, V) -> Bool fails E) -> Outcome<V> fails E {
-  claim if succeeds and @is_valid() { result.is_within(@least(), @greatest()) }
-  claim if succeeds and @is_valid() {
+  tested claim if succeeds and @is_valid() { result.is_within(@least(), @greatest()) }
+  tested claim if succeeds and @is_valid() {
     every key: Int {
       if @value_at(key) is some(value) {
         if keep(key, value) returns is_kept {
@@ -206,14 +206,14 @@ pub fn Node.filter<V: Owned, E>(self, keep: fn(Int, V) -> Bool fails E) -> Outco
 }
 
 pub fn Node.map_values<V: Owned, R: Owned, E>(self, f: fn(Int, V) -> R fails E) -> Tree<R> fails E {
-  claim if succeeds and @is_valid() {
+  tested claim if succeeds and @is_valid() {
     result.is_valid()
       and result.size() == @size()
       and result.least() == @least()
       and result.greatest() == @greatest()
   }
 
-  claim if succeeds and @is_valid() {
+  tested claim if succeeds and @is_valid() {
     every key: Int {
       if @value_at(key) is some(value) {
         if f(key, value) returns mapped { identical(result.value_at(key), some(mapped)) }
@@ -267,8 +267,8 @@ pub spec fn Outcome.value_at(self, original: Node<V>, key: Int) -> V? {
 
 // The leaves, from first to last.
 pub spec fn Node.entries(self) -> [Entry<V>] {
-  claim result.size >= 1
-  claim if @is_valid() { result.size == @size() }
+  tested claim result.size >= 1
+  tested claim if @is_valid() { result.size == @size() }
 
   match self {
     :leaf(entry) => [entry]
@@ -278,7 +278,7 @@ pub spec fn Node.entries(self) -> [Entry<V>] {
 
 // The most branches on any path down from this node.
 pub spec fn Node.height(self) -> Int {
-  claim result >= 0
+  tested claim result >= 0
 
   match self {
     :leaf(_) => 0

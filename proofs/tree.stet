@@ -5,7 +5,7 @@ pub proof fn keys_are_in_span<V: Owned>(node: Node<V>) {
   require node.is_valid()
 
   about node.least()
-  claim node.low() <= node.least() <= node.greatest() <= node.high()
+  tested claim node.low() <= node.least() <= node.greatest() <= node.high()
 
   if node is :branch(halves) {
     keys_are_in_span(halves.lower)
@@ -17,7 +17,7 @@ pub proof fn keys_are_in_range<V: Owned>(node: Node<V>, key: Int) {
   require node.is_valid()
 
   about node.value_at(key)
-  claim if node.value_at(key) is not none { node.least() <= key <= node.greatest() }
+  tested claim if node.value_at(key) is not none { node.least() <= key <= node.greatest() }
 
   if node is :branch(halves) {
     keys_are_in_range(halves.lower, key)
@@ -30,8 +30,8 @@ pub proof fn height_is_limited<V: Owned>(node: Node<V>) {
   require node.is_valid()
 
   about node.height()
-  claim node.height() <= 64
-  claim if node is :branch(outer) { node.height() <= span.free_bits(outer.middle) }
+  tested claim node.height() <= 64
+  tested claim if node is :branch(outer) { node.height() <= span.free_bits(outer.middle) }
 
   if node is :branch(outer) {
     height_is_limited(outer.lower)
@@ -63,7 +63,8 @@ pub spec fn have_same_shape<V: Owned, W: Owned>(a: Node<V>, b: Node<W>) -> Bool 
 
 pub proof fn has_its_ends<V: Owned>(node: Node<V>) {
   require node.is_valid()
-  claim node.value_at(node.least()) is not none and node.value_at(node.greatest()) is not none
+  tested claim node.value_at(node.least()) is not none
+    and node.value_at(node.greatest()) is not none
 
   if node is :branch(halves) {
     has_its_ends(halves.lower)
@@ -74,7 +75,7 @@ pub proof fn has_its_ends<V: Owned>(node: Node<V>) {
 pub proof fn keys_decide_shape<V: Owned, W: Owned>(a: Node<V>, b: Node<W>) {
   require a.is_valid(), b.is_valid()
   require every key: Int { (a.value_at(key) is none) == (b.value_at(key) is none) }
-  claim have_same_shape(a, b)
+  tested claim have_same_shape(a, b)
 
   // Both trees have the same least and greatest keys, and only one span has those in its two
   // halves.
@@ -89,7 +90,9 @@ pub proof fn keys_decide_shape<V: Owned, W: Owned>(a: Node<V>, b: Node<W>) {
 
 pub proof fn entries_are_found<V: Owned>(node: Node<V>) {
   require node.is_valid()
-  claim every entry in node.entries() { identical(node.value_at(entry.key), some(entry.value)) }
+  tested claim every entry in node.entries() {
+    identical(node.value_at(entry.key), some(entry.value))
+  }
 
   if node is :branch(halves) {
     entries_are_found(halves.lower)
@@ -99,7 +102,7 @@ pub proof fn entries_are_found<V: Owned>(node: Node<V>) {
 
 pub proof fn entries_are_complete<V: Owned>(node: Node<V>, key: Int) {
   require node.is_valid()
-  claim if node.value_at(key) is not none {
+  tested claim if node.value_at(key) is not none {
     any entry in node.entries() { entry.key == key }
   }
 
@@ -111,7 +114,7 @@ pub proof fn entries_are_complete<V: Owned>(node: Node<V>, key: Int) {
 
 pub proof fn entries_ascend<V: Owned>(node: Node<V>) {
   require node.is_valid()
-  claim every j in 0..node.entries().size {
+  tested claim every j in 0..node.entries().size {
     every i in 0..j { node.entries()[i].key < node.entries()[j].key }
   }
 
