@@ -6,10 +6,11 @@
 
 pub module
 
-import ./merge { Sides }
+import ./merge { Pair, Sides }
+import ./row { Cell }
 import ./tree { Node, Tree }
 
-pub type Entry<V: Owned> = tree.Entry<V>
+pub type Entry<V: Owned> = row.Entry<V>
 pub type Side = merge.Side
 pub type Choice<V: Owned> = merge.Choice<V>
 
@@ -39,7 +40,7 @@ pub fn IntMap.size(self) -> Int {
   tested claim result == @entries().size
 
   root = @root else return 0
-  root.size()
+  root.size
 }
 
 pub fn IntMap.is_empty(self) -> Bool {
@@ -62,8 +63,9 @@ pub fn IntMap.with_entry(self, key: Int, take value: V) -> IntMap<V> {
   tested claim identical(result.get(key), some(old value))
   tested claim every other: Int { other == key or identical(result.get(other), @get(other)) }
 
-  root = @root else return IntMap { root: tree.leaf(key, value) }
-  IntMap { root: tree.with_entry(root, key, value) }
+  cell = Frozen.of(Entry { key, value })
+  root = @root else return IntMap { root: tree.leaf(cell) }
+  IntMap { root: tree.with_entry(root, cell) }
 }
 
 // Returns a map that doesn't have `key`, whether or not this one does.
@@ -137,7 +139,7 @@ pub fn IntMap.merge<V: Owned, E>(
     }
   }
 
-  @merged(right, Sides { left_only, right_only }, (_, _) => false, both)
+  @merged(right, Sides { left_only, right_only }, _ => false, both)
 }
 
 // A merge that skips what the two maps agree on. The entries that are equal in both are kept or
@@ -170,8 +172,7 @@ pub fn IntMap.merge_versions<V: Owned + Equal, E>(
     }
   }
 
-  // `==` doesn't look inside a node that both trees point to, and it stops at the first difference.
-  @merged(right, Sides { left_only, right_only, equal }, (a, b) => a == b, different)
+  @merged(right, Sides { left_only, right_only, equal }, pair => pair.is_equal(), different)
 }
 
 // The entries of both maps. A key that both have gets this map's value.
@@ -221,7 +222,7 @@ fn IntMap.merged<V: Owned, E>(
   self,
   right: IntMap<V>,
   sides: Sides,
-  are_equal: fn(Tree<V>, Tree<V>) -> Bool,
+  are_equal: fn(Pair<V>) -> Bool,
   both: fn(Int, V, V) -> Choice<V> fails E,
 ) -> IntMap<V> fails E {
   ours = @root else return right.kept(sides.right_only)
@@ -244,11 +245,12 @@ pub fn IntMap.iter(self) -> Iter<V> {
 
   var pending = List<read Node<V>>()
   if @root is some(root) { pending.push(root.value) }
-  Iter { pending }
+  Iter { cells: [], later_cells: [], pending }
 }
 
-// `pending` has the subtrees that are still to come, with the next one last.
-pub type Iter<V: Owned> { pending: List<read Node<V>> }
+// What's still to come is the rest of a row, then the other row of its block, and then the subtrees
+// in `pending`, which has the next one last.
+pub type Iter<V: Owned> { cells: [Cell<V>?], later_cells: [Cell<V>?], pending: List<read Node<V>> }
 
 pub Iter<V> is Iterator {
   fn next(edit self) -> read Entry<V>? {
@@ -258,17 +260,28 @@ pub Iter<V> is Iterator {
       (old self).remaining().size == 0
     }
 
-    var at = try @pending.pop()
     loop {
-      invariant identical((old self).remaining(), at.entries() + @remaining())
-      decreases at.height()
+      while @cells.size > 0 {
+        slot = @cells[0]
+        @cells = @cells[1..]
+        if slot is some(cell) { return cell }
+      }
 
-      match at {
-        :leaf(entry) => return entry
-        :branch(node) => {
-          @pending.push(node.upper.value)
-          at = node.lower.value
-        }
+      if @later_cells.size > 0 {
+        (@cells, @later_cells) = (@later_cells, [])
+        continue
+      }
+
+      var at = try @pending.pop()
+      while at.body is :branch(halves) {
+        @pending.push(halves.upper.value)
+        at = halves.lower.value
+      }
+
+      if at.body is :leaf(cell) { return cell }
+      if at.body is :block(rows) {
+        if rows[0] is some(lower) { @cells = lower.cells }
+        if rows[1] is some(upper) { @later_cells = upper.cells }
       }
     }
   }
@@ -311,7 +324,9 @@ pub spec fn IntMap.entries(self) -> [Entry<V>] {
   if @root is some(root) { root.entries() } else { [] }
 }
 
-pub spec fn Iter.remaining(self) -> [Entry<V>] { entries_of(@pending) }
+pub spec fn Iter.remaining(self) -> [Entry<V>] {
+  row.entries_in(@cells) + row.entries_in(@later_cells) + entries_of(@pending)
+}
 
 spec fn entries_of<V: Owned>(pending: [read Node<V>]) -> [Entry<V>] {
   next = pending.last() else return []

@@ -31,14 +31,14 @@ test "the order of insertion doesn't change the shape" (pairs: Pairs) {
 }
 
 fn height(node: tree.Node<u8>) -> Int {
-  :branch(branch) = node else return 0
+  :branch(branch) = node.body else return 0
   1 + max(height(branch.lower), height(branch.upper))
 }
 
-test "the deepest map has one branch for each bit" {
+test "the deepest map has one branch for each bit above the five that a block covers" {
   var map = IntMap<u8>.of_pairs([(0, 0), (-1, 0)])
   for bit in 0..63 { map = map.with_entry(1 << bit, 1) }
-  expect height(try map.root) == 64
+  expect height(try map.root) == 64 - 5
   expect map.get(0) == 0 and map.get(1) == 1 and not map.has(3)
 }
 
@@ -413,4 +413,28 @@ test "the left one of two equal values is kept, even if all else comes from the 
     (IntMap<F64>.of_pairs([(1, -0.0), (far, 1.0)]), IntMap<F64>.of_pairs([(1, 0.0), (far, 2.0)]))
   merged = left.merge_versions(right, :keep, :keep, :keep, (_, _, _) => :right)
   expect (try merged.get(1)).bits() == (-0.0).bits() and merged.get(far) == 2.0
+}
+
+// These keys are at both ends of each row of a block, and just outside it.
+test "every pair of maps around one block merges as a plain one does" {
+  keys = [-33, -32, -17, -16, -1, 0]
+  expect_plain_merge(subset(keys, each(0..64), 8), subset(keys, each(0..64), 2))
+}
+
+test "a block that's filled and then emptied has the same shape as a new map at each step" {
+  var map = IntMap<u8>.new(), model = Map<Int, u8>()
+  (first, stride) = (each(Int.min_value(), -32, 0, Int.max_value() - 31), each(1, 17, 31))
+  keys = List.filled_by(32, at => first + at * stride % 32)
+  for key in keys {
+    map = map.with_entry(key, 1)
+    model[key] = 1
+    expect_matches(map, model)
+  }
+
+  for key in keys {
+    expect map.without(key ^ 32) == map and not map.has(key ^ 32)
+    map = map.without(key)
+    _ = model.swap_remove(key)
+    expect_matches(map, model)
+  }
 }

@@ -1,6 +1,8 @@
 // The one merge that every public merge is made from.
-import ./span
-import ./tree { Branch, Outcome, Tree }
+import ./outcome { Outcome }
+import ./row { Cell, Cells, Entry, Places, Row, value_of }
+import ./span { Middle }
+import ./tree { Block, Edit, Tree }
 
 // What a merge does with a whole group of entries, which it then has no need to visit.
 pub type Side = keep | drop
@@ -12,6 +14,21 @@ pub type Choice<V: Owned> = left | right | drop | value(V)
 // `equal` is for the entries that are equal in both maps. If it's none, values aren't compared.
 pub data Sides { left_only: Side, right_only: Side, equal: Side? = none }
 
+// The same part of the left map and the right one.
+pub type Pair<V: Owned> =
+  | trees(read Tree<V>, read Tree<V>)
+  | rows(read Frozen<Row<V>>, read Frozen<Row<V>>)
+  | cells(read Cell<V>, read Cell<V>)
+
+// `==` doesn't look inside a part that both maps point to, and it stops at the first difference.
+pub inline fn Pair.is_equal<V: Owned + Equal>(self) -> Bool {
+  match self {
+    :trees(a, b) => a == b
+    :rows(a, b) => a == b
+    :cells(a, b) => a == b
+  }
+}
+
 // Returns what the merge makes of `left`. `are_equal` stands for `==`, which V may not have.
 //
 // Two spans are the same, or one is inside a half of the other, or they don't overlap at all.
@@ -19,17 +36,15 @@ pub fn merge<V: Owned, E>(
   left: Tree<V>,
   right: Tree<V>,
   sides: Sides,
-  are_equal: fn(Tree<V>, Tree<V>) -> Bool,
+  are_equal: fn(Pair<V>) -> Bool,
   both: fn(Int, V, V) -> Choice<V> fails E,
-) -> Outcome<V> fails E {
+) -> Edit<V> fails E {
   spec are_valid = left.is_valid() and right.is_valid()
-  spec is_exact = every a: Tree<V> {
-    every b: Tree<V> { are_equal(a, b) == (a == b) }
-  }
+  spec is_exact = every pair: Pair<V> { are_equal(pair) == pair.has_equal_parts() }
 
   tested claim if succeeds and are_valid and (sides.equal is none or is_exact) {
     every key: Int {
-      merged = result.value_at(left, key)
+      merged = tree.value_after(result, left, key)
       match (left.value_at(key), right.value_at(key)) {
         (some(a), some(b)) => if sides.equal is some(side) and a == b {
           identical(merged, side.applied_to(some(a)))
@@ -44,7 +59,7 @@ pub fn merge<V: Owned, E>(
   }
 
   tested claim if succeeds and are_valid {
-    result.is_within(min(left.least(), right.least()), max(left.greatest(), right.greatest()))
+    tree.is_within(result, min(left.least(), right.least()), max(left.greatest(), right.greatest()))
   }
 
   // Every visit to a pair of nodes starts with `shortcut`, so these count the visits. There's just
@@ -55,44 +70,45 @@ pub fn merge<V: Owned, E>(
 
   tested claim if are_valid {
     shortcut.calls.size
-      <= 1 + left.height() + right.height() + 129 * (min(left.size(), right.size()) - 1)
+      <= 1 + left.height() + right.height() + 129 * (min(left.size, right.size) - 1)
   }
 
-  proof if are_valid {
-    prove left.entries().size == left.size() and right.entries().size == right.size()
-    tree.keys_are_in_span(left)
-    tree.keys_are_in_span(right)
-  }
-
-  proof if left is :branch(a) and right is :branch(b) { span.nested_or_apart(a.middle, b.middle) }
   if shortcut(left, right, sides, are_equal) is some(side) { return whole(side) }
 
-  if left is :leaf(ours) and right is :leaf(theirs) and ours.key == theirs.key {
-    return chosen(both(ours.key, ours.value, theirs.value), ours.key, right)
+  if left.middle == right.middle {
+    if left.body is :branch(ours) and right.body is :branch(theirs) {
+      lower = merge(ours.lower, theirs.lower, sides, are_equal, both)
+      upper = merge(ours.upper, theirs.upper, sides, are_equal, both)
+      return ours.rebuilt(left.middle, lower, upper)
+    }
+
+    return merge_ends(left, right, sides, are_equal, both)
   }
 
-  if left is :branch(ours) and right is :branch(theirs) and ours.middle == theirs.middle {
-    lower = merge(ours.lower, theirs.lower, sides, are_equal, both)
-    upper = merge(ours.upper, theirs.upper, sides, are_equal, both)
-    return ours.rebuilt(lower, upper)
-  }
-
-  if left is :branch(outer) and left.covers(right) {
-    return if right.low() < outer.middle {
-      outer.rebuilt(merge(outer.lower, right, sides, are_equal, both), whole(sides.left_only))
+  if left.body is :branch(outer) and left.covers(right) {
+    return if right.middle < left.middle {
+      outer.rebuilt(
+        left.middle,
+        merge(outer.lower, right, sides, are_equal, both),
+        whole(sides.left_only),
+      )
     } else {
-      outer.rebuilt(whole(sides.left_only), merge(outer.upper, right, sides, are_equal, both))
+      outer.rebuilt(
+        left.middle,
+        whole(sides.left_only),
+        merge(outer.upper, right, sides, are_equal, both),
+      )
     }
   }
 
-  if right is :branch(outer) and right.covers(left) {
-    is_lower = left.low() < outer.middle
+  if right.body is :branch(outer) and right.covers(left) {
+    is_lower = left.middle < right.middle
     inner = merge(left, if is_lower { outer.lower } else { outer.upper }, sides, are_equal, both)
     if sides.right_only is :drop { return inner }
     return if is_lower {
-      tree.joined(outer.middle, inner.applied_to(left), outer.upper)
+      tree.joined(right.middle, inner.applied_to(left), outer.upper)
     } else {
-      tree.joined(outer.middle, outer.lower, inner.applied_to(left))
+      tree.joined(right.middle, outer.lower, inner.applied_to(left))
     }
   }
 
@@ -104,31 +120,111 @@ fn shortcut<V: Owned>(
   left: Tree<V>,
   right: Tree<V>,
   sides: Sides,
-  are_equal: fn(Tree<V>, Tree<V>) -> Bool,
+  are_equal: fn(Pair<V>) -> Bool,
 ) -> Side? {
   side = try sides.equal
-  if are_equal(left, right) { side } else { none }
+  if are_equal(:trees(left, right)) { side } else { none }
 }
 
-fn whole<V: Owned>(side: Side) -> Outcome<V> {
+fn whole<Part: Owned>(side: Side) -> Outcome<Part> {
   match side {
     :keep => :unchanged
     :drop => :emptied
   }
 }
 
-// Merges two leaves that have the same key.
-fn chosen<V: Owned>(take choice: Choice<V>, key: Int, right: Tree<V>) -> Outcome<V> {
-  match take choice {
-    :left => :unchanged
-    :right => :replaced(right)
-    :drop => :emptied
-    :value(value) => :replaced(tree.leaf(key, value))
+// The places that this choice keeps, out of those that it applies to.
+fn Side.of(self, places: Places) -> Places {
+  if self is :keep { places } else { 0 }
+}
+
+// Merges two blocks or leaves that have the same span, and aren't equal.
+fn merge_ends<V: Owned, E>(
+  left: Tree<V>,
+  right: Tree<V>,
+  sides: Sides,
+  are_equal: fn(Pair<V>) -> Bool,
+  both: fn(Int, V, V) -> Choice<V> fails E,
+) -> Edit<V> fails E {
+  match (left.body, right.body) {
+    (:block(ours), :block(theirs)) =>
+      merge_blocks(left.middle, ours, theirs, sides, are_equal, both)
+    (:leaf(ours), :leaf(theirs)) if ours.key == theirs.key => {
+      match both(ours.key, value_of(ours), value_of(theirs)) {
+        :left => :unchanged
+        :right => :replaced(right)
+        :drop => :emptied
+        :value(value) => :replaced(tree.leaf(Frozen.of(Entry { key: ours.key, value })))
+      }
+    }
+    else => merge_blocks(left.middle, left.as_block(), right.as_block(), sides, are_equal, both)
   }
 }
 
+fn merge_blocks<V: Owned, E>(
+  middle: Middle,
+  left: Block<V>,
+  right: Block<V>,
+  sides: Sides,
+  are_equal: fn(Pair<V>) -> Bool,
+  both: fn(Int, V, V) -> Choice<V> fails E,
+) -> Edit<V> fails E {
+  lower = merge_rows(left[0], right[0], sides, are_equal, both)
+  upper = merge_rows(left[1], right[1], sides, are_equal, both)
+  tree.rebuilt_block(middle, left, lower, upper)
+}
+
+fn merge_rows<V: Owned, E>(
+  left: Frozen<Row<V>>?,
+  right: Frozen<Row<V>>?,
+  sides: Sides,
+  are_equal: fn(Pair<V>) -> Bool,
+  both: fn(Int, V, V) -> Choice<V> fails E,
+) -> Outcome<Row<V>> fails E {
+  ours = left else {
+    return if right is some(only) and sides.right_only is :keep {
+      :replaced(only)
+    } else {
+      :unchanged
+    }
+  }
+
+  theirs = right else return whole(sides.left_only)
+  if sides.equal is some(side) and are_equal(:rows(ours, theirs)) { return whole(side) }
+
+  // The result has the left entries at the places in `kept`, and `cells` at those in `added`.
+  var kept = sides.left_only.of(ours.filled & ~theirs.filled)
+  var added = sides.right_only.of(theirs.filled & ~ours.filled)
+  var cells: Cells<V> = [none; row.width]
+  for place in row.ascending(added) { cells[place] = theirs.cells[place] }
+  for place in row.ascending(ours.filled & theirs.filled) {
+    (a, b) = (ours.cell(place), theirs.cell(place))
+    if sides.equal is some(side) and are_equal(:cells(a, b)) {
+      kept |= side.of(row.just(place))
+      continue
+    }
+
+    match both(a.key, value_of(a), value_of(b)) {
+      :left => kept |= row.just(place)
+      :right => {
+        cells[place] = b
+        added |= row.just(place)
+      }
+      :value(value) => {
+        cells[place] = Frozen.of(Entry { key: a.key, value })
+        added |= row.just(place)
+      }
+      :drop => {}
+    }
+  }
+
+  if added == 0 { return ours.only(kept) }
+  for place in row.ascending(kept) { cells[place] = ours.cells[place] }
+  :replaced(row.of(kept | added, cells))
+}
+
 // Merges two trees whose spans don't overlap, without looking inside either.
-fn apart<V: Owned>(left: Tree<V>, right: Tree<V>, sides: Sides) -> Outcome<V> {
+fn apart<V: Owned>(left: Tree<V>, right: Tree<V>, sides: Sides) -> Edit<V> {
   require left.high() < right.low() or right.high() < left.low()
 
   match (sides.left_only, sides.right_only) {
@@ -139,6 +235,14 @@ fn apart<V: Owned>(left: Tree<V>, right: Tree<V>, sides: Sides) -> Outcome<V> {
 }
 
 // The claims are written in terms of these definitions, which are never compiled.
+
+spec fn Pair.has_equal_parts(self) -> Bool {
+  match self {
+    :trees(a, b) => a == b
+    :rows(a, b) => a == b
+    :cells(a, b) => a == b
+  }
+}
 
 pub spec fn Side.applied_to<V>(self, value: V?) -> V? {
   if self is :keep { value } else { none }

@@ -1,17 +1,19 @@
+fn cell(key: Int) -> Cell<Int> { Frozen.of(Entry { key, value: 0 }) }
+
 fn tree_of(from: Int, to: Int) -> Tree<Int> {
-  var root = tree.leaf(from, 0)
-  for key in from + 1..to { root = tree.with_entry(root, key, 0) }
+  var root = tree.leaf(cell(from))
+  for key in from + 1..to { root = tree.with_entry(root, cell(key)) }
   root
 }
 
-// How many pairs of nodes a merge looks at. It asks whether each pair is equal.
+// How many pairs of nodes, rows or entries a merge looks at. It asks whether each pair is equal.
 fn visits(left: Tree<Int>, right: Tree<Int>, sides: Sides) -> Int {
   var count = 0
   _ = merge(
     left,
     right,
     Sides { ..sides, equal: :keep },
-    (_, _) => {
+    _ => {
       count += 1
       false
     },
@@ -27,13 +29,14 @@ test "a one-sided branch is kept or dropped without a look inside it" {
   expect visits(large, tree_of(1024, 2048), sides) == 1
   expect visits(large, tree_of(-1024, 0), sides) == 1
 
-  // These go down one path of ten branches, and pass a one-sided branch at each.
-  expect visits(large, tree.leaf(700, 0), sides) == 11
-  expect visits(tree.leaf(700, 0), large, sides) == 11
+  // These go down one path of five branches, and pass a one-sided branch at each. It ends in a
+  // block, a row and an entry.
+  expect visits(large, tree.leaf(cell(700)), sides) == 8
+  expect visits(tree.leaf(cell(700)), large, sides) == 8
 }
 
 test "a merge that changes nothing on the left builds nothing" {
   sides = Sides { left_only: :keep, right_only: each(Side.all) }
-  outcome = merge(tree_of(-50, 50), tree_of(-7, 20), sides, (_, _) => false, (_, _, _) => :left)
+  outcome = merge(tree_of(-50, 50), tree_of(-7, 20), sides, _ => false, (_, _, _) => :left)
   expect outcome is :unchanged
 }

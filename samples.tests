@@ -9,6 +9,7 @@ pub type Bit = Int where 0 <= it < 63
 pub table Landmark | key: Int {
   zero             | 0
   sixteen          | 16
+  thirty_two       | 32
   least            | Int.min_value() + 4
   greatest         | Int.max_value() - 3
 }

@@ -25,6 +25,14 @@ pub fn high(middle: Middle) -> Int {
   if middle == 0 { Int.max_value() } else { middle | (middle - 1) }
 }
 
+// Whether the span around `middle` has this key. It takes no jumps.
+pub fn has(middle: Middle, key: Int) -> Bool {
+  claim result == (low(middle) <= key <= high(middle)) by bits
+
+  free = middle ^ (middle - 1)
+  key | free == middle | free
+}
+
 // The middle of the span that has `lesser` in its lower half and `greater` in its upper half. It
 // branches on the highest bit where they differ.
 pub fn middle_between(lesser: Int, greater: Int) -> Middle {

@@ -19,5 +19,6 @@ test "two keys fall in opposite halves of the span between them" (a: Int, b: Int
   (lesser, greater) = (min(a, b), max(a, b))
   middle = middle_between(lesser, greater)
   expect low(middle) <= lesser < middle <= greater <= high(middle)
+  expect has(middle, lesser) and has(middle, greater)
   expect i128(middle) - low(middle) == i128(high(middle)) - middle + 1
 }

@@ -1,31 +1,76 @@
 // A big-endian Patricia tree that has at least one entry. Versions share their nodes, so an edit
 // copies only the path to its key.
+//
+// The tree ends in *blocks* of 32 consecutive keys, each of which is two rows. A key that's alone
+// in its block is a leaf, which takes less room. So the keys still decide the shape.
 part proofs/tree
 
+import ./outcome { Outcome }
+import ./row { Cell, Entry, Row, value_of }
 import ./span { Middle }
 
-pub data Entry<V: Owned> { key: Int, value: V }
-
-// The keys below `middle` are in `lower`, and the rest are in `upper`. Storing the size lets a
-// merge keep a branch without counting its entries.
-pub type Branch<V: Owned> {
+// The keys below `middle` are in the lower half, and the rest are in the upper one. A leaf has the
+// middle of its block. Storing the size lets a merge keep a branch without counting its entries.
+pub type Node<V: Owned> {
   pub readonly middle: Middle,
   pub readonly size: Int,
-  pub readonly lower: Tree<V>,
-  pub readonly upper: Tree<V>,
+  pub readonly body: Body<V>,
 }
 
-// Both cases are behind one kind of pointer, so a lookup picks a child without a jump. That made
-// lookups more than twice as fast as a pointer for each case did.
-pub type Node<V: Owned> = leaf(Entry<V>) | branch(Branch<V>)
+// All three cases are behind one kind of pointer, so a lookup picks a child without a jump.
+pub type Body<V: Owned> = branch(Branch<V>) | block(Block<V>) | leaf(Cell<V>)
 pub type Tree<V: Owned> = Frozen<Node<V>>
+pub data Branch<V: Owned> { lower: Tree<V>, upper: Tree<V> }
 
-pub fn leaf<V: Owned>(key: Int, take value: V) -> Tree<V> {
-  Frozen.of(Node.leaf(Entry { key, value }))
+// The lower row and the upper one, unless they'd be empty. They're shared separately, so an edit
+// copies just one.
+pub type Block<V: Owned> = [Frozen<Row<V>>?; 2]
+
+// The middle of the block that has this key.
+pub fn block_middle(key: Int) -> Middle { (key & (-2 * row.width)) | row.width }
+
+// Which of its block's rows has this key.
+pub fn row_of(key: Int) -> Int { Int(key & row.width != 0) }
+
+pub fn leaf<V: Owned>(take cell: Cell<V>) -> Tree<V> {
+  Frozen.of(Node { middle: block_middle(cell.key), size: 1, body: :leaf(cell) })
 }
 
-pub fn branch<V: Owned>(middle: Middle, take lower: Tree<V>, take upper: Tree<V>) -> Tree<V> {
-  Frozen.of(Node.branch(Branch { middle, size: lower.size() + upper.size(), lower, upper }))
+pub inline fn branch<V: Owned>(
+  middle: Middle,
+  take lower: Tree<V>,
+  take upper: Tree<V>,
+) -> Tree<V> {
+  Frozen.of(Node { middle, size: lower.size + upper.size, body: :branch(Branch { lower, upper }) })
+}
+
+// The tree for a block that has at least one entry.
+pub inline fn block<V: Owned>(middle: Middle, take rows: Block<V>) -> Tree<V> {
+  size = Int(rows[0]?.size else 0) + Int(rows[1]?.size else 0)
+  if size == 1 { return leaf(first_row(rows).first()) }
+  Frozen.of(Node { middle, size, body: :block(rows) })
+}
+
+// A block that has just this entry, to add others to.
+fn block_of_one<V: Owned>(take cell: Cell<V>) -> Block<V> {
+  if row_of(cell.key) == 0 { [row.of_one(cell), none] } else { [none, row.of_one(cell)] }
+}
+
+// The rows of a block, or of a leaf that's treated as one.
+pub fn Node.as_block(self) -> Block<V> {
+  match @body {
+    :block(rows) => rows
+    :leaf(cell) => block_of_one(cell)
+    :branch(_) => panic("a branch spans more than a block")
+  }
+}
+
+fn first_row<V: Owned>(rows: Block<V>) -> read Row<V> {
+  (rows[0] else rows[1] else panic("a block has a row")).value
+}
+
+fn last_row<V: Owned>(rows: Block<V>) -> read Row<V> {
+  (rows[1] else rows[0] else panic("a block has a row")).value
 }
 
 // Joins two trees whose spans don't overlap, in either order.
@@ -40,35 +85,15 @@ pub fn link<V: Owned>(take a: Tree<V>, take b: Tree<V>) -> Tree<V> {
       }
   }
 
-  (lower, upper) = if a.low() < b.low() { (a, b) } else { (b, a) }
-  middle = span.middle_between(lower.low(), upper.low())
-  proof if lower is :branch(node) { span.nested_or_apart(node.middle, middle) }
-  proof if upper is :branch(node) { span.nested_or_apart(node.middle, middle) }
-  branch(middle, lower, upper)
+  (lower, upper) = if a.middle < b.middle { (a, b) } else { (b, a) }
+  branch(span.middle_between(lower.middle, upper.middle), lower, upper)
 }
 
-pub fn Node.size(self) -> Int {
-  match self {
-    :leaf(_) => 1
-    :branch(node) => node.size
-  }
-}
-
-// The first key of the node's span. A leaf's span has only its own key.
-pub fn Node.low(self) -> Int {
-  match self {
-    :leaf(entry) => entry.key
-    :branch(node) => span.low(node.middle)
-  }
-}
+// The first key of the node's span.
+pub fn Node.low(self) -> Int { span.low(@middle) }
 
 // The last key of the node's span.
-pub fn Node.high(self) -> Int {
-  match self {
-    :leaf(entry) => entry.key
-    :branch(node) => span.high(node.middle)
-  }
-}
+pub fn Node.high(self) -> Int { span.high(@middle) }
 
 // Whether all of the other node's span is in this one's.
 pub fn Node.covers(self, other: Node<V>) -> Bool {
@@ -76,29 +101,33 @@ pub fn Node.covers(self, other: Node<V>) -> Bool {
 }
 
 // Tests the branching bit. A lookup does that only here, so that a claim can count its tests.
-pub fn Branch.half_for(self, key: Int) -> read Node<V> {
-  if key < @middle { @lower.value } else { @upper.value }
+pub fn Branch.half_for(self, middle: Middle, key: Int) -> read Node<V> {
+  if key < middle { @lower.value } else { @upper.value }
 }
 
-// Only the leaf's key is compared. Checking each span on the way would end a miss sooner, but slow
+// Only the entry's key is compared. Checking each span on the way would end a miss sooner, but slow
 // down every hit.
 pub fn Node.get(self, key: Int) -> read V? {
-  tested claim identical(result, @value_at(key))
+  tested claim if @is_valid() { identical(result, @value_at(key)) }
   tested claim Branch.half_for.calls.size <= @height()
 
   var at: read Node<V> = self
-  loop {
-    invariant Branch.half_for.calls.size + at.height() <= @height()
-    decreases at.height()
+  while at.body is :branch(halves) { at = halves.half_for(at.middle, key) }
+  entry = try at.candidate(key)
+  if entry.key == key { value_of(entry) } else { none }
+}
 
-    match at {
-      :leaf(entry) => return if entry.key == key { entry.value } else { none }
-      :branch(node) => at = node.half_for(key)
-    }
+// The only entry of a block or a leaf that can have this key.
+inline fn Node.candidate(self, key: Int) -> read Cell<V>? {
+  match @body {
+    :block(rows) => try (try rows[row_of(key)]).cells[row.place_of(key)]
+    :leaf(cell) => cell
+    :branch(_) => none
   }
 }
 
-pub fn with_entry<V: Owned>(tree: Tree<V>, key: Int, take value: V) -> Tree<V> {
+pub fn with_entry<V: Owned>(tree: Tree<V>, take cell: Cell<V>) -> Tree<V> {
+  spec key = (old cell).key
   tested claim if tree.is_valid() {
     result.is_valid()
       and result.least() == min(tree.least(), key)
@@ -109,106 +138,146 @@ pub fn with_entry<V: Owned>(tree: Tree<V>, key: Int, take value: V) -> Tree<V> {
     every other: Int {
       identical(
         result.value_at(other),
-        if other == key { some(old value) } else { tree.value_at(other) },
+        if other == key { some(value_of(old cell)) } else { tree.value_at(other) },
       )
     }
   }
 
-  if not (tree.low() <= key <= tree.high()) { return link(tree, leaf(key, value)) }
-  :branch(node) = tree else return leaf(key, value)
-  if key < node.middle {
-    branch(node.middle, with_entry(node.lower, key, value), node.upper)
-  } else {
-    branch(node.middle, node.lower, with_entry(node.upper, key, value))
+  if not span.has(tree.middle, cell.key) { return link(tree, leaf(cell)) }
+  match tree.body {
+    :branch(halves) => if cell.key < tree.middle {
+      branch(tree.middle, with_entry(halves.lower, cell), halves.upper)
+    } else {
+      branch(tree.middle, halves.lower, with_entry(halves.upper, cell))
+    }
+    :block(rows) => with_cell(tree.middle, rows, cell)
+    :leaf(only) if only.key == cell.key => leaf(cell)
+    :leaf(only) => with_cell(tree.middle, block_of_one(only), cell)
   }
 }
 
-pub fn Node.first(self) -> read Entry<V> {
-  tested claim identical(result, @entries()[0])
+fn with_cell<V: Owned>(middle: Middle, rows: Block<V>, take cell: Cell<V>) -> Tree<V> {
+  at = row_of(cell.key)
+  edited = if rows[at] is some(before) { before.with_cell(cell) } else { row.of_one(cell) }
+  block(middle, if at == 0 { [edited, rows[1]] } else { [rows[0], edited] })
+}
 
-  match self {
-    :leaf(entry) => entry
-    :branch(node) => node.lower.first()
+pub fn Node.first(self) -> read Entry<V> {
+  tested claim if @is_valid() { identical(result, @entries()[0]) }
+
+  match @body {
+    :branch(halves) => halves.lower.first()
+    :block(rows) => first_row(rows).first()
+    :leaf(cell) => cell
   }
 }
 
 pub fn Node.last(self) -> read Entry<V> {
-  tested claim identical(result, @entries()[@entries().size - 1])
+  tested claim if @is_valid() { identical(result, @entries()[@entries().size - 1]) }
 
-  match self {
-    :leaf(entry) => entry
-    :branch(node) => node.upper.last()
+  match @body {
+    :branch(halves) => halves.upper.last()
+    :block(rows) => last_row(rows).last()
+    :leaf(cell) => cell
   }
 }
 
-// What an edit did to a tree. Telling `unchanged` apart lets a caller reuse its own node too, so
-// the new version shares as much as it can with the old one.
-pub type Outcome<V: Owned> = unchanged | emptied | replaced(Tree<V>)
-
-// The tree that this outcome makes of `original`.
-pub fn Outcome.applied_to(take self, original: Tree<V>) -> Tree<V>? {
-  match take self {
-    :unchanged => original
-    :emptied => none
-    :replaced(tree) => tree
-  }
-}
+pub type Edit<V: Owned> = Outcome<Node<V>>
 
 // The outcome for a branch, given the outcome for each of its halves. A branch that loses a half
 // gives way to the other one, which keeps the shape the same as if those keys had never been there.
-pub fn Branch.rebuilt(self, take lower: Outcome<V>, take upper: Outcome<V>) -> Outcome<V> {
+pub inline fn Branch.rebuilt(
+  self,
+  middle: Middle,
+  take lower: Edit<V>,
+  take upper: Edit<V>,
+) -> Edit<V> {
   if lower is :unchanged and upper is :unchanged { return :unchanged }
-  joined(@middle, lower.applied_to(@lower), upper.applied_to(@upper))
+  joined(middle, lower.applied_to(@lower), upper.applied_to(@upper))
 }
 
 // Puts two halves together, either of which may be empty.
-pub fn joined<V: Owned>(middle: Middle, take lower: Tree<V>?, take upper: Tree<V>?) -> Outcome<V> {
-  match (lower, upper) {
-    (some(first), some(second)) => :replaced(branch(middle, first, second))
-    (some(only), none) | (none, some(only)) => :replaced(only)
-    (none, none) => :emptied
-  }
+pub inline fn joined<V: Owned>(
+  middle: Middle,
+  take lower: Tree<V>?,
+  take upper: Tree<V>?,
+) -> Edit<V> {
+  first = take lower else return if take upper is some(only) { :replaced(only) } else { :emptied }
+  second = take upper else return :replaced(first)
+  :replaced(branch(middle, first, second))
 }
 
-pub fn Node.without(self, key: Int) -> Outcome<V> {
-  tested claim if @is_valid() { result.is_within(@least(), @greatest()) }
+// The outcome for a block, given the outcome for each of its rows.
+pub fn rebuilt_block<V: Owned>(
+  middle: Middle,
+  rows: Block<V>,
+  take lower: Outcome<Row<V>>,
+  take upper: Outcome<Row<V>>,
+) -> Edit<V> {
+  if lower is :unchanged and upper is :unchanged { return :unchanged }
+  edited = [lower.applied_to_optional(rows[0]), upper.applied_to_optional(rows[1])]
+  if edited[0] is none and edited[1] is none { :emptied } else { :replaced(block(middle, edited)) }
+}
+
+pub fn Node.without(self, key: Int) -> Edit<V> {
+  tested claim if @is_valid() { is_within(result, @least(), @greatest()) }
   tested claim if @is_valid() {
     every other: Int {
-      identical(result.value_at(self, other), if other == key { none } else { @value_at(other) })
+      identical(
+        value_after(result, self, other),
+        if other == key { none } else { @value_at(other) },
+      )
     }
   }
 
-  match self {
-    :leaf(entry) => if entry.key == key { :emptied } else { :unchanged }
-    :branch(node) if key < node.middle => node.rebuilt(node.lower.without(key), :unchanged)
-    :branch(node) => node.rebuilt(:unchanged, node.upper.without(key))
+  if @body is :branch(halves) {
+    return if key < @middle {
+      halves.rebuilt(@middle, halves.lower.without(key), :unchanged)
+    } else {
+      halves.rebuilt(@middle, :unchanged, halves.upper.without(key))
+    }
+  }
+
+  if @candidate(key)?.key != key { return :unchanged }
+  :block(rows) = @body else return :emptied
+  before = rows[row_of(key)] else return :unchanged
+  edited = before.only(~row.just(row.place_of(key)))
+  if row_of(key) == 0 {
+    rebuilt_block(@middle, rows, edited, :unchanged)
+  } else {
+    rebuilt_block(@middle, rows, :unchanged, edited)
   }
 }
 
-pub fn Node.filter<V: Owned, E>(self, keep: fn(Int, V) -> Bool fails E) -> Outcome<V> fails E {
-  tested claim if succeeds and @is_valid() { result.is_within(@least(), @greatest()) }
+pub fn Node.filter<V: Owned, E>(self, keep: fn(Int, V) -> Bool fails E) -> Edit<V> fails E {
+  tested claim if succeeds and @is_valid() { is_within(result, @least(), @greatest()) }
   tested claim if succeeds and @is_valid() {
     every key: Int {
       if @value_at(key) is some(value) {
         if keep(key, value) returns is_kept {
-          identical(result.value_at(self, key), if is_kept { some(value) } else { none })
+          identical(value_after(result, self, key), if is_kept { some(value) } else { none })
         }
       } else {
-        result.value_at(self, key) is none
+        value_after(result, self, key) is none
       }
     }
   }
 
-  match self {
-    :leaf(entry) => if keep(entry.key, entry.value) { :unchanged } else { :emptied }
-    :branch(node) => node.rebuilt(node.lower.filter(keep), node.upper.filter(keep))
+  match @body {
+    :branch(halves) => halves.rebuilt(@middle, halves.lower.filter(keep), halves.upper.filter(keep))
+    :block(rows) => {
+      lower = if rows[0] is some(half) { half.filter(keep) } else { :unchanged }
+      upper = if rows[1] is some(half) { half.filter(keep) } else { :unchanged }
+      rebuilt_block(@middle, rows, lower, upper)
+    }
+    :leaf(cell) => if keep(cell.key, value_of(cell)) { :unchanged } else { :emptied }
   }
 }
 
 pub fn Node.map_values<V: Owned, R: Owned, E>(self, f: fn(Int, V) -> R fails E) -> Tree<R> fails E {
   tested claim if succeeds and @is_valid() {
     result.is_valid()
-      and result.size() == @size()
+      and result.size == @size
       and result.least() == @least()
       and result.greatest() == @greatest()
   }
@@ -223,86 +292,94 @@ pub fn Node.map_values<V: Owned, R: Owned, E>(self, f: fn(Int, V) -> R fails E) 
     }
   }
 
-  match self {
-    :leaf(entry) => leaf(entry.key, f(entry.key, entry.value))
-    :branch(node) => branch(node.middle, node.lower.map_values(f), node.upper.map_values(f))
+  match @body {
+    :branch(halves) => branch(@middle, halves.lower.map_values(f), halves.upper.map_values(f))
+    :block(rows) => {
+      lower = if rows[0] is some(half) { half.map_values(f) } else { none }
+      upper = if rows[1] is some(half) { half.map_values(f) } else { none }
+      block(@middle, [lower, upper])
+    }
+    :leaf(cell) => leaf(Frozen.of(Entry { key: cell.key, value: f(cell.key, value_of(cell)) }))
   }
 }
 
 // The claims above are written in terms of these definitions, which are never compiled.
 
-// Every branch has its keys in the right halves of its span, and knows its size.
+// Every node has its keys in the right halves of its span, and knows its size. A branch spans more
+// than a block, and a block has more than one entry.
 //
-// This isn't a claim on Branch, since the functions that build one would then need a
+// This isn't a claim on Node, since the functions that build one would then need a
 // `proved require`, and each program that imports the package would have to prove those again.
 pub spec fn Node.is_valid(self) -> Bool {
-  :branch(node) = self else return true
-  node.lower.is_valid()
-    and node.upper.is_valid()
-    and span.low(node.middle) <= node.lower.least()
-    and node.lower.greatest() < node.middle <= node.upper.least()
-    and node.upper.greatest() <= span.high(node.middle)
-    and node.size == node.lower.size() + node.upper.size()
-}
-
-pub spec fn Node.value_at(self, key: Int) -> V? {
-  match self {
-    :leaf(entry) => if entry.key == key { entry.value } else { none }
-    :branch(node) => if key < node.middle {
-      node.lower.value_at(key)
-    } else {
-      node.upper.value_at(key)
-    }
+  match @body {
+    :branch(halves) => halves.lower.is_valid()
+      and halves.upper.is_valid()
+      and span.is_in_a_half(halves.lower.middle, @middle)
+      and span.is_in_a_half(halves.upper.middle, @middle)
+      and halves.lower.middle < @middle < halves.upper.middle
+      and @size == halves.lower.size + halves.upper.size
+    :block(rows) => @middle == block_middle(@middle)
+      and (if rows[0] is some(half) { half.is_valid(@middle - row.width) })
+      and (if rows[1] is some(half) { half.is_valid(@middle) })
+      and @size == @entries().size
+      and @size > 1
+    :leaf(cell) => @middle == block_middle(cell.key) and @size == 1
   }
 }
 
+pub spec fn Node.value_at(self, key: Int) -> V? {
+  if @body is :branch(halves) {
+    return if key < @middle { halves.lower.value_at(key) } else { halves.upper.value_at(key) }
+  }
+
+  @entries().first_where(entry => entry.key == key)?.value
+}
+
 // The key's value in the tree that this outcome makes of `original`.
-pub spec fn Outcome.value_at(self, original: Node<V>, key: Int) -> V? {
-  match self {
+pub spec fn value_after<V: Owned>(outcome: Edit<V>, original: Node<V>, key: Int) -> V? {
+  match outcome {
     :unchanged => original.value_at(key)
     :emptied => none
     :replaced(tree) => tree.value_at(key)
   }
 }
 
-// The leaves, from first to last.
+// The entries, from first to last.
 pub spec fn Node.entries(self) -> [Entry<V>] {
-  tested claim result.size >= 1
-  tested claim if @is_valid() { result.size == @size() }
-
-  match self {
-    :leaf(entry) => [entry]
-    :branch(node) => node.lower.entries() + node.upper.entries()
+  match @body {
+    :branch(halves) => halves.lower.entries() + halves.upper.entries()
+    :block(rows) => entries_in(rows[0]) + entries_in(rows[1])
+    :leaf(cell) => [row.entry_in(cell)]
   }
+}
+
+spec fn entries_in<V: Owned>(half: Frozen<Row<V>>?) -> [Entry<V>] {
+  if half is some(filled) { filled.entries() } else { [] }
 }
 
 // The most branches on any path down from this node.
 pub spec fn Node.height(self) -> Int {
   tested claim result >= 0
 
-  match self {
-    :leaf(_) => 0
-    :branch(node) => 1 + max(node.lower.height(), node.upper.height())
-  }
+  :branch(halves) = @body else return 0
+  1 + max(halves.lower.height(), halves.upper.height())
 }
 
 pub spec fn Node.least(self) -> Int {
-  match self {
-    :leaf(entry) => entry.key
-    :branch(node) => node.lower.least()
-  }
+  if @body is :branch(halves) { halves.lower.least() } else { @entries().first()?.key else @middle }
 }
 
 pub spec fn Node.greatest(self) -> Int {
-  match self {
-    :leaf(entry) => entry.key
-    :branch(node) => node.upper.greatest()
+  if @body is :branch(halves) {
+    halves.upper.greatest()
+  } else {
+    @entries().last()?.key else @middle
   }
 }
 
 // Whether any new tree is valid, and has only keys in this range.
-pub spec fn Outcome.is_within(self, from: Int, to: Int) -> Bool {
-  if self is :replaced(tree) {
+pub spec fn is_within<V: Owned>(outcome: Edit<V>, from: Int, to: Int) -> Bool {
+  if outcome is :replaced(tree) {
     tree.is_valid() and from <= tree.least() and tree.greatest() <= to
   }
 }

@@ -7,7 +7,7 @@ pub proof fn keys_are_in_span<V: Owned>(node: Node<V>) {
   about node.least()
   tested claim node.low() <= node.least() <= node.greatest() <= node.high()
 
-  if node is :branch(halves) {
+  if node.body is :branch(halves) {
     keys_are_in_span(halves.lower)
     keys_are_in_span(halves.upper)
   }
@@ -19,7 +19,7 @@ pub proof fn keys_are_in_range<V: Owned>(node: Node<V>, key: Int) {
   about node.value_at(key)
   tested claim if node.value_at(key) is not none { node.least() <= key <= node.greatest() }
 
-  if node is :branch(halves) {
+  if node.body is :branch(halves) {
     keys_are_in_range(halves.lower, key)
     keys_are_in_range(halves.upper, key)
   }
@@ -31,32 +31,23 @@ pub proof fn height_is_limited<V: Owned>(node: Node<V>) {
 
   about node.height()
   tested claim node.height() <= 64
-  tested claim if node is :branch(outer) { node.height() <= span.free_bits(outer.middle) }
+  tested claim node.height() < span.free_bits(node.middle)
 
-  if node is :branch(outer) {
-    height_is_limited(outer.lower)
-    height_is_limited(outer.upper)
-
-    // A branch in either half has fewer bits left to branch on.
-    if outer.lower is :branch(inner) {
-      span.nested_or_apart(inner.middle, outer.middle)
-      span.a_half_has_fewer_bits(inner.middle, outer.middle)
-    }
-
-    // The same goes for the upper half.
-    if outer.upper is :branch(inner) {
-      span.nested_or_apart(inner.middle, outer.middle)
-      span.a_half_has_fewer_bits(inner.middle, outer.middle)
-    }
+  // Each half has fewer bits left to branch on.
+  if node.body is :branch(halves) {
+    height_is_limited(halves.lower)
+    height_is_limited(halves.upper)
+    span.a_half_has_fewer_bits(halves.lower.middle, node.middle)
+    span.a_half_has_fewer_bits(halves.upper.middle, node.middle)
   }
 }
 
 pub spec fn have_same_shape<V: Owned, W: Owned>(a: Node<V>, b: Node<W>) -> Bool {
-  match (a, b) {
+  a.middle == b.middle and match (a.body, b.body) {
+    (:branch(x), :branch(y)) =>
+      have_same_shape(x.lower, y.lower) and have_same_shape(x.upper, y.upper)
+    (:block(x), :block(y)) => x[0]?.filled == y[0]?.filled and x[1]?.filled == y[1]?.filled
     (:leaf(x), :leaf(y)) => x.key == y.key
-    (:branch(x), :branch(y)) => x.middle == y.middle
-      and have_same_shape(x.lower, y.lower)
-      and have_same_shape(x.upper, y.upper)
     else => false
   }
 }
@@ -66,7 +57,7 @@ pub proof fn has_its_ends<V: Owned>(node: Node<V>) {
   tested claim node.value_at(node.least()) is not none
     and node.value_at(node.greatest()) is not none
 
-  if node is :branch(halves) {
+  if node.body is :branch(halves) {
     has_its_ends(halves.lower)
     has_its_ends(halves.upper)
   }
@@ -81,8 +72,8 @@ pub proof fn keys_decide_shape<V: Owned, W: Owned>(a: Node<V>, b: Node<W>) {
   // halves.
   has_its_ends(a)
   has_its_ends(b)
-  if a is :branch(x) and b is :branch(y) {
-    span.nested_or_apart(x.middle, y.middle)
+  if a.body is :branch(x) and b.body is :branch(y) {
+    span.nested_or_apart(a.middle, b.middle)
     keys_decide_shape(x.lower, y.lower)
     keys_decide_shape(x.upper, y.upper)
   }
@@ -94,7 +85,7 @@ pub proof fn entries_are_found<V: Owned>(node: Node<V>) {
     identical(node.value_at(entry.key), some(entry.value))
   }
 
-  if node is :branch(halves) {
+  if node.body is :branch(halves) {
     entries_are_found(halves.lower)
     entries_are_found(halves.upper)
   }
@@ -106,7 +97,7 @@ pub proof fn entries_are_complete<V: Owned>(node: Node<V>, key: Int) {
     any entry in node.entries() { entry.key == key }
   }
 
-  if node is :branch(halves) {
+  if node.body is :branch(halves) {
     entries_are_complete(halves.lower, key)
     entries_are_complete(halves.upper, key)
   }
@@ -118,7 +109,7 @@ pub proof fn entries_ascend<V: Owned>(node: Node<V>) {
     every i in 0..j { node.entries()[i].key < node.entries()[j].key }
   }
 
-  if node is :branch(halves) {
+  if node.body is :branch(halves) {
     entries_ascend(halves.lower)
     entries_ascend(halves.upper)
     entries_are_found(halves.lower)
