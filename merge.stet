@@ -1,4 +1,5 @@
 // The one merge that every public merge is made from.
+import hint
 import ./outcome { Outcome }
 import ./row { Cell, Cells, Entry, Places, Row, value_of }
 import ./span { Middle }
@@ -20,14 +21,17 @@ pub type Pair<V: Owned> =
   | rows(read Frozen<Row<V>>, read Frozen<Row<V>>)
   | cells(read Cell<V>, read Cell<V>)
 
-// `==` doesn't look inside a part that both maps point to, and it stops at the first difference.
 pub inline fn Pair.is_equal<V: Owned + Equal>(self) -> Bool {
   match self {
-    :trees(a, b) => a == b
-    :rows(a, b) => a == b
-    :cells(a, b) => a == b
+    :trees(a, b) => Held { part: a } == Held { part: b }
+    :rows(a, b) => Held { part: a } == Held { part: b }
+    :cells(a, b) => Held { part: a } == Held { part: b }
   }
 }
+
+// `==` doesn't look inside a Frozen that both sides point to, but only if it's a field of what's
+// being compared. So each part is put in one of these.
+data Held<Part: Owned> { part: read Frozen<Part> }
 
 // Returns what the merge makes of `left`. `are_equal` stands for `==`, which V may not have.
 //
@@ -62,29 +66,74 @@ pub fn merge<V: Owned, E>(
     tree.is_within(result, min(left.least(), right.least()), max(left.greatest(), right.greatest()))
   }
 
-  // Every visit to a pair of nodes starts with `shortcut`, so these count the visits. There's just
-  // one if the spans don't overlap, and however large one tree is, the other's size limits them.
-  tested claim if left.high() < right.low() or right.high() < left.low() {
-    shortcut.calls.size <= 1
+  // Each pair of nodes that's visited goes to `shortcut`, `merge_unequal` or both. There's just one
+  // if the spans don't overlap, and however large one tree is, the other's size limits them.
+  spec most_visits = if left.high() < right.low() or right.high() < left.low() {
+    1
+  } else {
+    1 + left.height() + right.height() + 129 * (min(left.size, right.size) - 1)
   }
 
   tested claim if are_valid {
-    shortcut.calls.size
-      <= 1 + left.height() + right.height() + 129 * (min(left.size, right.size) - 1)
+    shortcut.calls.size <= most_visits and merge_unequal.calls.size <= most_visits
   }
 
   if shortcut(left, right, sides, are_equal) is some(side) { return whole(side) }
+  merge_unequal(left, right, sides, are_equal, both)
+}
 
-  if left.middle == right.middle {
-    if left.body is :branch(ours) and right.body is :branch(theirs) {
-      lower = merge(ours.lower, theirs.lower, sides, are_equal, both)
-      upper = merge(ours.upper, theirs.upper, sides, are_equal, both)
-      return ours.rebuilt(left.middle, lower, upper)
+// Merges two trees that have no shortcut.
+fn merge_unequal<V: Owned, E>(
+  left: Tree<V>,
+  right: Tree<V>,
+  sides: Sides,
+  are_equal: fn(Pair<V>) -> Bool,
+  both: fn(Int, V, V) -> Choice<V> fails E,
+) -> Edit<V> fails E {
+  if left.middle != right.middle { return merge_misaligned(left, right, sides, are_equal, both) }
+  :branch(ours) = left.body else return merge_ends(left, right, sides, are_equal, both)
+  :branch(theirs) = right.body else panic("a branch spans more than a block")
+
+  // Finding two halves equal usually takes one step, but finding them unequal takes a walk to the
+  // first difference. If one pair is equal, the other can't be, and is spared that walk. The pair
+  // that's further from 0 goes first, since that's seldom where the busy keys are.
+  var lower_side: Side? = none, upper_side: Side? = none
+  if left.middle > 0 {
+    upper_side = shortcut(ours.upper, theirs.upper, sides, are_equal)
+    if upper_side is none {
+      lower_side = shortcut(ours.lower, theirs.lower, sides, are_equal)
     }
-
-    return merge_ends(left, right, sides, are_equal, both)
+  } else {
+    lower_side = shortcut(ours.lower, theirs.lower, sides, are_equal)
+    if lower_side is none {
+      upper_side = shortcut(ours.upper, theirs.upper, sides, are_equal)
+    }
   }
 
+  lower: Edit<V> = if lower_side is some(side) {
+    whole(side)
+  } else {
+    merge_unequal(ours.lower, theirs.lower, sides, are_equal, both)
+  }
+
+  upper: Edit<V> = if upper_side is some(side) {
+    whole(side)
+  } else {
+    merge_unequal(ours.upper, theirs.upper, sides, are_equal, both)
+  }
+
+  ours.rebuilt(left.middle, lower, upper)
+}
+
+// Merges two trees whose spans aren't the same.
+fn merge_misaligned<V: Owned, E>(
+  left: Tree<V>,
+  right: Tree<V>,
+  sides: Sides,
+  are_equal: fn(Pair<V>) -> Bool,
+  both: fn(Int, V, V) -> Choice<V> fails E,
+) -> Edit<V> fails E {
+  hint.no_inline()
   if left.body is :branch(outer) and left.covers(right) {
     return if right.middle < left.middle {
       outer.rebuilt(
@@ -116,7 +165,7 @@ pub fn merge<V: Owned, E>(
 }
 
 // The choice for two trees that are equal, if the merge has one.
-fn shortcut<V: Owned>(
+inline fn shortcut<V: Owned>(
   left: Tree<V>,
   right: Tree<V>,
   sides: Sides,
@@ -146,6 +195,7 @@ fn merge_ends<V: Owned, E>(
   are_equal: fn(Pair<V>) -> Bool,
   both: fn(Int, V, V) -> Choice<V> fails E,
 ) -> Edit<V> fails E {
+  hint.no_inline()
   match (left.body, right.body) {
     (:block(ours), :block(theirs)) =>
       merge_blocks(left.middle, ours, theirs, sides, are_equal, both)
@@ -169,9 +219,37 @@ fn merge_blocks<V: Owned, E>(
   are_equal: fn(Pair<V>) -> Bool,
   both: fn(Int, V, V) -> Choice<V> fails E,
 ) -> Edit<V> fails E {
-  lower = merge_rows(left[0], right[0], sides, are_equal, both)
-  upper = merge_rows(left[1], right[1], sides, are_equal, both)
+  // The blocks aren't equal, so if their lower rows are, the upper ones needn't be compared.
+  lower_side = row_shortcut(left[0], right[0], sides, are_equal)
+  upper_side = if lower_side is none {
+    row_shortcut(left[1], right[1], sides, are_equal)
+  } else {
+    none
+  }
+
+  lower: Outcome<Row<V>> = if lower_side is some(side) {
+    whole(side)
+  } else {
+    merge_rows(left[0], right[0], sides, are_equal, both)
+  }
+
+  upper: Outcome<Row<V>> = if upper_side is some(side) {
+    whole(side)
+  } else {
+    merge_rows(left[1], right[1], sides, are_equal, both)
+  }
+
   tree.rebuilt_block(middle, left, lower, upper)
+}
+
+inline fn row_shortcut<V: Owned>(
+  left: Frozen<Row<V>>?,
+  right: Frozen<Row<V>>?,
+  sides: Sides,
+  are_equal: fn(Pair<V>) -> Bool,
+) -> Side? {
+  side = try sides.equal
+  if are_equal(:rows(try left, try right)) { side } else { none }
 }
 
 fn merge_rows<V: Owned, E>(
@@ -181,6 +259,7 @@ fn merge_rows<V: Owned, E>(
   are_equal: fn(Pair<V>) -> Bool,
   both: fn(Int, V, V) -> Choice<V> fails E,
 ) -> Outcome<Row<V>> fails E {
+  hint.no_inline()
   ours = left else {
     return if right is some(only) and sides.right_only is :keep {
       :replaced(only)
@@ -190,20 +269,21 @@ fn merge_rows<V: Owned, E>(
   }
 
   theirs = right else return whole(sides.left_only)
-  if sides.equal is some(side) and are_equal(:rows(ours, theirs)) { return whole(side) }
 
   // The result has the left entries at the places in `kept`, and `cells` at those in `added`.
   var kept = sides.left_only.of(ours.filled & ~theirs.filled)
   var added = sides.right_only.of(theirs.filled & ~ours.filled)
   var cells: Cells<V> = [none; row.width]
   for place in row.ascending(added) { cells[place] = theirs.cells[place] }
-  for place in row.ascending(ours.filled & theirs.filled) {
-    (a, b) = (ours.cell(place), theirs.cell(place))
-    if sides.equal is some(side) and are_equal(:cells(a, b)) {
-      kept |= side.of(row.just(place))
-      continue
-    }
+  var asked = ours.filled & theirs.filled
+  if sides.equal is some(side) {
+    equal = equal_places(ours, theirs, are_equal)
+    kept |= side.of(equal)
+    asked &= ~equal
+  }
 
+  for place in row.ascending(asked) {
+    (a, b) = (ours.cell(place), theirs.cell(place))
     match both(a.key, value_of(a), value_of(b)) {
       :left => kept |= row.just(place)
       :right => {
@@ -221,6 +301,21 @@ fn merge_rows<V: Owned, E>(
   if added == 0 { return ours.only(kept) }
   for place in row.ascending(kept) { cells[place] = ours.cells[place] }
   :replaced(row.of(kept | added, cells))
+}
+
+inline fn equal_places<V: Owned>(
+  left: Row<V>,
+  right: Row<V>,
+  are_equal: fn(Pair<V>) -> Bool,
+) -> Places {
+  var equal: Places = 0
+  for place in 0..row.width {
+    if left.cells[place] is some(a) and right.cells[place] is some(b) {
+      equal |= Places(are_equal(:cells(a, b))) << place
+    }
+  }
+
+  equal
 }
 
 // Merges two trees whose spans don't overlap, without looking inside either.

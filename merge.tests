@@ -40,3 +40,28 @@ test "a merge that changes nothing on the left builds nothing" {
   outcome = merge(tree_of(-50, 50), tree_of(-7, 20), sides, _ => false, (_, _, _) => :left)
   expect outcome is :unchanged
 }
+
+// The pairs that `==` is tried on and finds unequal, when two versions differ at one key.
+fn unequal_pairs(key: Int) -> Int {
+  before = tree_of(0, 1024)
+  after = tree.with_entry(before, Frozen.of(Entry { key, value: 1 }))
+  var count = 0
+  sides = Sides { left_only: :keep, right_only: :keep, equal: :keep }
+  _ = merge(
+    before,
+    after,
+    sides,
+    pair => {
+      count += Int(not pair.is_equal())
+      pair.is_equal()
+    },
+    (_, _, _) => :right,
+  )
+
+  count
+}
+
+test "a half isn't compared if the other one shows that it has the difference" {
+  expect unequal_pairs(16) == 2  // Only the roots and the entries are.
+  expect unequal_pairs(1024 - 32) == 8
+}

@@ -5,6 +5,7 @@
 // in its block is a leaf, which takes less room. So the keys still decide the shape.
 part proofs/tree
 
+import hint
 import ./outcome { Outcome }
 import ./row { Cell, Entry, Row, value_of }
 import ./span { Middle }
@@ -53,6 +54,7 @@ pub inline fn block<V: Owned>(middle: Middle, take rows: Block<V>) -> Tree<V> {
 
 // A block that has just this entry, to add others to.
 fn block_of_one<V: Owned>(take cell: Cell<V>) -> Block<V> {
+  hint.no_inline()
   if row_of(cell.key) == 0 { [row.of_one(cell), none] } else { [none, row.of_one(cell)] }
 }
 
@@ -85,6 +87,7 @@ pub fn link<V: Owned>(take a: Tree<V>, take b: Tree<V>) -> Tree<V> {
       }
   }
 
+  hint.no_inline()
   (lower, upper) = if a.middle < b.middle { (a, b) } else { (b, a) }
   branch(span.middle_between(lower.middle, upper.middle), lower, upper)
 }
@@ -157,6 +160,7 @@ pub fn with_entry<V: Owned>(tree: Tree<V>, take cell: Cell<V>) -> Tree<V> {
 }
 
 fn with_cell<V: Owned>(middle: Middle, rows: Block<V>, take cell: Cell<V>) -> Tree<V> {
+  hint.no_inline()
   at = row_of(cell.key)
   edited = if rows[at] is some(before) { before.with_cell(cell) } else { row.of_one(cell) }
   block(middle, if at == 0 { [edited, rows[1]] } else { [rows[0], edited] })
