@@ -280,8 +280,8 @@ pub Iter<V> is Iterator {
 
       if at.body is :leaf(cell) { return cell }
       if at.body is :block(rows) {
-        if rows[0] is some(lower) { @cells = lower.cells }
-        if rows[1] is some(upper) { @later_cells = upper.cells }
+        if rows.lower is some(lower) { @cells = lower.cells }
+        if rows.upper is some(upper) { @later_cells = upper.cells }
       }
     }
   }

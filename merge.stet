@@ -220,9 +220,9 @@ fn merge_blocks<V: Owned, E>(
   both: fn(Int, V, V) -> Choice<V> fails E,
 ) -> Edit<V> fails E {
   // The blocks aren't equal, so if their lower rows are, the upper ones needn't be compared.
-  lower_side = row_shortcut(left[0], right[0], sides, are_equal)
+  lower_side = row_shortcut(left.lower, right.lower, sides, are_equal)
   upper_side = if lower_side is none {
-    row_shortcut(left[1], right[1], sides, are_equal)
+    row_shortcut(left.upper, right.upper, sides, are_equal)
   } else {
     none
   }
@@ -230,13 +230,13 @@ fn merge_blocks<V: Owned, E>(
   lower: Outcome<Row<V>> = if lower_side is some(side) {
     whole(side)
   } else {
-    merge_rows(left[0], right[0], sides, are_equal, both)
+    merge_rows(left.lower, right.lower, sides, are_equal, both)
   }
 
   upper: Outcome<Row<V>> = if upper_side is some(side) {
     whole(side)
   } else {
-    merge_rows(left[1], right[1], sides, are_equal, both)
+    merge_rows(left.upper, right.upper, sides, are_equal, both)
   }
 
   tree.rebuilt_block(middle, left, lower, upper)

@@ -24,14 +24,19 @@ pub type Tree<V: Owned> = Frozen<Node<V>>
 pub data Branch<V: Owned> { lower: Tree<V>, upper: Tree<V> }
 
 // The lower row and the upper one, unless they'd be empty. They're shared separately, so an edit
-// copies just one.
-pub type Block<V: Owned> = [Frozen<Row<V>>?; 2]
+// copies just one. As an array, they'd be freed by the code for Body, which then wouldn't be
+// inlined.
+pub data Block<V: Owned> { lower: Frozen<Row<V>>?, upper: Frozen<Row<V>>? }
 
 // The middle of the block that has this key.
 pub fn block_middle(key: Int) -> Middle { (key & (-2 * row.width)) | row.width }
 
-// Which of its block's rows has this key.
-pub fn row_of(key: Int) -> Int { Int(key & row.width != 0) }
+// Whether this key is in the lower row of its block.
+fn is_lower(key: Int) -> Bool { key & row.width == 0 }
+
+fn Block.row_for(self, key: Int) -> read Row<V>? {
+  (try if is_lower(key) { @lower } else { @upper }).value
+}
 
 pub fn leaf<V: Owned>(take cell: Cell<V>) -> Tree<V> {
   Frozen.of(Node { middle: block_middle(cell.key), size: 1, body: :leaf(cell) })
@@ -47,7 +52,7 @@ pub inline fn branch<V: Owned>(
 
 // The tree for a block that has at least one entry.
 pub inline fn block<V: Owned>(middle: Middle, take rows: Block<V>) -> Tree<V> {
-  size = Int(rows[0]?.size else 0) + Int(rows[1]?.size else 0)
+  size = Int(rows.lower?.size else 0) + Int(rows.upper?.size else 0)
   if size == 1 { return leaf(first_row(rows).first()) }
   Frozen.of(Node { middle, size, body: :block(rows) })
 }
@@ -55,7 +60,11 @@ pub inline fn block<V: Owned>(middle: Middle, take rows: Block<V>) -> Tree<V> {
 // A block that has just this entry, to add others to.
 fn block_of_one<V: Owned>(take cell: Cell<V>) -> Block<V> {
   hint.no_inline()
-  if row_of(cell.key) == 0 { [row.of_one(cell), none] } else { [none, row.of_one(cell)] }
+  if is_lower(cell.key) {
+    Block { lower: row.of_one(cell), upper: none }
+  } else {
+    Block { lower: none, upper: row.of_one(cell) }
+  }
 }
 
 // The rows of a block, or of a leaf that's treated as one.
@@ -68,11 +77,11 @@ pub fn Node.as_block(self) -> Block<V> {
 }
 
 fn first_row<V: Owned>(rows: Block<V>) -> read Row<V> {
-  (rows[0] else rows[1] else panic("a block has a row")).value
+  (rows.lower else rows.upper else panic("a block has a row")).value
 }
 
 fn last_row<V: Owned>(rows: Block<V>) -> read Row<V> {
-  (rows[1] else rows[0] else panic("a block has a row")).value
+  (rows.upper else rows.lower else panic("a block has a row")).value
 }
 
 // Joins two trees whose spans don't overlap, in either order.
@@ -123,7 +132,7 @@ pub fn Node.get(self, key: Int) -> read V? {
 // The only entry of a block or a leaf that can have this key.
 inline fn Node.candidate(self, key: Int) -> read Cell<V>? {
   match @body {
-    :block(rows) => try (try rows[row_of(key)]).cells[row.place_of(key)]
+    :block(rows) => try (try rows.row_for(key)).cells[row.place_of(key)]
     :leaf(cell) => cell
     :branch(_) => none
   }
@@ -161,9 +170,16 @@ pub fn with_entry<V: Owned>(tree: Tree<V>, take cell: Cell<V>) -> Tree<V> {
 
 fn with_cell<V: Owned>(middle: Middle, rows: Block<V>, take cell: Cell<V>) -> Tree<V> {
   hint.no_inline()
-  at = row_of(cell.key)
-  edited = if rows[at] is some(before) { before.with_cell(cell) } else { row.of_one(cell) }
-  block(middle, if at == 0 { [edited, rows[1]] } else { [rows[0], edited] })
+  key = cell.key
+  edited = if rows.row_for(key) is some(before) { before.with_cell(cell) } else { row.of_one(cell) }
+  block(
+    middle,
+    if is_lower(key) {
+      Block { lower: edited, upper: rows.upper }
+    } else {
+      Block { lower: rows.lower, upper: edited }
+    },
+  )
 }
 
 pub fn Node.first(self) -> read Entry<V> {
@@ -219,8 +235,16 @@ pub fn rebuilt_block<V: Owned>(
   take upper: Outcome<Row<V>>,
 ) -> Edit<V> {
   if lower is :unchanged and upper is :unchanged { return :unchanged }
-  edited = [lower.applied_to_optional(rows[0]), upper.applied_to_optional(rows[1])]
-  if edited[0] is none and edited[1] is none { :emptied } else { :replaced(block(middle, edited)) }
+  edited = Block {
+    lower: lower.applied_to_optional(rows.lower),
+    upper: upper.applied_to_optional(rows.upper),
+  }
+
+  if edited.lower is none and edited.upper is none {
+    :emptied
+  } else {
+    :replaced(block(middle, edited))
+  }
 }
 
 pub fn Node.without(self, key: Int) -> Edit<V> {
@@ -244,9 +268,9 @@ pub fn Node.without(self, key: Int) -> Edit<V> {
 
   if @candidate(key)?.key != key { return :unchanged }
   :block(rows) = @body else return :emptied
-  before = rows[row_of(key)] else return :unchanged
+  before = rows.row_for(key) else return :unchanged
   edited = before.only(~row.just(row.place_of(key)))
-  if row_of(key) == 0 {
+  if is_lower(key) {
     rebuilt_block(@middle, rows, edited, :unchanged)
   } else {
     rebuilt_block(@middle, rows, :unchanged, edited)
@@ -270,8 +294,8 @@ pub fn Node.filter<V: Owned, E>(self, keep: fn(Int, V) -> Bool fails E) -> Edit<
   match @body {
     :branch(halves) => halves.rebuilt(@middle, halves.lower.filter(keep), halves.upper.filter(keep))
     :block(rows) => {
-      lower = if rows[0] is some(half) { half.filter(keep) } else { :unchanged }
-      upper = if rows[1] is some(half) { half.filter(keep) } else { :unchanged }
+      lower = if rows.lower is some(half) { half.filter(keep) } else { :unchanged }
+      upper = if rows.upper is some(half) { half.filter(keep) } else { :unchanged }
       rebuilt_block(@middle, rows, lower, upper)
     }
     :leaf(cell) => if keep(cell.key, value_of(cell)) { :unchanged } else { :emptied }
@@ -299,9 +323,9 @@ pub fn Node.map_values<V: Owned, R: Owned, E>(self, f: fn(Int, V) -> R fails E) 
   match @body {
     :branch(halves) => branch(@middle, halves.lower.map_values(f), halves.upper.map_values(f))
     :block(rows) => {
-      lower = if rows[0] is some(half) { half.map_values(f) } else { none }
-      upper = if rows[1] is some(half) { half.map_values(f) } else { none }
-      block(@middle, [lower, upper])
+      lower = if rows.lower is some(half) { half.map_values(f) } else { none }
+      upper = if rows.upper is some(half) { half.map_values(f) } else { none }
+      block(@middle, Block { lower, upper })
     }
     :leaf(cell) => leaf(Frozen.of(Entry { key: cell.key, value: f(cell.key, value_of(cell)) }))
   }
@@ -323,8 +347,8 @@ pub spec fn Node.is_valid(self) -> Bool {
       and halves.lower.middle < @middle < halves.upper.middle
       and @size == halves.lower.size + halves.upper.size
     :block(rows) => @middle == block_middle(@middle)
-      and (if rows[0] is some(half) { half.is_valid(@middle - row.width) })
-      and (if rows[1] is some(half) { half.is_valid(@middle) })
+      and (if rows.lower is some(half) { half.is_valid(@middle - row.width) })
+      and (if rows.upper is some(half) { half.is_valid(@middle) })
       and @size == @entries().size
       and @size > 1
     :leaf(cell) => @middle == block_middle(cell.key) and @size == 1
@@ -352,7 +376,7 @@ pub spec fn value_after<V: Owned>(outcome: Edit<V>, original: Node<V>, key: Int)
 pub spec fn Node.entries(self) -> [Entry<V>] {
   match @body {
     :branch(halves) => halves.lower.entries() + halves.upper.entries()
-    :block(rows) => entries_in(rows[0]) + entries_in(rows[1])
+    :block(rows) => entries_in(rows.lower) + entries_in(rows.upper)
     :leaf(cell) => [row.entry_in(cell)]
   }
 }

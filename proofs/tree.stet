@@ -46,7 +46,8 @@ pub spec fn have_same_shape<V: Owned, W: Owned>(a: Node<V>, b: Node<W>) -> Bool 
   a.middle == b.middle and match (a.body, b.body) {
     (:branch(x), :branch(y)) =>
       have_same_shape(x.lower, y.lower) and have_same_shape(x.upper, y.upper)
-    (:block(x), :block(y)) => x[0]?.filled == y[0]?.filled and x[1]?.filled == y[1]?.filled
+    (:block(x), :block(y)) =>
+      x.lower?.filled == y.lower?.filled and x.upper?.filled == y.upper?.filled
     (:leaf(x), :leaf(y)) => x.key == y.key
     else => false
   }
