@@ -6,11 +6,12 @@
 
 pub module
 
+import ./cell { Cell }
 import ./merge { Pair, Sides }
-import ./row { Cell }
+import ./row
 import ./tree { Node, Tree }
 
-pub type Entry<V: Owned> = row.Entry<V>
+pub type Entry<V: Owned> = cell.Entry<V>
 pub type Side = merge.Side
 pub type Choice<V: Owned> = merge.Choice<V>
 
@@ -63,7 +64,7 @@ pub fn IntMap.with_entry(self, key: Int, take value: V) -> IntMap<V> {
   tested claim identical(result.get(key), some(old value))
   tested claim every other: Int { other == key or identical(result.get(other), @get(other)) }
 
-  cell = Frozen.of(Entry { key, value })
+  cell = Cell.new(key, value)
   root = @root else return IntMap { root: tree.leaf(cell) }
   IntMap { root: tree.with_entry(root, cell) }
 }
@@ -264,7 +265,7 @@ pub Iter<V> is Iterator {
       while @cells.size > 0 {
         slot = @cells[0]
         @cells = @cells[1..]
-        if slot is some(cell) { return cell }
+        if slot is some(cell) { return cell.entry() }
       }
 
       if @later_cells.size > 0 {
@@ -278,7 +279,7 @@ pub Iter<V> is Iterator {
         at = halves.lower.value
       }
 
-      if at.body is :leaf(cell) { return cell }
+      if at.body is :leaf(cell) { return cell.entry() }
       if at.body is :block(rows) {
         if rows.lower is some(lower) { @cells = lower.cells }
         if rows.upper is some(upper) { @later_cells = upper.cells }

@@ -1,7 +1,8 @@
 // The one merge that every public merge is made from.
 import hint
+import ./cell { Cell }
 import ./outcome { Outcome }
-import ./row { Cell, Cells, Entry, Places, Row, value_of }
+import ./row { Cells, Places, Row }
 import ./span { Middle }
 import ./tree { Block, Edit, Tree }
 
@@ -25,12 +26,12 @@ pub inline fn Pair.is_equal<V: Owned + Equal>(self) -> Bool {
   match self {
     :trees(a, b) => Held { part: a } == Held { part: b }
     :rows(a, b) => Held { part: a } == Held { part: b }
-    :cells(a, b) => Held { part: a } == Held { part: b }
+    :cells(a, b) => a == b
   }
 }
 
 // `==` doesn't look inside a Frozen that both sides point to, but only if it's a field of what's
-// being compared. So each part is put in one of these.
+// being compared. So a tree or a row is put in one of these.
 data Held<Part: Owned> { part: read Frozen<Part> }
 
 // Returns what the merge makes of `left`. `are_equal` stands for `==`, which V may not have.
@@ -199,12 +200,12 @@ fn merge_ends<V: Owned, E>(
   match (left.body, right.body) {
     (:block(ours), :block(theirs)) =>
       merge_blocks(left.middle, ours, theirs, sides, are_equal, both)
-    (:leaf(ours), :leaf(theirs)) if ours.key == theirs.key => {
-      match both(ours.key, value_of(ours), value_of(theirs)) {
+    (:leaf(ours), :leaf(theirs)) if ours.key() == theirs.key() => {
+      match both(ours.key(), ours.value(), theirs.value()) {
         :left => :unchanged
         :right => :replaced(right)
         :drop => :emptied
-        :value(value) => :replaced(tree.leaf(Frozen.of(Entry { key: ours.key, value })))
+        :value(value) => :replaced(tree.leaf(Cell.new(ours.key(), value)))
       }
     }
     else => merge_blocks(left.middle, left.as_block(), right.as_block(), sides, are_equal, both)
@@ -284,14 +285,14 @@ fn merge_rows<V: Owned, E>(
 
   for place in row.ascending(asked) {
     (a, b) = (ours.cell(place), theirs.cell(place))
-    match both(a.key, value_of(a), value_of(b)) {
+    match both(a.key(), a.value(), b.value()) {
       :left => kept |= row.just(place)
       :right => {
         cells[place] = b
         added |= row.just(place)
       }
       :value(value) => {
-        cells[place] = Frozen.of(Entry { key: a.key, value })
+        cells[place] = Cell.new(a.key(), value)
         added |= row.just(place)
       }
       :drop => {}

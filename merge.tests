@@ -1,8 +1,6 @@
-fn cell(key: Int) -> Cell<Int> { Frozen.of(Entry { key, value: 0 }) }
-
 fn tree_of(from: Int, to: Int) -> Tree<Int> {
-  var root = tree.leaf(cell(from))
-  for key in from + 1..to { root = tree.with_entry(root, cell(key)) }
+  var root = tree.leaf(Cell.new(from, 0))
+  for key in from + 1..to { root = tree.with_entry(root, Cell.new(key, 0)) }
   root
 }
 
@@ -31,8 +29,8 @@ test "a one-sided branch is kept or dropped without a look inside it" {
 
   // These go down one path of five branches, and pass a one-sided branch at each. It ends in a
   // block, a row and an entry.
-  expect visits(large, tree.leaf(cell(700)), sides) == 8
-  expect visits(tree.leaf(cell(700)), large, sides) == 8
+  expect visits(large, tree.leaf(Cell.new(700, 0)), sides) == 8
+  expect visits(tree.leaf(Cell.new(700, 0)), large, sides) == 8
 }
 
 test "a merge that changes nothing on the left builds nothing" {
@@ -44,7 +42,7 @@ test "a merge that changes nothing on the left builds nothing" {
 // The pairs that `==` is tried on and finds unequal, when two versions differ at one key.
 fn unequal_pairs(key: Int) -> Int {
   before = tree_of(0, 1024)
-  after = tree.with_entry(before, Frozen.of(Entry { key, value: 1 }))
+  after = tree.with_entry(before, Cell.new(key, 1))
   var count = 0
   sides = Sides { left_only: :keep, right_only: :keep, equal: :keep }
   _ = merge(

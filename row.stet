@@ -1,6 +1,7 @@
 // The entries for a run of consecutive keys, side by side. Copying a row costs less than copying
 // the levels of branches that it stands for, and its entries can be fetched from memory all at
 // once.
+import ./cell { Cell, Entry }
 import ./outcome { Outcome }
 
 pub const width = 16
@@ -11,10 +12,6 @@ pub type Place = Int where 0 <= it < width
 // A set of places, with a bit for each.
 pub type Places = u16
 
-pub data Entry<V: Owned> { key: Int, value: V }
-
-// Rows share their entries, since a value may be large, or impossible to copy.
-pub type Cell<V: Owned> = Frozen<Entry<V>>
 pub type Cells<V: Owned> = [Cell<V>?; width]
 
 // A row has at least one entry. `filled` is the places that have one, and `size` counts those.
@@ -23,9 +20,6 @@ pub type Row<V: Owned> {
   pub readonly size: u8,
   pub readonly cells: Cells<V>,
 }
-
-// A cell is read as its entry here, so `.value` has just one meaning.
-pub fn value_of<V: Owned>(entry: Entry<V>) -> read V { entry.value }
 
 pub fn place_of(key: Int) -> Place { key & (width - 1) }
 
@@ -51,7 +45,7 @@ pub inline fn of<V: Owned>(filled: Places, take cells: Cells<V>) -> Frozen<Row<V
 }
 
 pub fn of_one<V: Owned>(take cell: Cell<V>) -> Frozen<Row<V>> {
-  place = place_of(cell.key)
+  place = place_of(cell.key())
   var cells: Cells<V> = [none; width]
   cells[place] = cell
   of(just(place), cells)
@@ -66,7 +60,7 @@ pub fn Row.first(self) -> read Cell<V> { @cell(@filled.trailing_zeros()) }
 pub fn Row.last(self) -> read Cell<V> { @cell(u64(@filled).bit_width() - 1) }
 
 pub fn Row.with_cell(self, take cell: Cell<V>) -> Frozen<Row<V>> {
-  place = place_of(cell.key)
+  place = place_of(cell.key())
   var cells = copy @cells
   cells[place] = cell
   of(@filled | just(place), cells)
@@ -85,8 +79,8 @@ pub fn Row.only(self, places: Places) -> Outcome<Row<V>> {
 pub fn Row.filter<V: Owned, E>(self, keep: fn(Int, V) -> Bool fails E) -> Outcome<Row<V>> fails E {
   var kept: Places = 0
   for place in ascending(@filled) {
-    entry = @cell(place)
-    kept |= Places(keep(entry.key, value_of(entry))) << place
+    entry = @cell(place).entry()
+    kept |= Places(keep(entry.key, entry.value)) << place
   }
 
   @only(kept)
@@ -96,8 +90,8 @@ pub fn Row.map_values<V: Owned, R: Owned, E>(self, f: fn(Int, V) -> R fails E) -
     fails E {
   var cells: Cells<R> = [none; width]
   for place in ascending(@filled) {
-    entry = @cell(place)
-    cells[place] = Frozen.of(Entry { key: entry.key, value: f(entry.key, value_of(entry)) })
+    entry = @cell(place).entry()
+    cells[place] = Cell.new(entry.key, f(entry.key, entry.value))
   }
 
   of(@filled, cells)
@@ -109,7 +103,7 @@ pub fn Row.map_values<V: Owned, R: Owned, E>(self, f: fn(Int, V) -> R fails E) -
 pub spec fn Row.is_valid(self, low: Int) -> Bool {
   @filled != 0 and @size == @entries().size and every place in 0..width {
     if @cells[place] is some(cell) {
-      cell.key == low + place and (@filled >> place) & 1 == 1
+      cell.key() == low + place and (@filled >> place) & 1 == 1
     } else {
       (@filled >> place) & 1 == 0
     }
@@ -119,7 +113,5 @@ pub spec fn Row.is_valid(self, low: Int) -> Bool {
 pub spec fn Row.entries(self) -> [Entry<V>] { entries_in(@cells) }
 
 pub spec fn entries_in<V: Owned>(cells: [Cell<V>?]) -> [Entry<V>] {
-  cells.filter_map(slot => slot.map(cell => entry_in(cell)))
+  cells.filter_map(slot => slot.map(cell => cell.entry()))
 }
-
-pub spec fn entry_in<V: Owned>(entry: Entry<V>) -> Entry<V> { entry }

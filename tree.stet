@@ -6,8 +6,9 @@
 part proofs/tree
 
 import hint
+import ./cell { Cell, Entry }
 import ./outcome { Outcome }
-import ./row { Cell, Entry, Row, value_of }
+import ./row { Row }
 import ./span { Middle }
 
 // The keys below `middle` are in the lower half, and the rest are in the upper one. A leaf has the
@@ -39,7 +40,7 @@ fn Block.row_for(self, key: Int) -> read Row<V>? {
 }
 
 pub fn leaf<V: Owned>(take cell: Cell<V>) -> Tree<V> {
-  Frozen.of(Node { middle: block_middle(cell.key), size: 1, body: :leaf(cell) })
+  Frozen.of(Node { middle: block_middle(cell.key()), size: 1, body: :leaf(cell) })
 }
 
 pub inline fn branch<V: Owned>(
@@ -60,7 +61,7 @@ pub inline fn block<V: Owned>(middle: Middle, take rows: Block<V>) -> Tree<V> {
 // A block that has just this entry, to add others to.
 fn block_of_one<V: Owned>(take cell: Cell<V>) -> Block<V> {
   hint.no_inline()
-  if is_lower(cell.key) {
+  if is_lower(cell.key()) {
     Block { lower: row.of_one(cell), upper: none }
   } else {
     Block { lower: none, upper: row.of_one(cell) }
@@ -125,8 +126,8 @@ pub fn Node.get(self, key: Int) -> read V? {
 
   var at: read Node<V> = self
   while at.body is :branch(halves) { at = halves.half_for(at.middle, key) }
-  entry = try at.candidate(key)
-  if entry.key == key { value_of(entry) } else { none }
+  entry = (try at.candidate(key)).entry()
+  if entry.key == key { entry.value } else { none }
 }
 
 // The only entry of a block or a leaf that can have this key.
@@ -139,7 +140,7 @@ inline fn Node.candidate(self, key: Int) -> read Cell<V>? {
 }
 
 pub fn with_entry<V: Owned>(tree: Tree<V>, take cell: Cell<V>) -> Tree<V> {
-  spec key = (old cell).key
+  spec key = (old cell).key()
   tested claim if tree.is_valid() {
     result.is_valid()
       and result.least() == min(tree.least(), key)
@@ -150,27 +151,27 @@ pub fn with_entry<V: Owned>(tree: Tree<V>, take cell: Cell<V>) -> Tree<V> {
     every other: Int {
       identical(
         result.value_at(other),
-        if other == key { some(value_of(old cell)) } else { tree.value_at(other) },
+        if other == key { some((old cell).value()) } else { tree.value_at(other) },
       )
     }
   }
 
-  if not span.has(tree.middle, cell.key) { return link(tree, leaf(cell)) }
+  if not span.has(tree.middle, cell.key()) { return link(tree, leaf(cell)) }
   match tree.body {
-    :branch(halves) => if cell.key < tree.middle {
+    :branch(halves) => if cell.key() < tree.middle {
       branch(tree.middle, with_entry(halves.lower, cell), halves.upper)
     } else {
       branch(tree.middle, halves.lower, with_entry(halves.upper, cell))
     }
     :block(rows) => with_cell(tree.middle, rows, cell)
-    :leaf(only) if only.key == cell.key => leaf(cell)
+    :leaf(only) if only.key() == cell.key() => leaf(cell)
     :leaf(only) => with_cell(tree.middle, block_of_one(only), cell)
   }
 }
 
 fn with_cell<V: Owned>(middle: Middle, rows: Block<V>, take cell: Cell<V>) -> Tree<V> {
   hint.no_inline()
-  key = cell.key
+  key = cell.key()
   edited = if rows.row_for(key) is some(before) { before.with_cell(cell) } else { row.of_one(cell) }
   block(
     middle,
@@ -187,8 +188,8 @@ pub fn Node.first(self) -> read Entry<V> {
 
   match @body {
     :branch(halves) => halves.lower.first()
-    :block(rows) => first_row(rows).first()
-    :leaf(cell) => cell
+    :block(rows) => first_row(rows).first().entry()
+    :leaf(cell) => cell.entry()
   }
 }
 
@@ -197,8 +198,8 @@ pub fn Node.last(self) -> read Entry<V> {
 
   match @body {
     :branch(halves) => halves.upper.last()
-    :block(rows) => last_row(rows).last()
-    :leaf(cell) => cell
+    :block(rows) => last_row(rows).last().entry()
+    :leaf(cell) => cell.entry()
   }
 }
 
@@ -266,7 +267,7 @@ pub fn Node.without(self, key: Int) -> Edit<V> {
     }
   }
 
-  if @candidate(key)?.key != key { return :unchanged }
+  if @candidate(key)?.key() != key { return :unchanged }
   :block(rows) = @body else return :emptied
   before = rows.row_for(key) else return :unchanged
   edited = before.only(~row.just(row.place_of(key)))
@@ -298,7 +299,7 @@ pub fn Node.filter<V: Owned, E>(self, keep: fn(Int, V) -> Bool fails E) -> Edit<
       upper = if rows.upper is some(half) { half.filter(keep) } else { :unchanged }
       rebuilt_block(@middle, rows, lower, upper)
     }
-    :leaf(cell) => if keep(cell.key, value_of(cell)) { :unchanged } else { :emptied }
+    :leaf(cell) => if keep(cell.key(), cell.value()) { :unchanged } else { :emptied }
   }
 }
 
@@ -327,7 +328,7 @@ pub fn Node.map_values<V: Owned, R: Owned, E>(self, f: fn(Int, V) -> R fails E) 
       upper = if rows.upper is some(half) { half.map_values(f) } else { none }
       block(@middle, Block { lower, upper })
     }
-    :leaf(cell) => leaf(Frozen.of(Entry { key: cell.key, value: f(cell.key, value_of(cell)) }))
+    :leaf(cell) => leaf(Cell.new(cell.key(), f(cell.key(), cell.value())))
   }
 }
 
@@ -351,7 +352,7 @@ pub spec fn Node.is_valid(self) -> Bool {
       and (if rows.upper is some(half) { half.is_valid(@middle) })
       and @size == @entries().size
       and @size > 1
-    :leaf(cell) => @middle == block_middle(cell.key) and @size == 1
+    :leaf(cell) => @middle == block_middle(cell.key()) and @size == 1
   }
 }
 
@@ -377,7 +378,7 @@ pub spec fn Node.entries(self) -> [Entry<V>] {
   match @body {
     :branch(halves) => halves.lower.entries() + halves.upper.entries()
     :block(rows) => entries_in(rows.lower) + entries_in(rows.upper)
-    :leaf(cell) => [row.entry_in(cell)]
+    :leaf(cell) => [cell.entry()]
   }
 }
 

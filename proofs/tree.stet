@@ -48,7 +48,7 @@ pub spec fn have_same_shape<V: Owned, W: Owned>(a: Node<V>, b: Node<W>) -> Bool 
       have_same_shape(x.lower, y.lower) and have_same_shape(x.upper, y.upper)
     (:block(x), :block(y)) =>
       x.lower?.filled == y.lower?.filled and x.upper?.filled == y.upper?.filled
-    (:leaf(x), :leaf(y)) => x.key == y.key
+    (:leaf(x), :leaf(y)) => x.key() == y.key()
     else => false
   }
 }
