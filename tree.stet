@@ -115,7 +115,8 @@ pub fn Node.covers(self, other: Node<V>) -> Bool {
 
 // Tests the branching bit. A lookup does that only here, so that a claim can count its tests.
 pub fn Branch.half_for(self, middle: Middle, key: Int) -> read Node<V> {
-  if key < middle { @lower.value } else { @upper.value }
+  // With `.value` in each arm, this would be a jump, and half of those are mispredicted.
+  (if key < middle { @lower } else { @upper }).value
 }
 
 // Only the entry's key is compared. Checking each span on the way would end a miss sooner, but slow
