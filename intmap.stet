@@ -31,9 +31,16 @@ pub fn IntMap.new() -> IntMap<V> {
 pub fn IntMap.of_pairs(take pairs: List<(Int, V)>) -> IntMap<V> {
   tested claim every key: Int { identical(result.get(key), last_value(old pairs, key)) }
 
-  var map = IntMap<V>.new()
-  for (key, value) in take pairs { map = map.with_entry(key, value) }
-  map
+  // The sort is stable, so a key's last value is still its last.
+  pairs.sort_by_int(pair => pair.0)
+  var cells = List<Cell<V>>()
+  cells.reserve_exact(pairs.size)
+  for (key, value) in take pairs {
+    if cells.last()?.key() == key { cells.pop() }
+    cells.push(Cell.new(key, value))
+  }
+
+  IntMap { root: if cells.is_empty() { none } else { tree.of_sorted(cells) } }
 }
 
 // The number of entries, in constant time.

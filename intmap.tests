@@ -22,12 +22,32 @@ test "lookups agree with a Map" (pairs: Pairs, other: Key) {
   expect map.get(other.number()) == model.get(other.number())
 }
 
+// The plain version of `of_pairs`.
+fn stored_one_by_one(pairs: [(Int, u8)]) -> IntMap<u8> {
+  var map = IntMap<u8>.new()
+  for (key, value) in pairs { map = map.with_entry(key, value) }
+  map
+}
+
+test "of_pairs builds the tree that storing each pair would" (pairs: Pairs) {
+  expect IntMap.of_pairs(numbered(pairs)) == stored_one_by_one(numbered(pairs))
+}
+
+test "of_pairs keeps each key's last value, in a list that's long enough for a radix sort" {
+  var rng = random.new(1)
+  keys = variables(edit rng, first: -300, count: 1_000)
+  pairs = List.filled_by(3_000, _ => any_pair(edit rng, keys))
+  expect IntMap.of_pairs(pairs) == stored_one_by_one(pairs)
+}
+
 test "the order of insertion doesn't change the shape" (pairs: Pairs) {
   var distinct = Map.of_pairs(numbered(pairs)).map((key, value) => (key, value))
   map = IntMap.of_pairs(distinct)
   distinct.sort()
   expect IntMap.of_pairs(distinct).root == map.root
   expect IntMap.of_pairs(distinct.reversed()).root == map.root
+  expect stored_one_by_one(distinct).root == map.root
+  expect stored_one_by_one(distinct.reversed()).root == map.root
 }
 
 fn height(node: tree.Node<u8>) -> Int {

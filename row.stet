@@ -51,6 +51,19 @@ pub fn of_one<V: Owned>(take cell: Cell<V>) -> Frozen<Row<V>> {
   of(just(place), cells)
 }
 
+// The row for these entries, if there are any. They have to belong to the same one.
+pub fn of_cells<V: Owned>(given: [Cell<V>]) -> Frozen<Row<V>>? {
+  if given.is_empty() { return none }
+  var filled: Places = 0, cells: Cells<V> = [none; width]
+  for cell in given {
+    place = place_of(cell.key())
+    filled |= just(place)
+    cells[place] = cell
+  }
+
+  of(filled, cells)
+}
+
 pub inline fn Row.cell(self, place: Place) -> read Cell<V> {
   @cells[place] else panic("a place that's filled has an entry")
 }

@@ -85,6 +85,21 @@ fn last_row<V: Owned>(rows: Block<V>) -> read Row<V> {
   (rows.upper else rows.lower else panic("a block has a row")).value
 }
 
+// Builds each node just once. There has to be an entry, and the keys have to ascend.
+pub fn of_sorted<V: Owned>(cells: [Cell<V>]) -> Tree<V> {
+  if cells.size == 1 { return leaf(cells[0]) }
+  (least, greatest) = (cells[0].key(), cells[cells.size - 1].key())
+  is_block = block_middle(least) == block_middle(greatest)
+  middle = if is_block { block_middle(least) } else { span.middle_between(least, greatest) }
+  split = cells.partition_point(cell => cell.key() < middle)
+  (lower, upper) = (cells[..split], cells[split..])
+  if is_block {
+    block(middle, Block { lower: row.of_cells(lower), upper: row.of_cells(upper) })
+  } else {
+    branch(middle, of_sorted(lower), of_sorted(upper))
+  }
+}
+
 // Joins two trees whose spans don't overlap, in either order.
 pub fn link<V: Owned>(take a: Tree<V>, take b: Tree<V>) -> Tree<V> {
   require a.high() < b.low() or b.high() < a.low()
