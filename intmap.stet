@@ -187,13 +187,7 @@ pub fn IntMap.merge_versions<V: Owned + Equal, E>(
 pub fn IntMap.union<V: Owned + Equal>(self, other: IntMap<V>) -> IntMap<V> {
   tested claim every key: Int { identical(result.get(key), @get(key) else other.get(key)) }
 
-  @merge_versions(
-    other,
-    left_only: :keep,
-    right_only: :keep,
-    equal: :keep,
-    different: (_, _, _) => :left,
-  )
+  @merged_by_key(other, left_only: :keep, right_only: :keep, both: :keep)
 }
 
 // The entries of this map whose keys `other` has too.
@@ -202,13 +196,7 @@ pub fn IntMap.intersection<V: Owned + Equal>(self, other: IntMap<V>) -> IntMap<V
     identical(result.get(key), if other.has(key) { @get(key) } else { none })
   }
 
-  @merge_versions(
-    other,
-    left_only: :drop,
-    right_only: :drop,
-    equal: :keep,
-    different: (_, _, _) => :left,
-  )
+  @merged_by_key(other, left_only: :drop, right_only: :drop, both: :keep)
 }
 
 // The entries of this map whose keys `other` doesn't have.
@@ -217,12 +205,23 @@ pub fn IntMap.difference<V: Owned + Equal>(self, other: IntMap<V>) -> IntMap<V> 
     identical(result.get(key), if other.has(key) { none } else { @get(key) })
   }
 
-  @merge_versions(
-    other,
-    left_only: :keep,
-    right_only: :drop,
-    equal: :drop,
-    different: (_, _, _) => :drop,
+  @merged_by_key(other, left_only: :keep, right_only: :drop, both: :drop)
+}
+
+// A merge that keeps the left entry for every key that both maps have, or for none. It skips the
+// parts that they share, but has no need to compare the values in a row.
+fn IntMap.merged_by_key<V: Owned + Equal>(
+  self,
+  right: IntMap<V>,
+  left_only: Side,
+  right_only: Side,
+  both: Side,
+) -> IntMap<V> {
+  @merged(
+    right,
+    Sides { left_only, right_only, equal: both },
+    pair => pair is not :cells(_, _) and pair.is_equal(),
+    (_, _, _) => if both is :keep { :left } else { :drop },
   )
 }
 
