@@ -1,9 +1,10 @@
 // The load in TICKET.md: an interval analysis of 100 functions. It prints a digest of every answer,
 // which is the same for any correct map, and logs where the time went.
 //
-//     stet build bench/main.stet -o tmp/bench && tmp/bench [VARIABLES]
+//     stet build bench/main.stet -o tmp/bench && tmp/bench [VARIABLES [STRIDE]]
 //
-// With an argument, every function has that many variables.
+// The arguments are for timing other inputs. With VARIABLES, every function has that many. With
+// STRIDE, their numbers are that far apart, or are all scattered if it's 0.
 import intmap { Choice, IntMap }
 import random { Rng }
 
@@ -13,7 +14,13 @@ const branch_count = 3_000
 data Interval { low: Int, high: Int }
 type Facts = IntMap<Interval>
 
-type Analyzer { rng: Rng, digest: Int = 0, building: Duration = 0s, sweeping: Duration = 0s }
+type Analyzer {
+  rng: Rng,
+  stride: Int,
+  digest: Int = 0,
+  building: Duration = 0s,
+  sweeping: Duration = 0s,
+}
 
 fn Analyzer.record(edit self, answer: Int) { @digest = @digest *% 31 +% answer }
 
@@ -35,8 +42,8 @@ fn Analyzer.any_size(edit self) -> Int {
 fn Analyzer.any_variables(edit self, count: Int) -> List<Int> {
   var next = -count / 10
   List.filled_by(count, _ => {
-    if @rng.below(10) == 0 { return Int.wrap(@rng.next()) }
-    next += 1
+    if @rng.below(10) == 0 or @stride == 0 { return Int.wrap(@rng.next()) }
+    next += @stride
     next
   })
 }
@@ -114,8 +121,9 @@ fn Analyzer.analyze(edit self, size: Int) {
 }
 
 fn main() {
-  size = Env.args().first()?.to_int()
-  var analyzer = Analyzer { rng: random.new(1) }
+  numbers = Env.args().map(arg => arg.to_int() else panic("an argument isn't a number"))
+  size = numbers.first()
+  var analyzer = Analyzer { rng: random.new(1), stride: numbers.get(1) else 1 }
   start = Clock.monotonic()
   for _ in 0..function_count { analyzer.analyze(size else analyzer.any_size()) }
   total = Clock.monotonic() - start
