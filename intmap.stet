@@ -10,13 +10,21 @@ import ./cell { Cell }
 import ./merge { Pair, Sides }
 import ./row
 import ./tree { Node, Tree }
+import ./zone
 
 pub type Entry<V: Owned> = cell.Entry<V>
 pub type Side = merge.Side
 pub type Choice<V: Owned> = merge.Choice<V>
 
-pub type IntMap<V: Owned> { root: Tree<V>? }
-  tested claim if @root is some(root) { root.is_valid() }
+// There's a tree for each zone that has a key.
+type Roots<V: Owned> = [Tree<V>?; zone.count]
+
+pub type IntMap<V: Owned> { roots: Roots<V> }
+  tested claim every at in 0..zone.count {
+    if @roots[at] is some(root) {
+      root.is_valid() and zone.of(root.least()) == at and zone.of(root.greatest()) == at
+    }
+  }
 
 // A tree's shape depends only on its keys, so comparing two trees compares their entries.
 IntMap is Equal
@@ -24,7 +32,7 @@ IntMap is Equal
 pub fn IntMap.new() -> IntMap<V> {
   tested claim every key: Int { result.get(key) is none }
 
-  IntMap { root: none }
+  IntMap { roots: [none; zone.count] }
 }
 
 // If a key comes more than once, its last value is kept.
@@ -40,28 +48,34 @@ pub fn IntMap.of_pairs(take pairs: List<(Int, V)>) -> IntMap<V> {
     cells.push(Cell.new(key, value))
   }
 
-  IntMap { root: if cells.is_empty() { none } else { tree.of_sorted(cells) } }
+  var roots: Roots<V> = [none; zone.count], from = 0
+  for at in 0..zone.count {
+    to = cells.partition_point(cell => zone.of(cell.key()) <= at)
+    if from < to { roots[at] = tree.of_sorted(cells[from..to]) }
+    from = to
+  }
+
+  IntMap { roots }
 }
 
 // The number of entries, in constant time.
 pub fn IntMap.size(self) -> Int {
   tested claim result == @entries().size
 
-  root = @root else return 0
-  root.size
+  @roots.sum(root => root?.size else 0)
 }
 
 pub fn IntMap.is_empty(self) -> Bool {
   tested claim result == (@entries().size == 0)
 
-  @root is none
+  @roots.all(root => root is none)
 }
 
 pub fn IntMap.get(self, key: Int) -> read V? {
   // No lookup tests more branches than a key has bits.
   tested claim tree.Branch.half_for.calls.size <= 64
 
-  (try @root).get(key)
+  (try @roots[zone.of(key)]).get(key)
 }
 
 pub fn IntMap.has(self, key: Int) -> Bool { @get(key) is not none }
@@ -72,8 +86,10 @@ pub fn IntMap.with_entry(self, key: Int, take value: V) -> IntMap<V> {
   tested claim every other: Int { other == key or identical(result.get(other), @get(other)) }
 
   cell = Cell.new(key, value)
-  root = @root else return IntMap { root: tree.leaf(cell) }
-  IntMap { root: tree.with_entry(root, cell) }
+  at = zone.of(key)
+  var roots = copy @roots
+  roots[at] = if @roots[at] is some(root) { tree.with_entry(root, cell) } else { tree.leaf(cell) }
+  IntMap { roots }
 }
 
 // Returns a map that doesn't have `key`, whether or not this one does.
@@ -81,8 +97,11 @@ pub fn IntMap.without(self, key: Int) -> IntMap<V> {
   tested claim result.get(key) is none
   tested claim every other: Int { other == key or identical(result.get(other), @get(other)) }
 
-  root = @root else return self
-  IntMap { root: root.without(key).applied_to(root) }
+  at = zone.of(key)
+  root = @roots[at] else return self
+  var roots = copy @roots
+  roots[at] = root.without(key).applied_to(root)
+  IntMap { roots }
 }
 
 // Returns a map of the entries that pass a test. They're tested in ascending order of key.
@@ -99,8 +118,12 @@ pub fn IntMap.filter<V: Owned, E>(self, keep: fn(Int, V) -> Bool fails E) -> Int
     }
   }
 
-  root = @root else return self
-  IntMap { root: root.filter(keep).applied_to(root) }
+  var roots: Roots<V> = [none; zone.count]
+  for at, slot in @roots {
+    if slot is some(root) { roots[at] = root.filter(keep).applied_to(root) }
+  }
+
+  IntMap { roots }
 }
 
 // Returns a map with the same keys, and the values that `f` gives. It's called in ascending order
@@ -117,8 +140,12 @@ pub fn IntMap.map_values<V: Owned, R: Owned, E>(self, f: fn(Int, V) -> R fails E
     }
   }
 
-  root = @root else return IntMap<R>.new()
-  IntMap { root: root.map_values(f) }
+  var roots: Roots<R> = [none; zone.count]
+  for at, slot in @roots {
+    if slot is some(root) { roots[at] = root.map_values(f) }
+  }
+
+  IntMap { roots }
 }
 
 // Merges this map, which is the left one, with `right`. The keys that only one map has are kept or
@@ -232,16 +259,17 @@ fn IntMap.merged<V: Owned, E>(
   are_equal: fn(Pair<V>) -> Bool,
   both: fn(Int, V, V) -> Choice<V> fails E,
 ) -> IntMap<V> fails E {
-  ours = @root else return right.kept(sides.right_only)
-  theirs = right.root else return @kept(sides.left_only)
-  IntMap { root: merge.merge(ours, theirs, sides, are_equal, both).applied_to(ours) }
-}
-
-fn IntMap.kept(self, side: Side) -> IntMap<V> {
-  match side {
-    :keep => self
-    :drop => IntMap.new()
+  var roots: Roots<V> = [none; zone.count]
+  for at in 0..zone.count {
+    roots[at] = match (@roots[at], right.roots[at]) {
+      (some(ours), some(theirs)) =>
+        merge.merge(ours, theirs, sides, are_equal, both).applied_to(ours)
+      (ours, none) => if sides.left_only is :keep { ours } else { none }
+      (none, theirs) => if sides.right_only is :keep { theirs } else { none }
+    }
   }
+
+  IntMap { roots }
 }
 
 // Goes through the entries in ascending order of key, without copying them.
@@ -251,7 +279,10 @@ pub fn IntMap.iter(self) -> Iter<V> {
   tested claim identical(result.remaining(), @entries())
 
   var pending = List<read Node<V>>()
-  if @root is some(root) { pending.push(root.value) }
+  for slot in reverse @roots {
+    if slot is some(root) { pending.push(root.value) }
+  }
+
   Iter { cells: [], later_cells: [], pending }
 }
 
@@ -305,14 +336,22 @@ pub fn IntMap.keys(self) -> List<Int> {
 pub fn IntMap.first(self) -> read Entry<V>? {
   tested claim identical(result, @entries().first())
 
-  (try @root).first()
+  for slot in @roots {
+    if slot is some(root) { return root.first() }
+  }
+
+  none
 }
 
 // The entry with the greatest key.
 pub fn IntMap.last(self) -> read Entry<V>? {
   tested claim identical(result, @entries().last())
 
-  (try @root).last()
+  for slot in reverse @roots {
+    if slot is some(root) { return root.last() }
+  }
+
+  none
 }
 
 // A map prints as in `IntMap { -1: a, 2: b }`.
@@ -328,7 +367,11 @@ IntMap<V: Owned + Shown> is Shown {
 
 // What iteration gives.
 pub spec fn IntMap.entries(self) -> [Entry<V>] {
-  if @root is some(root) { root.entries() } else { [] }
+  entries_in(@roots[0]) + entries_in(@roots[1]) + entries_in(@roots[2]) + entries_in(@roots[3])
+}
+
+spec fn entries_in<V: Owned>(slot: Tree<V>?) -> [Entry<V>] {
+  if slot is some(root) { root.entries() } else { [] }
 }
 
 pub spec fn Iter.remaining(self) -> [Entry<V>] {
@@ -358,30 +401,15 @@ pub proof fn entries_match_lookups<V: Owned>(map: IntMap<V>) {
       any entry in entries { entry.key == key }
     }
   }
-
-  if map.root is some(root) {
-    tree.entries_ascend(root)
-    tree.entries_are_found(root)
-    prove every key: Int {
-      if root.value_at(key) is not none {
-        any entry in entries { entry.key == key }
-      }
-    } by {
-      tree.entries_are_complete(root, key)
-    }
-  }
 }
 
 // Maps with the same keys have the same shape, however they were made.
 pub proof fn keys_decide_shape<V: Owned, W: Owned>(a: IntMap<V>, b: IntMap<W>) {
   require every key: Int { a.has(key) == b.has(key) }
-  tested claim match (a.root, b.root) {
-    (some(x), some(y)) => tree.have_same_shape(x, y)
-    (x, y) => x is none and y is none
+  tested claim every at in 0..zone.count {
+    match (a.roots[at], b.roots[at]) {
+      (some(x), some(y)) => tree.have_same_shape(x, y)
+      (x, y) => x is none and y is none
+    }
   }
-
-  // A tree has a key, so it can't have the same keys as an empty map.
-  if a.root is some(x) { tree.has_its_ends(x) }
-  if b.root is some(y) { tree.has_its_ends(y) }
-  if a.root is some(x) and b.root is some(y) { tree.keys_decide_shape(x, y) }
 }

@@ -44,10 +44,10 @@ test "the order of insertion doesn't change the shape" (pairs: Pairs) {
   var distinct = Map.of_pairs(numbered(pairs)).map((key, value) => (key, value))
   map = IntMap.of_pairs(distinct)
   distinct.sort()
-  expect IntMap.of_pairs(distinct).root == map.root
-  expect IntMap.of_pairs(distinct.reversed()).root == map.root
-  expect stored_one_by_one(distinct).root == map.root
-  expect stored_one_by_one(distinct.reversed()).root == map.root
+  expect IntMap.of_pairs(distinct).roots == map.roots
+  expect IntMap.of_pairs(distinct.reversed()).roots == map.roots
+  expect stored_one_by_one(distinct).roots == map.roots
+  expect stored_one_by_one(distinct.reversed()).roots == map.roots
 }
 
 fn height(node: tree.Node<u8>) -> Int {
@@ -55,11 +55,25 @@ fn height(node: tree.Node<u8>) -> Int {
   1 + max(height(branch.lower), height(branch.upper))
 }
 
-test "the deepest map has one branch for each bit above the five that a block covers" {
-  var map = IntMap<u8>.of_pairs([(0, 0), (-1, 0)])
-  for bit in 0..63 { map = map.with_entry(1 << bit, 1) }
-  expect height(try map.root) == 64 - 5
-  expect map.get(0) == 0 and map.get(1) == 1 and not map.has(3)
+// The keys that are one bit away from `base`, and `base` itself, give the longest path to it.
+fn deepest_around(base: Int) -> IntMap<u8> {
+  var map = IntMap<u8>.of_pairs([(base, 0)])
+  for bit in 0..64 { map = map.with_entry(base ^ (1 <<% bit), 1) }
+  map
+}
+
+test "the deepest tree has one branch for each bit between the sign and the five of a block" {
+  base = each(Int.min_value(), Int.max_value())
+  map = deepest_around(base)
+  expect height(try map.roots[zone.of(base)]) == 64 - 1 - 5
+  expect map.get(base) == 0 and map.get(base ^ 1) == 1 and not map.has(base ^ 3)
+}
+
+test "large keys put no branches above the small ones" {
+  base = each(-1, 0)
+  map = deepest_around(base)
+  expect height(try map.roots[zone.of(base)]) == 32 - 5
+  expect map.get(base) == 0 and map.get(base ^ 1) == 1 and not map.has(base ^ 3)
 }
 
 fn pairs_of(map: IntMap<u8>) -> List<(Int, u8)> {
@@ -90,7 +104,7 @@ expect "{IntMap<Text>.new()}" == `IntMap {}`
 // Comparing the trees checks the shape and the stored sizes, as well as the entries.
 fn expect_matches(map: IntMap<u8>, model: Map<Int, u8>) {
   expect pairs_of(map) == sorted_pairs(model) and map.size() == model.size
-  expect map.root == IntMap.of_pairs(sorted_pairs(model)).root
+  expect map.roots == IntMap.of_pairs(sorted_pairs(model)).roots
 }
 
 type Edit = store(Key, u8) | remove(Key) | remove_existing(u8) | keep_below(u8) | halve
@@ -135,7 +149,7 @@ test "edits agree with a Map, and no version ever changes" (start: Pairs, steps:
 }
 
 test "an edit that changes nothing builds nothing" {
-  root = try IntMap<u8>.of_pairs([(-3, 0), (1, 0), (2, 0)]).root
+  root = try IntMap<u8>.of_pairs([(1, 0), (2, 0), (300, 0)]).roots[zone.of(1)]
   expect root.without(0) is :unchanged
   expect root.filter((_, _) => true) is :unchanged
 }
@@ -409,7 +423,7 @@ test "an analysis of a small function agrees with Maps" (seed: u64, extra: u8) {
 }
 
 test "an analysis of a large function agrees with Maps" {
-  first = each(-100, Int.min_value(), Int.max_value() - 999)
+  first = each(-100, (1 << 32) - 500, Int.min_value(), Int.max_value() - 999)
   expect_plain_analysis(seed: 1, first, count: 1_000, branches: 10)
 }
 
@@ -438,6 +452,11 @@ test "the left one of two equal values is kept, even if all else comes from the 
 // These keys are at both ends of each row of a block, and just outside it.
 test "every pair of maps around one block merges as a plain one does" {
   keys = [-33, -32, -17, -16, -1, 0]
+  expect_plain_merge(subset(keys, each(0..64), 8), subset(keys, each(0..64), 2))
+}
+
+test "every pair of maps around the ends of the zones merges as a plain one does" {
+  keys = [-(1 << 32) - 1, -(1 << 32), -1, 0, (1 << 32) - 1, 1 << 32]
   expect_plain_merge(subset(keys, each(0..64), 8), subset(keys, each(0..64), 2))
 }
 

@@ -10,6 +10,8 @@ pub table Landmark | key: Int {
   zero             | 0
   sixteen          | 16
   thirty_two       | 32
+  least_small      | -(1 << 32)
+  least_large      | 1 << 32
   least            | Int.min_value() + 4
   greatest         | Int.max_value() - 3
 }
