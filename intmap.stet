@@ -30,7 +30,7 @@ pub type IntMap<V: Owned> { roots: Roots<V> }
 IntMap is Equal
 
 pub fn IntMap.new() -> IntMap<V> {
-  tested claim every key: Int { result.get(key) is none }
+  claim every key: Int { result.get(key) is none }
 
   IntMap { roots: [none; zone.count] }
 }
@@ -276,7 +276,7 @@ fn IntMap.merged<V: Owned, E>(
 //
 //     for entry in map.iter() { Console.print("{entry.key}: {entry.value}") }
 pub fn IntMap.iter(self) -> Iter<V> {
-  tested claim identical(result.remaining(), @entries())
+  claim identical(result.remaining(), @entries())
 
   var pending = List<read Node<V>>()
   for slot in reverse @roots {

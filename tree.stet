@@ -86,6 +86,7 @@ fn last_row<V: Owned>(rows: Block<V>) -> read Row<V> {
 }
 
 // Builds each node just once. There has to be an entry, and the keys have to ascend.
+// allow(may-not-terminate): each half has a smaller span, so this is at most 60 calls deep
 pub fn of_sorted<V: Owned>(cells: [Cell<V>]) -> Tree<V> {
   if cells.size == 1 { return leaf(cells[0]) }
   (least, greatest) = (cells[0].key(), cells[cells.size - 1].key())
@@ -138,10 +139,15 @@ pub fn Branch.half_for(self, middle: Middle, key: Int) -> read Node<V> {
 // down every hit.
 pub fn Node.get(self, key: Int) -> read V? {
   tested claim if @is_valid() { identical(result, @value_at(key)) }
-  tested claim Branch.half_for.calls.size <= @height()
+  claim Branch.half_for.calls.size <= @height()
 
   var at: read Node<V> = self
-  while at.body is :branch(halves) { at = halves.half_for(at.middle, key) }
+  while at.body is :branch(halves) {
+    invariant Branch.half_for.calls.size + at.height() <= @height()
+
+    at = halves.half_for(at.middle, key)
+  }
+
   entry = (try at.candidate(key)).entry()
   if entry.key == key { entry.value } else { none }
 }

@@ -30,8 +30,8 @@ pub proof fn height_is_limited<V: Owned>(node: Node<V>) {
   require node.is_valid()
 
   about node.height()
-  tested claim node.height() <= 64
-  tested claim node.height() < span.free_bits(node.middle)
+  claim node.height() <= 64
+  claim node.height() < span.free_bits(node.middle)
 
   // Each half has fewer bits left to branch on.
   if node.body is :branch(halves) {
@@ -94,7 +94,7 @@ pub proof fn entries_are_found<V: Owned>(node: Node<V>) {
 
 pub proof fn entries_are_complete<V: Owned>(node: Node<V>, key: Int) {
   require node.is_valid()
-  tested claim if node.value_at(key) is not none {
+  claim if node.value_at(key) is not none {
     any entry in node.entries() { entry.key == key }
   }
 
