@@ -477,3 +477,8 @@ test "a block that's filled and then emptied has the same shape as a new map at 
     expect_matches(map, model)
   }
 }
+
+test "the lemma about iteration holds of generated maps" (pairs: Pairs) {
+  map = IntMap.of_pairs(numbered(pairs))
+  proof entries_match_lookups(map)
+}

@@ -1,3 +1,5 @@
+import ./samples { TreeKeys, tree_with }
+
 fn tree_of(from: Int, to: Int) -> Tree<Int> {
   var root = tree.leaf(Cell.new(from, 0))
   for key in from + 1..to { root = tree.with_entry(root, Cell.new(key, 0)) }
@@ -62,4 +64,10 @@ fn unequal_pairs(key: Int) -> Int {
 test "a half isn't compared if the other one shows that it has the difference" {
   expect unequal_pairs(16) == 2  // Only the roots and the entries are.
   expect unequal_pairs(1024 - 32) == 8
+}
+
+test "a merge of generated trees keeps its claims" (a: TreeKeys, b: TreeKeys) {
+  (left, right) = (tree_with(a), tree_with(b))
+  sides = Sides { left_only: each(Side.all), right_only: each(Side.all) }
+  _ = merge(left, right, sides, _ => false, (_, _, _) => :value(1))
 }

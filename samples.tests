@@ -1,4 +1,6 @@
 // Keys and maps for generated tests.
+import ./cell { Cell }
+import ./tree { Tree }
 
 // Keys drawn from all the Ints would seldom meet or share a branch. So most are near a landmark,
 // where long runs of bits change at once.
@@ -28,4 +30,14 @@ pub type Pairs = List<(Key, u8)>
 
 pub fn numbered(pairs: Pairs) -> List<(Int, u8)> {
   pairs.map(((key, value)) => (key.number(), value))
+}
+
+// The claims on a tree take long to check if it's large.
+pub type TreeKeys = List<Key> where 1 <= it.size <= 64
+
+// Every value is 0.
+pub fn tree_with(keys: TreeKeys) -> Tree<Int> {
+  var root = tree.leaf(Cell.new(keys[0].number(), 0))
+  for key in keys[1..] { root = tree.with_entry(root, Cell.new(key.number(), 0)) }
+  root
 }
