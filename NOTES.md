@@ -5,6 +5,10 @@
   all together, since anything else would have to visit them. A closure decides each key that is on
   both sides. So both maps have to hold the same type of value.
 - SPEC.md doesn't say how wide a key is. It is any `Int`, which has 64 bits.
+- SPEC.md calls for a Patricia tree, and doesn't say how it's stored. Every branch tests the highest
+  bit where its keys differ, but two parts aren't stored as branches: the lowest five levels are
+  rows, and the subtrees of keys that fit in 32 bits are held apart from the rest (README.md,
+  Layout). A row that both sides of a merge have is gone through as a whole.
 
 ## Rules that must always hold
 1. A key gives me the value that I last stored under it, and editing one key changes no other.

@@ -53,45 +53,73 @@ time depends on how much they differ, and not on their size. The exception is va
 floats, which always have to be compared. `union`, `intersection` and `difference` are built on it,
 so they need values that have `==`. For other values, call `merge`.
 
+## Layout
+
+Every branch tests the highest bit where its keys differ. Two things make the paths shorter, and
+the keys alone still decide the shape.
+
+- The tree ends in blocks of 32 consecutive keys. A block holds its entries in two rows of 16, in
+  place of five levels of branches. A key that's alone in its block is a leaf.
+- A map has four trees: for the keys below -2^32, those from there to -1, those from 0 to 2^32 - 1,
+  and the rest. So a few huge keys don't make the small ones slower.
+
+Versions share each entry, so a value is never copied, however large it is.
+
 ## Speed
 
-These are from test/scale.stet, on a map of Ints whose keys are used in a random order.
+bench/main.stet is an interval analysis of 100 functions with 3,000 branches each, which keeps every
+joined version until its function is done. It takes about 5.9 s and 25 MB.
 
-| | 1,000 entries | 1,000,000 entries |
+These are from test/scale.stet, on the same machine, for a map of Ints whose keys are used in a
+random order.
+
+| | 1,000 scattered entries | 1,000,000 consecutive entries |
 |-|-:|-:|
-| `get` | 65 ns | 1.1 µs |
-| `with_entry`, `without` | 0.3 µs | 1.5 to 2 µs |
-| `merge` of the negative keys with the rest | | 15 ns |
-| `merge_versions` of maps that differ in six keys | | 12 µs |
-| `merge` that adds every pair of values | | 275 ms |
+| `get` | 50 ns | 230 ns |
+| `with_entry`, `without` | 0.4 to 0.7 µs | 2.2 µs |
+| `merge` of the negative keys with the rest | | 30 ns |
+| `merge_versions` of maps that differ in six keys | | 18 µs |
+| `merge` that adds every pair of values | | 95 ms |
 
-An entry takes about 100 bytes. Every node has room for a value, so put a large record in a `Frozen`.
+An entry whose value is an Int takes about 45 bytes if the keys are consecutive, and about 150 if
+they're far apart. The worst case is keys that are 16 apart, since each then has a row to itself and
+takes about 245.
 
 ## What's proved
 
-The proofs are checked for maps of Ints, and cover the calls that return. What they say of a
-closure's answers is for closures that have no effects.
+Only these parts are proved, and only for the calls that return.
 
-- `of_pairs`, `with_entry`, `without`, `filter` and `map_values` give each key the value that they
-  should, and no other key appears or changes.
-- All five merges give each key just what was chosen for its case.
-- Maps with the same keys have the same shape.
-- Iteration gives just the entries that `get` finds, once each, in signed order. `size`, `keys`,
-  `first` and `last` agree with it.
-- A lookup tests at most 64 branches.
-- A merge looks at just one pair of nodes if the maps' spans don't overlap. (A span is the range of
-  all the Ints that start with the bits that a map's keys share.) However large one map is, a merge
-  looks at no more than 129 pairs for each entry of the other. Those counts leave out the `==` that
-  `merge_versions` tries on each pair.
+- The arithmetic of spans: two keys fall in opposite halves of the span between them, and two spans
+  are either nested or apart. (A span is the range of all the Ints that start with the bits that a
+  branch's keys share.) The four trees' ranges are in signed order.
+- A lookup in a tree tests no more branches than its longest path has, and in a well-formed tree no
+  path has more than 64. That the calls build only well-formed trees is tested.
+- Any key that has a value in a well-formed tree is among that tree's entries, and a new iterator has
+  all of the map's entries still to come. That `get` and `next` then give those is tested.
+- A new map has no keys.
 
 An old version can't change, because the language doesn't allow a shared `Frozen` to.
 
 ## What's only tested
 
+These were proved of an earlier, slower layout. They're now each a `tested claim`, and the tests also
+compare the edits, the merges and whole analyses with plain versions on `Map`s.
+
+- `of_pairs`, `with_entry`, `without`, `filter` and `map_values` give each key the value that they
+  should, and no other key appears or changes.
+- All five merges give each key just what was chosen for its case.
+- Maps with the same keys have the same shape. That claim can't be run, so tests compare the trees.
+- Iteration gives just the entries that `get` finds, once each, in signed order. `size`, `keys`,
+  `first` and `last` agree with it.
+- A lookup in a map tests at most 64 branches.
+- A merge of two trees looks at just one pair of nodes if their spans don't overlap. However large
+  one is, it looks at no more than 129 pairs for each entry of the other. Those counts leave out the
+  `==` that `merge_versions` tries on each pair.
+
+These are tested too:
+
 - That each one-sided branch is skipped where the two spans do overlap, that `merge_versions` skips
   shared branches, and that an edit which changes nothing builds nothing.
 - The order in which closures are called, that each is called once for a key, and their failures.
 - Comparing and printing maps.
-- That no call panics. A few checks on the trees' spans and sizes remain at run time.
-
-The tests also compare the edits and merges with plain versions on `Map`s.
+- That no call panics. A few checks on the trees' spans, sizes and rows remain at run time.
