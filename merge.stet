@@ -1,5 +1,4 @@
 // The one merge that every public merge is made from.
-import hint
 import ./cell { Cell }
 import ./outcome { Outcome }
 import ./row { Cells, Places, Row }
@@ -134,7 +133,6 @@ fn merge_misaligned<V: Owned, E>(
   are_equal: fn(Pair<V>) -> Bool,
   both: fn(Int, V, V) -> Choice<V> fails E,
 ) -> Edit<V> fails E {
-  hint.no_inline()
   if left.body is :branch(outer) and left.covers(right) {
     return if right.middle < left.middle {
       outer.rebuilt(
@@ -196,7 +194,6 @@ fn merge_ends<V: Owned, E>(
   are_equal: fn(Pair<V>) -> Bool,
   both: fn(Int, V, V) -> Choice<V> fails E,
 ) -> Edit<V> fails E {
-  hint.no_inline()
   match (left.body, right.body) {
     (:block(ours), :block(theirs)) =>
       merge_blocks(left.middle, ours, theirs, sides, are_equal, both)
@@ -260,7 +257,6 @@ fn merge_rows<V: Owned, E>(
   are_equal: fn(Pair<V>) -> Bool,
   both: fn(Int, V, V) -> Choice<V> fails E,
 ) -> Outcome<Row<V>> fails E {
-  hint.no_inline()
   ours = left else {
     return if right is some(only) and sides.right_only is :keep {
       :replaced(only)

@@ -5,7 +5,6 @@
 // in its block is a leaf, which takes less room. So the keys still decide the shape.
 part proofs/tree
 
-import hint
 import ./cell { Cell, Entry }
 import ./outcome { Outcome }
 import ./row { Row }
@@ -60,7 +59,6 @@ pub inline fn block<V: Owned>(middle: Middle, take rows: Block<V>) -> Tree<V> {
 
 // A block that has just this entry, to add others to.
 fn block_of_one<V: Owned>(take cell: Cell<V>) -> Block<V> {
-  hint.no_inline()
   if is_lower(cell.key()) {
     Block { lower: row.of_one(cell), upper: none }
   } else {
@@ -113,7 +111,6 @@ pub fn link<V: Owned>(take a: Tree<V>, take b: Tree<V>) -> Tree<V> {
       }
   }
 
-  hint.no_inline()
   (lower, upper) = if a.middle < b.middle { (a, b) } else { (b, a) }
   branch(span.middle_between(lower.middle, upper.middle), lower, upper)
 }
@@ -192,7 +189,6 @@ pub fn with_entry<V: Owned>(tree: Tree<V>, take cell: Cell<V>) -> Tree<V> {
 }
 
 fn with_cell<V: Owned>(middle: Middle, rows: Block<V>, take cell: Cell<V>) -> Tree<V> {
-  hint.no_inline()
   key = cell.key()
   edited = if rows.row_for(key) is some(before) { before.with_cell(cell) } else { row.of_one(cell) }
   block(
