@@ -15,3 +15,44 @@ pub fn Cell.new(key: Int, take value: V) -> Cell<V> {
 pub fn Cell.entry(self) -> read Entry<V> { @shared[0] }
 pub fn Cell.key(self) -> Int { @entry().key }
 pub fn Cell.value(self) -> read V { @entry().value }
+
+// The claims are written in terms of these definitions, which are never compiled.
+
+// The key's value, if this is its entry.
+pub spec fn Cell.value_at(self, key: Int) -> V? {
+  if @key() == key { @value() } else { none }
+}
+
+// The value in the key's last entry.
+pub spec fn value_in<V: Owned>(cells: [Cell<V>], key: Int) -> V? {
+  last = cells.last() else return none
+  last.value_at(key) else value_in(cells[..cells.size - 1], key)
+}
+
+pub spec fn are_between<V: Owned>(cells: [Cell<V>], from: Int, to: Int) -> Bool {
+  every i in 0..cells.size { from <= cells[i].key() <= to }
+}
+
+// Whether a filter that found `before` under this key should leave `after` there.
+pub spec fn is_filtered<V: Owned, E>(
+  key: Int,
+  before: V?,
+  after: V?,
+  keep: fn(Int, V) -> Bool fails E,
+) -> Bool {
+  value = before else return after is none
+  if keep(key, value) returns is_kept {
+    identical(after, if is_kept { before } else { none })
+  }
+}
+
+// The same, for `map_values`.
+pub spec fn is_mapped<V: Owned, R: Owned, E>(
+  key: Int,
+  before: V?,
+  after: R?,
+  f: fn(Int, V) -> R fails E,
+) -> Bool {
+  value = before else return after is none
+  after is not none and if f(key, value) returns mapped { identical(after, some(mapped)) }
+}
