@@ -56,3 +56,9 @@ pub spec fn is_mapped<V: Owned, R: Owned, E>(
   value = before else return after is none
   after is not none and if f(key, value) returns mapped { identical(after, some(mapped)) }
 }
+
+pub spec fn ascend<V: Owned>(entries: [Entry<V>]) -> Bool {
+  every j in 0..entries.size {
+    every i in 0..j { entries[i].key < entries[j].key }
+  }
+}

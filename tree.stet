@@ -29,10 +29,19 @@ pub data Branch<V: Owned> { lower: Tree<V>, upper: Tree<V> }
 pub data Block<V: Owned> { lower: Frozen<Row<V>>?, upper: Frozen<Row<V>>? }
 
 // The middle of the block that has this key.
-pub fn block_middle(key: Int) -> Middle { (key & (-2 * row.width)) | row.width }
+pub fn block_middle(key: Int) -> Middle {
+  claim result == key - key.floor_mod(2 * row.width) + row.width
+  claim span.low(result) == result - row.width and span.high(result) == result + row.width - 1
+
+  (key & (-2 * row.width)) | row.width
+}
 
 // Whether this key is in the lower row of its block.
-fn is_lower(key: Int) -> Bool { key & row.width == 0 }
+fn is_lower(key: Int) -> Bool {
+  claim result == (key < block_middle(key))
+
+  key & row.width == 0
+}
 
 fn Block.row_for(self, key: Int) -> read Row<V>? {
   (try if is_lower(key) { @lower } else { @upper }).value
@@ -88,11 +97,11 @@ fn last_row<V: Owned>(rows: Block<V>) -> read Row<V> {
 pub fn of_sorted<V: Owned>(cells: [Cell<V>]) -> Tree<V> {
   if cells.size == 1 { return leaf(cells[0]) }
   (least, greatest) = (cells[0].key(), cells[cells.size - 1].key())
-  is_block = block_middle(least) == block_middle(greatest)
-  middle = if is_block { block_middle(least) } else { span.middle_between(least, greatest) }
+  is_one_block = block_middle(least) == block_middle(greatest)
+  middle = if is_one_block { block_middle(least) } else { span.middle_between(least, greatest) }
   split = cells.partition_point(cell => cell.key() < middle)
   (lower, upper) = (cells[..split], cells[split..])
-  if is_block {
+  if is_one_block {
     block(middle, Block { lower: row.of_cells(lower), upper: row.of_cells(upper) })
   } else {
     branch(middle, of_sorted(lower), of_sorted(upper))
@@ -135,12 +144,15 @@ pub fn Branch.half_for(self, middle: Middle, key: Int) -> read Node<V> {
 // Only the entry's key is compared. Checking each span on the way would end a miss sooner, but slow
 // down every hit.
 pub fn Node.get(self, key: Int) -> read V? {
-  tested claim if @is_valid() { identical(result, @value_at(key)) }
+  claim if @is_valid() { identical(result, @value_at(key)) }
   claim Branch.half_for.calls.size <= @height()
 
   var at: read Node<V> = self
   while at.body is :branch(halves) {
     invariant Branch.half_for.calls.size + at.height() <= @height()
+    invariant if @is_valid() {
+      at.is_valid() and identical(at.value_at(key), @value_at(key))
+    }
 
     at = halves.half_for(at.middle, key)
   }
@@ -202,7 +214,7 @@ fn with_cell<V: Owned>(middle: Middle, rows: Block<V>, take cell: Cell<V>) -> Tr
 }
 
 pub fn Node.first(self) -> read Entry<V> {
-  tested claim if @is_valid() { identical(result, @entries()[0]) }
+  claim if @is_valid() { identical(result, @entries()[0]) }
 
   match @body {
     :branch(halves) => halves.lower.first()
@@ -212,7 +224,7 @@ pub fn Node.first(self) -> read Entry<V> {
 }
 
 pub fn Node.last(self) -> read Entry<V> {
-  tested claim if @is_valid() { identical(result, @entries()[@entries().size - 1]) }
+  claim if @is_valid() { identical(result, @entries()[@entries().size - 1]) }
 
   match @body {
     :branch(halves) => halves.upper.last()
@@ -365,22 +377,37 @@ pub spec fn Node.is_valid(self) -> Bool {
       and span.is_in_a_half(halves.upper.middle, @middle)
       and halves.lower.middle < @middle < halves.upper.middle
       and @size == halves.lower.size + halves.upper.size
-    :block(rows) => @middle == block_middle(@middle)
-      and (if rows.lower is some(half) { half.is_valid(@middle - row.width) })
-      and (if rows.upper is some(half) { half.is_valid(@middle) })
-      and @size == @entries().size
-      and @size > 1
+    :block(rows) => rows.is_valid(@middle) and @size == rows.entries().size and @size > 1
     :leaf(cell) => @middle == block_middle(cell.key()) and @size == 1
   }
 }
 
-pub spec fn Node.value_at(self, key: Int) -> V? {
-  if @body is :branch(halves) {
-    return if key < @middle { halves.lower.value_at(key) } else { halves.upper.value_at(key) }
-  }
-
-  @entries().first_where(entry => entry.key == key)?.value
+pub spec fn Block.is_valid(self, middle: Middle) -> Bool {
+  is_block(middle)
+    and (if @lower is some(half) { half.is_valid(middle - row.width) })
+    and (if @upper is some(half) { half.is_valid(middle) })
 }
+
+// Whether the span around `middle` is a block.
+pub spec fn is_block(middle: Middle) -> Bool { middle == block_middle(middle) }
+
+pub spec fn Node.value_at(self, key: Int) -> V? {
+  match @body {
+    :branch(halves) => if key < @middle {
+      halves.lower.value_at(key)
+    } else {
+      halves.upper.value_at(key)
+    }
+    :block(rows) => rows.value_at(key)
+    :leaf(cell) => cell.value_at(key)
+  }
+}
+
+pub spec fn Block.value_at(self, key: Int) -> V? {
+  value_in(@lower, key) else value_in(@upper, key)
+}
+
+pub spec fn value_in<V: Owned>(half: Frozen<Row<V>>?, key: Int) -> V? { (try half).value_at(key) }
 
 // The key's value in the tree that this outcome makes of `original`.
 pub spec fn value_after<V: Owned>(outcome: Edit<V>, original: Node<V>, key: Int) -> V? {
@@ -393,12 +420,16 @@ pub spec fn value_after<V: Owned>(outcome: Edit<V>, original: Node<V>, key: Int)
 
 // The entries, from first to last.
 pub spec fn Node.entries(self) -> [Entry<V>] {
+  claim if @is_valid() { result.size == @size and @size >= 1 }
+
   match @body {
     :branch(halves) => halves.lower.entries() + halves.upper.entries()
-    :block(rows) => entries_in(rows.lower) + entries_in(rows.upper)
+    :block(rows) => rows.entries()
     :leaf(cell) => [cell.entry()]
   }
 }
+
+pub spec fn Block.entries(self) -> [Entry<V>] { entries_in(@lower) + entries_in(@upper) }
 
 spec fn entries_in<V: Owned>(half: Frozen<Row<V>>?) -> [Entry<V>] {
   if half is some(filled) { filled.entries() } else { [] }
@@ -406,7 +437,7 @@ spec fn entries_in<V: Owned>(half: Frozen<Row<V>>?) -> [Entry<V>] {
 
 // The most branches on any path down from this node.
 pub spec fn Node.height(self) -> Int {
-  tested claim result >= 0
+  claim result >= 0
 
   :branch(halves) = @body else return 0
   1 + max(halves.lower.height(), halves.upper.height())

@@ -37,3 +37,25 @@ proof fn last_entry<V: Owned>(cells: [Cell<V>?], place: Int) {
   require 0 <= place < cells.size, every at in place + 1..cells.size { cells[at] is none }
   claim if cells[place] is some(cell) { identical(entries_in(cells).last(), some(cell.entry())) }
 }
+
+// A valid row's entries are just those that its lookups find, in ascending order of key.
+pub proof fn entries_match_lookups<V: Owned>(row: Row<V>, low: Int) {
+  require row.is_valid(low)
+  claim row.entries().size >= 1
+  claim every entry in row.entries() {
+    low <= entry.key < low + width and identical(row.value_at(entry.key), some(entry.value))
+  }
+
+  claim every key: Int {
+    if row.value_at(key) is not none {
+      any entry in row.entries() { entry.key == key }
+    }
+  }
+
+  claim cell.ascend(row.entries())
+
+  prove every end in 0..=width {
+    cell.ascend(entries_in(row.cells[..end]))
+      and every entry in entries_in(row.cells[..end]) { entry.key < low + end }
+  }
+}

@@ -1,12 +1,33 @@
 // Lemmas about valid trees.
 part of tree
 
+// A valid block's entries are just those that its lookups find, in ascending order of key.
+proof fn entries_match_lookups<V: Owned>(rows: Block<V>, middle: Middle) {
+  require rows.is_valid(middle)
+  claim every entry in rows.entries() {
+    middle - row.width <= entry.key < middle + row.width
+      and identical(rows.value_at(entry.key), some(entry.value))
+  }
+
+  claim every key: Int {
+    if rows.value_at(key) is not none {
+      any entry in rows.entries() { entry.key == key }
+    }
+  }
+
+  claim cell.ascend(rows.entries())
+
+  if rows.lower is some(half) { row.entries_match_lookups(half, middle - row.width) }
+  if rows.upper is some(half) { row.entries_match_lookups(half, middle) }
+}
+
 pub proof fn keys_are_in_span<V: Owned>(node: Node<V>) {
   require node.is_valid()
 
   about node.least()
-  tested claim node.low() <= node.least() <= node.greatest() <= node.high()
+  claim node.low() <= node.least() <= node.greatest() <= node.high()
 
+  if node.body is :block(rows) { entries_match_lookups(rows, node.middle) }
   if node.body is :branch(halves) {
     keys_are_in_span(halves.lower)
     keys_are_in_span(halves.upper)
@@ -17,8 +38,9 @@ pub proof fn keys_are_in_range<V: Owned>(node: Node<V>, key: Int) {
   require node.is_valid()
 
   about node.value_at(key)
-  tested claim if node.value_at(key) is not none { node.least() <= key <= node.greatest() }
+  claim if node.value_at(key) is not none { node.least() <= key <= node.greatest() }
 
+  if node.body is :block(rows) { entries_match_lookups(rows, node.middle) }
   if node.body is :branch(halves) {
     keys_are_in_range(halves.lower, key)
     keys_are_in_range(halves.upper, key)
@@ -55,9 +77,9 @@ pub spec fn have_same_shape<V: Owned, W: Owned>(a: Node<V>, b: Node<W>) -> Bool 
 
 pub proof fn has_its_ends<V: Owned>(node: Node<V>) {
   require node.is_valid()
-  tested claim node.value_at(node.least()) is not none
-    and node.value_at(node.greatest()) is not none
+  claim node.value_at(node.least()) is not none and node.value_at(node.greatest()) is not none
 
+  if node.body is :block(rows) { entries_match_lookups(rows, node.middle) }
   if node.body is :branch(halves) {
     has_its_ends(halves.lower)
     has_its_ends(halves.upper)
@@ -82,10 +104,9 @@ pub proof fn keys_decide_shape<V: Owned, W: Owned>(a: Node<V>, b: Node<W>) {
 
 pub proof fn entries_are_found<V: Owned>(node: Node<V>) {
   require node.is_valid()
-  tested claim every entry in node.entries() {
-    identical(node.value_at(entry.key), some(entry.value))
-  }
+  claim every entry in node.entries() { identical(node.value_at(entry.key), some(entry.value)) }
 
+  if node.body is :block(rows) { entries_match_lookups(rows, node.middle) }
   if node.body is :branch(halves) {
     entries_are_found(halves.lower)
     entries_are_found(halves.upper)
@@ -98,6 +119,7 @@ pub proof fn entries_are_complete<V: Owned>(node: Node<V>, key: Int) {
     any entry in node.entries() { entry.key == key }
   }
 
+  if node.body is :block(rows) { entries_match_lookups(rows, node.middle) }
   if node.body is :branch(halves) {
     entries_are_complete(halves.lower, key)
     entries_are_complete(halves.upper, key)
@@ -106,10 +128,11 @@ pub proof fn entries_are_complete<V: Owned>(node: Node<V>, key: Int) {
 
 pub proof fn entries_ascend<V: Owned>(node: Node<V>) {
   require node.is_valid()
-  tested claim every j in 0..node.entries().size {
+  claim every j in 0..node.entries().size {
     every i in 0..j { node.entries()[i].key < node.entries()[j].key }
   }
 
+  if node.body is :block(rows) { entries_match_lookups(rows, node.middle) }
   if node.body is :branch(halves) {
     entries_ascend(halves.lower)
     entries_ascend(halves.upper)
