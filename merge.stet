@@ -48,7 +48,7 @@ pub fn merge<V: Owned, E>(
 
   tested claim if succeeds and are_valid and (sides.equal is none or is_exact) {
     every key: Int {
-      merged = tree.value_after(result, left, key)
+      merged = tree.value_after(result, left.value_at(key), key)
       match (left.value_at(key), right.value_at(key)) {
         (some(a), some(b)) => if sides.equal is some(side) and a == b {
           identical(merged, side.applied_to(some(a)))

@@ -147,7 +147,7 @@ pub fn Row.only(self, places: Places) -> Outcome<Row<V>> {
   claim if marks(@filled, @cells) {
     every key: Int {
       identical(
-        value_after(result, self, key),
+        value_after(result, @value_at(key), key),
         if has(places, place_of(key)) { @value_at(key) } else { none },
       )
     }
@@ -177,13 +177,17 @@ pub fn Row.only(self, places: Places) -> Outcome<Row<V>> {
 
 pub fn Row.filter<V: Owned, E>(self, keep: fn(Int, V) -> Bool fails E) -> Outcome<Row<V>> fails E {
   claim every low: Int {
-    if succeeds and @is_valid(low) { stays_valid(result, low) }
+    if succeeds and @is_valid(low) {
+      stays_valid(result, low) and every key: Int {
+        if @value_at(key) is none { value_after(result, none, key) is none }
+      }
+    }
   }
 
   claim every low: Int {
     if succeeds and @is_valid(low) {
       every key: Int {
-        cell.is_filtered(key, @value_at(key), value_after(result, self, key), keep)
+        cell.is_filtered(key, @value_at(key), value_after(result, @value_at(key), key), keep)
       }
     }
   }
@@ -208,7 +212,11 @@ pub fn Row.filter<V: Owned, E>(self, keep: fn(Int, V) -> Bool fails E) -> Outcom
 pub fn Row.map_values<V: Owned, R: Owned, E>(self, f: fn(Int, V) -> R fails E) -> Frozen<Row<R>>
     fails E {
   claim every low: Int {
-    if succeeds and @is_valid(low) { result.is_valid(low) and result.filled == @filled }
+    if succeeds and @is_valid(low) {
+      result.is_valid(low)
+        and result.filled == @filled
+        and every key: Int { (result.value_at(key) is none) == (@value_at(key) is none) }
+    }
   }
 
   claim every low: Int {
@@ -282,10 +290,10 @@ pub spec fn value_in<V: Owned>(cells: Cells<V>, key: Int) -> V? {
   (try cells[place_of(key)]).value_at(key)
 }
 
-// The key's value in the row that this outcome makes of `original`.
-pub spec fn value_after<V: Owned>(outcome: Outcome<Row<V>>, original: Row<V>, key: Int) -> V? {
+// The key's value after an edit that had this outcome, given its value before.
+pub spec fn value_after<V: Owned>(outcome: Outcome<Row<V>>, before: V?, key: Int) -> V? {
   match outcome {
-    :unchanged => original.value_at(key)
+    :unchanged => before
     :emptied => none
     :replaced(row) => row.value_at(key)
   }

@@ -56,11 +56,32 @@ pub inline fn branch<V: Owned>(
   take lower: Tree<V>,
   take upper: Tree<V>,
 ) -> Tree<V> {
+  claim if spans_blocks(middle)
+      and lower.is_in(span.low(middle), middle - 1)
+      and upper.is_in(middle, span.high(middle)) {
+    result.is_valid() and result.least() == lower.least() and result.greatest() == upper.greatest()
+  }
+
+  proof if spans_blocks(middle)
+      and lower.is_in(span.low(middle), middle - 1)
+      and upper.is_in(middle, span.high(middle)) {
+    fits_in_a_half(lower, middle)
+    fits_in_a_half(upper, middle)
+  }
+
   Frozen.of(Node { middle, size: lower.size + upper.size, body: :branch(Branch { lower, upper }) })
 }
 
 // The tree for a block that has at least one entry.
 pub inline fn block<V: Owned>(middle: Middle, take rows: Block<V>) -> Tree<V> {
+  claim if rows.is_valid(middle) and not rows.is_empty() {
+    result.is_valid()
+      and result.middle == middle
+      and result.size == rows.entries().size
+      and every key: Int { identical(result.value_at(key), rows.value_at(key)) }
+  }
+
+  proof if rows.is_valid(middle) { entries_match_lookups(rows, middle) }
   size = Int(rows.lower?.size else 0) + Int(rows.upper?.size else 0)
   if size == 1 { return leaf(first_row(rows).first()) }
   Frozen.of(Node { middle, size, body: :block(rows) })
@@ -68,6 +89,9 @@ pub inline fn block<V: Owned>(middle: Middle, take rows: Block<V>) -> Tree<V> {
 
 // A block that has just this entry, to add others to.
 fn block_of_one<V: Owned>(take cell: Cell<V>) -> Block<V> {
+  claim result.is_valid(block_middle(cell.key())) and not result.is_empty()
+  claim every key: Int { identical(result.value_at(key), cell.value_at(key)) }
+
   if is_lower(cell.key()) {
     Block { lower: row.of_one(cell), upper: none }
   } else {
@@ -77,6 +101,12 @@ fn block_of_one<V: Owned>(take cell: Cell<V>) -> Block<V> {
 
 // The rows of a block, or of a leaf that's treated as one.
 pub fn Node.as_block(self) -> Block<V> {
+  claim if @is_valid() {
+    result.is_valid(@middle)
+      and not result.is_empty()
+      and every key: Int { identical(result.value_at(key), @value_at(key)) }
+  }
+
   match @body {
     :block(rows) => rows
     :leaf(cell) => block_of_one(cell)
@@ -111,7 +141,7 @@ pub fn of_sorted<V: Owned>(cells: [Cell<V>]) -> Tree<V> {
 // Joins two trees whose spans don't overlap, in either order.
 pub fn link<V: Owned>(take a: Tree<V>, take b: Tree<V>) -> Tree<V> {
   require a.high() < b.low() or b.high() < a.low()
-  tested claim if (old a).is_valid() and (old b).is_valid() {
+  claim if (old a).is_valid() and (old b).is_valid() {
     result.is_valid()
       and result.least() == min((old a).least(), (old b).least())
       and result.greatest() == max((old a).greatest(), (old b).greatest())
@@ -121,7 +151,11 @@ pub fn link<V: Owned>(take a: Tree<V>, take b: Tree<V>) -> Tree<V> {
   }
 
   (lower, upper) = if a.middle < b.middle { (a, b) } else { (b, a) }
-  branch(span.middle_between(lower.middle, upper.middle), lower, upper)
+  middle = span.middle_between(lower.middle, upper.middle)
+  proof span.nested_or_apart(lower.middle, middle)
+  proof span.nested_or_apart(upper.middle, middle)
+  proof if lower.is_valid() { only_branches_span_blocks(lower.middle, middle) }
+  branch(middle, lower, upper)
 }
 
 // The first key of the node's span.
@@ -172,14 +206,8 @@ inline fn Node.candidate(self, key: Int) -> read Cell<V>? {
 
 pub fn with_entry<V: Owned>(tree: Tree<V>, take cell: Cell<V>) -> Tree<V> {
   spec key = (old cell).key()
-  tested claim if tree.is_valid() {
-    result.is_valid()
-      and result.least() == min(tree.least(), key)
-      and result.greatest() == max(tree.greatest(), key)
-  }
-
-  tested claim if tree.is_valid() {
-    every other: Int {
+  claim if tree.is_valid() {
+    result.is_valid() and every other: Int {
       identical(
         result.value_at(other),
         if other == key { some((old cell).value()) } else { tree.value_at(other) },
@@ -187,6 +215,13 @@ pub fn with_entry<V: Owned>(tree: Tree<V>, take cell: Cell<V>) -> Tree<V> {
     }
   }
 
+  claim if tree.is_valid() {
+    result.least() == min(tree.least(), key) and result.greatest() == max(tree.greatest(), key)
+  } by {
+    ends_after_adding(tree, key, result)
+  }
+
+  proof span.nested_or_apart(tree.middle, block_middle(key))
   if not span.has(tree.middle, cell.key()) { return link(tree, leaf(cell)) }
   match tree.body {
     :branch(halves) => if cell.key() < tree.middle {
@@ -201,6 +236,12 @@ pub fn with_entry<V: Owned>(tree: Tree<V>, take cell: Cell<V>) -> Tree<V> {
 }
 
 fn with_cell<V: Owned>(middle: Middle, rows: Block<V>, take cell: Cell<V>) -> Tree<V> {
+  claim if rows.is_valid(middle) and middle == block_middle(cell.key()) {
+    result.is_valid() and result.middle == middle and every other: Int {
+      identical(result.value_at(other), cell.value_at(other) else rows.value_at(other))
+    }
+  }
+
   key = cell.key()
   edited = if rows.row_for(key) is some(before) { before.with_cell(cell) } else { row.of_one(cell) }
   block(
@@ -243,6 +284,17 @@ pub inline fn Branch.rebuilt(
   take lower: Edit<V>,
   take upper: Edit<V>,
 ) -> Edit<V> {
+  claim if @is_valid(middle)
+      and is_within(lower, span.low(middle), middle - 1)
+      and is_within(upper, middle, span.high(middle)) {
+    stays_valid(result) and every key: Int {
+      identical(
+        value_after(result, @value_at(middle, key), key),
+        value_after(if key < middle { lower } else { upper }, @value_at(middle, key), key),
+      )
+    }
+  }
+
   if lower is :unchanged and upper is :unchanged { return :unchanged }
   joined(middle, lower.applied_to(@lower), upper.applied_to(@upper))
 }
@@ -253,6 +305,17 @@ pub inline fn joined<V: Owned>(
   take lower: Tree<V>?,
   take upper: Tree<V>?,
 ) -> Edit<V> {
+  claim if spans_blocks(middle)
+      and (if lower is some(half) { half.is_in(span.low(middle), middle - 1) })
+      and (if upper is some(half) { half.is_in(middle, span.high(middle)) }) {
+    result is not :unchanged and stays_valid(result) and every key: Int {
+      identical(
+        value_after(result, none, key),
+        value_of(if key < middle { lower } else { upper }, key),
+      )
+    }
+  }
+
   first = take lower else return if take upper is some(only) { :replaced(only) } else { :emptied }
   second = take upper else return :replaced(first)
   :replaced(branch(middle, first, second))
@@ -265,6 +328,18 @@ pub fn rebuilt_block<V: Owned>(
   take lower: Outcome<Row<V>>,
   take upper: Outcome<Row<V>>,
 ) -> Edit<V> {
+  claim if rows.is_valid(middle)
+      and row.stays_valid(lower, middle - row.width)
+      and row.stays_valid(upper, middle) {
+    is_within(result, middle - row.width, middle + row.width - 1) and every key: Int {
+      identical(
+        value_after(result, rows.value_at(key), key),
+        row.value_after(lower, value_in(rows.lower, key), key)
+          else row.value_after(upper, value_in(rows.upper, key), key),
+      )
+    }
+  }
+
   if lower is :unchanged and upper is :unchanged { return :unchanged }
   edited = Block {
     lower: lower.applied_to_optional(rows.lower),
@@ -279,14 +354,17 @@ pub fn rebuilt_block<V: Owned>(
 }
 
 pub fn Node.without(self, key: Int) -> Edit<V> {
-  tested claim if @is_valid() { is_within(result, @least(), @greatest()) }
-  tested claim if @is_valid() {
-    every other: Int {
+  claim if @is_valid() {
+    stays_valid(result) and every other: Int {
       identical(
-        value_after(result, self, other),
+        value_after(result, @value_at(other), other),
         if other == key { none } else { @value_at(other) },
       )
     }
+  }
+
+  claim if @is_valid() { is_within(result, @least(), @greatest()) } by {
+    ends_after_removing(self, result)
   }
 
   if @body is :branch(halves) {
@@ -309,16 +387,14 @@ pub fn Node.without(self, key: Int) -> Edit<V> {
 }
 
 pub fn Node.filter<V: Owned, E>(self, keep: fn(Int, V) -> Bool fails E) -> Edit<V> fails E {
-  tested claim if succeeds and @is_valid() { is_within(result, @least(), @greatest()) }
-  tested claim if succeeds and @is_valid() {
+  claim if succeeds and @is_valid() { stays_valid(result) and adds_no_key(result, self) }
+  claim if succeeds and @is_valid() { is_within(result, @least(), @greatest()) } by {
+    ends_after_removing(self, result)
+  }
+
+  claim if succeeds and @is_valid() {
     every key: Int {
-      if @value_at(key) is some(value) {
-        if keep(key, value) returns is_kept {
-          identical(value_after(result, self, key), if is_kept { some(value) } else { none })
-        }
-      } else {
-        value_after(result, self, key) is none
-      }
+      cell.is_filtered(key, @value_at(key), value_after(result, @value_at(key), key), keep)
     }
   }
 
@@ -334,21 +410,16 @@ pub fn Node.filter<V: Owned, E>(self, keep: fn(Int, V) -> Bool fails E) -> Edit<
 }
 
 pub fn Node.map_values<V: Owned, R: Owned, E>(self, f: fn(Int, V) -> R fails E) -> Tree<R> fails E {
-  tested claim if succeeds and @is_valid() {
+  claim if succeeds and @is_valid() {
     result.is_valid()
       and result.size == @size
       and result.least() == @least()
       and result.greatest() == @greatest()
+      and every key: Int { (result.value_at(key) is none) == (@value_at(key) is none) }
   }
 
-  tested claim if succeeds and @is_valid() {
-    every key: Int {
-      if @value_at(key) is some(value) {
-        if f(key, value) returns mapped { identical(result.value_at(key), some(mapped)) }
-      } else {
-        result.value_at(key) is none
-      }
-    }
+  claim if succeeds and @is_valid() {
+    every key: Int { cell.is_mapped(key, @value_at(key), result.value_at(key), f) }
   }
 
   match @body {
@@ -371,7 +442,8 @@ pub fn Node.map_values<V: Owned, R: Owned, E>(self, f: fn(Int, V) -> R fails E) 
 // `proved require`, and each program that imports the package would have to prove those again.
 pub spec fn Node.is_valid(self) -> Bool {
   match @body {
-    :branch(halves) => halves.lower.is_valid()
+    :branch(halves) => spans_blocks(@middle)
+      and halves.lower.is_valid()
       and halves.upper.is_valid()
       and span.is_in_a_half(halves.lower.middle, @middle)
       and span.is_in_a_half(halves.upper.middle, @middle)
@@ -382,11 +454,28 @@ pub spec fn Node.is_valid(self) -> Bool {
   }
 }
 
+pub spec fn Branch.is_valid(self, middle: Middle) -> Bool {
+  spans_blocks(middle)
+    and @lower.is_in(span.low(middle), middle - 1)
+    and @upper.is_in(middle, span.high(middle))
+}
+
+pub spec fn Branch.value_at(self, middle: Middle, key: Int) -> V? {
+  if key < middle { @lower.value_at(key) } else { @upper.value_at(key) }
+}
+
+pub spec fn value_of<V: Owned>(tree: Tree<V>?, key: Int) -> V? { (try tree).value_at(key) }
+
 pub spec fn Block.is_valid(self, middle: Middle) -> Bool {
   is_block(middle)
     and (if @lower is some(half) { half.is_valid(middle - row.width) })
     and (if @upper is some(half) { half.is_valid(middle) })
 }
+
+pub spec fn Block.is_empty(self) -> Bool { @lower is none and @upper is none }
+
+// Whether the span around `middle` is larger than a block.
+pub spec fn spans_blocks(middle: Middle) -> Bool { middle % (2 * row.width) == 0 }
 
 // Whether the span around `middle` is a block.
 pub spec fn is_block(middle: Middle) -> Bool { middle == block_middle(middle) }
@@ -409,10 +498,10 @@ pub spec fn Block.value_at(self, key: Int) -> V? {
 
 pub spec fn value_in<V: Owned>(half: Frozen<Row<V>>?, key: Int) -> V? { (try half).value_at(key) }
 
-// The key's value in the tree that this outcome makes of `original`.
-pub spec fn value_after<V: Owned>(outcome: Edit<V>, original: Node<V>, key: Int) -> V? {
+// The key's value after an edit that had this outcome, given its value before.
+pub spec fn value_after<V: Owned>(outcome: Edit<V>, before: V?, key: Int) -> V? {
   match outcome {
-    :unchanged => original.value_at(key)
+    :unchanged => before
     :emptied => none
     :replaced(tree) => tree.value_at(key)
   }
@@ -455,9 +544,22 @@ pub spec fn Node.greatest(self) -> Int {
   }
 }
 
+pub spec fn stays_valid<V: Owned>(outcome: Edit<V>) -> Bool {
+  if outcome is :replaced(tree) { tree.is_valid() }
+}
+
+pub spec fn adds_no_key<V: Owned>(outcome: Edit<V>, original: Node<V>) -> Bool {
+  every key: Int {
+    if original.value_at(key) is none { value_after(outcome, none, key) is none }
+  }
+}
+
 // Whether any new tree is valid, and has only keys in this range.
 pub spec fn is_within<V: Owned>(outcome: Edit<V>, from: Int, to: Int) -> Bool {
-  if outcome is :replaced(tree) {
-    tree.is_valid() and from <= tree.least() and tree.greatest() <= to
-  }
+  if outcome is :replaced(tree) { tree.is_in(from, to) }
+}
+
+// Whether the tree is valid, and has only keys in this range.
+pub spec fn Node.is_in(self, from: Int, to: Int) -> Bool {
+  @is_valid() and from <= @least() and @greatest() <= to
 }

@@ -47,6 +47,30 @@ pub proof fn keys_are_in_range<V: Owned>(node: Node<V>, key: Int) {
   }
 }
 
+// A span that has a block or more in one of its halves is larger than a block.
+pub proof fn only_branches_span_blocks(inner: Middle, outer: Middle) {
+  claim if (is_block(inner) or spans_blocks(inner)) and span.is_in_a_half(inner, outer) {
+    spans_blocks(outer)
+  } by bits
+}
+
+// A span that's larger than a block has whole blocks in each half.
+pub proof fn has_whole_blocks(middle: Middle) {
+  require spans_blocks(middle)
+  claim span.low(middle) % (2 * row.width) == 0
+    and (span.high(middle) + 1) % (2 * row.width) == 0 by bits
+}
+
+// A tree's span is no larger than its keys need.
+pub proof fn fits_in_a_half<V: Owned>(node: Node<V>, middle: Middle) {
+  require spans_blocks(middle)
+  require node.is_in(span.low(middle), middle - 1) or node.is_in(middle, span.high(middle))
+  claim span.is_in_a_half(node.middle, middle)
+
+  span.nested_or_apart(node.middle, middle)
+  has_whole_blocks(middle)
+}
+
 // No path has more branches than a key has bits.
 pub proof fn height_is_limited<V: Owned>(node: Node<V>) {
   require node.is_valid()
@@ -77,6 +101,8 @@ pub spec fn have_same_shape<V: Owned, W: Owned>(a: Node<V>, b: Node<W>) -> Bool 
 
 pub proof fn has_its_ends<V: Owned>(node: Node<V>) {
   require node.is_valid()
+
+  about node.least()
   claim node.value_at(node.least()) is not none and node.value_at(node.greatest()) is not none
 
   if node.body is :block(rows) { entries_match_lookups(rows, node.middle) }
@@ -84,6 +110,27 @@ pub proof fn has_its_ends<V: Owned>(node: Node<V>) {
     has_its_ends(halves.lower)
     has_its_ends(halves.upper)
   }
+}
+
+proof fn ends_after_adding<V: Owned>(before: Node<V>, key: Int, after: Node<V>) {
+  require before.is_valid(), after.is_valid()
+  require every other: Int {
+    (after.value_at(other) is none) == (other != key and before.value_at(other) is none)
+  }
+
+  claim after.least() == min(before.least(), key)
+    and after.greatest() == max(before.greatest(), key)
+
+  has_its_ends(before)
+  has_its_ends(after)
+  keys_are_in_range(after, key)
+}
+
+proof fn ends_after_removing<V: Owned>(before: Node<V>, outcome: Edit<V>) {
+  require before.is_valid(), stays_valid(outcome), adds_no_key(outcome, before)
+  claim is_within(outcome, before.least(), before.greatest())
+
+  if outcome is :replaced(after) { has_its_ends(after) }
 }
 
 pub proof fn keys_decide_shape<V: Owned, W: Owned>(a: Node<V>, b: Node<W>) {
