@@ -25,8 +25,28 @@ pub spec fn Cell.value_at(self, key: Int) -> V? {
 
 // The value in the key's last entry.
 pub spec fn value_in<V: Owned>(cells: [Cell<V>], key: Int) -> V? {
+  claim (result is not none) == any i in 0..cells.size { cells[i].key() == key }
+
   last = cells.last() else return none
   last.value_at(key) else value_in(cells[..cells.size - 1], key)
+}
+
+pub proof fn value_is_in_a_part<V: Owned>(cells: [Cell<V>], split: Int) {
+  require 0 <= split <= cells.size
+  claim every key: Int {
+    identical(
+      value_in(cells, key),
+      value_in(cells[split..], key) else value_in(cells[..split], key),
+    )
+  }
+
+  if split < cells.size { value_is_in_a_part(cells[..cells.size - 1], split) }
+}
+
+pub spec fn are_sorted<V: Owned>(cells: [Cell<V>]) -> Bool {
+  every j in 0..cells.size {
+    every i in 0..j { cells[i].key() < cells[j].key() }
+  }
 }
 
 pub spec fn are_between<V: Owned>(cells: [Cell<V>], from: Int, to: Int) -> Bool {

@@ -56,6 +56,13 @@ pub inline fn branch<V: Owned>(
   take lower: Tree<V>,
   take upper: Tree<V>,
 ) -> Tree<V> {
+  claim every key: Int {
+    identical(
+      result.value_at(key),
+      if key < middle { lower.value_at(key) } else { upper.value_at(key) },
+    )
+  }
+
   claim if spans_blocks(middle)
       and lower.is_in(span.low(middle), middle - 1)
       and upper.is_in(middle, span.high(middle)) {
@@ -123,18 +130,39 @@ fn last_row<V: Owned>(rows: Block<V>) -> read Row<V> {
 }
 
 // Builds each node just once. There has to be an entry, and the keys have to ascend.
-// allow(may-not-terminate): each half has a smaller span, so this is at most 60 calls deep
+// allow(deep-input): each half has a smaller span, so this is at most 60 calls deep
 pub fn of_sorted<V: Owned>(cells: [Cell<V>]) -> Tree<V> {
+  decreases cells.size
+  claim if cell.are_sorted(cells) {
+    result.is_valid()
+      and every key: Int { identical(result.value_at(key), cell.value_in(cells, key)) }
+  }
+
   if cells.size == 1 { return leaf(cells[0]) }
   (least, greatest) = (cells[0].key(), cells[cells.size - 1].key())
   is_one_block = block_middle(least) == block_middle(greatest)
   middle = if is_one_block { block_middle(least) } else { span.middle_between(least, greatest) }
-  split = cells.partition_point(cell => cell.key() < middle)
+  split = cells.partition_point(entry => entry.key() < middle)
   (lower, upper) = (cells[..split], cells[split..])
+  proof cell.value_is_in_a_part(cells, split)
+  proof if cell.are_sorted(cells) {
+    prove cell.are_between(lower, span.low(middle), middle - 1)
+    prove cell.are_between(upper, middle, span.high(middle))
+    prove cell.are_sorted(lower) and cell.are_sorted(upper)
+    if not is_one_block { blocks_differ_above(least, greatest) }
+  }
+
   if is_one_block {
     block(middle, Block { lower: row.of_cells(lower), upper: row.of_cells(upper) })
   } else {
-    branch(middle, of_sorted(lower), of_sorted(upper))
+    (first, second) = (of_sorted(lower), of_sorted(upper))
+    proof if cell.are_sorted(cells) {
+      has_its_ends(first)
+      has_its_ends(second)
+      prove first.is_in(span.low(middle), middle - 1) and second.is_in(middle, span.high(middle))
+    }
+
+    branch(middle, first, second)
   }
 }
 

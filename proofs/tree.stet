@@ -54,6 +54,12 @@ pub proof fn only_branches_span_blocks(inner: Middle, outer: Middle) {
   } by bits
 }
 
+// Keys in different blocks differ in a bit above those of a block.
+proof fn blocks_differ_above(lesser: Int, greater: Int) {
+  require lesser < greater, block_middle(lesser) != block_middle(greater)
+  claim spans_blocks(span.middle_between(lesser, greater)) by bits
+}
+
 // A span that's larger than a block has whole blocks in each half.
 pub proof fn has_whole_blocks(middle: Middle) {
   require spans_blocks(middle)
