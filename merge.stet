@@ -1,4 +1,6 @@
 // The one merge that every public merge is made from.
+part proofs/merge
+
 import ./cell { Cell }
 import ./outcome { Outcome }
 import ./row { Cells, Places, Row }
@@ -44,26 +46,15 @@ pub fn merge<V: Owned, E>(
   both: fn(Int, V, V) -> Choice<V> fails E,
 ) -> Edit<V> fails E {
   spec are_valid = left.is_valid() and right.is_valid()
-  spec is_exact = every pair: Pair<V> { are_equal(pair) == pair.has_equal_parts() }
-
-  tested claim if succeeds and are_valid and (sides.equal is none or is_exact) {
-    every key: Int {
-      merged = tree.value_after(result, left.value_at(key), key)
-      match (left.value_at(key), right.value_at(key)) {
-        (some(a), some(b)) => if sides.equal is some(side) and a == b {
-          identical(merged, side.applied_to(some(a)))
-        } else {
-          if both(key, a, b) returns choice { identical(merged, choice.applied_to(a, b)) }
-        }
-        (some(a), none) => identical(merged, sides.left_only.applied_to(some(a)))
-        (none, some(b)) => identical(merged, sides.right_only.applied_to(some(b)))
-        (none, none) => merged is none
-      }
-    }
+  claim if succeeds and are_valid { has_only_their_keys(result, left, right) }
+  claim if succeeds and are_valid and is_sound(are_equal) {
+    are_merged(left, right, result, sides, is_exact(are_equal), both)
   }
 
-  tested claim if succeeds and are_valid {
+  claim if succeeds and are_valid {
     tree.is_within(result, min(left.least(), right.least()), max(left.greatest(), right.greatest()))
+  } by {
+    ends_after_merging(left, right, result)
   }
 
   // Each pair of nodes that's visited goes to `shortcut`, `merge_unequal` or both. There's just one
@@ -78,6 +69,7 @@ pub fn merge<V: Owned, E>(
     shortcut.calls.size <= most_visits and merge_unequal.calls.size <= most_visits
   }
 
+  proof equal_trees_have_equal_values(left, right)
   if shortcut(left, right, sides, are_equal) is some(side) { return whole(side) }
   merge_unequal(left, right, sides, are_equal, both)
 }
@@ -90,6 +82,12 @@ fn merge_unequal<V: Owned, E>(
   are_equal: fn(Pair<V>) -> Bool,
   both: fn(Int, V, V) -> Choice<V> fails E,
 ) -> Edit<V> fails E {
+  spec are_valid = left.is_valid() and right.is_valid()
+  claim if succeeds and are_valid { has_only_their_keys(result, left, right) }
+  claim if succeeds and are_valid and is_sound(are_equal) {
+    are_merged(left, right, result, sides, is_exact(are_equal) and left != right, both)
+  }
+
   if left.middle != right.middle { return merge_misaligned(left, right, sides, are_equal, both) }
   :branch(ours) = left.body else return merge_ends(left, right, sides, are_equal, both)
   :branch(theirs) = right.body else panic("a branch spans more than a block")
@@ -122,6 +120,13 @@ fn merge_unequal<V: Owned, E>(
     merge_unequal(ours.upper, theirs.upper, sides, are_equal, both)
   }
 
+  proof if are_valid {
+    equal_trees_have_equal_values(ours.lower, theirs.lower)
+    equal_trees_have_equal_values(ours.upper, theirs.upper)
+    ends_after_merging(ours.lower, theirs.lower, lower)
+    ends_after_merging(ours.upper, theirs.upper, upper)
+  }
+
   ours.rebuilt(left.middle, lower, upper)
 }
 
@@ -133,6 +138,13 @@ fn merge_misaligned<V: Owned, E>(
   are_equal: fn(Pair<V>) -> Bool,
   both: fn(Int, V, V) -> Choice<V> fails E,
 ) -> Edit<V> fails E {
+  spec are_valid = left.is_valid() and right.is_valid() and left.middle != right.middle
+  claim if succeeds and are_valid { has_only_their_keys(result, left, right) }
+  claim if succeeds and are_valid and is_sound(are_equal) {
+    are_merged(left, right, result, sides, is_exact(are_equal), both)
+  }
+
+  proof span.nested_or_apart(left.middle, right.middle)
   if left.body is :branch(outer) and left.covers(right) {
     return if right.middle < left.middle {
       outer.rebuilt(
@@ -194,6 +206,12 @@ fn merge_ends<V: Owned, E>(
   are_equal: fn(Pair<V>) -> Bool,
   both: fn(Int, V, V) -> Choice<V> fails E,
 ) -> Edit<V> fails E {
+  spec are_valid = left.is_valid() and right.is_valid() and left.middle == right.middle
+  claim if succeeds and are_valid { has_only_their_keys(result, left, right) }
+  claim if succeeds and are_valid and is_sound(are_equal) {
+    are_merged(left, right, result, sides, is_exact(are_equal) and left != right, both)
+  }
+
   match (left.body, right.body) {
     (:block(ours), :block(theirs)) =>
       merge_blocks(left.middle, ours, theirs, sides, are_equal, both)
@@ -217,6 +235,30 @@ fn merge_blocks<V: Owned, E>(
   are_equal: fn(Pair<V>) -> Bool,
   both: fn(Int, V, V) -> Choice<V> fails E,
 ) -> Edit<V> fails E {
+  spec are_valid = left.is_valid(middle) and right.is_valid(middle)
+  claim if succeeds and are_valid {
+    tree.stays_valid(result) and every key: Int {
+      if left.value_at(key) is none and right.value_at(key) is none {
+        tree.value_after(result, none, key) is none
+      }
+    }
+  }
+
+  claim if succeeds and are_valid and is_sound(are_equal) {
+    every key: Int {
+      merged = tree.value_after(result, left.value_at(key), key)
+      is_merged(
+        key,
+        left.value_at(key),
+        right.value_at(key),
+        merged,
+        sides,
+        is_exact(are_equal),
+        both,
+      )
+    }
+  }
+
   // The blocks aren't equal, so if their lower rows are, the upper ones needn't be compared.
   lower_side = row_shortcut(left.lower, right.lower, sides, are_equal)
   upper_side = if lower_side is none {
@@ -257,6 +299,28 @@ fn merge_rows<V: Owned, E>(
   are_equal: fn(Pair<V>) -> Bool,
   both: fn(Int, V, V) -> Choice<V> fails E,
 ) -> Outcome<Row<V>> fails E {
+  claim every low: Int {
+    if succeeds and row.is_absent_or_valid(left, low) and row.is_absent_or_valid(right, low) {
+      row.stays_valid(result, low) and every key: Int {
+        if tree.value_in(left, key) is none and tree.value_in(right, key) is none {
+          row.value_after(result, none, key) is none
+        }
+      }
+    }
+  }
+
+  claim every low: Int {
+    if succeeds
+        and row.is_absent_or_valid(left, low)
+        and row.is_absent_or_valid(right, low)
+        and is_sound(are_equal) {
+      every key: Int {
+        (a, b) = (tree.value_in(left, key), tree.value_in(right, key))
+        is_merged(key, a, b, row.value_after(result, a, key), sides, is_exact(are_equal), both)
+      }
+    }
+  }
+
   ours = left else {
     return if right is some(only) and sides.right_only is :keep {
       :replaced(only)
@@ -271,7 +335,17 @@ fn merge_rows<V: Owned, E>(
   var kept = sides.left_only.of(ours.filled & ~theirs.filled)
   var added = sides.right_only.of(theirs.filled & ~ours.filled)
   var cells: Cells<V> = [none; row.width]
-  for place in row.ascending(added) { cells[place] = theirs.cells[place] }
+  for place in row.ascending(added) {
+    invariant row.is_subset(_rest.rest, added) and every at in 0..row.width {
+      identical(
+        cells[at],
+        if row.has(added, at) and not row.has(_rest.rest, at) { theirs.cells[at] } else { none },
+      )
+    }
+
+    cells[place] = theirs.cells[place]
+  }
+
   var asked = ours.filled & theirs.filled
   if sides.equal is some(side) {
     equal = equal_places(ours, theirs, are_equal)
@@ -279,7 +353,46 @@ fn merge_rows<V: Owned, E>(
     asked &= ~equal
   }
 
+  spec are_marked = row.marks(ours.filled, ours.cells) and row.marks(theirs.filled, theirs.cells)
+  prove if are_marked and is_exact(are_equal) and sides.equal is not none {
+    every at in 0..row.width {
+      if row.has(asked, at) and ours.cells[at] is some(a) and theirs.cells[at] is some(b) {
+        not are_equal(:cells(a, b)) and a != b
+      }
+    }
+  }
+
+  spec (was_kept, was_added, had_cells) = (kept, added, cells)
   for place in row.ascending(asked) {
+    spec rest = _rest.rest
+
+    invariant row.is_subset(rest, asked)
+    invariant every at in 0..row.width {
+      if row.has(rest, at) or not row.has(asked, at) {
+        row.has(kept, at) == row.has(was_kept, at)
+          and row.has(added, at) == row.has(was_added, at)
+          and identical(cells[at], had_cells[at])
+      } else {
+        row.has(added, at) == (cells[at] is not none)
+          and not (row.has(added, at) and row.has(kept, at))
+      }
+    }
+
+    invariant every low: Int {
+      if ours.is_valid(low) and theirs.is_valid(low) { row.are_in_place(cells, low) }
+    }
+
+    invariant every at in 0..row.width {
+      if row.has(asked, at)
+          and not row.has(rest, at)
+          and ours.cells[at] is some(a)
+          and theirs.cells[at] is some(b)
+          and both(a.key(), a.value(), b.value()) returns choice {
+        merged = if row.has(kept, at) { some(a.value()) } else { cells[at]?.value() }
+        identical(merged, choice.applied_to(a.value(), b.value()))
+      }
+    }
+
     (a, b) = (ours.cell(place), theirs.cell(place))
     match both(a.key(), a.value(), b.value()) {
       :left => kept |= row.just(place)
@@ -296,7 +409,22 @@ fn merge_rows<V: Owned, E>(
   }
 
   if added == 0 { return ours.only(kept) }
-  for place in row.ascending(kept) { cells[place] = ours.cells[place] }
+  spec new_cells = cells
+  for place in row.ascending(kept) {
+    invariant row.is_subset(_rest.rest, kept) and every at in 0..row.width {
+      identical(
+        cells[at],
+        if row.has(kept, at) and not row.has(_rest.rest, at) {
+          ours.cells[at]
+        } else {
+          new_cells[at]
+        },
+      )
+    }
+
+    cells[place] = ours.cells[place]
+  }
+
   :replaced(row.of(kept | added, cells))
 }
 
@@ -305,8 +433,30 @@ inline fn equal_places<V: Owned>(
   right: Row<V>,
   are_equal: fn(Pair<V>) -> Bool,
 ) -> Places {
+  claim every at in 0..row.width {
+    if row.has(result, at) { left.cells[at] is not none and right.cells[at] is not none }
+  }
+
+  claim every at in 0..row.width {
+    if left.cells[at] is some(a) and right.cells[at] is some(b) {
+      row.has(result, at) == are_equal(:cells(a, b))
+    }
+  }
+
   var equal: Places = 0
   for place in 0..row.width {
+    invariant every at in 0..row.width {
+      if row.has(equal, at) {
+        at < place and left.cells[at] is not none and right.cells[at] is not none
+      }
+    }
+
+    invariant every at in 0..place {
+      if left.cells[at] is some(a) and right.cells[at] is some(b) {
+        row.has(equal, at) == are_equal(:cells(a, b))
+      }
+    }
+
     if left.cells[place] is some(a) and right.cells[place] is some(b) {
       equal |= Places(are_equal(:cells(a, b))) << place
     }
@@ -333,6 +483,80 @@ spec fn Pair.has_equal_parts(self) -> Bool {
     :trees(a, b) => a == b
     :rows(a, b) => a == b
     :cells(a, b) => a == b
+  }
+}
+
+// Whether this test only passes parts that are equal.
+pub spec fn is_sound<V: Owned>(are_equal: fn(Pair<V>) -> Bool) -> Bool {
+  every pair: Pair<V> {
+    if are_equal(pair) { pair.has_equal_parts() }
+  }
+}
+
+// Whether it passes all of those.
+pub spec fn is_exact<V: Owned>(are_equal: fn(Pair<V>) -> Bool) -> Bool {
+  every pair: Pair<V> {
+    if pair.has_equal_parts() { are_equal(pair) }
+  }
+}
+
+// Whether any new tree is valid, and has no key that both of these lack.
+pub spec fn has_only_their_keys<V: Owned>(outcome: Edit<V>, left: Tree<V>, right: Tree<V>) -> Bool {
+  tree.stays_valid(outcome) and every key: Int {
+    if left.value_at(key) is none and right.value_at(key) is none {
+      tree.value_after(outcome, none, key) is none
+    }
+  }
+}
+
+pub spec fn are_merged<V: Owned, E>(
+  left: Tree<V>,
+  right: Tree<V>,
+  outcome: Edit<V>,
+  sides: Sides,
+  finds_equal: Bool,
+  both: fn(Int, V, V) -> Choice<V> fails E,
+) -> Bool {
+  every key: Int {
+    merged = tree.value_after(outcome, left.value_at(key), key)
+    is_merged(key, left.value_at(key), right.value_at(key), merged, sides, finds_equal, both)
+  }
+}
+
+// Whether `merged` is what was chosen for this key's case.
+pub spec fn is_merged<V: Owned, E>(
+  key: Int,
+  left: V?,
+  right: V?,
+  merged: V?,
+  sides: Sides,
+  finds_equal: Bool,
+  both: fn(Int, V, V) -> Choice<V> fails E,
+) -> Bool {
+  match (left, right) {
+    (some(a), some(b)) => is_chosen(key, a, b, merged, sides, finds_equal, both)
+    (some(_), none) => identical(merged, sides.left_only.applied_to(left))
+    (none, some(_)) => identical(merged, sides.right_only.applied_to(right))
+    (none, none) => merged is none
+  }
+}
+
+// The same, for a key that both sides have. Unless the merge `finds_equal` values without fail, it
+// may ask `both` about those too.
+pub spec fn is_chosen<V: Owned, E>(
+  key: Int,
+  a: V,
+  b: V,
+  merged: V?,
+  sides: Sides,
+  finds_equal: Bool,
+  both: fn(Int, V, V) -> Choice<V> fails E,
+) -> Bool {
+  was_asked = if both(key, a, b) returns choice { identical(merged, choice.applied_to(a, b)) }
+  if sides.equal is some(side) and a == b {
+    identical(merged, side.applied_to(some(a))) or (was_asked and not finds_equal)
+  } else {
+    was_asked
   }
 }
 

@@ -279,6 +279,16 @@ pub spec fn has(places: Places, place: Int) -> Bool {
   0 <= place < width and (places >> place) & 1 == 1
 }
 
+pub spec fn is_subset(part: Places, whole: Places) -> Bool {
+  every place in 0..width {
+    if has(part, place) { has(whole, place) }
+  }
+}
+
+pub spec fn is_absent_or_valid<V: Owned>(row: Frozen<Row<V>>?, low: Int) -> Bool {
+  if row is some(present) { present.is_valid(low) }
+}
+
 // Whether these are just the places that have an entry.
 pub spec fn marks<V: Owned>(filled: Places, cells: Cells<V>) -> Bool {
   every place in 0..width { has(filled, place) == (cells[place] is not none) }
