@@ -20,11 +20,7 @@ pub type Choice<V: Owned> = merge.Choice<V>
 type Roots<V: Owned> = [Tree<V>?; zone.count]
 
 pub type IntMap<V: Owned> { roots: Roots<V> }
-  tested claim every at in 0..zone.count {
-    if @roots[at] is some(root) {
-      root.is_valid() and zone.of(root.least()) == at and zone.of(root.greatest()) == at
-    }
-  }
+  claim are_valid(@roots)
 
 // A tree's shape depends only on its keys, so comparing two trees compares their entries.
 IntMap is Equal
@@ -37,20 +33,34 @@ pub fn IntMap.new() -> IntMap<V> {
 
 // If a key comes more than once, its last value is kept.
 pub fn IntMap.of_pairs(take pairs: List<(Int, V)>) -> IntMap<V> {
-  tested claim every key: Int { identical(result.get(key), last_value(old pairs, key)) }
+  claim every key: Int { identical(result.get(key), last_value(old pairs, key)) }
 
   // The sort is stable, so a key's last value is still its last.
   pairs.sort_by_int(pair => pair.0)
-  var cells = List<Cell<V>>()
-  cells.reserve_exact(pairs.size)
-  for (key, value) in take pairs {
-    if cells.last()?.key() == key { cells.pop() }
-    cells.push(Cell.new(key, value))
+  prove every key: Int {
+    identical(last_value(pairs, key), last_value(old pairs, key))
   }
 
+  cells = last_of_each(pairs)
   var roots: Roots<V> = [none; zone.count], from = 0
   for at in 0..zone.count {
-    to = cells.partition_point(cell => zone.of(cell.key()) <= at)
+    invariant are_valid(roots) and 0 <= from <= cells.size
+    invariant every i in 0..cells.size { (i < from) == (zone.of(cells[i].key()) < at) }
+    invariant every key: Int {
+      identical(
+        value_in(roots, key),
+        if zone.of(key) < at { cell.value_in(cells, key) } else { none },
+      )
+    }
+
+    invariant every later in at..zone.count { roots[later] is none }
+
+    to = cells.partition_point(entry => zone.of(entry.key()) <= at)
+    prove every i in 0..cells.size { (i < to) == (zone.of(cells[i].key()) <= at) }
+    prove from <= to
+    proof cell.value_is_in_a_part(cells, to)
+    proof cell.value_is_in_a_part(cells[..to], from)
+    prove cell.are_sorted(cells[from..to])
     if from < to { roots[at] = tree.of_sorted(cells[from..to]) }
     from = to
   }
@@ -58,22 +68,47 @@ pub fn IntMap.of_pairs(take pairs: List<(Int, V)>) -> IntMap<V> {
   IntMap { roots }
 }
 
+// The last entry for each key. The pairs have to be in order of key.
+fn last_of_each<V: Owned>(take pairs: List<(Int, V)>) -> List<Cell<V>> {
+  spec are_sorted = (old pairs).sorted((a, b) => a.0 < b.0)
+  claim if are_sorted { cell.are_sorted(result) }
+  claim every key: Int {
+    identical(cell.value_in(result, key), last_value(old pairs, key))
+  }
+
+  var cells = List<Cell<V>>()
+  cells.reserve_exact(pairs.size)
+  for done, (key, value) in take pairs {
+    invariant if are_sorted { cell.are_sorted(cells) }
+    invariant if cells.last() is some(last) { done > 0 and last.key() == (old pairs)[done - 1].0 }
+    invariant every other: Int {
+      identical(cell.value_in(cells, other), last_value((old pairs)[..done], other))
+    }
+
+    if cells.last()?.key() == key { cells.pop() }
+    cells.push(Cell.new(key, value))
+  }
+
+  cells
+}
+
 // The number of entries, in constant time.
 pub fn IntMap.size(self) -> Int {
-  tested claim result == @entries().size
+  claim result == @entries().size
 
   @roots.sum(root => root?.size else 0)
 }
 
 pub fn IntMap.is_empty(self) -> Bool {
-  tested claim result == (@entries().size == 0)
+  claim result == (@entries().size == 0)
 
   @roots.all(root => root is none)
 }
 
 pub fn IntMap.get(self, key: Int) -> read V? {
   // No lookup tests more branches than a key has bits.
-  tested claim tree.Branch.half_for.calls.size <= 64
+  claim tree.Branch.half_for.calls.size <= 64
+  claim identical(result, value_in(@roots, key))
 
   (try @roots[zone.of(key)]).get(key)
 }
@@ -82,20 +117,20 @@ pub fn IntMap.has(self, key: Int) -> Bool { @get(key) is not none }
 
 // Returns a map in which `key` has `value`, whether or not it had one before.
 pub fn IntMap.with_entry(self, key: Int, take value: V) -> IntMap<V> {
-  tested claim identical(result.get(key), some(old value))
-  tested claim every other: Int { other == key or identical(result.get(other), @get(other)) }
+  claim identical(result.get(key), some(old value))
+  claim every other: Int { other == key or identical(result.get(other), @get(other)) }
 
-  cell = Cell.new(key, value)
+  entry = Cell.new(key, value)
   at = zone.of(key)
   var roots = copy @roots
-  roots[at] = if @roots[at] is some(root) { tree.with_entry(root, cell) } else { tree.leaf(cell) }
+  roots[at] = if @roots[at] is some(root) { tree.with_entry(root, entry) } else { tree.leaf(entry) }
   IntMap { roots }
 }
 
 // Returns a map that doesn't have `key`, whether or not this one does.
 pub fn IntMap.without(self, key: Int) -> IntMap<V> {
-  tested claim result.get(key) is none
-  tested claim every other: Int { other == key or identical(result.get(other), @get(other)) }
+  claim result.get(key) is none
+  claim every other: Int { other == key or identical(result.get(other), @get(other)) }
 
   at = zone.of(key)
   root = @roots[at] else return self
@@ -106,7 +141,7 @@ pub fn IntMap.without(self, key: Int) -> IntMap<V> {
 
 // Returns a map of the entries that pass a test. They're tested in ascending order of key.
 pub fn IntMap.filter<V: Owned, E>(self, keep: fn(Int, V) -> Bool fails E) -> IntMap<V> fails E {
-  tested claim if succeeds {
+  claim if succeeds {
     every key: Int {
       if @get(key) is some(value) {
         if keep(key, value) returns is_kept {
@@ -120,6 +155,13 @@ pub fn IntMap.filter<V: Owned, E>(self, keep: fn(Int, V) -> Bool fails E) -> Int
 
   var roots: Roots<V> = [none; zone.count]
   for at, slot in @roots {
+    invariant are_valid(roots) and every later in at..zone.count { roots[later] is none }
+    invariant every key: Int {
+      if zone.of(key) < at {
+        cell.is_filtered(key, value_in(@roots, key), value_in(roots, key), keep)
+      }
+    }
+
     if slot is some(root) { roots[at] = root.filter(keep).applied_to(root) }
   }
 
@@ -130,7 +172,7 @@ pub fn IntMap.filter<V: Owned, E>(self, keep: fn(Int, V) -> Bool fails E) -> Int
 // of key.
 pub fn IntMap.map_values<V: Owned, R: Owned, E>(self, f: fn(Int, V) -> R fails E) -> IntMap<R>
     fails E {
-  tested claim if succeeds {
+  claim if succeeds {
     every key: Int {
       if @get(key) is some(value) {
         if f(key, value) returns mapped { identical(result.get(key), some(mapped)) }
@@ -142,6 +184,13 @@ pub fn IntMap.map_values<V: Owned, R: Owned, E>(self, f: fn(Int, V) -> R fails E
 
   var roots: Roots<R> = [none; zone.count]
   for at, slot in @roots {
+    invariant are_valid(roots) and every later in at..zone.count { roots[later] is none }
+    invariant every key: Int {
+      if zone.of(key) < at {
+        cell.is_mapped(key, value_in(@roots, key), value_in(roots, key), f)
+      }
+    }
+
     if slot is some(root) { roots[at] = root.map_values(f) }
   }
 
@@ -160,7 +209,7 @@ pub fn IntMap.merge<V: Owned, E>(
   right_only: Side,
   both: fn(Int, V, V) -> Choice<V> fails E,
 ) -> IntMap<V> fails E {
-  tested claim if succeeds {
+  claim if succeeds {
     every key: Int {
       merged = result.get(key)
       match (@get(key), right.get(key)) {
@@ -191,7 +240,7 @@ pub fn IntMap.merge_versions<V: Owned + Equal, E>(
   equal: Side,
   different: fn(Int, V, V) -> Choice<V> fails E,
 ) -> IntMap<V> fails E {
-  tested claim if succeeds {
+  claim if succeeds {
     every key: Int {
       merged = result.get(key)
       match (@get(key), right.get(key)) {
@@ -212,14 +261,14 @@ pub fn IntMap.merge_versions<V: Owned + Equal, E>(
 
 // The entries of both maps. A key that both have gets this map's value.
 pub fn IntMap.union<V: Owned + Equal>(self, other: IntMap<V>) -> IntMap<V> {
-  tested claim every key: Int { identical(result.get(key), @get(key) else other.get(key)) }
+  claim every key: Int { identical(result.get(key), @get(key) else other.get(key)) }
 
   @merged_by_key(other, left_only: :keep, right_only: :keep, both: :keep)
 }
 
 // The entries of this map whose keys `other` has too.
 pub fn IntMap.intersection<V: Owned + Equal>(self, other: IntMap<V>) -> IntMap<V> {
-  tested claim every key: Int {
+  claim every key: Int {
     identical(result.get(key), if other.has(key) { @get(key) } else { none })
   }
 
@@ -228,7 +277,7 @@ pub fn IntMap.intersection<V: Owned + Equal>(self, other: IntMap<V>) -> IntMap<V
 
 // The entries of this map whose keys `other` doesn't have.
 pub fn IntMap.difference<V: Owned + Equal>(self, other: IntMap<V>) -> IntMap<V> {
-  tested claim every key: Int {
+  claim every key: Int {
     identical(result.get(key), if other.has(key) { none } else { @get(key) })
   }
 
@@ -259,8 +308,39 @@ fn IntMap.merged<V: Owned, E>(
   are_equal: fn(Pair<V>) -> Bool,
   both: fn(Int, V, V) -> Choice<V> fails E,
 ) -> IntMap<V> fails E {
+  claim if succeeds and merge.is_sound(are_equal) {
+    every key: Int {
+      merge.is_merged(
+        key,
+        value_in(@roots, key),
+        value_in(right.roots, key),
+        value_in(result.roots, key),
+        sides,
+        merge.is_exact(are_equal),
+        both,
+      )
+    }
+  }
+
   var roots: Roots<V> = [none; zone.count]
   for at in 0..zone.count {
+    invariant are_valid(roots)
+    invariant if merge.is_sound(are_equal) {
+      every key: Int {
+        if zone.of(key) < at {
+          merge.is_merged(
+            key,
+            value_in(@roots, key),
+            value_in(right.roots, key),
+            value_in(roots, key),
+            sides,
+            merge.is_exact(are_equal),
+            both,
+          )
+        }
+      }
+    }
+
     roots[at] = match (@roots[at], right.roots[at]) {
       (some(ours), some(theirs)) =>
         merge.merge(ours, theirs, sides, are_equal, both).applied_to(ours)
@@ -334,7 +414,7 @@ pub fn IntMap.keys(self) -> List<Int> {
 
 // The entry with the least key.
 pub fn IntMap.first(self) -> read Entry<V>? {
-  tested claim identical(result, @entries().first())
+  claim identical(result, @entries().first())
 
   for slot in @roots {
     if slot is some(root) { return root.first() }
@@ -345,7 +425,7 @@ pub fn IntMap.first(self) -> read Entry<V>? {
 
 // The entry with the greatest key.
 pub fn IntMap.last(self) -> read Entry<V>? {
-  tested claim identical(result, @entries().last())
+  claim identical(result, @entries().last())
 
   for slot in reverse @roots {
     if slot is some(root) { return root.last() }
@@ -364,6 +444,19 @@ IntMap<V: Owned + Shown> is Shown {
 }
 
 // The claims above are written in terms of these definitions, which are never compiled.
+
+// Each tree is well formed, and has only the keys of its own zone.
+spec fn are_valid<V: Owned>(roots: Roots<V>) -> Bool {
+  every at in 0..zone.count {
+    if roots[at] is some(root) {
+      root.is_valid() and zone.of(root.least()) == at and zone.of(root.greatest()) == at
+    }
+  }
+}
+
+spec fn value_in<V: Owned>(roots: Roots<V>, key: Int) -> V? {
+  tree.value_of(roots[zone.of(key)], key)
+}
 
 // What iteration gives.
 pub spec fn IntMap.entries(self) -> [Entry<V>] {
@@ -384,6 +477,16 @@ spec fn entries_of<V: Owned>(pending: [read Node<V>]) -> [Entry<V>] {
 }
 
 spec fn last_value<V: Owned>(pairs: [(Int, V)], key: Int) -> V? {
+  claim if result is some(value) {
+    any i in 0..pairs.size {
+      pairs[i].0 == key
+        and identical(pairs[i].1, value)
+        and every j in i + 1..pairs.size { pairs[j].0 != key }
+    }
+  } else {
+    every pair in pairs { pair.0 != key }
+  }
+
   last = pairs.last() else return none
   if last.0 == key { last.1 } else { last_value(pairs[..pairs.size - 1], key) }
 }
