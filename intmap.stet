@@ -372,14 +372,19 @@ pub type Iter<V: Owned> { cells: [Cell<V>?], later_cells: [Cell<V>?], pending: L
 
 pub Iter<V> is Iterator {
   fn next(edit self) -> read Entry<V>? {
-    tested claim if result is some(entry) {
+    claim if result is some(entry) {
       identical((old self).remaining(), [entry] + @remaining())
     } else {
       (old self).remaining().size == 0
     }
 
     loop {
+      invariant identical((old self).remaining(), @remaining())
+
       while @cells.size > 0 {
+        invariant identical((old self).remaining(), @remaining())
+
+        proof row.starts_with_its_first(@cells)
         slot = @cells[0]
         @cells = @cells[1..]
         if slot is some(cell) { return cell.entry() }
@@ -392,6 +397,8 @@ pub Iter<V> is Iterator {
 
       var at = try @pending.pop()
       while at.body is :branch(halves) {
+        invariant identical((old self).remaining(), at.entries() + entries_of(@pending))
+
         @pending.push(halves.upper.value)
         at = halves.lower.value
       }
@@ -407,7 +414,7 @@ pub Iter<V> is Iterator {
 
 // The keys, in ascending order.
 pub fn IntMap.keys(self) -> List<Int> {
-  tested claim result == @entries().map(entry => entry.key)
+  claim result == @entries().map(entry => entry.key)
 
   @iter().map(entry => entry.key)
 }
@@ -494,14 +501,51 @@ spec fn last_value<V: Owned>(pairs: [(Int, V)], key: Int) -> V? {
 // Iteration gives just the entries that `get` finds, once each, in ascending order of key.
 pub proof fn entries_match_lookups<V: Owned>(map: IntMap<V>) {
   spec entries = map.entries()
-  tested claim every j in 0..entries.size {
+  claim every j in 0..entries.size {
     every i in 0..j { entries[i].key < entries[j].key }
   }
 
-  tested claim every entry in entries { identical(map.get(entry.key), some(entry.value)) }
-  tested claim every key: Int {
+  claim every entry in entries { identical(map.get(entry.key), some(entry.value)) }
+  claim every key: Int {
     if map.has(key) {
       any entry in entries { entry.key == key }
+    }
+  }
+
+  zone_matches_lookups(map, 0)
+  zone_matches_lookups(map, 1)
+  zone_matches_lookups(map, 2)
+  zone_matches_lookups(map, 3)
+  cell.still_ascend(entries_in(map.roots[0]), entries_in(map.roots[1]))
+  cell.still_ascend(entries_in(map.roots[0]) + entries_in(map.roots[1]), entries_in(map.roots[2]))
+  cell.still_ascend(
+    entries_in(map.roots[0]) + entries_in(map.roots[1]) + entries_in(map.roots[2]),
+    entries_in(map.roots[3]),
+  )
+}
+
+proof fn zone_matches_lookups<V: Owned>(map: IntMap<V>, at: zone.Zone) {
+  spec entries = entries_in(map.roots[at])
+  claim cell.ascend(entries)
+  claim every entry in entries {
+    zone.of(entry.key) == at and identical(value_in(map.roots, entry.key), some(entry.value))
+  }
+
+  claim every key: Int {
+    if zone.of(key) == at and value_in(map.roots, key) is not none {
+      any entry in entries { entry.key == key }
+    }
+  }
+
+  if map.roots[at] is some(root) {
+    tree.entries_ascend(root)
+    tree.entries_are_found(root)
+    prove every key: Int {
+      if root.value_at(key) is not none {
+        any entry in entries { entry.key == key }
+      }
+    } by {
+      tree.entries_are_complete(root, key)
     }
   }
 }

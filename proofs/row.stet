@@ -59,3 +59,17 @@ pub proof fn entries_match_lookups<V: Owned>(row: Row<V>, low: Int) {
       and every entry in entries_in(row.cells[..end]) { entry.key < low + end }
   }
 }
+
+pub proof fn starts_with_its_first<V: Owned>(cells: [Cell<V>?]) {
+  require cells.size > 0
+  claim identical(
+    entries_in(cells),
+    if cells[0] is some(cell) {
+      [cell.entry()] + entries_in(cells[1..])
+    } else {
+      entries_in(cells[1..])
+    },
+  )
+
+  if cells.size > 1 { starts_with_its_first(cells[..cells.size - 1]) }
+}
