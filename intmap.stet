@@ -553,10 +553,20 @@ proof fn zone_matches_lookups<V: Owned>(map: IntMap<V>, at: zone.Zone) {
 // Maps with the same keys have the same shape, however they were made.
 pub proof fn keys_decide_shape<V: Owned, W: Owned>(a: IntMap<V>, b: IntMap<W>) {
   require every key: Int { a.has(key) == b.has(key) }
-  tested claim every at in 0..zone.count {
+  claim every at in 0..zone.count {
     match (a.roots[at], b.roots[at]) {
       (some(x), some(y)) => tree.have_same_shape(x, y)
       (x, y) => x is none and y is none
     }
+  } by {
+    prove every key: Int {
+      (tree.value_of(a.roots[at], key) is none) == (tree.value_of(b.roots[at], key) is none)
+    } by {
+      prove a.has(key) == b.has(key)
+    }
+
+    if a.roots[at] is some(x) { prove tree.value_of(a.roots[at], x.least()) is not none }
+    if b.roots[at] is some(y) { prove tree.value_of(b.roots[at], y.least()) is not none }
+    if a.roots[at] is some(x) and b.roots[at] is some(y) { tree.keys_decide_shape(x, y) }
   }
 }

@@ -73,3 +73,8 @@ pub proof fn starts_with_its_first<V: Owned>(cells: [Cell<V>?]) {
 
   if cells.size > 1 { starts_with_its_first(cells[..cells.size - 1]) }
 }
+
+pub proof fn places_decide_set(a: Places, b: Places) {
+  require every place in 0..width { has(a, place) == has(b, place) }
+  claim a == b by bits
+}

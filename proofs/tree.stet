@@ -142,7 +142,7 @@ proof fn ends_after_removing<V: Owned>(before: Node<V>, outcome: Edit<V>) {
 pub proof fn keys_decide_shape<V: Owned, W: Owned>(a: Node<V>, b: Node<W>) {
   require a.is_valid(), b.is_valid()
   require every key: Int { (a.value_at(key) is none) == (b.value_at(key) is none) }
-  tested claim have_same_shape(a, b)
+  claim have_same_shape(a, b)
 
   // Both trees have the same least and greatest keys, and only one span has those in its two
   // halves.
@@ -150,9 +150,58 @@ pub proof fn keys_decide_shape<V: Owned, W: Owned>(a: Node<V>, b: Node<W>) {
   has_its_ends(b)
   if a.body is :branch(x) and b.body is :branch(y) {
     span.nested_or_apart(a.middle, b.middle)
+    prove a.middle == b.middle
+    prove every key: Int {
+      (x.lower.value_at(key) is none) == (y.lower.value_at(key) is none)
+        and (x.upper.value_at(key) is none) == (y.upper.value_at(key) is none)
+    } by {
+      prove (a.value_at(key) is none) == (b.value_at(key) is none)
+    }
+
     keys_decide_shape(x.lower, y.lower)
     keys_decide_shape(x.upper, y.upper)
+  } else {
+    ends_decide_kind(a)
+    ends_decide_kind(b)
+    prove a.least() == b.least() and a.greatest() == b.greatest() and a.middle == b.middle
+    if a.body is :block(x) and b.body is :block(y) {
+      prove every key: Int { (x.value_at(key) is none) == (y.value_at(key) is none) } by {
+        prove (a.value_at(key) is none) == (b.value_at(key) is none)
+      }
+
+      keys_decide_rows(x, y, a.middle)
+    }
   }
+}
+
+// A leaf has one key, a block has more, and a branch has keys in more than one block.
+proof fn ends_decide_kind<V: Owned>(node: Node<V>) {
+  require node.is_valid()
+  claim (node.body is :leaf(_)) == (node.least() == node.greatest())
+  claim (node.body is :branch(_)) == (block_middle(node.least()) != block_middle(node.greatest()))
+  claim node.body is :branch(_) or node.middle == block_middle(node.least())
+
+  if node.body is :block(rows) { entries_match_lookups(rows, node.middle) }
+}
+
+proof fn keys_decide_rows<V: Owned, W: Owned>(a: Block<V>, b: Block<W>, middle: Middle) {
+  require a.is_valid(middle), b.is_valid(middle)
+  require every key: Int { (a.value_at(key) is none) == (b.value_at(key) is none) }
+  claim a.lower?.filled == b.lower?.filled and a.upper?.filled == b.upper?.filled
+
+  prove every place in 0..row.width {
+    row.has(a.lower?.filled else 0, place) == (a.value_at(middle - row.width + place) is not none)
+      and row.has(b.lower?.filled else 0, place)
+        == (b.value_at(middle - row.width + place) is not none)
+  }
+
+  prove every place in 0..row.width {
+    row.has(a.upper?.filled else 0, place) == (a.value_at(middle + place) is not none)
+      and row.has(b.upper?.filled else 0, place) == (b.value_at(middle + place) is not none)
+  }
+
+  row.places_decide_set(a.lower?.filled else 0, b.lower?.filled else 0)
+  row.places_decide_set(a.upper?.filled else 0, b.upper?.filled else 0)
 }
 
 pub proof fn entries_are_found<V: Owned>(node: Node<V>) {
