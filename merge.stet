@@ -57,17 +57,11 @@ pub fn merge<V: Owned, E>(
     ends_after_merging(left, right, result)
   }
 
-  // Each pair of nodes that's visited goes to `shortcut`, `merge_unequal` or both. There's just one
-  // if the spans don't overlap, and however large one tree is, the other's size limits them.
-  spec most_visits = if left.high() < right.low() or right.high() < left.low() {
-    1
-  } else {
-    1 + left.height() + right.height() + 129 * (min(left.size, right.size) - 1)
-  }
-
-  tested claim if are_valid {
-    shortcut.calls.size <= most_visits and merge_unequal.calls.size <= most_visits
-  }
+  // Each pair of nodes that's visited goes to `shortcut`, `are_aligned` or both.
+  spec most_visits = pairs_to_visit(left, right)
+  claim if are_valid {
+    shortcut.calls.size <= most_visits and are_aligned.calls.size <= most_visits
+  } except [are_equal, both]
 
   proof equal_trees_have_equal_values(left, right)
   if shortcut(left, right, sides, are_equal) is some(side) { return whole(side) }
@@ -88,7 +82,12 @@ fn merge_unequal<V: Owned, E>(
     are_merged(left, right, result, sides, is_exact(are_equal) and left != right, both)
   }
 
-  if left.middle != right.middle { return merge_misaligned(left, right, sides, are_equal, both) }
+  claim if are_valid {
+    shortcut.calls.size < pairs_to_visit(left, right)
+      and are_aligned.calls.size <= pairs_to_visit(left, right)
+  } except [are_equal, both]
+
+  if not are_aligned(left, right) { return merge_misaligned(left, right, sides, are_equal, both) }
   :branch(ours) = left.body else return merge_ends(left, right, sides, are_equal, both)
   :branch(theirs) = right.body else panic("a branch spans more than a block")
 
@@ -144,6 +143,11 @@ fn merge_misaligned<V: Owned, E>(
     are_merged(left, right, result, sides, is_exact(are_equal), both)
   }
 
+  claim if are_valid {
+    shortcut.calls.size < pairs_to_visit(left, right)
+      and are_aligned.calls.size < pairs_to_visit(left, right)
+  } except [are_equal, both]
+
   proof span.nested_or_apart(left.middle, right.middle)
   if left.body is :branch(outer) and left.covers(right) {
     return if right.middle < left.middle {
@@ -173,6 +177,12 @@ fn merge_misaligned<V: Owned, E>(
   }
 
   apart(left, right, sides)
+}
+
+// A merge asks this once for each pair of nodes that it doesn't skip, so that a claim can count
+// them.
+inline fn are_aligned<V: Owned>(left: Tree<V>, right: Tree<V>) -> Bool {
+  left.middle == right.middle
 }
 
 // The choice for two trees that are equal, if the merge has one.
@@ -483,6 +493,25 @@ spec fn Pair.has_equal_parts(self) -> Bool {
     :trees(a, b) => a == b
     :rows(a, b) => a == b
     :cells(a, b) => a == b
+  }
+}
+
+// The pairs of nodes that a merge may visit. It never goes below two whose spans don't overlap.
+pub spec fn pairs_to_visit<V: Owned>(left: Tree<V>, right: Tree<V>) -> Int {
+  decreases left.height() + right.height()
+  claim result >= 1
+
+  if left.high() < right.low() or right.high() < left.low() { return 1 }
+  if left.middle == right.middle {
+    :branch(ours) = left.body else return 1
+    :branch(theirs) = right.body else return 1
+    1 + pairs_to_visit(ours.lower, theirs.lower) + pairs_to_visit(ours.upper, theirs.upper)
+  } else if left.body is :branch(outer) and left.covers(right) {
+    1 + pairs_to_visit(if right.middle < left.middle { outer.lower } else { outer.upper }, right)
+  } else if right.body is :branch(outer) {
+    1 + pairs_to_visit(left, if left.middle < right.middle { outer.lower } else { outer.upper })
+  } else {
+    1
   }
 }
 
