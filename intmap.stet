@@ -6,6 +6,7 @@
 
 pub module
 
+import cost
 import ./cell { Cell }
 import ./merge { Pair, Sides }
 import ./row
@@ -223,6 +224,11 @@ pub fn IntMap.merge<V: Owned, E>(
     }
   }
 
+  // A one-sided branch adds nothing to the work, however large it is.
+  claim if share_no_key(@roots, right.roots) {
+    cost.steps() <= merge.steps_per_visit * pairs_to_visit(@roots, right.roots, zone.count)
+  }
+
   @merged(right, Sides { left_only, right_only }, _ => false, both)
 }
 
@@ -322,9 +328,18 @@ fn IntMap.merged<V: Owned, E>(
     }
   }
 
+  spec calls_no_closure = sides.equal is none and share_no_key(@roots, right.roots)
+  claim if calls_no_closure {
+    cost.steps() <= merge.steps_per_visit * pairs_to_visit(@roots, right.roots, zone.count)
+  }
+
   var roots: Roots<V> = [none; zone.count]
   for at in 0..zone.count {
     invariant are_valid(roots)
+    invariant if calls_no_closure {
+      cost.steps() + 8 * at <= 16 + merge.steps_per_visit * pairs_to_visit(@roots, right.roots, at)
+    }
+
     invariant if merge.is_sound(are_equal) {
       every key: Int {
         if zone.of(key) < at {
@@ -337,6 +352,16 @@ fn IntMap.merged<V: Owned, E>(
             merge.is_exact(are_equal),
             both,
           )
+        }
+      }
+    }
+
+    prove if calls_no_closure and @roots[at] is some(ours) and right.roots[at] is some(theirs) {
+      every key: Int { ours.value_at(key) is none or theirs.value_at(key) is none }
+    } by {
+      prove every key: Int {
+        if zone.of(key) == at {
+          value_in(@roots, key) is none or value_in(right.roots, key) is none
         }
       }
     }
@@ -463,6 +488,21 @@ spec fn are_valid<V: Owned>(roots: Roots<V>) -> Bool {
 
 spec fn value_in<V: Owned>(roots: Roots<V>, key: Int) -> V? {
   tree.value_of(roots[zone.of(key)], key)
+}
+
+spec fn share_no_key<V: Owned>(left: Roots<V>, right: Roots<V>) -> Bool {
+  every key: Int { value_in(left, key) is none or value_in(right, key) is none }
+}
+
+// The pairs that a merge may visit in the first `count` zones: the zone's two slots, and the nodes.
+spec fn pairs_to_visit<V: Owned>(left: Roots<V>, right: Roots<V>, count: Int) -> Int {
+  if not 0 < count <= zone.count { return 0 }
+  in_trees = match (left[count - 1], right[count - 1]) {
+    (some(ours), some(theirs)) => merge.pairs_to_visit(ours, theirs)
+    else => 0
+  }
+
+  pairs_to_visit(left, right, count - 1) + 1 + in_trees
 }
 
 // What iteration gives.

@@ -1,6 +1,7 @@
 // The one merge that every public merge is made from.
 part proofs/merge
 
+import cost
 import ./cell { Cell }
 import ./outcome { Outcome }
 import ./row { Cells, Places, Row }
@@ -63,6 +64,12 @@ pub fn merge<V: Owned, E>(
     shortcut.calls.size <= most_visits and are_aligned.calls.size <= most_visits
   } except [are_equal, both]
 
+  // All of its work is in those visits. This is for a merge that calls neither of its closures,
+  // since they may take any time.
+  claim if are_valid and sides.equal is none and share_no_key(left, right) {
+    cost.steps() <= steps_per_visit * most_visits
+  }
+
   proof equal_trees_have_equal_values(left, right)
   if shortcut(left, right, sides, are_equal) is some(side) { return whole(side) }
   merge_unequal(left, right, sides, are_equal, both)
@@ -86,6 +93,10 @@ fn merge_unequal<V: Owned, E>(
     shortcut.calls.size < pairs_to_visit(left, right)
       and are_aligned.calls.size <= pairs_to_visit(left, right)
   } except [are_equal, both]
+
+  claim if are_valid and sides.equal is none and share_no_key(left, right) {
+    cost.steps() <= steps_per_visit * pairs_to_visit(left, right) - 1
+  }
 
   if not are_aligned(left, right) { return merge_misaligned(left, right, sides, are_equal, both) }
   :branch(ours) = left.body else return merge_ends(left, right, sides, are_equal, both)
@@ -147,6 +158,10 @@ fn merge_misaligned<V: Owned, E>(
     shortcut.calls.size < pairs_to_visit(left, right)
       and are_aligned.calls.size < pairs_to_visit(left, right)
   } except [are_equal, both]
+
+  claim if are_valid and sides.equal is none and share_no_key(left, right) {
+    cost.steps() <= steps_per_visit * pairs_to_visit(left, right) - 2
+  }
 
   proof span.nested_or_apart(left.middle, right.middle)
   if left.body is :branch(outer) and left.covers(right) {
@@ -222,6 +237,17 @@ fn merge_ends<V: Owned, E>(
     are_merged(left, right, result, sides, is_exact(are_equal) and left != right, both)
   }
 
+  claim if are_valid and sides.equal is none and share_no_key(left, right) {
+    cost.steps() <= steps_per_visit - 2
+  }
+
+  prove if are_valid
+      and left.body is :leaf(ours)
+      and right.body is :leaf(theirs)
+      and ours.key() == theirs.key() {
+    left.value_at(ours.key()) is not none and right.value_at(ours.key()) is not none
+  }
+
   match (left.body, right.body) {
     (:block(ours), :block(theirs)) =>
       merge_blocks(left.middle, ours, theirs, sides, are_equal, both)
@@ -267,6 +293,17 @@ fn merge_blocks<V: Owned, E>(
         both,
       )
     }
+  }
+
+  claim if are_valid
+      and sides.equal is none
+      and every key: Int { left.value_at(key) is none or right.value_at(key) is none } {
+    cost.steps() <= 2 * steps_per_row
+  }
+
+  proof if are_valid {
+    shared_place_is_shared_key(left.lower, right.lower, middle - row.width)
+    shared_place_is_shared_key(left.upper, right.upper, middle)
   }
 
   // The blocks aren't equal, so if their lower rows are, the upper ones needn't be compared.
@@ -331,6 +368,12 @@ fn merge_rows<V: Owned, E>(
     }
   }
 
+  // A row that only one side has isn't gone through.
+  claim if left is none or right is none { cost.steps() <= 0 }
+  claim if sides.equal is none and (left?.filled else 0) & (right?.filled else 0) == 0 {
+    cost.steps() <= steps_per_row
+  }
+
   ours = left else {
     return if right is some(only) and sides.right_only is :keep {
       :replaced(only)
@@ -341,101 +384,88 @@ fn merge_rows<V: Owned, E>(
 
   theirs = right else return whole(sides.left_only)
 
-  // The result has the left entries at the places in `kept`, and `cells` at those in `added`.
-  var kept = sides.left_only.of(ours.filled & ~theirs.filled)
-  var added = sides.right_only.of(theirs.filled & ~ours.filled)
-  var cells: Cells<V> = [none; row.width]
-  for place in row.ascending(added) {
-    invariant row.is_subset(_rest.rest, added) and every at in 0..row.width {
-      identical(
-        cells[at],
-        if row.has(added, at) and not row.has(_rest.rest, at) { theirs.cells[at] } else { none },
-      )
-    }
-
-    cells[place] = theirs.cells[place]
+  var draft = Draft<V> {
+    kept: sides.left_only.of(ours.filled & ~theirs.filled),
+    added: sides.right_only.of(theirs.filled & ~ours.filled),
+    cells: [none; row.width],
   }
 
+  theirs.copy_to(edit draft.cells, draft.added)
   var asked = ours.filled & theirs.filled
   if sides.equal is some(side) {
     equal = equal_places(ours, theirs, are_equal)
-    kept |= side.of(equal)
+    draft.kept |= side.of(equal)
     asked &= ~equal
   }
 
+  draft.ask(ours, theirs, asked, both)
   spec are_marked = row.marks(ours.filled, ours.cells) and row.marks(theirs.filled, theirs.cells)
-  prove if are_marked and is_exact(are_equal) and sides.equal is not none {
-    every at in 0..row.width {
-      if row.has(asked, at) and ours.cells[at] is some(a) and theirs.cells[at] is some(b) {
-        not are_equal(:cells(a, b)) and a != b
-      }
-    }
+  prove if are_marked {
+    row.marks(draft.added, draft.cells)
+      and row.is_subset(draft.kept, ours.filled)
+      and draft.kept & draft.added == 0
   }
 
-  spec (was_kept, was_added, had_cells) = (kept, added, cells)
-  for place in row.ascending(asked) {
-    spec rest = _rest.rest
-
-    invariant row.is_subset(rest, asked)
-    invariant every at in 0..row.width {
-      if row.has(rest, at) or not row.has(asked, at) {
-        row.has(kept, at) == row.has(was_kept, at)
-          and row.has(added, at) == row.has(was_added, at)
-          and identical(cells[at], had_cells[at])
-      } else {
-        row.has(added, at) == (cells[at] is not none)
-          and not (row.has(added, at) and row.has(kept, at))
-      }
+  // Each place is merged, and each key has a place.
+  prove every key: Int {
+    (a, b, low) = (ours.value_at(key), theirs.value_at(key), row.start_of(key))
+    if ours.is_valid(low) and theirs.is_valid(low) and is_sound(are_equal) {
+      is_merged(key, a, b, draft.value_at(ours, key), sides, is_exact(are_equal), both)
     }
+  } by {
+    cases ours.value_at(key) is none,
+      theirs.value_at(key) is none,
+      row.has(asked, row.place_of(key))
+  }
 
-    invariant every low: Int {
-      if ours.is_valid(low) and theirs.is_valid(low) { row.are_in_place(cells, low) }
-    }
+  if draft.added == 0 { return ours.only(draft.kept) }
+  ours.copy_to(edit draft.cells, draft.kept)
+  prove if are_marked { row.marks(draft.kept | draft.added, draft.cells) }
+  prove every low: Int {
+    if ours.is_valid(low) and theirs.is_valid(low) { row.are_in_place(draft.cells, low) }
+  }
 
-    invariant every at in 0..row.width {
-      if row.has(asked, at)
-          and not row.has(rest, at)
-          and ours.cells[at] is some(a)
-          and theirs.cells[at] is some(b)
-          and both(a.key(), a.value(), b.value()) returns choice {
-        merged = if row.has(kept, at) { some(a.value()) } else { cells[at]?.value() }
-        identical(merged, choice.applied_to(a.value(), b.value()))
-      }
-    }
+  :replaced(row.of(draft.kept | draft.added, take draft.cells))
+}
 
-    (a, b) = (ours.cell(place), theirs.cell(place))
+// A merged row that's being put together. It has the left row's entries at the places in `kept`,
+// and `cells` at those in `added`.
+data Draft<V: Owned> { kept: Places, added: Places, cells: Cells<V> }
+
+// Puts in what `both` chooses for each of these places.
+inline fn Draft.ask<V: Owned, E>(
+  edit self,
+  left: Row<V>,
+  right: Row<V>,
+  places: Places,
+  both: fn(Int, V, V) -> Choice<V> fails E,
+) fails E {
+  spec was = old self
+  claim if succeeds { @has_asked(was, left, right, places) }
+  claim if succeeds and was.is_blank_at(places) { @has_answers(left, right, places, both) }
+  claim if places == 0 { cost.steps() == 0 }
+
+  for place in row.ascending(places) {
+    spec done = places & ~_rest.rest
+
+    invariant _rest.rest & ~places == 0 and if places == 0 { cost.steps() == 0 }
+    invariant @has_asked(was, left, right, done)
+    invariant if was.is_blank_at(places) { @has_answers(left, right, done, both) }
+
+    (a, b) = (left.cell(place), right.cell(place))
     match both(a.key(), a.value(), b.value()) {
-      :left => kept |= row.just(place)
+      :left => @kept |= row.just(place)
       :right => {
-        cells[place] = b
-        added |= row.just(place)
+        @cells[place] = b
+        @added |= row.just(place)
       }
       :value(value) => {
-        cells[place] = Cell.new(a.key(), value)
-        added |= row.just(place)
+        @cells[place] = Cell.new(a.key(), value)
+        @added |= row.just(place)
       }
       :drop => {}
     }
   }
-
-  if added == 0 { return ours.only(kept) }
-  spec new_cells = cells
-  for place in row.ascending(kept) {
-    invariant row.is_subset(_rest.rest, kept) and every at in 0..row.width {
-      identical(
-        cells[at],
-        if row.has(kept, at) and not row.has(_rest.rest, at) {
-          ours.cells[at]
-        } else {
-          new_cells[at]
-        },
-      )
-    }
-
-    cells[place] = ours.cells[place]
-  }
-
-  :replaced(row.of(kept | added, cells))
 }
 
 inline fn equal_places<V: Owned>(
@@ -450,6 +480,16 @@ inline fn equal_places<V: Owned>(
   claim every at in 0..row.width {
     if left.cells[at] is some(a) and right.cells[at] is some(b) {
       row.has(result, at) == are_equal(:cells(a, b))
+    }
+  }
+
+  claim every at in 0..row.width {
+    if left.cells[at] is some(a) and right.cells[at] is some(b) and a.key() == b.key() {
+      if row.has(result, at) {
+        if is_sound(are_equal) { a.value() == b.value() }
+      } else {
+        if is_exact(are_equal) { a.value() != b.value() }
+      }
     }
   }
 
@@ -478,6 +518,7 @@ inline fn equal_places<V: Owned>(
 // Merges two trees whose spans don't overlap, without looking inside either.
 fn apart<V: Owned>(left: Tree<V>, right: Tree<V>, sides: Sides) -> Edit<V> {
   require left.high() < right.low() or right.high() < left.low()
+  claim cost.steps() <= 0
 
   match (sides.left_only, sides.right_only) {
     (side, :drop) => whole(side)
@@ -494,6 +535,15 @@ spec fn Pair.has_equal_parts(self) -> Bool {
     :rows(a, b) => a == b
     :cells(a, b) => a == b
   }
+}
+
+// Limits on the work for one pair of rows, and for one pair of nodes. A step is about one pass of a
+// loop, or one call.
+const steps_per_row = 4 * row.width
+pub const steps_per_visit = 4 * steps_per_row
+
+pub spec fn share_no_key<V: Owned>(left: Tree<V>, right: Tree<V>) -> Bool {
+  every key: Int { left.value_at(key) is none or right.value_at(key) is none }
 }
 
 // The pairs of nodes that a merge may visit. It never goes below two whose spans don't overlap.

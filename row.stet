@@ -3,6 +3,7 @@
 // once.
 part proofs/row
 
+import cost
 import ./cell { Cell, Entry }
 import ./outcome { Outcome }
 
@@ -43,6 +44,8 @@ pub Ascending is Iterator {
     } else {
       old @rest == 0
     }
+
+    claim if result is not none { @rest.count_ones() == (old @rest).count_ones() - 1 } by bits
 
     if @rest == 0 { return none }
     place = @rest.trailing_zeros()
@@ -138,6 +141,25 @@ pub fn Row.with_cell(self, take cell: Cell<V>) -> Frozen<Row<V>> {
   of(@filled | just(place), cells)
 }
 
+// Puts its entries for these places in `cells`.
+pub inline fn Row.copy_to(self, edit cells: Cells<V>, places: Places) {
+  claim every at in 0..width {
+    identical(cells[at], if has(places, at) { @cells[at] } else { (old cells)[at] })
+  }
+
+  claim cost.steps() <= width
+
+  for place in ascending(places) {
+    invariant cost.steps() + _rest.rest.count_ones() <= width
+    invariant is_subset(_rest.rest, places) and every at in 0..width {
+      is_done = has(places, at) and not has(_rest.rest, at)
+      identical(cells[at], if is_done { @cells[at] } else { (old cells)[at] })
+    }
+
+    cells[place] = @cells[place]
+  }
+}
+
 // Keeps the entries at these places, and drops the rest.
 pub fn Row.only(self, places: Places) -> Outcome<Row<V>> {
   claim every low: Int {
@@ -153,25 +175,13 @@ pub fn Row.only(self, places: Places) -> Outcome<Row<V>> {
     }
   }
 
+  claim cost.steps() <= width
+
   kept = @filled & places
   if kept == @filled { return :unchanged }
   if kept == 0 { return :emptied }
   var cells: Cells<V> = [none; width]
-  for place in ascending(kept) {
-    invariant every at in 0..width {
-      identical(
-        cells[at],
-        if has(kept, at) and not has(_rest.rest, at) { @cells[at] } else { none },
-      )
-    }
-
-    invariant every at in 0..width {
-      if has(_rest.rest, at) { has(kept, at) }
-    }
-
-    cells[place] = @cells[place]
-  }
-
+  @copy_to(edit cells, kept)
   :replaced(of(kept, cells))
 }
 

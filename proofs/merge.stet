@@ -55,3 +55,64 @@ pub proof fn visits_are_limited<V: Owned>(left: Tree<V>, right: Tree<V>) {
     visits_are_limited(ours.upper, theirs.upper)
   }
 }
+
+proof fn shared_place_is_shared_key<V: Owned>(
+  left: Frozen<Row<V>>?,
+  right: Frozen<Row<V>>?,
+  low: Int,
+) {
+  require row.is_absent_or_valid(left, low), row.is_absent_or_valid(right, low)
+
+  spec shared = (left?.filled else 0) & (right?.filled else 0)
+  spec key = low + shared.trailing_zeros()
+  claim shared == 0
+    or (tree.value_in(left, key) is not none and tree.value_in(right, key) is not none)
+}
+
+spec fn Draft.value_at(self, left: Row<V>, key: Int) -> V? {
+  if row.has(@kept, row.place_of(key)) { left.value_at(key) } else { row.value_in(@cells, key) }
+}
+
+spec fn Draft.is_blank_at(self, places: Places) -> Bool {
+  every at in 0..row.width {
+    if row.has(places, at) {
+      not row.has(@kept, at) and not row.has(@added, at) and @cells[at] is none
+    }
+  }
+}
+
+// Whether it differs from `was` only at these places, and has at most one entry for each of them.
+spec fn Draft.has_asked(self, was: Draft<V>, left: Row<V>, right: Row<V>, places: Places) -> Bool {
+  every at in 0..row.width {
+    if not row.has(places, at) {
+      row.has(@kept, at) == row.has(was.kept, at)
+        and row.has(@added, at) == row.has(was.added, at)
+        and identical(@cells[at], was.cells[at])
+    } else if not row.has(was.kept, at) and not row.has(was.added, at) and was.cells[at] is none {
+      row.has(@added, at) == (@cells[at] is not none)
+        and if @cells[at] is some(new) {
+          not row.has(@kept, at)
+            and (left.cells[at]?.key() == new.key() or right.cells[at]?.key() == new.key())
+        }
+    }
+  }
+}
+
+// Whether it has what `both` chose at each of these places.
+spec fn Draft.has_answers<V: Owned, E>(
+  self,
+  left: Row<V>,
+  right: Row<V>,
+  places: Places,
+  both: fn(Int, V, V) -> Choice<V> fails E,
+) -> Bool {
+  every at in 0..row.width {
+    if row.has(places, at)
+        and left.cells[at] is some(a)
+        and right.cells[at] is some(b)
+        and both(a.key(), a.value(), b.value()) returns choice {
+      merged = if row.has(@kept, at) { some(a.value()) } else { @cells[at]?.value() }
+      identical(merged, choice.applied_to(a.value(), b.value()))
+    }
+  }
+}
