@@ -302,7 +302,7 @@ fn IntMap.merged_by_key<V: Owned + Equal>(
   @merged(
     right,
     Sides { left_only, right_only, equal: both },
-    pair => pair is not :cells(_, _) and pair.is_equal(),
+    pair => pair.is_equal_group(),
     (_, _, _) => if both is :keep { :left } else { :drop },
   )
 }

@@ -32,6 +32,11 @@ pub inline fn Pair.is_equal<V: Owned + Equal>(self) -> Bool {
   }
 }
 
+// The same, for a merge that has no need to compare single entries.
+pub inline fn Pair.is_equal_group<V: Owned + Equal>(self) -> Bool {
+  self is not :cells(_, _) and @is_equal()
+}
+
 // `==` doesn't look inside a Frozen that both sides point to, but only if it's a field of what's
 // being compared. So a tree or a row is put in one of these.
 data Held<Part: Owned> { part: read Frozen<Part> }

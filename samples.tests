@@ -1,6 +1,8 @@
 // Keys and maps for generated tests.
 import ./cell { Cell }
-import ./tree { Tree }
+import ./row { Row }
+import ./span { Middle }
+import ./tree { Block, Tree }
 
 // Keys drawn from all the Ints would seldom meet or share a branch. So most are near a landmark,
 // where long runs of bits change at once.
@@ -40,4 +42,15 @@ pub fn tree_with(keys: TreeKeys) -> Tree<Int> {
   var root = tree.leaf(Cell.new(keys[0].number(), 0))
   for key in keys[1..] { root = tree.with_entry(root, Cell.new(key.number(), 0)) }
   root
+}
+
+// A row that says it's full, but has no entries. So a visit to any of them panics.
+pub fn trap_row() -> Frozen<Row<u8>> { row.of<u8>(0xffff, [none; row.width]) }
+
+// A branch that's only sound on the outside. A visit to any of its entries panics, and a walk that
+// doesn't read them, such as `==`, has 2^40 paths to go down.
+pub fn trap(middle: Middle) -> Tree<u8> {
+  var below = tree.block(middle, Block { lower: trap_row(), upper: trap_row() })
+  for _ in 0..40 { below = tree.branch(middle, below, below) }
+  below
 }
