@@ -262,12 +262,19 @@ pub fn IntMap.merge_versions<V: Owned + Equal, E>(
     }
   }
 
+  // It goes into no branch that's equal in both maps.
+  claim merge.are_aligned.calls.size <= unequal_pairs(@roots, right.roots, zone.count) except [
+    different,
+  ]
+
   @merged(right, Sides { left_only, right_only, equal }, pair => pair.is_equal(), different)
 }
 
 // The entries of both maps. A key that both have gets this map's value.
 pub fn IntMap.union<V: Owned + Equal>(self, other: IntMap<V>) -> IntMap<V> {
   claim every key: Int { identical(result.get(key), @get(key) else other.get(key)) }
+
+  claim merge.are_aligned.calls.size <= unequal_pairs(@roots, other.roots, zone.count)
 
   @merged_by_key(other, left_only: :keep, right_only: :keep, both: :keep)
 }
@@ -278,6 +285,8 @@ pub fn IntMap.intersection<V: Owned + Equal>(self, other: IntMap<V>) -> IntMap<V
     identical(result.get(key), if other.has(key) { @get(key) } else { none })
   }
 
+  claim merge.are_aligned.calls.size <= unequal_pairs(@roots, other.roots, zone.count)
+
   @merged_by_key(other, left_only: :drop, right_only: :drop, both: :keep)
 }
 
@@ -286,6 +295,8 @@ pub fn IntMap.difference<V: Owned + Equal>(self, other: IntMap<V>) -> IntMap<V> 
   claim every key: Int {
     identical(result.get(key), if other.has(key) { none } else { @get(key) })
   }
+
+  claim merge.are_aligned.calls.size <= unequal_pairs(@roots, other.roots, zone.count)
 
   @merged_by_key(other, left_only: :keep, right_only: :drop, both: :drop)
 }
@@ -328,6 +339,10 @@ fn IntMap.merged<V: Owned, E>(
     }
   }
 
+  claim if merge.skips_equal_trees(sides, are_equal) {
+    merge.are_aligned.calls.size <= unequal_pairs(@roots, right.roots, zone.count)
+  } except [are_equal, both]
+
   spec calls_no_closure = sides.equal is none and share_no_key(@roots, right.roots)
   claim if calls_no_closure {
     cost.steps() <= merge.steps_per_visit * pairs_to_visit(@roots, right.roots, zone.count)
@@ -336,6 +351,10 @@ fn IntMap.merged<V: Owned, E>(
   var roots: Roots<V> = [none; zone.count]
   for at in 0..zone.count {
     invariant are_valid(roots)
+    invariant if merge.skips_equal_trees(sides, are_equal) {
+      merge.are_aligned.calls.size <= unequal_pairs(@roots, right.roots, at)
+    }
+
     invariant if calls_no_closure {
       cost.steps() + 8 * at <= 16 + merge.steps_per_visit * pairs_to_visit(@roots, right.roots, at)
     }
@@ -503,6 +522,17 @@ spec fn pairs_to_visit<V: Owned>(left: Roots<V>, right: Roots<V>, count: Int) ->
   }
 
   pairs_to_visit(left, right, count - 1) + 1 + in_trees
+}
+
+// The pairs of nodes in the first `count` zones that a merge of versions has to go into.
+spec fn unequal_pairs<V: Owned>(left: Roots<V>, right: Roots<V>, count: Int) -> Int {
+  if not 0 < count <= zone.count { return 0 }
+  in_trees = match (left[count - 1], right[count - 1]) {
+    (some(ours), some(theirs)) => merge.unequal_pairs(ours, theirs)
+    else => 0
+  }
+
+  unequal_pairs(left, right, count - 1) + in_trees
 }
 
 // What iteration gives.

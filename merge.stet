@@ -69,6 +69,11 @@ pub fn merge<V: Owned, E>(
     shortcut.calls.size <= most_visits and are_aligned.calls.size <= most_visits
   } except [are_equal, both]
 
+  // It goes into no pair of equal trees, if it has a choice for those.
+  claim if are_valid and skips_equal_trees(sides, are_equal) {
+    are_aligned.calls.size <= unequal_pairs(left, right)
+  } except [are_equal, both]
+
   // All of its work is in those visits. This is for a merge that calls neither of its closures,
   // since they may take any time.
   claim if are_valid and sides.equal is none and share_no_key(left, right) {
@@ -97,6 +102,10 @@ fn merge_unequal<V: Owned, E>(
   claim if are_valid {
     shortcut.calls.size < pairs_to_visit(left, right)
       and are_aligned.calls.size <= pairs_to_visit(left, right)
+  } except [are_equal, both]
+
+  claim if are_valid and skips_equal_trees(sides, are_equal) and left != right {
+    are_aligned.calls.size <= unequal_pairs(left, right)
   } except [are_equal, both]
 
   claim if are_valid and sides.equal is none and share_no_key(left, right) {
@@ -162,6 +171,10 @@ fn merge_misaligned<V: Owned, E>(
   claim if are_valid {
     shortcut.calls.size < pairs_to_visit(left, right)
       and are_aligned.calls.size < pairs_to_visit(left, right)
+  } except [are_equal, both]
+
+  claim if are_valid and skips_equal_trees(sides, are_equal) {
+    are_aligned.calls.size < unequal_pairs(left, right)
   } except [are_equal, both]
 
   claim if are_valid and sides.equal is none and share_no_key(left, right) {
@@ -567,6 +580,32 @@ pub spec fn pairs_to_visit<V: Owned>(left: Tree<V>, right: Tree<V>) -> Int {
     1 + pairs_to_visit(left, if left.middle < right.middle { outer.lower } else { outer.upper })
   } else {
     1
+  }
+}
+
+// The pairs that are left of those, if it never goes into two equal trees.
+pub spec fn unequal_pairs<V: Owned>(left: Tree<V>, right: Tree<V>) -> Int {
+  decreases left.height() + right.height()
+  claim 0 <= result <= pairs_to_visit(left, right)
+
+  if left == right { return 0 }
+  if left.high() < right.low() or right.high() < left.low() { return 1 }
+  if left.middle == right.middle {
+    :branch(ours) = left.body else return 1
+    :branch(theirs) = right.body else return 1
+    1 + unequal_pairs(ours.lower, theirs.lower) + unequal_pairs(ours.upper, theirs.upper)
+  } else if left.body is :branch(outer) and left.covers(right) {
+    1 + unequal_pairs(if right.middle < left.middle { outer.lower } else { outer.upper }, right)
+  } else if right.body is :branch(outer) {
+    1 + unequal_pairs(left, if left.middle < right.middle { outer.lower } else { outer.upper })
+  } else {
+    1
+  }
+}
+
+pub spec fn skips_equal_trees<V: Owned>(sides: Sides, are_equal: fn(Pair<V>) -> Bool) -> Bool {
+  sides.equal is not none and every a: Tree<V> {
+    every b: Tree<V> { are_equal(:trees(a, b)) == (a == b) }
   }
 }
 

@@ -42,7 +42,7 @@ test "a merge that changes nothing on the left builds nothing" {
 }
 
 // The pairs that `==` is tried on and finds unequal, when two versions differ at one key.
-fn unequal_pairs(key: Int) -> Int {
+fn found_unequal(key: Int) -> Int {
   before = tree_of(0, 1024)
   after = tree.with_entry(before, Cell.new(key, 1))
   var count = 0
@@ -62,8 +62,8 @@ fn unequal_pairs(key: Int) -> Int {
 }
 
 test "a half isn't compared if the other one shows that it has the difference" {
-  expect unequal_pairs(16) == 2  // Only the roots and the entries are.
-  expect unequal_pairs(1024 - 32) == 8
+  expect found_unequal(16) == 2  // Only the roots and the entries are.
+  expect found_unequal(1024 - 32) == 8
 }
 
 test "a merge of generated trees keeps its claims" (a: TreeKeys, b: TreeKeys) {
