@@ -43,6 +43,38 @@ fn versions_of(map: IntMap<Int>, keys: [Int]) -> List<IntMap<Int>> {
   })
 }
 
+// Merges the keys that pass a test with the rest, which should take far less time than `visiting`.
+fn time_split(title: Str, map: IntMap<Int>, visiting: Duration, is_left: fn(Int) -> Bool) {
+  (left, right) = (map.filter((key, _) => is_left(key)), map.filter((key, _) => not is_left(key)))
+  var total = 0
+  each_merge = timed(title, 2 * version_count, () => {
+    for _ in 0..version_count {
+      total += left.merge(right, :keep, :keep, (_, _, _) => :drop).size()
+      total += right.union(left).size()
+    }
+  })
+
+  check(total == 2 * size * version_count, "{title}: an entry was lost")
+  check(each_merge * 1000 < visiting, "{title}: a one-sided branch was visited")
+}
+
+// Merges each version with the next, which should also take far less time than `visiting`.
+fn time_versions(
+  title: Str,
+  versions: [IntMap<Int>],
+  visiting: Duration,
+  expected_size: Int,
+  merged: fn(IntMap<Int>, IntMap<Int>) -> IntMap<Int>,
+) {
+  var results = List<IntMap<Int>>()
+  each_merge = timed(title, version_count - 1, () => {
+    for at in 1..version_count { results.push(merged(versions[at - 1], versions[at])) }
+  })
+
+  check(results.all(result => result.size() == expected_size), "{title}: the size is wrong")
+  check(each_merge * 100 < visiting, "{title}: a shared branch was visited")
+}
+
 fn time_merges(map: IntMap<Int>, keys: [Int]) {
   var total = 0
   visiting = timed("merge, adding every pair of values", 1, () => {
@@ -51,29 +83,23 @@ fn time_merges(map: IntMap<Int>, keys: [Int]) {
 
   check(total == size, "a merge of shared keys lost one")
 
-  (negative, rest) = (map.filter((key, _) => key < 0), map.filter((key, _) => key >= 0))
-  total = 0
-  apart = timed("merge, of two halves that don't overlap", version_count, () => {
-    for _ in 0..version_count {
-      total += negative.merge(rest, :keep, :keep, (_, _, _) => :drop).size()
-    }
-  })
-
-  check(total == size * version_count, "a merge of two halves lost an entry")
-  check(apart * 1000 < visiting, "a merge visited a one-sided branch")
+  time_split("merge, of halves in different zones", map, visiting, key => key < 0)
+  time_split("merge, of halves in the same zones", map, visiting, key => key & (1 << 18) == 0)
+  time_split("merge, of halves whose spans overlap", map, visiting, key => key & (1 << 17) == 0)
+  time_split("merge, of one branch and all around it", map, visiting, key => key >> 16 == 2)
 
   versions = versions_of(map, keys)
-  var met = List<IntMap<Int>>()
-  skipping = timed("merge_versions, of maps that differ in 6", version_count - 1, () => {
-    for at in 1..version_count {
-      met.push(
-        versions[at - 1].merge_versions(versions[at], :drop, :drop, :keep, (_, _, _) => :drop)
-      )
-    }
-  })
+  time_versions(
+    "merge_versions, of maps that differ in 6",
+    versions,
+    visiting,
+    size - 6,
+    (a, b) => { a.merge_versions(b, :drop, :drop, :keep, (_, _, _) => :drop) },
+  )
 
-  check(met.all(merged => merged.size() == size - 6), "two versions didn't differ in six keys")
-  check(skipping * 100 < visiting, "merge_versions visited a shared branch")
+  time_versions("union, of the same maps", versions, visiting, size, (a, b) => a.union(b))
+  time_versions("intersection", versions, visiting, size, (a, b) => a.intersection(b))
+  time_versions("difference", versions, visiting, 0, (a, b) => a.difference(b))
 }
 
 fn main() {
