@@ -8,6 +8,7 @@ pub module
 
 import cost
 import ./cell { Cell }
+import ./fault
 import ./merge { Pair, Sides }
 import ./row
 import ./tree { Node, Tree }
@@ -35,6 +36,9 @@ pub fn IntMap.new() -> IntMap<V> {
 // If a key comes more than once, its last value is kept.
 pub fn IntMap.of_pairs(take pairs: List<(Int, V)>) -> IntMap<V> {
   claim every key: Int { identical(result.get(key), last_value(old pairs, key)) }
+
+  claim fault.broken never called
+  claim never panics except [fault.broken, tree.branch, "deep recursion"]
 
   // The sort is stable, so a key's last value is still its last.
   pairs.sort_by_int(pair => pair.0)
@@ -111,6 +115,8 @@ pub fn IntMap.get(self, key: Int) -> read V? {
   claim tree.Branch.half_for.calls.size <= 64
   claim identical(result, value_in(@roots, key))
 
+  claim never panics
+
   (try @roots[zone.of(key)]).get(key)
 }
 
@@ -120,6 +126,10 @@ pub fn IntMap.has(self, key: Int) -> Bool { @get(key) is not none }
 pub fn IntMap.with_entry(self, key: Int, take value: V) -> IntMap<V> {
   claim identical(result.get(key), some(old value))
   claim every other: Int { other == key or identical(result.get(other), @get(other)) }
+
+  // The condition is true of every map. Without it, the prover wouldn't use the trees' claims.
+  claim if are_valid(@roots) { fault.broken never called }
+  claim never panics except [fault.broken, tree.branch, "deep recursion"]
 
   entry = Cell.new(key, value)
   at = zone.of(key)
@@ -132,6 +142,9 @@ pub fn IntMap.with_entry(self, key: Int, take value: V) -> IntMap<V> {
 pub fn IntMap.without(self, key: Int) -> IntMap<V> {
   claim result.get(key) is none
   claim every other: Int { other == key or identical(result.get(other), @get(other)) }
+
+  claim if are_valid(@roots) { fault.broken never called }
+  claim never panics except [fault.broken, tree.branch, "deep recursion"]
 
   at = zone.of(key)
   root = @roots[at] else return self
@@ -153,6 +166,8 @@ pub fn IntMap.filter<V: Owned, E>(self, keep: fn(Int, V) -> Bool fails E) -> Int
       }
     }
   }
+
+  claim fault.broken never called except [keep]
 
   var roots: Roots<V> = [none; zone.count]
   for at, slot in @roots {
@@ -182,6 +197,8 @@ pub fn IntMap.map_values<V: Owned, R: Owned, E>(self, f: fn(Int, V) -> R fails E
       }
     }
   }
+
+  claim fault.broken never called except [f]
 
   var roots: Roots<R> = [none; zone.count]
   for at, slot in @roots {
@@ -229,6 +246,8 @@ pub fn IntMap.merge<V: Owned, E>(
     cost.steps() <= merge.steps_per_visit * pairs_to_visit(@roots, right.roots, zone.count)
   }
 
+  claim if are_valid(@roots) { fault.broken never called } except [both]
+
   @merged(right, Sides { left_only, right_only }, _ => false, both)
 }
 
@@ -267,6 +286,8 @@ pub fn IntMap.merge_versions<V: Owned + Equal, E>(
     different,
   ]
 
+  claim if are_valid(@roots) { fault.broken never called } except [different]
+
   @merged(right, Sides { left_only, right_only, equal }, pair => pair.is_equal(), different)
 }
 
@@ -275,6 +296,9 @@ pub fn IntMap.union<V: Owned + Equal>(self, other: IntMap<V>) -> IntMap<V> {
   claim every key: Int { identical(result.get(key), @get(key) else other.get(key)) }
 
   claim merge.are_aligned.calls.size <= unequal_pairs(@roots, other.roots, zone.count)
+
+  claim if are_valid(@roots) { fault.broken never called }
+  claim never panics except [fault.broken, tree.branch, "deep recursion", "deep values"]
 
   @merged_by_key(other, left_only: :keep, right_only: :keep, both: :keep)
 }
@@ -287,6 +311,9 @@ pub fn IntMap.intersection<V: Owned + Equal>(self, other: IntMap<V>) -> IntMap<V
 
   claim merge.are_aligned.calls.size <= unequal_pairs(@roots, other.roots, zone.count)
 
+  claim if are_valid(@roots) { fault.broken never called }
+  claim never panics except [fault.broken, tree.branch, "deep recursion", "deep values"]
+
   @merged_by_key(other, left_only: :drop, right_only: :drop, both: :keep)
 }
 
@@ -297,6 +324,9 @@ pub fn IntMap.difference<V: Owned + Equal>(self, other: IntMap<V>) -> IntMap<V> 
   }
 
   claim merge.are_aligned.calls.size <= unequal_pairs(@roots, other.roots, zone.count)
+
+  claim if are_valid(@roots) { fault.broken never called }
+  claim never panics except [fault.broken, tree.branch, "deep recursion", "deep values"]
 
   @merged_by_key(other, left_only: :keep, right_only: :drop, both: :drop)
 }
@@ -342,6 +372,8 @@ fn IntMap.merged<V: Owned, E>(
   claim if merge.skips_equal_trees(sides, are_equal) {
     merge.are_aligned.calls.size <= unequal_pairs(@roots, right.roots, zone.count)
   } except [are_equal, both]
+
+  claim if are_valid(@roots) { fault.broken never called } except [are_equal, both]
 
   spec calls_no_closure = sides.equal is none and share_no_key(@roots, right.roots)
   claim if calls_no_closure {
@@ -402,6 +434,8 @@ fn IntMap.merged<V: Owned, E>(
 pub fn IntMap.iter(self) -> Iter<V> {
   claim identical(result.remaining(), @entries())
 
+  claim never panics
+
   var pending = List<read Node<V>>()
   for slot in reverse @roots {
     if slot is some(root) { pending.push(root.value) }
@@ -421,6 +455,8 @@ pub Iter<V> is Iterator {
     } else {
       (old self).remaining().size == 0
     }
+
+    claim never panics
 
     loop {
       invariant identical((old self).remaining(), @remaining())
@@ -460,12 +496,17 @@ pub Iter<V> is Iterator {
 pub fn IntMap.keys(self) -> List<Int> {
   claim result == @entries().map(entry => entry.key)
 
+  claim never panics
+
   @iter().map(entry => entry.key)
 }
 
 // The entry with the least key.
 pub fn IntMap.first(self) -> read Entry<V>? {
   claim identical(result, @entries().first())
+
+  claim fault.broken never called
+  claim never panics except [fault.broken, "deep recursion"]
 
   for slot in @roots {
     if slot is some(root) { return root.first() }
@@ -477,6 +518,9 @@ pub fn IntMap.first(self) -> read Entry<V>? {
 // The entry with the greatest key.
 pub fn IntMap.last(self) -> read Entry<V>? {
   claim identical(result, @entries().last())
+
+  claim fault.broken never called
+  claim never panics except [fault.broken, "deep recursion"]
 
   for slot in reverse @roots {
     if slot is some(root) { return root.last() }

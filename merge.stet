@@ -3,6 +3,7 @@ part proofs/merge
 
 import cost
 import ./cell { Cell }
+import ./fault
 import ./outcome { Outcome }
 import ./row { Cells, Places, Row }
 import ./span { Middle }
@@ -80,6 +81,8 @@ pub fn merge<V: Owned, E>(
     cost.steps() <= steps_per_visit * most_visits
   }
 
+  claim if are_valid { fault.broken never called } except [are_equal, both]
+
   proof equal_trees_have_equal_values(left, right)
   if shortcut(left, right, sides, are_equal) is some(side) { return whole(side) }
   merge_unequal(left, right, sides, are_equal, both)
@@ -112,9 +115,11 @@ fn merge_unequal<V: Owned, E>(
     cost.steps() <= steps_per_visit * pairs_to_visit(left, right) - 1
   }
 
+  claim if are_valid { fault.broken never called } except [are_equal, both]
+
   if not are_aligned(left, right) { return merge_misaligned(left, right, sides, are_equal, both) }
   :branch(ours) = left.body else return merge_ends(left, right, sides, are_equal, both)
-  :branch(theirs) = right.body else panic("a branch spans more than a block")
+  :branch(theirs) = right.body else fault.broken("a branch spans more than a block")
 
   // Finding two halves equal usually takes one step, but finding them unequal takes a walk to the
   // first difference. If one pair is equal, the other can't be, and is spared that walk. The pair
@@ -180,6 +185,8 @@ fn merge_misaligned<V: Owned, E>(
   claim if are_valid and sides.equal is none and share_no_key(left, right) {
     cost.steps() <= steps_per_visit * pairs_to_visit(left, right) - 2
   }
+
+  claim if are_valid { fault.broken never called } except [are_equal, both]
 
   proof span.nested_or_apart(left.middle, right.middle)
   if left.body is :branch(outer) and left.covers(right) {
@@ -319,6 +326,8 @@ fn merge_blocks<V: Owned, E>(
     cost.steps() <= 2 * steps_per_row
   }
 
+  claim if are_valid { fault.broken never called } except [are_equal, both]
+
   proof if are_valid {
     shared_place_is_shared_key(left.lower, right.lower, middle - row.width)
     shared_place_is_shared_key(left.upper, right.upper, middle)
@@ -386,6 +395,9 @@ fn merge_rows<V: Owned, E>(
     }
   }
 
+  spec are_marked = row.is_absent_or_marked(left) and row.is_absent_or_marked(right)
+  claim if are_marked { fault.broken never called } except [are_equal, both]
+
   // A row that only one side has isn't gone through.
   claim if left is none or right is none { cost.steps() <= 0 }
   claim if sides.equal is none and (left?.filled else 0) & (right?.filled else 0) == 0 {
@@ -417,7 +429,6 @@ fn merge_rows<V: Owned, E>(
   }
 
   draft.ask(ours, theirs, asked, both)
-  spec are_marked = row.marks(ours.filled, ours.cells) and row.marks(theirs.filled, theirs.cells)
   prove if are_marked {
     row.marks(draft.added, draft.cells)
       and row.is_subset(draft.kept, ours.filled)
@@ -462,6 +473,11 @@ inline fn Draft.ask<V: Owned, E>(
   claim if succeeds { @has_asked(was, left, right, places) }
   claim if succeeds and was.is_blank_at(places) { @has_answers(left, right, places, both) }
   claim if places == 0 { cost.steps() == 0 }
+  claim if row.marks(left.filled, left.cells)
+      and row.marks(right.filled, right.cells)
+      and places & ~(left.filled & right.filled) == 0 {
+    fault.broken never called
+  } except [both]
 
   for place in row.ascending(places) {
     spec done = places & ~_rest.rest
@@ -535,7 +551,6 @@ inline fn equal_places<V: Owned>(
 
 // Merges two trees whose spans don't overlap, without looking inside either.
 fn apart<V: Owned>(left: Tree<V>, right: Tree<V>, sides: Sides) -> Edit<V> {
-  require left.high() < right.low() or right.high() < left.low()
   claim cost.steps() <= 0
 
   match (sides.left_only, sides.right_only) {

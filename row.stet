@@ -5,6 +5,7 @@ part proofs/row
 
 import cost
 import ./cell { Cell, Entry }
+import ./fault
 import ./outcome { Outcome }
 
 pub const width = 16
@@ -107,14 +108,14 @@ pub fn of_cells<V: Owned>(given: [Cell<V>]) -> Frozen<Row<V>>? {
 }
 
 pub inline fn Row.cell(self, place: Place) -> read Cell<V> {
-  @cells[place] else panic("a place that's filled has an entry")
+  @cells[place] else fault.broken("a place that's filled has an entry")
 }
 
 pub fn Row.first(self) -> read Cell<V> {
   claim if marks(@filled, @cells) { identical(@entries().first(), some(result.entry())) }
 
   proof if marks(@filled, @cells) and @filled != 0 { first_entry(@cells, @filled.trailing_zeros()) }
-  @cell(@filled.trailing_zeros())
+  @cell(Place.of(@filled.trailing_zeros()) else fault.broken("a row has an entry"))
 }
 
 pub fn Row.last(self) -> read Cell<V> {
@@ -124,7 +125,7 @@ pub fn Row.last(self) -> read Cell<V> {
     last_entry(@cells, u64(@filled).bit_width() - 1)
   }
 
-  @cell(u64(@filled).bit_width() - 1)
+  @cell(Place.of(u64(@filled).bit_width() - 1) else fault.broken("a row has an entry"))
 }
 
 pub fn Row.with_cell(self, take cell: Cell<V>) -> Frozen<Row<V>> {
@@ -202,8 +203,11 @@ pub fn Row.filter<V: Owned, E>(self, keep: fn(Int, V) -> Bool fails E) -> Outcom
     }
   }
 
+  claim if marks(@filled, @cells) { fault.broken never called } except [keep]
+
   var kept: Places = 0
   for place in ascending(@filled) {
+    invariant is_subset(_rest.rest, @filled)
     invariant every at in 0..width {
       if has(_rest.rest, at) {
         has(@filled, at) and not has(kept, at)
@@ -234,6 +238,8 @@ pub fn Row.map_values<V: Owned, R: Owned, E>(self, f: fn(Int, V) -> R fails E) -
       every key: Int { cell.is_mapped(key, @value_at(key), result.value_at(key), f) }
     }
   }
+
+  claim if marks(@filled, @cells) { fault.broken never called } except [f]
 
   var cells: Cells<R> = [none; width]
   for place in ascending(@filled) {
@@ -297,6 +303,10 @@ pub spec fn is_subset(part: Places, whole: Places) -> Bool {
 
 pub spec fn is_absent_or_valid<V: Owned>(row: Frozen<Row<V>>?, low: Int) -> Bool {
   if row is some(present) { present.is_valid(low) }
+}
+
+pub spec fn is_absent_or_marked<V: Owned>(row: Frozen<Row<V>>?) -> Bool {
+  if row is some(present) { marks(present.filled, present.cells) }
 }
 
 // Whether these are just the places that have an entry.

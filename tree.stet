@@ -6,6 +6,7 @@
 part proofs/tree
 
 import ./cell { Cell, Entry }
+import ./fault
 import ./outcome { Outcome }
 import ./row { Row }
 import ./span { Middle }
@@ -117,29 +118,33 @@ pub fn Node.as_block(self) -> Block<V> {
   match @body {
     :block(rows) => rows
     :leaf(cell) => block_of_one(cell)
-    :branch(_) => panic("a branch spans more than a block")
+    :branch(_) => fault.broken("a branch spans more than a block")
   }
 }
 
 fn first_row<V: Owned>(rows: Block<V>) -> read Row<V> {
-  (rows.lower else rows.upper else panic("a block has a row")).value
+  (rows.lower else rows.upper else fault.broken("a block has a row")).value
 }
 
 fn last_row<V: Owned>(rows: Block<V>) -> read Row<V> {
-  (rows.upper else rows.lower else panic("a block has a row")).value
+  (rows.upper else rows.lower else fault.broken("a block has a row")).value
 }
 
 // Builds each node just once. There has to be an entry, and the keys have to ascend.
 // allow(deep-input): each half has a smaller span, so this is at most 60 calls deep
 pub fn of_sorted<V: Owned>(cells: [Cell<V>]) -> Tree<V> {
+  require cells.size > 0
   decreases cells.size
   claim if cell.are_sorted(cells) {
     result.is_valid()
       and every key: Int { identical(result.value_at(key), cell.value_in(cells, key)) }
   }
 
+  claim if cell.are_sorted(cells) { fault.broken never called }
+
   if cells.size == 1 { return leaf(cells[0]) }
   (least, greatest) = (cells[0].key(), cells[cells.size - 1].key())
+  if least >= greatest { fault.broken("the keys ascend") }
   is_one_block = block_middle(least) == block_middle(greatest)
   middle = if is_one_block { block_middle(least) } else { span.middle_between(least, greatest) }
   split = cells.partition_point(entry => entry.key() < middle)
@@ -168,7 +173,6 @@ pub fn of_sorted<V: Owned>(cells: [Cell<V>]) -> Tree<V> {
 
 // Joins two trees whose spans don't overlap, in either order.
 pub fn link<V: Owned>(take a: Tree<V>, take b: Tree<V>) -> Tree<V> {
-  require a.high() < b.low() or b.high() < a.low()
   claim if (old a).is_valid() and (old b).is_valid() {
     result.is_valid()
       and result.least() == min((old a).least(), (old b).least())
@@ -179,6 +183,7 @@ pub fn link<V: Owned>(take a: Tree<V>, take b: Tree<V>) -> Tree<V> {
   }
 
   (lower, upper) = if a.middle < b.middle { (a, b) } else { (b, a) }
+  if lower.high() >= upper.low() { fault.broken("the spans don't overlap") }
   middle = span.middle_between(lower.middle, upper.middle)
   proof span.nested_or_apart(lower.middle, middle)
   proof span.nested_or_apart(upper.middle, middle)
@@ -216,6 +221,8 @@ pub fn Node.get(self, key: Int) -> read V? {
       at.is_valid() and identical(at.value_at(key), @value_at(key))
     }
 
+    decreases at.height()
+
     at = halves.half_for(at.middle, key)
   }
 
@@ -249,7 +256,14 @@ pub fn with_entry<V: Owned>(tree: Tree<V>, take cell: Cell<V>) -> Tree<V> {
     ends_after_adding(tree, key, result)
   }
 
+  claim if tree.is_valid() { fault.broken never called }
+
   proof span.nested_or_apart(tree.middle, block_middle(key))
+  proof only_branches_span_blocks(tree.middle, block_middle(key))
+  prove if tree.is_valid() and not span.has(tree.middle, key) {
+    tree.high() < span.low(block_middle(key)) or span.high(block_middle(key)) < tree.low()
+  }
+
   if not span.has(tree.middle, cell.key()) { return link(tree, leaf(cell)) }
   match tree.body {
     :branch(halves) => if cell.key() < tree.middle {
@@ -284,6 +298,7 @@ fn with_cell<V: Owned>(middle: Middle, rows: Block<V>, take cell: Cell<V>) -> Tr
 
 pub fn Node.first(self) -> read Entry<V> {
   claim if @is_valid() { identical(result, @entries()[0]) }
+  claim if @is_valid() { fault.broken never called }
 
   match @body {
     :branch(halves) => halves.lower.first()
@@ -294,6 +309,7 @@ pub fn Node.first(self) -> read Entry<V> {
 
 pub fn Node.last(self) -> read Entry<V> {
   claim if @is_valid() { identical(result, @entries()[@entries().size - 1]) }
+  claim if @is_valid() { fault.broken never called }
 
   match @body {
     :branch(halves) => halves.upper.last()
@@ -368,6 +384,12 @@ pub fn rebuilt_block<V: Owned>(
     }
   }
 
+  claim if rows.is_valid(middle)
+      and row.stays_valid(lower, middle - row.width)
+      and row.stays_valid(upper, middle) {
+    fault.broken never called
+  }
+
   if lower is :unchanged and upper is :unchanged { return :unchanged }
   edited = Block {
     lower: lower.applied_to_optional(rows.lower),
@@ -395,6 +417,8 @@ pub fn Node.without(self, key: Int) -> Edit<V> {
     ends_after_removing(self, result)
   }
 
+  claim if @is_valid() { fault.broken never called }
+
   if @body is :branch(halves) {
     return if key < @middle {
       halves.rebuilt(@middle, halves.lower.without(key), :unchanged)
@@ -407,6 +431,10 @@ pub fn Node.without(self, key: Int) -> Edit<V> {
   :block(rows) = @body else return :emptied
   before = rows.row_for(key) else return :unchanged
   edited = before.only(~row.just(row.place_of(key)))
+  prove if @is_valid() {
+    row.stays_valid(edited, if is_lower(key) { @middle - row.width } else { @middle })
+  }
+
   if is_lower(key) {
     rebuilt_block(@middle, rows, edited, :unchanged)
   } else {
@@ -425,6 +453,8 @@ pub fn Node.filter<V: Owned, E>(self, keep: fn(Int, V) -> Bool fails E) -> Edit<
       cell.is_filtered(key, @value_at(key), value_after(result, @value_at(key), key), keep)
     }
   }
+
+  claim if @is_valid() { fault.broken never called } except [keep]
 
   match @body {
     :branch(halves) => halves.rebuilt(@middle, halves.lower.filter(keep), halves.upper.filter(keep))
@@ -449,6 +479,8 @@ pub fn Node.map_values<V: Owned, R: Owned, E>(self, f: fn(Int, V) -> R fails E) 
   claim if succeeds and @is_valid() {
     every key: Int { cell.is_mapped(key, @value_at(key), result.value_at(key), f) }
   }
+
+  claim if @is_valid() { fault.broken never called } except [f]
 
   match @body {
     :branch(halves) => branch(@middle, halves.lower.map_values(f), halves.upper.map_values(f))
