@@ -124,6 +124,7 @@ fn merge_unequal<V: Owned, E>(
   // Finding two halves equal usually takes one step, but finding them unequal takes a walk to the
   // first difference. If one pair is equal, the other can't be, and is spared that walk. The pair
   // that's further from 0 goes first, since that's seldom where the busy keys are.
+  proof if are_valid { equal_halves_make_equal_trees(left, right) }
   var lower_side: Side? = none, upper_side: Side? = none
   if left.middle > 0 {
     upper_side = shortcut(ours.upper, theirs.upper, sides, are_equal)

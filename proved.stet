@@ -1,0 +1,67 @@
+// Has the claims proved for more than this package's own programs ask for.
+//
+// A generic function is only proved for the types and closures that it's given. These give it
+// floats, which can be equal without being identical, and aren't always equal to themselves. And
+// they give it closures that take each answer from a list, and so may answer in any way at all.
+import ./fault
+import ./intmap { Choice, IntMap, Side }
+import ./tree
+
+pub type Floats = IntMap<F64>
+
+pub fn edited(take pairs: List<(Int, F64)>, key: Int, value: F64, removed: Int) -> Floats {
+  Floats.of_pairs(pairs).with_entry(key, value).without(removed)
+}
+
+pub fn merged_by_key(a: Floats, b: Floats) -> [Floats; 3] {
+  [a.union(b), a.intersection(b), a.difference(b)]
+}
+
+pub fn filtered(map: Floats, edit answers: List<Bool>) -> Floats {
+  claim never panics except [fault.broken, tree.branch, "deep recursion"]
+
+  map.filter((_, _) => answers.pop() else false)
+}
+
+pub fn mapped(map: Floats, edit answers: List<F64>) -> Floats {
+  claim never panics except [fault.broken, tree.branch, "deep recursion"]
+
+  map.map_values((_, _) => answers.pop() else 0.0)
+}
+
+pub fn merged(
+  a: Floats,
+  b: Floats,
+  left_only: Side,
+  right_only: Side,
+  edit answers: List<Choice<F64>>,
+) -> Floats {
+  claim never panics except [fault.broken, tree.branch, "deep recursion"]
+
+  a.merge(b, left_only, right_only, (_, _, _) => answers.pop() else :drop)
+}
+
+pub fn merged_versions(
+  a: Floats,
+  b: Floats,
+  left_only: Side,
+  right_only: Side,
+  equal: Side,
+  edit answers: List<Choice<F64>>,
+) -> Floats {
+  claim never panics except [fault.broken, tree.branch, "deep recursion", "deep values"]
+
+  a.merge_versions(b, left_only, right_only, equal, (_, _, _) => answers.pop() else :drop)
+}
+
+// The claims about each key's value are for closures that edit nothing, so they need this too.
+pub fn merged_with(
+  a: Floats,
+  b: Floats,
+  left_only: Side,
+  right_only: Side,
+  equal: Side,
+  both: pure fn(Int, F64, F64) -> Choice<F64>,
+) -> [Floats; 2] {
+  [a.merge(b, left_only, right_only, both), a.merge_versions(b, left_only, right_only, equal, both)]
+}
