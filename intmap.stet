@@ -114,6 +114,7 @@ pub fn IntMap.get(self, key: Int) -> read V? {
   // No lookup tests more branches than a key has bits.
   claim tree.Branch.half_for.calls.size <= 64
   claim identical(result, value_in(@roots, key))
+  claim terminates
 
   claim never panics
 
@@ -458,8 +459,11 @@ pub Iter<V> is Iterator {
 
     claim never panics
 
+    claim terminates
+
     loop {
       invariant identical((old self).remaining(), @remaining())
+      decreases (nodes_in(@pending), @later_cells.size)
 
       while @cells.size > 0 {
         invariant identical((old self).remaining(), @remaining())
@@ -475,9 +479,12 @@ pub Iter<V> is Iterator {
         continue
       }
 
+      spec nodes_left = nodes_in(@pending)
       var at = try @pending.pop()
       while at.body is :branch(halves) {
         invariant identical((old self).remaining(), at.entries() + entries_of(@pending))
+        invariant at.node_count() + nodes_in(@pending) <= nodes_left
+        decreases at.height()
 
         @pending.push(halves.upper.value)
         at = halves.lower.value
@@ -595,6 +602,13 @@ pub spec fn Iter.remaining(self) -> [Entry<V>] {
 spec fn entries_of<V: Owned>(pending: [read Node<V>]) -> [Entry<V>] {
   next = pending.last() else return []
   next.entries() + entries_of(pending[..pending.size - 1])
+}
+
+spec fn nodes_in<V: Owned>(pending: [read Node<V>]) -> Int {
+  claim result >= 0
+
+  next = pending.last() else return 0
+  next.node_count() + nodes_in(pending[..pending.size - 1])
 }
 
 spec fn last_value<V: Owned>(pairs: [(Int, V)], key: Int) -> V? {

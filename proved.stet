@@ -10,21 +10,27 @@ import ./tree
 pub type Floats = IntMap<F64>
 
 pub fn edited(take pairs: List<(Int, F64)>, key: Int, value: F64, removed: Int) -> Floats {
+  claim terminates
+
   Floats.of_pairs(pairs).with_entry(key, value).without(removed)
 }
 
 pub fn merged_by_key(a: Floats, b: Floats) -> [Floats; 3] {
+  claim terminates
+
   [a.union(b), a.intersection(b), a.difference(b)]
 }
 
 pub fn filtered(map: Floats, edit answers: List<Bool>) -> Floats {
   claim never panics except [fault.broken, tree.branch, "deep recursion"]
+  claim terminates
 
   map.filter((_, _) => answers.pop() else false)
 }
 
 pub fn mapped(map: Floats, edit answers: List<F64>) -> Floats {
   claim never panics except [fault.broken, tree.branch, "deep recursion"]
+  claim terminates
 
   map.map_values((_, _) => answers.pop() else 0.0)
 }
@@ -37,6 +43,7 @@ pub fn merged(
   edit answers: List<Choice<F64>>,
 ) -> Floats {
   claim never panics except [fault.broken, tree.branch, "deep recursion"]
+  claim terminates
 
   a.merge(b, left_only, right_only, (_, _, _) => answers.pop() else :drop)
 }
@@ -50,6 +57,7 @@ pub fn merged_versions(
   edit answers: List<Choice<F64>>,
 ) -> Floats {
   claim never panics except [fault.broken, tree.branch, "deep recursion", "deep values"]
+  claim terminates
 
   a.merge_versions(b, left_only, right_only, equal, (_, _, _) => answers.pop() else :drop)
 }

@@ -592,6 +592,13 @@ pub spec fn Node.height(self) -> Int {
   1 + max(halves.lower.height(), halves.upper.height())
 }
 
+pub spec fn Node.node_count(self) -> Int {
+  claim result >= 1
+
+  :branch(halves) = @body else return 1
+  1 + halves.lower.node_count() + halves.upper.node_count()
+}
+
 pub spec fn Node.least(self) -> Int {
   if @body is :branch(halves) { halves.lower.least() } else { @entries().first()?.key else @middle }
 }
