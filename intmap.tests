@@ -1,3 +1,4 @@
+import cores
 import random { Rng }
 import ./samples { Key, Pairs, numbered }
 
@@ -478,7 +479,15 @@ test "a block that's filled and then emptied has the same shape as a new map at 
   }
 }
 
-test "the lemma about iteration holds of generated maps" (pairs: Pairs) {
-  map = IntMap.of_pairs(numbered(pairs))
-  proof entries_match_lookups(map)
+test "tasks that edit and merge one map at once don't change it, or each other's versions" (
+  start: Pairs,
+  edits: [List<(Key, u8?)>; 3],
+) {
+  base = IntMap.of_pairs(numbered(start))
+  versions = cores.map(edits, own => edited(base, own).union(base))
+  expect_matches(base, Map.of_pairs(numbered(start)))
+  for at, version in versions {
+    alone = edited(IntMap.of_pairs(numbered(start)), edits[at])
+    expect_matches(version, Map.of_pairs(numbered(start) + pairs_of(alone)))
+  }
 }

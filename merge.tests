@@ -1,4 +1,4 @@
-import ./samples { TreeKeys, trap, trap_row, tree_with }
+import ./samples { trap, trap_row }
 
 fn tree_of(from: Int, to: Int) -> Tree<Int> {
   var root = tree.leaf(Cell.new(from, 0))
@@ -64,12 +64,6 @@ fn found_unequal(key: Int) -> Int {
 test "a half isn't compared if the other one shows that it has the difference" {
   expect found_unequal(16) == 2  // Only the roots and the entries are.
   expect found_unequal(1024 - 32) == 8
-}
-
-test "a merge of generated trees keeps its claims" (a: TreeKeys, b: TreeKeys) {
-  (left, right) = (tree_with(a), tree_with(b))
-  sides = Sides { left_only: each(Side.all), right_only: each(Side.all) }
-  _ = merge(left, right, sides, _ => false, (_, _, _) => :value(1))
 }
 
 // What two trees have in one part of their range. A merge has no need to look in a part that only

@@ -34,8 +34,8 @@ pub fn numbered(pairs: Pairs) -> List<(Int, u8)> {
   pairs.map(((key, value)) => (key.number(), value))
 }
 
-// The claims on a tree take long to check if it's large.
-pub type TreeKeys = List<Key> where 1 <= it.size <= 64
+// A tree has at least one entry.
+pub type TreeKeys = List<Key> where it.size >= 1
 
 // Every value is 0.
 pub fn tree_with(keys: TreeKeys) -> Tree<Int> {
