@@ -1,0 +1,30 @@
+#!/bin/sh
+# Checks that a program which imports the package has nothing of the package's to prove, even if
+# its closures use ports and make merges of their own.
+set -eu
+package=$PWD
+program=$(mktemp -d)
+trap 'rm -rf "$program"' EXIT
+cd "$program"
+stet new . tool empty > /dev/null
+stet add "$package" local/intmap > /dev/null
+
+cat > src/main.stet <<'END'
+import local/intmap { IntMap }
+
+fn main() {
+  inner = IntMap<Text>.of_pairs([(7, "a"), (-2, "b")])
+  outer = IntMap<IntMap<Text>>.of_pairs([(1, inner), (2, inner.without(7))])
+  merged = outer.merge(outer.with_entry(2, inner), :keep, :keep, (key, a, b) => {
+    Log.line("merging {key}")
+    :value(a.merge_versions(b, :drop, :keep, :drop, (_, _, _) => :left).union(a))
+  })
+
+  sizes = merged.filter((key, _) => outer.has(key)).map_values((_, map) => map.size())
+  Console.print("{sizes}")
+}
+END
+
+report=$(stet prove -v 2>&1) || { echo "$report"; exit 1; }
+if echo "$report" | grep '^Proved\|^deps/.*: proved'; then exit 1; fi
+test "$(stet run src/main.stet)" = "IntMap { 1: 2, 2: 2 }"
