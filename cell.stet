@@ -82,12 +82,3 @@ pub spec fn ascend<V: Owned>(entries: [Entry<V>]) -> Bool {
     every i in 0..j { entries[i].key < entries[j].key }
   }
 }
-
-pub proof fn still_ascend<V: Owned>(first: [Entry<V>], second: [Entry<V>]) {
-  require ascend(first), ascend(second)
-  require every a in first {
-    every b in second { a.key < b.key }
-  }
-
-  claim ascend(first + second)
-}

@@ -84,7 +84,6 @@ fn last_of_each<V: Owned>(take pairs: List<(Int, V)>) -> List<Cell<V>> {
   var cells = List<Cell<V>>()
   cells.reserve_exact(pairs.size)
   for done, (key, value) in take pairs {
-    invariant if are_sorted { cell.are_sorted(cells) }
     invariant if cells.last() is some(last) { done > 0 and last.key() == (old pairs)[done - 1].0 }
     invariant every other: Int {
       identical(cell.value_in(cells, other), last_value((old pairs)[..done], other))
@@ -172,7 +171,6 @@ pub fn IntMap.filter<V: Owned, E>(self, keep: fn(Int, V) -> Bool fails E) -> Int
 
   var roots: Roots<V> = [none; zone.count]
   for at, slot in @roots {
-    invariant are_valid(roots) and every later in at..zone.count { roots[later] is none }
     invariant every key: Int {
       if zone.of(key) < at {
         cell.is_filtered(key, value_in(@roots, key), value_in(roots, key), keep)
@@ -466,8 +464,6 @@ pub Iter<V> is Iterator {
       decreases (nodes_in(@pending), @later_cells.size)
 
       while @cells.size > 0 {
-        invariant identical((old self).remaining(), @remaining())
-
         proof row.starts_with_its_first(@cells)
         slot = @cells[0]
         @cells = @cells[1..]
@@ -644,12 +640,6 @@ pub proof fn entries_match_lookups<V: Owned>(map: IntMap<V>) {
   zone_matches_lookups(map, 1)
   zone_matches_lookups(map, 2)
   zone_matches_lookups(map, 3)
-  cell.still_ascend(entries_in(map.roots[0]), entries_in(map.roots[1]))
-  cell.still_ascend(entries_in(map.roots[0]) + entries_in(map.roots[1]), entries_in(map.roots[2]))
-  cell.still_ascend(
-    entries_in(map.roots[0]) + entries_in(map.roots[1]) + entries_in(map.roots[2]),
-    entries_in(map.roots[3]),
-  )
 }
 
 proof fn zone_matches_lookups<V: Owned>(map: IntMap<V>, at: zone.Zone) {
@@ -689,11 +679,8 @@ pub proof fn keys_decide_shape<V: Owned, W: Owned>(a: IntMap<V>, b: IntMap<W>) {
   } by {
     prove every key: Int {
       (tree.value_of(a.roots[at], key) is none) == (tree.value_of(b.roots[at], key) is none)
-    } by {
-      prove a.has(key) == b.has(key)
     }
 
-    if a.roots[at] is some(x) { prove tree.value_of(a.roots[at], x.least()) is not none }
     if b.roots[at] is some(y) { prove tree.value_of(b.roots[at], y.least()) is not none }
     if a.roots[at] is some(x) and b.roots[at] is some(y) { tree.keys_decide_shape(x, y) }
   }

@@ -267,13 +267,6 @@ fn merge_ends<V: Owned, E>(
     cost.steps() <= steps_per_visit - 2
   }
 
-  prove if are_valid
-      and left.body is :leaf(ours)
-      and right.body is :leaf(theirs)
-      and ours.key() == theirs.key() {
-    left.value_at(ours.key()) is not none and right.value_at(ours.key()) is not none
-  }
-
   match (left.body, right.body) {
     (:block(ours), :block(theirs)) =>
       merge_blocks(left.middle, ours, theirs, sides, are_equal, both)
@@ -442,10 +435,6 @@ fn merge_rows<V: Owned, E>(
     if ours.is_valid(low) and theirs.is_valid(low) and is_sound(are_equal) {
       is_merged(key, a, b, draft.value_at(ours, key), sides, is_exact(are_equal), both)
     }
-  } by {
-    cases ours.value_at(key) is none,
-      theirs.value_at(key) is none,
-      row.has(asked, row.place_of(key))
   }
 
   if draft.added == 0 { return ours.only(draft.kept) }
@@ -533,12 +522,6 @@ inline fn equal_places<V: Owned>(
     invariant every at in 0..row.width {
       if row.has(equal, at) {
         at < place and left.cells[at] is not none and right.cells[at] is not none
-      }
-    }
-
-    invariant every at in 0..place {
-      if left.cells[at] is some(a) and right.cells[at] is some(b) {
-        row.has(equal, at) == are_equal(:cells(a, b))
       }
     }
 

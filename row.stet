@@ -63,7 +63,6 @@ pub inline fn of<V: Owned>(filled: Places, take cells: Cells<V>) -> Frozen<Row<V
   claim result.size == filled.count_ones()
   claim if marks(filled, cells) { result.size == result.entries().size }
 
-  proof if marks(filled, cells) { size_is_count(filled, cells) }
   Frozen.of(Row { filled, size: u8(filled.count_ones()), cells })
 }
 

@@ -164,7 +164,6 @@ pub fn of_sorted<V: Owned>(cells: [Cell<V>]) -> Tree<V> {
     proof if cell.are_sorted(cells) {
       has_its_ends(first)
       has_its_ends(second)
-      prove first.is_in(span.low(middle), middle - 1) and second.is_in(middle, span.high(middle))
     }
 
     branch(middle, first, second)
@@ -217,6 +216,8 @@ pub fn Node.get(self, key: Int) -> read V? {
   var at: read Node<V> = self
   while at.body is :branch(halves) {
     invariant Branch.half_for.calls.size + at.height() <= @height()
+
+    // Each step goes to the half that would have the key.
     invariant if @is_valid() {
       at.is_valid() and identical(at.value_at(key), @value_at(key))
     }
@@ -259,10 +260,6 @@ pub fn with_entry<V: Owned>(tree: Tree<V>, take cell: Cell<V>) -> Tree<V> {
   claim if tree.is_valid() { fault.broken never called }
 
   proof span.nested_or_apart(tree.middle, block_middle(key))
-  proof only_branches_span_blocks(tree.middle, block_middle(key))
-  prove if tree.is_valid() and not span.has(tree.middle, key) {
-    tree.high() < span.low(block_middle(key)) or span.high(block_middle(key)) < tree.low()
-  }
 
   if not span.has(tree.middle, cell.key()) { return link(tree, leaf(cell)) }
   match tree.body {

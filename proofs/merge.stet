@@ -32,15 +32,6 @@ proof fn equal_halves_make_equal_trees<V: Owned>(left: Tree<V>, right: Tree<V>) 
       and ours.upper == theirs.upper {
     left == right
   }
-
-  if left.body is :branch(ours)
-      and right.body is :branch(theirs)
-      and ours.lower == theirs.lower
-      and ours.upper == theirs.upper {
-    prove ours.lower.size == theirs.lower.size and ours.upper.size == theirs.upper.size
-    prove left.size == right.size and ours == theirs
-    prove left.body == right.body
-  }
 }
 
 // There's just one visit if the spans don't overlap, and however large one tree is, the other's
@@ -55,16 +46,12 @@ pub proof fn visits_are_limited<V: Owned>(left: Tree<V>, right: Tree<V>) {
   claim pairs_to_visit(left, right)
     <= 1 + left.height() + right.height() + 129 * (min(left.size, right.size) - 1)
 
-  prove left.entries().size == left.size and right.entries().size == right.size
-
   if left.body is :branch(ours) {
-    prove ours.lower.entries().size >= 1 and ours.upper.entries().size >= 1
     visits_are_limited(ours.lower, right)
     visits_are_limited(ours.upper, right)
   }
 
   if right.body is :branch(theirs) {
-    prove theirs.lower.entries().size >= 1 and theirs.upper.entries().size >= 1
     visits_are_limited(left, theirs.lower)
     visits_are_limited(left, theirs.upper)
   }

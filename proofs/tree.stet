@@ -127,16 +127,12 @@ proof fn ends_after_adding<V: Owned>(before: Node<V>, key: Int, after: Node<V>) 
   claim after.least() == min(before.least(), key)
     and after.greatest() == max(before.greatest(), key)
 
-  has_its_ends(before)
-  has_its_ends(after)
   keys_are_in_range(after, key)
 }
 
 proof fn ends_after_removing<V: Owned>(before: Node<V>, outcome: Edit<V>) {
   require before.is_valid(), stays_valid(outcome), adds_no_key(outcome, before)
   claim is_within(outcome, before.least(), before.greatest())
-
-  if outcome is :replaced(after) { has_its_ends(after) }
 }
 
 pub proof fn keys_decide_shape<V: Owned, W: Owned>(a: Node<V>, b: Node<W>) {
@@ -150,27 +146,13 @@ pub proof fn keys_decide_shape<V: Owned, W: Owned>(a: Node<V>, b: Node<W>) {
   has_its_ends(b)
   if a.body is :branch(x) and b.body is :branch(y) {
     span.nested_or_apart(a.middle, b.middle)
-    prove a.middle == b.middle
-    prove every key: Int {
-      (x.lower.value_at(key) is none) == (y.lower.value_at(key) is none)
-        and (x.upper.value_at(key) is none) == (y.upper.value_at(key) is none)
-    } by {
-      prove (a.value_at(key) is none) == (b.value_at(key) is none)
-    }
-
+    prove a.middle == b.middle  // So their halves have the same keys too.
     keys_decide_shape(x.lower, y.lower)
     keys_decide_shape(x.upper, y.upper)
   } else {
     ends_decide_kind(a)
     ends_decide_kind(b)
-    prove a.least() == b.least() and a.greatest() == b.greatest() and a.middle == b.middle
-    if a.body is :block(x) and b.body is :block(y) {
-      prove every key: Int { (x.value_at(key) is none) == (y.value_at(key) is none) } by {
-        prove (a.value_at(key) is none) == (b.value_at(key) is none)
-      }
-
-      keys_decide_rows(x, y, a.middle)
-    }
+    if a.body is :block(x) and b.body is :block(y) { keys_decide_rows(x, y, a.middle) }
   }
 }
 
