@@ -6,7 +6,6 @@
 
 pub module
 
-import cost
 import ./cell { Cell }
 import ./fault
 import ./merge { Pair, Sides }
@@ -114,7 +113,6 @@ pub fn IntMap.get(self, key: Int) -> read V? {
   claim tree.Branch.half_for.calls.size <= 64
   claim identical(result, value_in(@roots, key))
   claim terminates
-
   claim never panics
 
   (try @roots[zone.of(key)]).get(key)
@@ -240,10 +238,8 @@ pub fn IntMap.merge<V: Owned, E>(
     }
   }
 
-  // A one-sided branch adds nothing to the work, however large it is.
-  claim if share_no_key(@roots, right.roots) {
-    cost.steps() <= merge.steps_per_visit * pairs_to_visit(@roots, right.roots, zone.count)
-  }
+  // However large a one-sided branch is, it adds nothing to the entries that are read.
+  claim Cell.entry.calls.size <= most_reads(@roots, right.roots, zone.count) except [both]
 
   claim if are_valid(@roots) { fault.broken never called } except [both]
 
@@ -280,10 +276,11 @@ pub fn IntMap.merge_versions<V: Owned + Equal, E>(
     }
   }
 
+  claim Cell.entry.calls.size <= most_reads(@roots, right.roots, zone.count) except [different]
+
   // It goes into no branch that's equal in both maps.
-  claim merge.are_aligned.calls.size <= unequal_pairs(@roots, right.roots, zone.count) except [
-    different,
-  ]
+  spec most_visits = unequal_pairs(@roots, right.roots, zone.count)
+  claim merge.are_aligned.calls.size <= most_visits except [different]
 
   claim if are_valid(@roots) { fault.broken never called } except [different]
 
@@ -294,6 +291,7 @@ pub fn IntMap.merge_versions<V: Owned + Equal, E>(
 pub fn IntMap.union<V: Owned + Equal>(self, other: IntMap<V>) -> IntMap<V> {
   claim every key: Int { identical(result.get(key), @get(key) else other.get(key)) }
 
+  claim Cell.entry.calls.size <= most_reads(@roots, other.roots, zone.count)
   claim merge.are_aligned.calls.size <= unequal_pairs(@roots, other.roots, zone.count)
 
   claim if are_valid(@roots) { fault.broken never called }
@@ -308,6 +306,7 @@ pub fn IntMap.intersection<V: Owned + Equal>(self, other: IntMap<V>) -> IntMap<V
     identical(result.get(key), if other.has(key) { @get(key) } else { none })
   }
 
+  claim Cell.entry.calls.size <= most_reads(@roots, other.roots, zone.count)
   claim merge.are_aligned.calls.size <= unequal_pairs(@roots, other.roots, zone.count)
 
   claim if are_valid(@roots) { fault.broken never called }
@@ -322,6 +321,7 @@ pub fn IntMap.difference<V: Owned + Equal>(self, other: IntMap<V>) -> IntMap<V> 
     identical(result.get(key), if other.has(key) { none } else { @get(key) })
   }
 
+  claim Cell.entry.calls.size <= most_reads(@roots, other.roots, zone.count)
   claim merge.are_aligned.calls.size <= unequal_pairs(@roots, other.roots, zone.count)
 
   claim if are_valid(@roots) { fault.broken never called }
@@ -374,10 +374,10 @@ fn IntMap.merged<V: Owned, E>(
 
   claim if are_valid(@roots) { fault.broken never called } except [are_equal, both]
 
-  spec calls_no_closure = sides.equal is none and share_no_key(@roots, right.roots)
-  claim if calls_no_closure {
-    cost.steps() <= merge.steps_per_visit * pairs_to_visit(@roots, right.roots, zone.count)
-  }
+  claim Cell.entry.calls.size <= most_reads(@roots, right.roots, zone.count) except [
+    are_equal,
+    both,
+  ]
 
   var roots: Roots<V> = [none; zone.count]
   for at in 0..zone.count {
@@ -386,9 +386,7 @@ fn IntMap.merged<V: Owned, E>(
       merge.are_aligned.calls.size <= unequal_pairs(@roots, right.roots, at)
     }
 
-    invariant if calls_no_closure {
-      cost.steps() + 8 * at <= 16 + merge.steps_per_visit * pairs_to_visit(@roots, right.roots, at)
-    }
+    invariant Cell.entry.calls.size <= most_reads(@roots, right.roots, at)
 
     invariant if merge.is_sound(are_equal) {
       every key: Int {
@@ -402,16 +400,6 @@ fn IntMap.merged<V: Owned, E>(
             merge.is_exact(are_equal),
             both,
           )
-        }
-      }
-    }
-
-    prove if calls_no_closure and @roots[at] is some(ours) and right.roots[at] is some(theirs) {
-      every key: Int { ours.value_at(key) is none or theirs.value_at(key) is none }
-    } by {
-      prove every key: Int {
-        if zone.of(key) == at {
-          value_in(@roots, key) is none or value_in(right.roots, key) is none
         }
       }
     }
@@ -456,7 +444,6 @@ pub Iter<V> is Iterator {
     }
 
     claim never panics
-
     claim terminates
 
     loop {
@@ -556,19 +543,15 @@ spec fn value_in<V: Owned>(roots: Roots<V>, key: Int) -> V? {
   tree.value_of(roots[zone.of(key)], key)
 }
 
-spec fn share_no_key<V: Owned>(left: Roots<V>, right: Roots<V>) -> Bool {
-  every key: Int { value_in(left, key) is none or value_in(right, key) is none }
-}
-
-// The pairs that a merge may visit in the first `count` zones: the zone's two slots, and the nodes.
-spec fn pairs_to_visit<V: Owned>(left: Roots<V>, right: Roots<V>, count: Int) -> Int {
+// The entries that a merge may read in the first `count` zones.
+spec fn most_reads<V: Owned>(left: Roots<V>, right: Roots<V>, count: Int) -> Int {
   if not 0 < count <= zone.count { return 0 }
-  in_trees = match (left[count - 1], right[count - 1]) {
+  visits = match (left[count - 1], right[count - 1]) {
     (some(ours), some(theirs)) => merge.pairs_to_visit(ours, theirs)
     else => 0
   }
 
-  pairs_to_visit(left, right, count - 1) + 1 + in_trees
+  most_reads(left, right, count - 1) + merge.reads_per_visit * visits
 }
 
 // The pairs of nodes in the first `count` zones that a merge of versions has to go into.

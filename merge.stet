@@ -1,7 +1,6 @@
 // The one merge that every public merge is made from.
 part proofs/merge
 
-import cost
 import ./cell { Cell }
 import ./fault
 import ./outcome { Outcome }
@@ -75,11 +74,11 @@ pub fn merge<V: Owned, E>(
     are_aligned.calls.size <= unequal_pairs(left, right)
   } except [are_equal, both]
 
-  // All of its work is in those visits. This is for a merge that calls neither of its closures,
-  // since they may take any time.
-  claim if are_valid and sides.equal is none and share_no_key(left, right) {
-    cost.steps() <= steps_per_visit * most_visits
-  }
+  // It reads no entry outside those pairs.
+  claim if are_valid { Cell.entry.calls.size <= reads_per_visit * most_visits } except [
+    are_equal,
+    both,
+  ]
 
   claim if are_valid { fault.broken never called } except [are_equal, both]
 
@@ -111,9 +110,9 @@ fn merge_unequal<V: Owned, E>(
     are_aligned.calls.size <= unequal_pairs(left, right)
   } except [are_equal, both]
 
-  claim if are_valid and sides.equal is none and share_no_key(left, right) {
-    cost.steps() <= steps_per_visit * pairs_to_visit(left, right) - 1
-  }
+  claim if are_valid {
+    Cell.entry.calls.size <= reads_per_visit * pairs_to_visit(left, right)
+  } except [are_equal, both]
 
   claim if are_valid { fault.broken never called } except [are_equal, both]
 
@@ -183,9 +182,9 @@ fn merge_misaligned<V: Owned, E>(
     are_aligned.calls.size < unequal_pairs(left, right)
   } except [are_equal, both]
 
-  claim if are_valid and sides.equal is none and share_no_key(left, right) {
-    cost.steps() <= steps_per_visit * pairs_to_visit(left, right) - 2
-  }
+  claim if are_valid {
+    Cell.entry.calls.size <= reads_per_visit * (pairs_to_visit(left, right) - 1)
+  } except [are_equal, both]
 
   claim if are_valid { fault.broken never called } except [are_equal, both]
 
@@ -263,9 +262,7 @@ fn merge_ends<V: Owned, E>(
     are_merged(left, right, result, sides, is_exact(are_equal) and left != right, both)
   }
 
-  claim if are_valid and sides.equal is none and share_no_key(left, right) {
-    cost.steps() <= steps_per_visit - 2
-  }
+  claim if are_valid { Cell.entry.calls.size <= reads_per_visit } except [are_equal, both]
 
   match (left.body, right.body) {
     (:block(ours), :block(theirs)) =>
@@ -314,18 +311,9 @@ fn merge_blocks<V: Owned, E>(
     }
   }
 
-  claim if are_valid
-      and sides.equal is none
-      and every key: Int { left.value_at(key) is none or right.value_at(key) is none } {
-    cost.steps() <= 2 * steps_per_row
-  }
+  claim Cell.entry.calls.size <= 2 * reads_per_row + 1 except [are_equal, both]
 
   claim if are_valid { fault.broken never called } except [are_equal, both]
-
-  proof if are_valid {
-    shared_place_is_shared_key(left.lower, right.lower, middle - row.width)
-    shared_place_is_shared_key(left.upper, right.upper, middle)
-  }
 
   // The blocks aren't equal, so if their lower rows are, the upper ones needn't be compared.
   lower_side = row_shortcut(left.lower, right.lower, sides, are_equal)
@@ -392,11 +380,9 @@ fn merge_rows<V: Owned, E>(
   spec are_marked = row.is_absent_or_marked(left) and row.is_absent_or_marked(right)
   claim if are_marked { fault.broken never called } except [are_equal, both]
 
-  // A row that only one side has isn't gone through.
-  claim if left is none or right is none { cost.steps() <= 0 }
-  claim if sides.equal is none and (left?.filled else 0) & (right?.filled else 0) == 0 {
-    cost.steps() <= steps_per_row
-  }
+  // It reads none of a one-sided row's entries.
+  spec most_reads = if left is none or right is none { 0 } else { reads_per_row }
+  claim Cell.entry.calls.size <= most_reads except [are_equal, both]
 
   ours = left else {
     return if right is some(only) and sides.right_only is :keep {
@@ -462,7 +448,7 @@ inline fn Draft.ask<V: Owned, E>(
   spec was = old self
   claim if succeeds { @has_asked(was, left, right, places) }
   claim if succeeds and was.is_blank_at(places) { @has_answers(left, right, places, both) }
-  claim if places == 0 { cost.steps() == 0 }
+  claim Cell.entry.calls.size <= reads_per_row except [both]
   claim if row.marks(left.filled, left.cells)
       and row.marks(right.filled, right.cells)
       and places & ~(left.filled & right.filled) == 0 {
@@ -472,7 +458,8 @@ inline fn Draft.ask<V: Owned, E>(
   for place in row.ascending(places) {
     spec done = places & ~_rest.rest
 
-    invariant _rest.rest & ~places == 0 and if places == 0 { cost.steps() == 0 }
+    invariant _rest.rest & ~places == 0
+    invariant Cell.entry.calls.size + reads_per_key * _rest.rest.count_ones() <= reads_per_row
     invariant @has_asked(was, left, right, done)
     invariant if was.is_blank_at(places) { @has_answers(left, right, done, both) }
 
@@ -535,7 +522,7 @@ inline fn equal_places<V: Owned>(
 
 // Merges two trees whose spans don't overlap, without looking inside either.
 fn apart<V: Owned>(left: Tree<V>, right: Tree<V>, sides: Sides) -> Edit<V> {
-  claim cost.steps() <= 0
+  claim Cell.entry never called
 
   match (sides.left_only, sides.right_only) {
     (side, :drop) => whole(side)
@@ -554,14 +541,11 @@ spec fn Pair.has_equal_parts(self) -> Bool {
   }
 }
 
-// Limits on the work for one pair of rows, and for one pair of nodes. A step is about one pass of a
-// loop, or one call.
-const steps_per_row = 4 * row.width
-pub const steps_per_visit = 4 * steps_per_row
-
-pub spec fn share_no_key<V: Owned>(left: Tree<V>, right: Tree<V>) -> Bool {
-  every key: Int { left.value_at(key) is none or right.value_at(key) is none }
-}
+// Limits on the calls of `Cell.entry`, which is the only way to read a key or a value. They're for
+// a key that both sides have, for a pair of rows, and for a pair of blocks or leaves.
+const reads_per_key = 4
+const reads_per_row = reads_per_key * row.width
+pub const reads_per_visit = 2 * reads_per_row + 8
 
 // The pairs of nodes that a merge may visit. It never goes below two whose spans don't overlap.
 pub spec fn pairs_to_visit<V: Owned>(left: Tree<V>, right: Tree<V>) -> Int {

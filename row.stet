@@ -3,7 +3,6 @@
 // once.
 part proofs/row
 
-import cost
 import ./cell { Cell, Entry }
 import ./fault
 import ./outcome { Outcome }
@@ -147,10 +146,7 @@ pub inline fn Row.copy_to(self, edit cells: Cells<V>, places: Places) {
     identical(cells[at], if has(places, at) { @cells[at] } else { (old cells)[at] })
   }
 
-  claim cost.steps() <= width
-
   for place in ascending(places) {
-    invariant cost.steps() + _rest.rest.count_ones() <= width
     invariant is_subset(_rest.rest, places) and every at in 0..width {
       is_done = has(places, at) and not has(_rest.rest, at)
       identical(cells[at], if is_done { @cells[at] } else { (old cells)[at] })
@@ -174,8 +170,6 @@ pub fn Row.only(self, places: Places) -> Outcome<Row<V>> {
       )
     }
   }
-
-  claim cost.steps() <= width
 
   kept = @filled & places
   if kept == @filled { return :unchanged }

@@ -62,19 +62,6 @@ pub proof fn visits_are_limited<V: Owned>(left: Tree<V>, right: Tree<V>) {
   }
 }
 
-proof fn shared_place_is_shared_key<V: Owned>(
-  left: Frozen<Row<V>>?,
-  right: Frozen<Row<V>>?,
-  low: Int,
-) {
-  require row.is_absent_or_valid(left, low), row.is_absent_or_valid(right, low)
-
-  spec shared = (left?.filled else 0) & (right?.filled else 0)
-  spec key = low + shared.trailing_zeros()
-  claim shared == 0
-    or (tree.value_in(left, key) is not none and tree.value_in(right, key) is not none)
-}
-
 spec fn Draft.value_at(self, left: Row<V>, key: Int) -> V? {
   if row.has(@kept, row.place_of(key)) { left.value_at(key) } else { row.value_in(@cells, key) }
 }
