@@ -78,6 +78,7 @@ random order.
 | `get` | 50 ns | 230 ns |
 | `with_entry`, `without` | 0.4 to 0.7 µs | 2.2 µs |
 | `merge` of the negative keys with the rest | | 30 ns |
+| `merge` of two halves whose spans overlap | | 200 ns |
 | `merge_versions` of maps that differ in six keys | | 18 µs |
 | `merge` that adds every pair of values | | 95 ms |
 
@@ -87,39 +88,48 @@ takes about 245.
 
 ## What's proved
 
-Only these parts are proved, and only for the calls that return.
-
-- The arithmetic of spans: two keys fall in opposite halves of the span between them, and two spans
-  are either nested or apart. (A span is the range of all the Ints that start with the bits that a
-  branch's keys share.) The four trees' ranges are in signed order.
-- A lookup in a tree tests no more branches than its longest path has, and in a well-formed tree no
-  path has more than 64. That the calls build only well-formed trees is tested.
-- Any key that has a value in a well-formed tree is among that tree's entries, and a new iterator has
-  all of the map's entries still to come. That `get` and `next` then give those is tested.
-- A new map has no keys.
+- **Edits.** `of_pairs`, `with_entry`, `without`, `filter` and `map_values` give each key the value
+  that they should, and no other key appears or changes. A new map has no keys.
+- **Merges.** All five give each key just what was chosen for its case.
+- **Shape.** Every map is well formed, and maps with the same keys have the same shape.
+- **Iteration** gives just the entries that `get` finds, once each, in signed order. `size`,
+  `is_empty`, `keys`, `first` and `last` agree with it.
+- **A lookup** tests at most 64 branches.
+- **One-sided branches.** A merge never goes below two nodes whose spans don't overlap. (A span is
+  the range of all the Ints that start with the bits that a branch's keys share.) However large one
+  tree is, it visits no more than 129 pairs of nodes for each entry of the other. It reads a key or
+  a value at most 136 times for each pair that it may visit, and reads none in a one-sided row.
+- **Equal branches.** `merge_versions`, `union`, `intersection` and `difference` go into no pair of
+  branches that are equal.
+- **No edit, merge, lookup or step of an iteration panics or runs forever.** The checks on rows,
+  blocks and spans are still there at run time, and are proved never to fail.
 
 An old version can't change, because the language doesn't allow a shared `Frozen` to.
 
+### Where the proofs stop
+
+- **Value types.** A generic function is proved for one type at a time. Everything is proved for
+  `Int` values, and what `of_pairs`, `with_entry`, `without` and the merges return is proved for
+  `F64` too (proved.stet). To rely on a claim for your own type, put a claim on your function that
+  makes the call.
+- **Closures.** What a call gives each key is proved for closures that edit nothing and use no
+  ports, and for calls in which the closure doesn't fail. Panics and ending are proved for closures
+  that take their answers from a list. Your own closure can still panic or run forever.
+- **Work.** The counts leave out what your closure does, and the `==` that the merges of versions
+  try on each pair. They count calls of `half_for`, `shortcut`, `are_aligned` and `Cell.entry`, so
+  they wouldn't see a new walk that made none of those.
+- **Panics.** The proofs leave out running out of stack or memory, and the overflow of a size, which
+  would take 2^63 entries. The stack and the sizes are checked at run time.
+
 ## What's only tested
 
-These were proved of an earlier, slower layout. They're now each a `tested claim`, and the tests also
-compare the edits, the merges and whole analyses with plain versions on `Map`s.
-
-- `of_pairs`, `with_entry`, `without`, `filter` and `map_values` give each key the value that they
-  should, and no other key appears or changes.
-- All five merges give each key just what was chosen for its case.
-- Maps with the same keys have the same shape. That claim can't be run, so tests compare the trees.
-- Iteration gives just the entries that `get` finds, once each, in signed order. `size`, `keys`,
-  `first` and `last` agree with it.
-- A lookup in a map tests at most 64 branches.
-- A merge of two trees looks at just one pair of nodes if their spans don't overlap. However large
-  one is, it looks at no more than 129 pairs for each entry of the other. Those counts leave out the
-  `==` that `merge_versions` tries on each pair.
-
-These are tested too:
-
-- That each one-sided branch is skipped where the two spans do overlap, that `merge_versions` skips
-  shared branches, and that an edit which changes nothing builds nothing.
+- That `==` takes one step on a branch that two maps share, and that no merge walks a one-sided
+  branch without reading its entries. merge.tests puts traps in those branches, and test/scale.stet
+  times the public merges on a million entries.
+- That an edit or a merge which changes nothing builds nothing.
 - The order in which closures are called, that each is called once for a key, and their failures.
 - Comparing and printing maps.
-- That no call panics. A few checks on the trees' spans, sizes and rows remain at run time.
+- That tasks can edit and merge one map at the same time.
+- That a program which imports the package has nothing of it to prove.
+
+The tests also compare the edits, the merges and whole analyses with plain versions on `Map`s.
