@@ -98,7 +98,8 @@ takes about 245.
 - **One-sided branches.** A merge never goes below two nodes whose spans don't overlap. (A span is
   the range of all the Ints that start with the bits that a branch's keys share.) However large one
   tree is, it visits no more than 129 pairs of nodes for each entry of the other. It reads a key or
-  a value at most 136 times for each pair that it may visit, and reads none in a one-sided row.
+  a value at most 136 times for each pair that it may visit, and keeps or drops a one-sided row
+  without reading its entries. (If just one is left in its block, that's read to make a leaf.)
 - **Equal branches.** `merge_versions`, `union`, `intersection` and `difference` go into no pair of
   branches that are equal.
 - **No edit, merge, lookup or step of an iteration panics or runs forever.** The checks on rows,
@@ -108,10 +109,11 @@ An old version can't change, because the language doesn't allow a shared `Frozen
 
 ### Where the proofs stop
 
-- **Value types.** A generic function is proved for one type at a time. Everything is proved for
-  `Int` values, and what `of_pairs`, `with_entry`, `without` and the merges return is proved for
-  `F64` too (proved.stet). To rely on a claim for your own type, put a claim on your function that
-  makes the call.
+- **Value types.** A generic function is proved for one type at a time. What each call returns is
+  proved for `Int` values, and for `F64` too in `of_pairs`, `with_entry`, `without` and the merges.
+  That the edits and merges end, and that those with a closure never panic, is proved for `F64`
+  (proved.stet). To rely on a claim for your own type, put a claim on your function that makes the
+  call.
 - **Closures.** What a call gives each key is proved for closures that edit nothing and use no
   ports, and for calls in which the closure doesn't fail. Panics and ending are proved for closures
   that take their answers from a list. Your own closure can still panic or run forever.
