@@ -1,6 +1,12 @@
 # Notes
 
 ## Open questions
+- Should `merge_versions`, `union`, `intersection` and `difference` refuse values whose shared
+  branches they can't skip, such as Sets and floats (README.md, Merging)? They accept them, and are
+  slow: 3,000 merges of 50,000 small Sets take 4 s, and of `IntMap<()>`s 12 ms. Stet has no way to
+  ask whether two pointers are the same, apart from `==`. Asking for `V: Key` would send those
+  callers to `merge`, but break their code. Or a second tree of just the keys would let the last
+  three skip for any value, and add time and memory to every map.
 - SPEC.md doesn't list the choices that a merge takes. Keys on one side only are kept or dropped
   all together, since anything else would have to visit them. A closure decides each key that is on
   both sides. So both maps have to hold the same type of value.

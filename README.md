@@ -49,9 +49,15 @@ that part with the left map.
 
 For two versions of one map, use `merge_versions`. It keeps or drops the entries that are `equal` in
 both, and calls `different` for the other shared keys. It skips a branch that the maps share, so its
-time depends on how much they differ, and not on their size. The exception is values that contain
-floats, which always have to be compared. `union`, `intersection` and `difference` are built on it,
-so they need values that have `==`. For other values, call `merge`.
+time depends on how much they differ, and not on their size. `union`, `intersection` and
+`difference` are built on it, so they need values that have `==`. For other values, call `merge`.
+
+**Skipping depends on the type of the values.** It works for integers, Bools and text, and for
+lists, tuples, optionals, records, variants and `IntMap`s of those. It doesn't if a value can
+contain a float, a `Set`, a `Map`, a `Deque`, a stored function or a type with its own `equals`,
+even inside a `Frozen`. Then all four calls compare the shared values in full, which can take a
+thousand times as long, and is slower than `merge`. So hold a set of numbers as an `IntMap<()>` or
+a sorted `List`, and a float as its `bits()`.
 
 ## Layout
 
@@ -101,7 +107,7 @@ takes about 245.
   a value at most 136 times for each pair that it may visit, and keeps or drops a one-sided row
   without reading its entries. (If just one is left in its block, that's read to make a leaf.)
 - **Equal branches.** `merge_versions`, `union`, `intersection` and `difference` go into no pair of
-  branches that are equal.
+  branches that are equal. How long it takes to find them equal isn't proved (see Merging).
 - **No edit, merge, lookup or step of an iteration panics or runs forever.** The checks on rows,
   blocks and spans are still there at run time, and are proved never to fail.
 
@@ -125,9 +131,9 @@ An old version can't change, because the language doesn't allow a shared `Frozen
 
 ## What's only tested
 
-- That `==` takes one step on a branch that two maps share, and that no merge walks a one-sided
-  branch without reading its entries. merge.tests puts traps in those branches, and test/scale.stet
-  times the public merges on a million entries.
+- That a shared branch is skipped in one step, for the types of value that allow it, and that no
+  merge walks a one-sided branch or compares its values. The tests put traps in those branches, and
+  test/scale.stet times the public merges on a million entries.
 - That an edit or a merge which changes nothing builds nothing.
 - The order in which closures are called, that each is called once for a key, and their failures.
 - Comparing and printing maps.

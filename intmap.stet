@@ -250,8 +250,11 @@ pub fn IntMap.merge<V: Owned, E>(
 // dropped as `equal` says, and `different` is called for the other keys that both have.
 //
 // A branch that the maps share is skipped at once. So for two versions of one map, the time depends
-// on how much they differ, and not on their size. That doesn't hold if the values contain floats,
-// which have to be compared, since a NaN isn't equal to itself.
+// on how much they differ, and not on their size.
+//
+// Nothing is skipped if the values contain a float, a Set, a Map, a Deque, a stored function or a
+// type with its own `equals`, since `==` compares all of those in full. Then `merge` is faster.
+// The same goes for `union`, `intersection` and `difference`.
 pub fn IntMap.merge_versions<V: Owned + Equal, E>(
   self,
   right: IntMap<V>,

@@ -1,6 +1,6 @@
 import cores
 import random { Rng }
-import ./samples { Key, Pairs, numbered }
+import ./samples { Key, Pairs, numbered, trap }
 
 test "storing a value leaves the earlier version as it was" {
   before = IntMap<Text>.of_pairs([(1, "one"), (-1, "minus one")])
@@ -490,4 +490,49 @@ test "tasks that edit and merge one map at once don't change it, or each other's
     alone = edited(IntMap.of_pairs(numbered(start)), edits[at])
     expect_matches(version, Map.of_pairs(numbered(start) + pairs_of(alone)))
   }
+}
+
+// The two versions share a trap, and have these values under one more key.
+fn expect_shared_branch_is_skipped<V: Owned + Equal>(take ours: V, take theirs: V) {
+  base = IntMap<V> { roots: [none, none, trap<V>(512), none] }
+  (left, right) = (base.with_entry(2_000, ours), base.with_entry(2_000, theirs))
+  expect left.merge_versions(right, :keep, :keep, :drop, (_, _, _) => :left).keys() == [2_000]
+  expect left.union(right).size() == left.size()
+  expect left.intersection(right).size() == left.size()
+  expect left.difference(right).is_empty()
+}
+
+type Fact = unknown | between(Int, Int) | named(Text) | fields(IntMap<Fact>)
+
+// Whether `==` skips a shared Frozen depends on the type that's in it.
+test "a shared branch is skipped for each kind of value that the README names" {
+  expect_shared_branch_is_skipped<Text>("a", "b")
+  expect_shared_branch_is_skipped<List<Int>>([1], [1, 2])
+  expect_shared_branch_is_skipped<(Bool, Int?)>((true, none), (true, 1))
+  expect_shared_branch_is_skipped(Refused { key: 1 }, Refused { key: 2 })
+  expect_shared_branch_is_skipped(IntMap<()>.new(), IntMap<()>.of_pairs([(1, ())]))
+  expect_shared_branch_is_skipped<Fact>(:unknown, :fields(IntMap<Fact>.new()))
+}
+
+// `==` skips nothing for a type that has its own test. This one panics on a one-sided value.
+type Guarded { is_one_sided: Bool }
+
+Guarded is Equal {
+  fn equals(self, other: Self) -> Bool {
+    if @is_one_sided or other.is_one_sided { panic("a one-sided value was compared") }
+    true
+  }
+}
+
+fn guarded_map(pairs: [(Int, u8)], other: [(Int, u8)]) -> IntMap<Guarded> {
+  IntMap.of_pairs(pairs.map(pair => (pair.0, Guarded { is_one_sided: not other.has(pair) })))
+}
+
+test "no merge compares a one-sided value, even if it has to compare the rest" {
+  keys = [0, 1, 16, 32, 33, 1_000]
+  (ours, theirs) = (subset(keys, each(0..64), 0), subset(keys, each(0..64), 0))
+  (left, right) = (guarded_map(ours, theirs), guarded_map(theirs, ours))
+  shared = left.keys().filter(key => right.has(key))
+  expect left.merge_versions(right, :drop, :drop, :keep, (_, _, _) => :drop).keys() == shared
+  expect left.intersection(right).keys() == shared
 }

@@ -120,7 +120,7 @@ fn joined(middle: Int, lower: Tree<u8>?, upper: Tree<u8>?) -> Tree<u8>? {
 // round, and apart.
 test "no merge goes into a one-sided branch, and only the general one into a shared branch" {
   parts = [each(Part.all), each(Part.all), each(Part.all), each(Part.all)]
-  traps = List.filled_by(4, at => trap(1024 * at + 512))
+  traps = List.filled_by(4, at => trap<u8>(1024 * at + 512))
   expect_no_trap_is_sprung(parts, (kept, value) => {
     trees: List<Tree<u8>?> = List.filled_by(4, at => {
       if not kept.has(parts[at]) { return none }
@@ -133,7 +133,7 @@ test "no merge goes into a one-sided branch, and only the general one into a sha
 
 test "no merge goes into a one-sided row, and only the general one into a shared row" {
   parts = [each(Part.all), each(Part.all)]
-  traps = [trap_row(), trap_row()]
+  traps = [trap_row<u8>(), trap_row<u8>()]
   expect_no_trap_is_sprung(parts, (kept, value) => {
     rows: List<Frozen<Row<u8>>?> = List.filled_by(2, at => {
       if not kept.has(parts[at]) { return none }

@@ -45,12 +45,12 @@ pub fn tree_with(keys: TreeKeys) -> Tree<Int> {
 }
 
 // A row that says it's full, but has no entries. So a visit to any of them panics.
-pub fn trap_row() -> Frozen<Row<u8>> { row.of<u8>(0xffff, [none; row.width]) }
+pub fn trap_row<V: Owned>() -> Frozen<Row<V>> { row.of<V>(0xffff, [none; row.width]) }
 
 // A branch that's only sound on the outside. A visit to any of its entries panics, and a walk that
 // doesn't read them, such as `==`, has 2^40 paths to go down.
-pub fn trap(middle: Middle) -> Tree<u8> {
-  var below = tree.block(middle, Block { lower: trap_row(), upper: trap_row() })
+pub fn trap<V: Owned>(middle: Middle) -> Tree<V> {
+  var below = tree.block(middle, Block { lower: trap_row<V>(), upper: trap_row<V>() })
   for _ in 0..40 { below = tree.branch(middle, below, below) }
   below
 }
