@@ -1,6 +1,11 @@
 # Notes
 
 ## Open questions
+- Does it matter which of two equal values a merge keeps? It keeps the left one, so its result can't
+  reuse a branch of the right map that it's equal to. That makes `seen = seen.union(state)`
+  quadratic over a series of versions, unless the caller swaps the two (README.md, Merging). Reusing
+  the right branch cures that, and costs the benchmark about a tenth. But a merge could then turn
+  -0.0 into 0.0, or reorder a Set. Asking for `V: Key`, as below, would rule those out.
 - Should `merge_versions`, `union`, `intersection` and `difference` refuse values whose shared
   branches they can't skip, such as Sets and floats (README.md, Merging)? They accept them, and are
   slow: 3,000 merges of 50,000 small Sets take 4 s, and of `IntMap<()>`s 12 ms. Stet has no way to

@@ -49,8 +49,15 @@ that part with the left map.
 
 For two versions of one map, use `merge_versions`. It keeps or drops the entries that are `equal` in
 both, and calls `different` for the other shared keys. It skips a branch that the maps share, so its
-time depends on how much they differ, and not on their size. `union`, `intersection` and
-`difference` are built on it, so they need values that have `==`. For other values, call `merge`.
+time depends on how much has been rebuilt in each, and not on their size. Branches that are equal
+but were built separately have to be compared. `union`, `intersection` and `difference` are built on
+it, so they need values that have `==`. For other values, call `merge`.
+
+**To merge a series of versions into one result, put each version on the left,** as in
+`seen = state.union(seen)`. A result shares what's equal with the left map only. So with
+`seen = seen.union(state)`, `seen` ends up sharing no branches with `state`, and every merge
+compares the two in full. For 80,000 steps that each add a key, that's 12 s in place of 30 ms. If
+the older value should win, call `merge_versions` with a closure that returns `:right`.
 
 **Skipping depends on the type of the values.** It works for integers, Bools and text, and for
 lists, tuples, optionals, records, variants and `IntMap`s of those. It doesn't if a value can

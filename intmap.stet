@@ -250,7 +250,8 @@ pub fn IntMap.merge<V: Owned, E>(
 // dropped as `equal` says, and `different` is called for the other keys that both have.
 //
 // A branch that the maps share is skipped at once. So for two versions of one map, the time depends
-// on how much they differ, and not on their size.
+// on how much has been rebuilt in each, and not on their size. The result shares what's equal with
+// the left map only. To merge a series of versions into one result, put each version on the left.
 //
 // Nothing is skipped if the values contain a float, a Set, a Map, a Deque, a stored function or a
 // type with its own `equals`, since `==` compares all of those in full. Then `merge` is faster.

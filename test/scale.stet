@@ -75,6 +75,22 @@ fn time_versions(
   check(each_merge * 100 < visiting, "{title}: a shared branch was visited")
 }
 
+// Merges each new version into a running result, as an analyzer does at a function's exit. That
+// only stays quick if the result goes on sharing its branches with the left map.
+fn time_running_union(map: IntMap<Int>, visiting: Duration) {
+  steps = 10 * version_count
+  var version = map, seen = map
+  each_merge = timed("union, of each version and all before it", steps, () => {
+    for step in 0..steps {
+      version = version.with_entry(size + 16 * step, 2)
+      seen = version.union(seen)
+    }
+  })
+
+  check(seen == version, "a running union lost an entry")
+  check(each_merge * 1000 < visiting, "a running union stopped sharing its branches")
+}
+
 fn time_merges(map: IntMap<Int>, keys: [Int]) {
   var total = 0
   visiting = timed("merge, adding every pair of values", 1, () => {
@@ -100,6 +116,7 @@ fn time_merges(map: IntMap<Int>, keys: [Int]) {
   time_versions("union, of the same maps", versions, visiting, size, (a, b) => a.union(b))
   time_versions("intersection", versions, visiting, size, (a, b) => a.intersection(b))
   time_versions("difference", versions, visiting, 0, (a, b) => a.difference(b))
+  time_running_union(map, visiting)
 }
 
 fn main() {
