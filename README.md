@@ -141,8 +141,10 @@ An old version can't change, because the language doesn't allow a shared `Frozen
 - That a shared branch is skipped in one step, for the types of value that allow it, and that no
   merge walks a one-sided branch or compares its values. The tests put traps in those branches, and
   test/scale.stet times the public merges on a million entries.
-- That an edit or a merge which changes nothing builds nothing.
-- The order in which closures are called, that each is called once for a key, and their failures.
+- That a `without`, a `filter` or a merge that changes nothing reuses the whole map. (`with_entry`,
+  `map_values`, `:right` and `:value` count as changes, even if the value is equal to the old one.)
+- The order in which closures are called, that each is called once for a key, their failures, and
+  the answers of closures that edit something.
 - Comparing and printing maps.
 - That tasks can edit and merge one map at the same time.
 - That a program which imports the package has nothing of it to prove.

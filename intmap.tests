@@ -536,3 +536,42 @@ test "no merge compares a one-sided value, even if it has to compare the rest" {
   expect left.merge_versions(right, :drop, :drop, :keep, (_, _, _) => :drop).keys() == shared
   expect left.intersection(right).keys() == shared
 }
+
+// The claims on each key's value leave out closures that edit something.
+test "a closure that keeps a count gives each key the answer that it had for it" (pairs: Pairs) {
+  map = IntMap.of_pairs(numbered(pairs))
+  keys = map.keys()
+  var count = 0
+  places = map.map_values((_, _) => replace(edit count, count + 1))
+  expect places.iter().map(entry => (entry.key, entry.value))
+    == List.filled_by(keys.size, at => (keys[at], at))
+
+  count = 0
+  odd = places.filter((_, _) => replace(edit count, count + 1) % 2 == 1)
+  expect odd == places.filter((_, at) => at % 2 == 1)
+
+  count = 0
+  blank = places.map_values((_, _) => -1)
+  expect blank.merge(blank, :drop, :drop, (_, _, _) => :value(replace(edit count, count + 1)))
+    == places
+
+  count = 0
+  expect blank.merge_versions(places, :drop, :drop, :drop, (_, _, _) => {
+    :value(replace(edit count, count + 1))
+  }) == places
+}
+
+test "merge_versions stops at its closure's first failure" {
+  left = IntMap<u8>.of_pairs([(5, 1), (-9, 0), (-2, 1)])
+  right = left.with_entry(5, 2).with_entry(-2, 2)
+  expect left.merge_versions(right, :keep, :keep, :keep, (key, _, _) => {
+    fail Refused { key }
+  }) fails Refused { key: -2 }
+}
+
+test "a value of none is still an entry" {
+  map = IntMap<Int?>.of_pairs([(1, none), (2, 5), (900, none)])
+  expect map.get(1) is some(none) and map.get(3) is none
+  expect map.has(900) and map.size() == 3 and map != map.without(1)
+  expect map.merge(map, :drop, :drop, (_, _, _) => :value(none)).keys() == [1, 2, 900]
+}
