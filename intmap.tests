@@ -1,5 +1,6 @@
 import cores
 import random { Rng }
+import sim
 import ./samples { Key, Pairs, numbered, trap }
 
 test "storing a value leaves the earlier version as it was" {
@@ -574,4 +575,64 @@ test "a value of none is still an entry" {
   expect map.get(1) is some(none) and map.get(3) is none
   expect map.has(900) and map.size() == 3 and map != map.without(1)
   expect map.merge(map, :drop, :drop, (_, _, _) => :value(none)).keys() == [1, 2, 900]
+}
+
+fn larger(_key: Int, left: Int, right: Int) -> Choice<Int> {
+  if left > right { :left } else { :right }
+}
+
+test "joining a later version into an earlier one builds nothing, in either order" {
+  earlier = IntMap.of_pairs(List.filled_by(1_000, key => (key, 0)))
+  var later = earlier, joined = earlier
+  for key in 0..1_000 by 10 { later = later.with_entry(key, 1) }
+  (left, right) = each((earlier, later), (later, earlier))
+  built =
+    sim.bytes_allocated(() => joined = left.merge_versions(right, :keep, :keep, :keep, larger))
+  expect joined == later
+  expect built == 0
+}
+
+fn expect_join(left_only: Side, right_only: Side, equal: Side, expected: List<(Int, Int)>) {
+  left = IntMap<Int>.of_pairs([(1, 10), (2, 20), (3, 30)])
+  right = IntMap<Int>.of_pairs([(1, 10), (2, 25), (4, 40)])
+  var asked = List<Int>()
+  joined = left.merge_versions(right, left_only, right_only, equal, (key, a, b) => {
+    asked.push(key)
+    larger(key, a, b)
+  })
+
+  expect joined == IntMap.of_pairs(expected) and asked == [2]
+}
+
+test "a join keeps or drops each kind of key as it's told" {
+  expect_join(:keep, :keep, :keep, [(1, 10), (2, 25), (3, 30), (4, 40)])
+  expect_join(:drop, :keep, :keep, [(1, 10), (2, 25), (4, 40)])
+  expect_join(:drop, :keep, :drop, [(2, 25), (4, 40)])
+  expect_join(:drop, :drop, :keep, [(1, 10), (2, 25)])
+}
+
+test "merge_versions finds two zeros equal, and asks about two NaNs" {
+  left = IntMap<F64>.of_pairs([(1, 0.0), (3, 0.0 / 0.0)])
+  right = IntMap<F64>.of_pairs([(1, -0.0), (2, 5.0), (3, 0.0 / 0.0)])
+  var asked = List<Int>()
+  merged = left.merge_versions(right, :keep, :keep, :keep, (key, _, _) => {
+    asked.push(key)
+    :drop
+  })
+
+  expect merged == IntMap<F64>.of_pairs([(1, 0.0), (2, 5.0)]) and asked == [3]
+}
+
+// Whether the map has this very value at keys 1 and 2.
+fn has_zeros(map: IntMap<F64>, zero: F64) -> Bool {
+  [1, 2].all(key => map.get(key)?.bits() == zero.bits())
+}
+
+test "union, intersection and merge give the very value that was chosen" {
+  a = IntMap<F64>.of_pairs([(1, 0.0), (2, 0.0)])
+  b = IntMap<F64>.of_pairs([(1, -0.0), (2, -0.0), (100, 5.0)])
+  expect has_zeros(a.union(b), 0.0) and has_zeros(a.intersection(b), 0.0)
+  expect has_zeros(b.union(a), -0.0) and has_zeros(b.intersection(a), -0.0)
+  expect has_zeros(a.merge(b, :keep, :keep, (_, _, _) => :left), 0.0)
+  expect has_zeros(a.merge(b, :keep, :keep, (_, _, _) => :right), -0.0)
 }
