@@ -636,3 +636,104 @@ test "union, intersection and merge give the very value that was chosen" {
   expect has_zeros(a.merge(b, :keep, :keep, (_, _, _) => :left), 0.0)
   expect has_zeros(a.merge(b, :keep, :keep, (_, _, _) => :right), -0.0)
 }
+
+// Two maps with runs of entries that fill rows and branches, and what to do with their keys. The
+// closure's answers are repeated along the keys.
+data Merging {
+  runs: List<(Key, Run)>,
+  left_edits: List<(Key, Run, u8?)>,
+  right_edits: List<(Key, Run, u8?)>,
+  answers: [Answer; 2],
+}
+
+data Run { count: Count, stride: Stride }
+type Count = Int where 1 <= it <= 6
+type Answer = left | right | drop
+
+table Stride | keys: Int {
+  key        | 1
+  row        | 16
+  block      | 32
+  far        | 1 << 20
+}
+
+fn Run.keys_from(self, first: Key) -> List<Int> {
+  List.filled_by(@count, at => first.number() +% at * @stride.keys)
+}
+
+// Each value is a whole number, and a zero with this sign, which shows the map that it came from.
+type Marked = IntMap<(u8, F64)>
+
+fn Merging.version(self, edits: [(Key, Run, u8?)], mark: F64) -> Marked {
+  var map = Marked.new()
+  for (first, run) in @runs {
+    for key in run.keys_from(first) { map = map.with_entry(key, (0, mark)) }
+  }
+
+  for (first, run, value) in edits {
+    for key in run.keys_from(first) {
+      map = if value is some(new) { map.with_entry(key, (new, mark)) } else { map.without(key) }
+    }
+  }
+
+  map
+}
+
+fn Merging.maps(self) -> (Marked, Marked) {
+  (@version(@left_edits, 0.0), @version(@right_edits, -0.0))
+}
+
+// Answers as the closure does, or as it would have to if the two maps were swapped.
+fn Merging.answer(self, key: Int, is_swapped: Bool) -> Choice<(u8, F64)> {
+  match (@answers[key.floor_mod(2)], is_swapped) {
+    (:left, false) | (:right, true) => :left
+    (:right, false) | (:left, true) => :right
+    (:drop, _) => :drop
+  }
+}
+
+test "merge_versions builds just as much if its maps are swapped" (merging: Merging) {
+  (a, b) = merging.maps()
+  (a_only, b_only, equal) = (each(Side.all), each(Side.all), each(Side.all))
+  var merged = a, swapped = a
+  built = sim.bytes_allocated(() => {
+    merged = a.merge_versions(b, a_only, b_only, equal, (key, _, _) => merging.answer(key, false))
+  })
+
+  built_if_swapped = sim.bytes_allocated(() => {
+    swapped = b.merge_versions(a, b_only, a_only, equal, (key, _, _) => merging.answer(key, true))
+  })
+
+  expect merged == swapped
+  expect built == built_if_swapped
+}
+
+test "where merge_versions gives just one map's entries, it reuses that map's" (merging: Merging) {
+  (left, right) = merging.maps()
+  (left_only, right_only) = (each(Side.all), each(Side.all))
+  merged = left.merge_versions(right, left_only, right_only, :keep, (key, _, _) => {
+    merging.answer(key, false)
+  })
+
+  if merged == left {
+    expect_marks(merged, 0.0)
+  } else if merged == right {
+    expect_marks(merged, -0.0)
+  }
+
+  // The same goes for a row, a block, a few sizes of branch and a zone.
+  for bits in [4, 5, 6, 8, 22, 32] {
+    for span in Set.of(merged.keys().map(key => key >> bits)) {
+      part = merged.filter((key, _) => key >> bits == span)
+      is_left = part == left.filter((key, _) => key >> bits == span)
+      is_right = part == right.filter((key, _) => key >> bits == span)
+      if is_left != is_right {
+        expect_marks(part, if is_left { 0.0 } else { -0.0 })
+      }
+    }
+  }
+}
+
+fn expect_marks(map: Marked, mark: F64) {
+  for entry in map.iter() { expect entry.value.1.bits() == mark.bits() }
+}
