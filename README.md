@@ -44,8 +44,8 @@ order of key, and if one fails, so does the call.
 
 `left_only` and `right_only` are each `:keep` or `:drop`. They apply to whole branches, whose
 entries aren't visited. For each key that both maps have, `both(key, left, right)` returns `:left`,
-`:right`, `:drop` or `:value(v)`. Prefer `:left` to an equal `:value`, since the result then shares
-that part with the left map.
+`:right`, `:drop` or `:value(v)`. Prefer `:left` or `:right` to an equal `:value`, since the result
+then shares that part with the map that it came from.
 
 For two versions of one map, use `merge_versions`. It keeps or drops the entries that are `equal` in
 both, and calls `different` for the other shared keys. It skips a branch that the maps share, so its
@@ -53,11 +53,28 @@ time depends on how much has been rebuilt in each, and not on their size. Branch
 but were built separately have to be compared. `union`, `intersection` and `difference` are built on
 it, so they need values that have `==`. For other values, call `merge`.
 
-**To merge a series of versions into one result, put each version on the left,** as in
-`seen = state.union(seen)`. A result shares what's equal with the left map only. So with
-`seen = seen.union(state)`, `seen` ends up sharing no branches with `state`, and every merge
-compares the two in full. For 80,000 steps that each add a key, that's 12 s in place of 30 ms. If
-the older value should win, call `merge_versions` with a closure that returns `:right`.
+**`merge_versions` may keep either of two equal values,** so 0.0 and -0.0 may give either zero. If
+you need to tell equal values apart, call `merge`, which gives the very value that you chose.
+
+In return, it reuses the branches of both maps. So `stored = join(stored, incoming)` takes about the
+same time and memory as `join(incoming, stored)`, if the closure answers `:left`, `:right` or
+`:drop`. A merge that changes nothing reuses the whole left map.
+
+**A running `union` or `intersection` needs each new version on the left,** as in
+`seen = state.union(seen)`. They give this map's very value, so they share what's equal with this
+map only. With `seen = seen.union(state)`, `seen` ends up sharing no branches with `state`, and every
+merge compares the two in full. For 80,000 steps that each add a key, that's 12 s in place of 30 ms.
+Write this in its place, or for `intersection`, the same with `:drop` for the one-sided keys:
+
+```stet
+seen = seen.merge_versions(
+  state,
+  left_only: :keep,
+  right_only: :keep,
+  equal: :keep,
+  different: (_, _, _) => :left,
+)
+```
 
 **Skipping depends on the type of the values.** It works for integers, Bools and text, and for
 lists, tuples, optionals, records, variants and `IntMap`s of those. It doesn't if a value can
@@ -103,7 +120,8 @@ takes about 245.
 
 - **Edits.** `of_pairs`, `with_entry`, `without`, `filter` and `map_values` give each key the value
   that they should, and no other key appears or changes. A new map has no keys.
-- **Merges.** All five give each key just what was chosen for its case.
+- **Merges.** All five give each key just what was chosen for its case. Where `merge_versions` keeps
+  a key whose values are equal, it gives the left one or the right one.
 - **Shape.** Every map is well formed, and maps with the same keys have the same shape.
 - **Iteration** gives just the entries that `get` finds, once each, in signed order. `size`,
   `is_empty`, `keys`, `first` and `last` agree with it.
@@ -143,6 +161,9 @@ An old version can't change, because the language doesn't allow a shared `Frozen
   test/scale.stet times the public merges on a million entries.
 - That a `without`, a `filter` or a merge that changes nothing reuses the whole map. (`with_entry`,
   `map_values`, `:right` and `:value` count as changes, even if the value is equal to the old one.)
+- That `merge_versions` builds just as much if its maps are swapped, and reuses a map's part
+  wherever the result has just that part's entries. test/joins.stet times series of joins in both
+  orders.
 - The order in which closures are called, that each is called once for a key, their failures, and
   the answers of closures that edit something.
 - Comparing and printing maps.

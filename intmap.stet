@@ -247,11 +247,12 @@ pub fn IntMap.merge<V: Owned, E>(
 }
 
 // A merge that skips what the two maps agree on. The entries that are equal in both are kept or
-// dropped as `equal` says, and `different` is called for the other keys that both have.
+// dropped as `equal` says, and `different` is called for the other keys that both have. Of two
+// equal values, such as 0.0 and -0.0, it may keep either. To tell those apart, use `merge`.
 //
 // A branch that the maps share is skipped at once. So for two versions of one map, the time depends
-// on how much has been rebuilt in each, and not on their size. The result shares what's equal with
-// the left map only. To merge a series of versions into one result, put each version on the left.
+// on how much has been rebuilt in each, and not on their size. The result reuses the branches of
+// both maps, so a state that versions are merged into can be on either side.
 //
 // Nothing is skipped if the values contain a float, a Set, a Map, a Deque, a stored function or a
 // type with its own `equals`, since `==` compares all of those in full. Then `merge` is faster.
@@ -270,6 +271,7 @@ pub fn IntMap.merge_versions<V: Owned + Equal, E>(
       match (@get(key), right.get(key)) {
         (some(a), some(b)) => if a == b {
           identical(merged, equal.applied_to(some(a)))
+            or identical(merged, equal.applied_to(some(b)))
         } else {
           if different(key, a, b) returns choice { identical(merged, choice.applied_to(a, b)) }
         }
@@ -288,10 +290,14 @@ pub fn IntMap.merge_versions<V: Owned + Equal, E>(
 
   claim if are_valid(@roots) { fault.broken never called } except [different]
 
-  @merged(right, Sides { left_only, right_only, equal }, pair => pair.is_equal(), different)
+  sides = Sides { left_only, right_only, equal, keeps_either: true }
+  @merged(right, sides, pair => pair.is_equal(), different)
 }
 
 // The entries of both maps. A key that both have gets this map's value.
+//
+// The result shares what's equal with this map only, and so does that of `intersection`. To merge
+// a series of versions into one result, put each version on the left, or use `merge_versions`.
 pub fn IntMap.union<V: Owned + Equal>(self, other: IntMap<V>) -> IntMap<V> {
   claim every key: Int { identical(result.get(key), @get(key) else other.get(key)) }
 
@@ -383,7 +389,7 @@ fn IntMap.merged<V: Owned, E>(
     both,
   ]
 
-  var roots: Roots<V> = [none; zone.count]
+  var roots: Roots<V> = [none; zone.count], fits_right = true, is_changed = false
   for at in 0..zone.count {
     invariant are_valid(roots)
     invariant if merge.skips_equal_trees(sides, are_equal) {
@@ -395,28 +401,27 @@ fn IntMap.merged<V: Owned, E>(
     invariant if merge.is_sound(are_equal) {
       every key: Int {
         if zone.of(key) < at {
-          merge.is_merged(
-            key,
-            value_in(@roots, key),
-            value_in(right.roots, key),
-            value_in(roots, key),
-            sides,
-            merge.is_exact(are_equal),
-            both,
-          )
+          (a, b) = (value_in(@roots, key), value_in(right.roots, key))
+          merge.is_merged(key, a, b, value_in(roots, key), sides, merge.is_exact(are_equal), both)
+            and if fits_right {
+              merge.is_merged(key, a, b, b, sides, merge.is_exact(are_equal), both)
+            }
         }
       }
     }
 
-    roots[at] = match (@roots[at], right.roots[at]) {
-      (some(ours), some(theirs)) =>
-        merge.merge(ours, theirs, sides, are_equal, both).applied_to(ours)
-      (ours, none) => if sides.left_only is :keep { ours } else { none }
-      (none, theirs) => if sides.right_only is :keep { theirs } else { none }
+    merged = match (@roots[at], right.roots[at]) {
+      (some(ours), some(theirs)) => merge.merge(ours, theirs, sides, are_equal, both)
+      (ours, theirs) => merge.one_sided(ours, theirs, sides)
     }
+
+    fits_right = fits_right and merged.fits_right()
+    is_changed = is_changed or merged is :right
+    roots[at] = merged.outcome(right.roots[at]).applied_to_optional(@roots[at])
   }
 
-  IntMap { roots }
+  // A merge that changes nothing reuses the left map, even if the right one is equal to it.
+  if fits_right and is_changed { right } else { IntMap { roots } }
 }
 
 // Goes through the entries in ascending order of key, without copying them.

@@ -443,12 +443,18 @@ test "a map can be a key" (pairs: Pairs) {
   expect Set.of([map]).has(IntMap.of_pairs(pairs_of(map).reversed()))
 }
 
-test "the left one of two equal values is kept, even if all else comes from the right" {
+test "a value that was chosen is kept, even if the right map is equal to the result" {
   far = each(2, 20, 2_000)
   (left, right) =
-    (IntMap<F64>.of_pairs([(1, -0.0), (far, 1.0)]), IntMap<F64>.of_pairs([(1, 0.0), (far, 2.0)]))
-  merged = left.merge_versions(right, :keep, :keep, :keep, (_, _, _) => :right)
-  expect (try merged.get(1)).bits() == (-0.0).bits() and merged.get(far) == 2.0
+    (IntMap<F64>.of_pairs([(1, -0.0), (far, 1.0)]), IntMap<F64>.of_pairs([(1, 0.0), (far, 0.0)]))
+  merged = left.merge(right, :keep, :keep, (key, _, _) => if key == 1 { :left } else { :right })
+  expect merged == right and (try merged.get(1)).bits() == (-0.0).bits()
+
+  united = left.without(far).union(right)
+  expect united == right and (try united.get(1)).bits() == (-0.0).bits()
+
+  joined = left.merge_versions(right, :keep, :keep, :keep, (_, _, _) => :value(-0.0))
+  expect joined == right and (try joined.get(far)).bits() == (-0.0).bits()
 }
 
 // These keys are at both ends of each row of a block, and just outside it.

@@ -6,7 +6,7 @@ import ./fault
 import ./outcome { Outcome }
 import ./row { Cells, Places, Row }
 import ./span { Middle }
-import ./tree { Block, Edit, Tree }
+import ./tree { Block, Edit, Node, Tree }
 
 // What a merge does with a whole group of entries, which it then has no need to visit.
 pub type Side = keep | drop
@@ -15,8 +15,31 @@ pub type Side = keep | drop
 // they take less time and memory than a `:value` that's equal to it.
 pub type Choice<V: Owned> = left | right | drop | value(V)
 
-// `equal` is for the entries that are equal in both maps. If it's none, values aren't compared.
-pub data Sides { left_only: Side, right_only: Side, equal: Side? = none }
+// `equal` is for the entries that are equal in both maps. If it's none, values aren't compared. Of
+// two equal entries, the left one is kept, unless the merge `keeps_either`.
+pub data Sides {
+  left_only: Side,
+  right_only: Side,
+  equal: Side? = none,
+  keeps_either: Bool = false,
+}
+
+// What a merge makes of the same part of two maps: an edit of the left part, just the right part,
+// or either of two parts that are equal. So a result can be made of the largest parts that each map
+// has to offer. If it only reused the left map's, it would stop sharing branches with a series of
+// versions on the right.
+pub type Merged<Part: Owned> = edited(Outcome<Part>) | right | either
+
+pub inline fn Merged.fits_right(self) -> Bool { self is :right | :either }
+
+// The same, as an edit of the left part.
+pub inline fn Merged.outcome(take self, right: Frozen<Part>?) -> Outcome<Part> {
+  match take self {
+    :edited(outcome) => outcome
+    :right => if right is some(part) { :replaced(part) } else { :emptied }
+    :either => :unchanged
+  }
+}
 
 // The same part of the left map and the right one.
 pub type Pair<V: Owned> =
@@ -51,17 +74,21 @@ pub fn merge<V: Owned, E>(
   sides: Sides,
   are_equal: fn(Pair<V>) -> Bool,
   both: fn(Int, V, V) -> Choice<V> fails E,
-) -> Edit<V> fails E {
+) -> Merged<Node<V>> fails E {
   spec are_valid = left.is_valid() and right.is_valid()
-  claim if succeeds and are_valid { has_only_their_keys(result, left, right) }
+  claim if succeeds and are_valid { has_only_their_keys(result.outcome(right), left, right) }
   claim if succeeds and are_valid and is_sound(are_equal) {
     are_merged(left, right, result, sides, is_exact(are_equal), both)
   }
 
   claim if succeeds and are_valid {
-    tree.is_within(result, min(left.least(), right.least()), max(left.greatest(), right.greatest()))
+    tree.is_within(
+      result.outcome(right),
+      min(left.least(), right.least()),
+      max(left.greatest(), right.greatest()),
+    )
   } by {
-    ends_after_merging(left, right, result)
+    ends_after_merging(left, right, result.outcome(right))
   }
 
   // Each pair of nodes that's visited goes to `shortcut`, `are_aligned` or both.
@@ -84,7 +111,7 @@ pub fn merge<V: Owned, E>(
   claim if are_valid { fault.broken never called } except [are_equal, both]
 
   proof equal_trees_have_equal_values(left, right)
-  if shortcut(left, right, sides, are_equal) is some(side) { return whole(side) }
+  if shortcut(left, right, sides, are_equal) is some(side) { return of_equal(side, sides) }
   merge_unequal(left, right, sides, are_equal, both)
 }
 
@@ -95,9 +122,9 @@ fn merge_unequal<V: Owned, E>(
   sides: Sides,
   are_equal: fn(Pair<V>) -> Bool,
   both: fn(Int, V, V) -> Choice<V> fails E,
-) -> Edit<V> fails E {
+) -> Merged<Node<V>> fails E {
   spec are_valid = left.is_valid() and right.is_valid()
-  claim if succeeds and are_valid { has_only_their_keys(result, left, right) }
+  claim if succeeds and are_valid { has_only_their_keys(result.outcome(right), left, right) }
   claim if succeeds and are_valid and is_sound(are_equal) {
     are_merged(left, right, result, sides, is_exact(are_equal) and left != right, both)
   }
@@ -138,14 +165,14 @@ fn merge_unequal<V: Owned, E>(
     }
   }
 
-  lower: Edit<V> = if lower_side is some(side) {
-    whole(side)
+  lower: Merged<Node<V>> = if lower_side is some(side) {
+    of_equal(side, sides)
   } else {
     merge_unequal(ours.lower, theirs.lower, sides, are_equal, both)
   }
 
-  upper: Edit<V> = if upper_side is some(side) {
-    whole(side)
+  upper: Merged<Node<V>> = if upper_side is some(side) {
+    of_equal(side, sides)
   } else {
     merge_unequal(ours.upper, theirs.upper, sides, are_equal, both)
   }
@@ -153,11 +180,12 @@ fn merge_unequal<V: Owned, E>(
   proof if are_valid {
     equal_trees_have_equal_values(ours.lower, theirs.lower)
     equal_trees_have_equal_values(ours.upper, theirs.upper)
-    ends_after_merging(ours.lower, theirs.lower, lower)
-    ends_after_merging(ours.upper, theirs.upper, upper)
+    ends_after_merging(ours.lower, theirs.lower, lower.outcome(theirs.lower))
+    ends_after_merging(ours.upper, theirs.upper, upper.outcome(theirs.upper))
   }
 
-  ours.rebuilt(left.middle, lower, upper)
+  if lower.fits_right() and upper.fits_right() { return :right }
+  :edited(ours.rebuilt(left.middle, lower.outcome(theirs.lower), upper.outcome(theirs.upper)))
 }
 
 // Merges two trees whose spans aren't the same.
@@ -167,9 +195,9 @@ fn merge_misaligned<V: Owned, E>(
   sides: Sides,
   are_equal: fn(Pair<V>) -> Bool,
   both: fn(Int, V, V) -> Choice<V> fails E,
-) -> Edit<V> fails E {
+) -> Merged<Node<V>> fails E {
   spec are_valid = left.is_valid() and right.is_valid() and left.middle != right.middle
-  claim if succeeds and are_valid { has_only_their_keys(result, left, right) }
+  claim if succeeds and are_valid { has_only_their_keys(result.outcome(right), left, right) }
   claim if succeeds and are_valid and is_sound(are_equal) {
     are_merged(left, right, result, sides, is_exact(are_equal), both)
   }
@@ -191,30 +219,31 @@ fn merge_misaligned<V: Owned, E>(
 
   proof span.nested_or_apart(left.middle, right.middle)
   if left.body is :branch(outer) and left.covers(right) {
-    return if right.middle < left.middle {
-      outer.rebuilt(
-        left.middle,
-        merge(outer.lower, right, sides, are_equal, both),
-        whole(sides.left_only),
-      )
-    } else {
-      outer.rebuilt(
-        left.middle,
-        whole(sides.left_only),
-        merge(outer.upper, right, sides, are_equal, both),
-      )
-    }
+    is_lower = right.middle < left.middle
+    inner = merge(if is_lower { outer.lower } else { outer.upper }, right, sides, are_equal, both)
+    if inner.fits_right() and sides.left_only is :drop { return :right }
+    return :edited(
+      if is_lower {
+        outer.rebuilt(left.middle, inner.outcome(right), whole(sides.left_only))
+      } else {
+        outer.rebuilt(left.middle, whole(sides.left_only), inner.outcome(right))
+      }
+    )
   }
 
   if right.body is :branch(outer) and right.covers(left) {
     is_lower = left.middle < right.middle
-    inner = merge(left, if is_lower { outer.lower } else { outer.upper }, sides, are_equal, both)
-    if sides.right_only is :drop { return inner }
-    return if is_lower {
-      tree.joined(right.middle, inner.applied_to(left), outer.upper)
-    } else {
-      tree.joined(right.middle, outer.lower, inner.applied_to(left))
-    }
+    half = if is_lower { outer.lower } else { outer.upper }
+    inner = merge(left, half, sides, are_equal, both)
+    if sides.right_only is :drop { return :edited(inner.outcome(half)) }
+    if inner.fits_right() { return :right }
+    return :edited(
+      if is_lower {
+        tree.joined(right.middle, inner.outcome(half).applied_to(left), outer.upper)
+      } else {
+        tree.joined(right.middle, outer.lower, inner.outcome(half).applied_to(left))
+      }
+    )
   }
 
   apart(left, right, sides)
@@ -244,6 +273,24 @@ fn whole<Part: Owned>(side: Side) -> Outcome<Part> {
   }
 }
 
+// The merge of two parts that are equal.
+fn of_equal<Part: Owned>(side: Side, sides: Sides) -> Merged<Part> {
+  if side is :keep and sides.keeps_either { :either } else { :edited(whole(side)) }
+}
+
+// The merge of a part that at most one of the maps has.
+pub inline fn one_sided<Part: Owned>(
+  left: Frozen<Part>?,
+  right: Frozen<Part>?,
+  sides: Sides,
+) -> Merged<Part> {
+  match (left, right) {
+    (none, none) => :either
+    (none, _) => if sides.right_only is :keep { :right } else { :edited(:unchanged) }
+    else => if sides.left_only is :keep { :edited(:unchanged) } else { :right }
+  }
+}
+
 // The places that this choice keeps, out of those that it applies to.
 fn Side.of(self, places: Places) -> Places {
   if self is :keep { places } else { 0 }
@@ -256,9 +303,9 @@ fn merge_ends<V: Owned, E>(
   sides: Sides,
   are_equal: fn(Pair<V>) -> Bool,
   both: fn(Int, V, V) -> Choice<V> fails E,
-) -> Edit<V> fails E {
+) -> Merged<Node<V>> fails E {
   spec are_valid = left.is_valid() and right.is_valid() and left.middle == right.middle
-  claim if succeeds and are_valid { has_only_their_keys(result, left, right) }
+  claim if succeeds and are_valid { has_only_their_keys(result.outcome(right), left, right) }
   claim if succeeds and are_valid and is_sound(are_equal) {
     are_merged(left, right, result, sides, is_exact(are_equal) and left != right, both)
   }
@@ -270,10 +317,10 @@ fn merge_ends<V: Owned, E>(
       merge_blocks(left.middle, ours, theirs, sides, are_equal, both)
     (:leaf(ours), :leaf(theirs)) if ours.key() == theirs.key() => {
       match both(ours.key(), ours.value(), theirs.value()) {
-        :left => :unchanged
-        :right => :replaced(right)
-        :drop => :emptied
-        :value(value) => :replaced(tree.leaf(Cell.new(ours.key(), value)))
+        :left => :edited(:unchanged)
+        :right => :right
+        :drop => :edited(:emptied)
+        :value(value) => :edited(:replaced(tree.leaf(Cell.new(ours.key(), value))))
       }
     }
     else => merge_blocks(left.middle, left.as_block(), right.as_block(), sides, are_equal, both)
@@ -287,30 +334,25 @@ fn merge_blocks<V: Owned, E>(
   sides: Sides,
   are_equal: fn(Pair<V>) -> Bool,
   both: fn(Int, V, V) -> Choice<V> fails E,
-) -> Edit<V> fails E {
+) -> Merged<Node<V>> fails E {
   spec are_valid = left.is_valid(middle) and right.is_valid(middle)
-  claim if succeeds and are_valid {
-    tree.stays_valid(result) and every key: Int {
+  claim if succeeds and are_valid and result is :edited(outcome) {
+    tree.stays_valid(outcome) and every key: Int {
       if left.value_at(key) is none and right.value_at(key) is none {
-        tree.value_after(result, none, key) is none
+        tree.value_after(outcome, none, key) is none
       }
     }
   }
 
   claim if succeeds and are_valid and is_sound(are_equal) {
     every key: Int {
-      merged = tree.value_after(result, left.value_at(key), key)
-      is_merged(
-        key,
-        left.value_at(key),
-        right.value_at(key),
-        merged,
-        sides,
-        is_exact(are_equal),
-        both,
-      )
+      (a, b) = (left.value_at(key), right.value_at(key))
+      merged = if result is :right { b } else { tree.value_after(result.outcome(none), a, key) }
+      is_merged(key, a, b, merged, sides, is_exact(are_equal), both)
     }
   }
+
+  claim if succeeds { result is not :either }
 
   claim Cell.entry.calls.size <= 2 * reads_per_row + 1 except [are_equal, both]
 
@@ -324,19 +366,20 @@ fn merge_blocks<V: Owned, E>(
     none
   }
 
-  lower: Outcome<Row<V>> = if lower_side is some(side) {
-    whole(side)
+  lower: Merged<Row<V>> = if lower_side is some(side) {
+    of_equal(side, sides)
   } else {
     merge_rows(left.lower, right.lower, sides, are_equal, both)
   }
 
-  upper: Outcome<Row<V>> = if upper_side is some(side) {
-    whole(side)
+  upper: Merged<Row<V>> = if upper_side is some(side) {
+    of_equal(side, sides)
   } else {
     merge_rows(left.upper, right.upper, sides, are_equal, both)
   }
 
-  tree.rebuilt_block(middle, left, lower, upper)
+  if lower.fits_right() and upper.fits_right() { return :right }
+  :edited(tree.rebuilt_block(middle, left, lower.outcome(right.lower), upper.outcome(right.upper)))
 }
 
 inline fn row_shortcut<V: Owned>(
@@ -355,12 +398,12 @@ fn merge_rows<V: Owned, E>(
   sides: Sides,
   are_equal: fn(Pair<V>) -> Bool,
   both: fn(Int, V, V) -> Choice<V> fails E,
-) -> Outcome<Row<V>> fails E {
+) -> Merged<Row<V>> fails E {
   claim every low: Int {
     if succeeds and row.is_absent_or_valid(left, low) and row.is_absent_or_valid(right, low) {
-      row.stays_valid(result, low) and every key: Int {
+      row.stays_valid(result.outcome(right), low) and every key: Int {
         if tree.value_in(left, key) is none and tree.value_in(right, key) is none {
-          row.value_after(result, none, key) is none
+          row.value_after(result.outcome(right), none, key) is none
         }
       }
     }
@@ -373,10 +416,13 @@ fn merge_rows<V: Owned, E>(
         and is_sound(are_equal) {
       every key: Int {
         (a, b) = (tree.value_in(left, key), tree.value_in(right, key))
-        is_merged(key, a, b, row.value_after(result, a, key), sides, is_exact(are_equal), both)
+        merged = row.value_after(result.outcome(right), a, key)
+        is_merged(key, a, b, merged, sides, is_exact(are_equal), both)
       }
     }
   }
+
+  claim if succeeds and result is :either { left is none and right is none }
 
   spec are_marked = row.is_absent_or_marked(left) and row.is_absent_or_marked(right)
   claim if are_marked { fault.broken never called } except [are_equal, both]
@@ -385,58 +431,58 @@ fn merge_rows<V: Owned, E>(
   spec most_reads = if left is none or right is none { 0 } else { reads_per_row }
   claim Cell.entry.calls.size <= most_reads except [are_equal, both]
 
-  ours = left else {
-    return if right is some(only) and sides.right_only is :keep {
-      :replaced(only)
-    } else {
-      :unchanged
-    }
-  }
-
-  theirs = right else return whole(sides.left_only)
+  ours = left else return one_sided(left, right, sides)
+  theirs = right else return one_sided(left, right, sides)
 
   var draft = Draft<V> {
     kept: sides.left_only.of(ours.filled & ~theirs.filled),
-    added: sides.right_only.of(theirs.filled & ~ours.filled),
+    taken: sides.right_only.of(theirs.filled & ~ours.filled),
+    made: 0,
     cells: [none; row.width],
   }
 
-  theirs.copy_to(edit draft.cells, draft.added)
-  var asked = ours.filled & theirs.filled
+  var asked = ours.filled & theirs.filled, either: Places = 0
   if sides.equal is some(side) {
     equal = equal_places(ours, theirs, are_equal)
     draft.kept |= side.of(equal)
+    if sides.keeps_either { either = side.of(equal) }
     asked &= ~equal
   }
 
   draft.ask(ours, theirs, asked, both)
+  filled = draft.kept | draft.taken | draft.made
   prove if are_marked {
-    row.marks(draft.added, draft.cells)
+    row.marks(draft.made, draft.cells)
       and row.is_subset(draft.kept, ours.filled)
-      and draft.kept & draft.added == 0
+      and row.is_subset(draft.taken, theirs.filled)
+      and draft.kept & draft.taken == 0
+      and (draft.kept | draft.taken) & draft.made == 0
   }
 
   // Each place is merged, and each key has a place.
   prove every key: Int {
     (a, b, low) = (ours.value_at(key), theirs.value_at(key), row.start_of(key))
     if ours.is_valid(low) and theirs.is_valid(low) and is_sound(are_equal) {
-      is_merged(key, a, b, draft.value_at(ours, key), sides, is_exact(are_equal), both)
+      is_merged(key, a, b, draft.value_at(ours, theirs, key), sides, is_exact(are_equal), both)
     }
   }
 
-  if draft.added == 0 { return ours.only(draft.kept) }
+  if filled == ours.filled and filled == draft.kept { return :edited(:unchanged) }
+  if filled == theirs.filled and filled == draft.taken | either { return :right }
+  if filled == 0 { return :edited(:emptied) }
   ours.copy_to(edit draft.cells, draft.kept)
-  prove if are_marked { row.marks(draft.kept | draft.added, draft.cells) }
+  theirs.copy_to(edit draft.cells, draft.taken)
+  prove if are_marked { row.marks(filled, draft.cells) }
   prove every low: Int {
     if ours.is_valid(low) and theirs.is_valid(low) { row.are_in_place(draft.cells, low) }
   }
 
-  :replaced(row.of(draft.kept | draft.added, take draft.cells))
+  :edited(:replaced(row.of(filled, take draft.cells)))
 }
 
 // A merged row that's being put together. It has the left row's entries at the places in `kept`,
-// and `cells` at those in `added`.
-data Draft<V: Owned> { kept: Places, added: Places, cells: Cells<V> }
+// the right row's at those in `taken`, and `cells` at those in `made`.
+data Draft<V: Owned> { kept: Places, taken: Places, made: Places, cells: Cells<V> }
 
 // Puts in what `both` chooses for each of these places.
 inline fn Draft.ask<V: Owned, E>(
@@ -447,7 +493,7 @@ inline fn Draft.ask<V: Owned, E>(
   both: fn(Int, V, V) -> Choice<V> fails E,
 ) fails E {
   spec was = old self
-  claim if succeeds { @has_asked(was, left, right, places) }
+  claim if succeeds { @has_asked(was, left, places) }
   claim if succeeds and was.is_blank_at(places) { @has_answers(left, right, places, both) }
   claim Cell.entry.calls.size <= reads_per_row except [both]
   claim if row.marks(left.filled, left.cells)
@@ -461,19 +507,16 @@ inline fn Draft.ask<V: Owned, E>(
 
     invariant _rest.rest & ~places == 0
     invariant Cell.entry.calls.size + reads_per_key * _rest.rest.count_ones() <= reads_per_row
-    invariant @has_asked(was, left, right, done)
+    invariant @has_asked(was, left, done)
     invariant if was.is_blank_at(places) { @has_answers(left, right, done, both) }
 
     (a, b) = (left.cell(place), right.cell(place))
     match both(a.key(), a.value(), b.value()) {
       :left => @kept |= row.just(place)
-      :right => {
-        @cells[place] = b
-        @added |= row.just(place)
-      }
+      :right => @taken |= row.just(place)
       :value(value) => {
         @cells[place] = Cell.new(a.key(), value)
-        @added |= row.just(place)
+        @made |= row.just(place)
       }
       :drop => {}
     }
@@ -522,13 +565,13 @@ inline fn equal_places<V: Owned>(
 }
 
 // Merges two trees whose spans don't overlap, without looking inside either.
-fn apart<V: Owned>(left: Tree<V>, right: Tree<V>, sides: Sides) -> Edit<V> {
+fn apart<V: Owned>(left: Tree<V>, right: Tree<V>, sides: Sides) -> Merged<Node<V>> {
   claim Cell.entry never called
 
   match (sides.left_only, sides.right_only) {
-    (side, :drop) => whole(side)
-    (:drop, :keep) => :replaced(right)
-    (:keep, :keep) => :replaced(tree.link(left, right))
+    (side, :drop) => :edited(whole(side))
+    (:drop, :keep) => :right
+    (:keep, :keep) => :edited(:replaced(tree.link(left, right)))
   }
 }
 
@@ -619,14 +662,15 @@ pub spec fn has_only_their_keys<V: Owned>(outcome: Edit<V>, left: Tree<V>, right
 pub spec fn are_merged<V: Owned, E>(
   left: Tree<V>,
   right: Tree<V>,
-  outcome: Edit<V>,
+  merged: Merged<Node<V>>,
   sides: Sides,
   finds_equal: Bool,
   both: fn(Int, V, V) -> Choice<V> fails E,
 ) -> Bool {
   every key: Int {
-    merged = tree.value_after(outcome, left.value_at(key), key)
-    is_merged(key, left.value_at(key), right.value_at(key), merged, sides, finds_equal, both)
+    (a, b) = (left.value_at(key), right.value_at(key))
+    is_merged(key, a, b, tree.value_after(merged.outcome(right), a, key), sides, finds_equal, both)
+      and if merged is :either { is_merged(key, a, b, b, sides, finds_equal, both) }
   }
 }
 
@@ -661,7 +705,9 @@ pub spec fn is_chosen<V: Owned, E>(
 ) -> Bool {
   was_asked = if both(key, a, b) returns choice { identical(merged, choice.applied_to(a, b)) }
   if sides.equal is some(side) and a == b {
-    identical(merged, side.applied_to(some(a))) or (was_asked and not finds_equal)
+    identical(merged, side.applied_to(some(a)))
+      or (sides.keeps_either and identical(merged, side.applied_to(some(b))))
+      or (was_asked and not finds_equal)
   } else {
     was_asked
   }

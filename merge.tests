@@ -37,8 +37,8 @@ test "a one-sided branch is kept or dropped without a look inside it" {
 
 test "a merge that changes nothing on the left builds nothing" {
   sides = Sides { left_only: :keep, right_only: each(Side.all) }
-  outcome = merge(tree_of(-50, 50), tree_of(-7, 20), sides, _ => false, (_, _, _) => :left)
-  expect outcome is :unchanged
+  merged = merge(tree_of(-50, 50), tree_of(-7, 20), sides, _ => false, (_, _, _) => :left)
+  expect merged is :edited(:unchanged)
 }
 
 // The pairs that `==` is tried on and finds unequal, when two versions differ at one key.
@@ -95,19 +95,20 @@ fn expect_no_trap_is_sprung(parts: [Part], tree_of_parts: fn(Kept, u8) -> Tree<u
   choice: Choice<u8> = if kept.both is :keep { :left } else { :drop }
   sides = Sides { left_only: kept.left_only, right_only: kept.right_only }
   skipping = Sides { ..sides, equal: kept.both }
-  var outcomes: List<Edit<u8>> = [
-    merge(left, right, skipping, pair => pair.is_equal(), (_, _, _) => choice),
+  either = Sides { ..skipping, keeps_either: true }
+  var results: List<Merged<Node<u8>>> = [
+    merge(left, right, either, pair => pair.is_equal(), (_, _, _) => choice),
     merge(left, right, skipping, pair => pair.is_equal_group(), (_, _, _) => choice),
   ]
 
   // The general merge asks about every key that both trees have.
   if not parts.has(:shared) {
-    outcomes.push(merge(left, right, sides, _ => false, (_, _, _) => choice))
+    results.push(merge(left, right, sides, _ => false, (_, _, _) => choice))
   }
 
-  for outcome in take outcomes {
+  for merged in take results {
     // If `expect` compared the trees, it might try to print a trap.
-    is_right = outcome.applied_to(left) == tree_of_parts(kept, 1)
+    is_right = merged.outcome(right).applied_to(left) == tree_of_parts(kept, 1)
     expect is_right
   }
 }

@@ -62,30 +62,37 @@ pub proof fn visits_are_limited<V: Owned>(left: Tree<V>, right: Tree<V>) {
   }
 }
 
-spec fn Draft.value_at(self, left: Row<V>, key: Int) -> V? {
-  if row.has(@kept, row.place_of(key)) { left.value_at(key) } else { row.value_in(@cells, key) }
+spec fn Draft.value_at(self, left: Row<V>, right: Row<V>, key: Int) -> V? {
+  if row.has(@kept, row.place_of(key)) { return left.value_at(key) }
+  if row.has(@taken, row.place_of(key)) { right.value_at(key) } else { row.value_in(@cells, key) }
+}
+
+spec fn Draft.is_blank(self, at: row.Place) -> Bool {
+  not row.has(@kept, at)
+    and not row.has(@taken, at)
+    and not row.has(@made, at)
+    and @cells[at] is none
 }
 
 spec fn Draft.is_blank_at(self, places: Places) -> Bool {
   every at in 0..row.width {
-    if row.has(places, at) {
-      not row.has(@kept, at) and not row.has(@added, at) and @cells[at] is none
-    }
+    if row.has(places, at) { @is_blank(at) }
   }
 }
 
 // Whether it differs from `was` only at these places, and has at most one entry for each of them.
-spec fn Draft.has_asked(self, was: Draft<V>, left: Row<V>, right: Row<V>, places: Places) -> Bool {
+spec fn Draft.has_asked(self, was: Draft<V>, left: Row<V>, places: Places) -> Bool {
   every at in 0..row.width {
     if not row.has(places, at) {
       row.has(@kept, at) == row.has(was.kept, at)
-        and row.has(@added, at) == row.has(was.added, at)
+        and row.has(@taken, at) == row.has(was.taken, at)
+        and row.has(@made, at) == row.has(was.made, at)
         and identical(@cells[at], was.cells[at])
-    } else if not row.has(was.kept, at) and not row.has(was.added, at) and was.cells[at] is none {
-      row.has(@added, at) == (@cells[at] is not none)
+    } else if was.is_blank(at) {
+      row.has(@made, at) == (@cells[at] is not none)
+        and not (row.has(@kept, at) and row.has(@taken, at))
         and if @cells[at] is some(new) {
-          not row.has(@kept, at)
-            and (left.cells[at]?.key() == new.key() or right.cells[at]?.key() == new.key())
+          not row.has(@kept, at) and not row.has(@taken, at) and left.cells[at]?.key() == new.key()
         }
     }
   }
@@ -104,7 +111,14 @@ spec fn Draft.has_answers<V: Owned, E>(
         and left.cells[at] is some(a)
         and right.cells[at] is some(b)
         and both(a.key(), a.value(), b.value()) returns choice {
-      merged = if row.has(@kept, at) { some(a.value()) } else { @cells[at]?.value() }
+      merged = if row.has(@kept, at) {
+        some(a.value())
+      } else if row.has(@taken, at) {
+        some(b.value())
+      } else {
+        @cells[at]?.value()
+      }
+
       identical(merged, choice.applied_to(a.value(), b.value()))
     }
   }
