@@ -72,6 +72,31 @@ fn removals(order: Order) -> Facts {
   seen
 }
 
+// Changes each odd key in turn, and removes it a step later. The stored map has dropped it by then,
+// so the two get equal branches that aren't shared.
+fn retirements(order: Order) -> Facts {
+  var state = zeros(2 * step_count), seen = state
+  for key in 1..2 * step_count by 2 {
+    state = state.without(key - 2).with_entry(key, 1)
+    seen = order.meet(seen, state)
+  }
+
+  seen
+}
+
+// Counts in ten keys of one row, where the stored map has a key of its own. It starts as a copy
+// that was built separately, and has another zone that never changes.
+fn counts(order: Order) -> Facts {
+  pairs = List.filled_by(step_count, at => (at - step_count / 2, 0))
+  var state = Facts.of_pairs(pairs), seen = Facts.of_pairs(pairs).with_entry(15, 5)
+  for step in 0..step_count {
+    state = state.with_entry(step % 10, step / 10 + 1)
+    seen = order.join(seen, state)
+  }
+
+  seen
+}
+
 // Runs a series in each order, and checks the size and the total of the map that it ends with.
 fn compare_orders<E>(title: Str, size: Int, total: Int, series: fn(Order) -> Facts fails E) {
   times = Order.all.map(order => {
@@ -108,6 +133,8 @@ fn main() {
     40_005,
     order => additions(order, 1 << 18),
   )
+  compare_orders("keys that are changed and then removed", 40_000, 0, order => retirements(order))
+  compare_orders("maps that were built separately", 40_000, 40_005, order => counts(order))
   compare_orders("a state at each point, within 16 MB", 10_000, 3_000, order => {
     tasks.isolated(limits: tasks.Limits { memory: 16 << 20 }, () => passes(order))
   })
