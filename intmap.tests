@@ -743,3 +743,35 @@ test "where merge_versions gives just one map's entries, it reuses that map's" (
 fn expect_marks(map: Marked, mark: F64) {
   for entry in map.iter() { expect entry.value.1.bits() == mark.bits() }
 }
+
+// How two maps can differ at a key, so that their merge is equal to neither.
+type Difference = dropped | one_for_each | chosen_from_each
+
+// Two maps can't come to share a branch unless a merge takes the newer one's, and that may be
+// either.
+test "as a difference moves, merge_versions takes an equal branch from each map in turn" (
+  first: Key,
+  stride: Stride,
+  difference: Difference,
+) {
+  // This is in another branch of the first key's zone, or in another zone.
+  far = first.number() ^ each(1 << 30, Int.min_value())
+  var marks = Set<u64>()
+  for step in 0..32 {
+    key = first.number() ^ (step * stride.keys)
+    next = first.number() ^ ((step + 1) * stride.keys)
+    var left = Marked.of_pairs([(far, (0, 0.0)), (key, (1, 0.0))])
+    var right = Marked.of_pairs([(far, (0, -0.0)), (next, (2, -0.0))])
+    if difference is not :one_for_each {
+      (left, right) = (left.with_entry(next, (1, 0.0)), right.with_entry(key, (2, -0.0)))
+    }
+
+    merged = left.merge_versions(right, :keep, :keep, :keep, (at, _, _) => {
+      if difference is :dropped { :drop } else if at == key { :left } else { :right }
+    })
+
+    marks.add((try merged.get(far)).1.bits())
+  }
+
+  expect marks.size == 2
+}
