@@ -58,7 +58,15 @@ you need to tell equal values apart, call `merge`, which gives the very value th
 
 In return, it reuses the branches of both maps. So `stored = join(stored, incoming)` takes about the
 same time and memory as `join(incoming, stored)`, if the closure answers `:left`, `:right` or
-`:drop`. A merge that changes nothing reuses the whole left map.
+`:drop`, apart from the limit that follows. A merge that changes nothing reuses the whole left map.
+
+**Equal branches that were built separately can stay apart,** and then every merge compares them.
+You get those by storing a value that a key already has, by adding a key and then removing it, or by
+making one edit in both maps. Joins bring them together again as the incoming versions change the
+stored map. But they don't inside a part of it that they leave as it was, and may not if the maps
+differ at the same keys every time. That can be slow in one order or in both: 40,000 joins that
+change nothing, each after storing an equal value under another key, take 6 s. To avoid it, skip the
+edits that change nothing, or carry on from each result, as in `state = join(stored, state)`.
 
 **A running `union` or `intersection` needs each new version on the left,** as in
 `seen = state.union(seen)`. They give this map's very value, so they share what's equal with this
@@ -161,9 +169,9 @@ An old version can't change, because the language doesn't allow a shared `Frozen
   test/scale.stet times the public merges on a million entries.
 - That a `without`, a `filter` or a merge that changes nothing reuses the whole map. (`with_entry`,
   `map_values`, `:right` and `:value` count as changes, even if the value is equal to the old one.)
-- That `merge_versions` builds just as much if its maps are swapped, and reuses a map's part
-  wherever the result has just that part's entries. test/joins.stet times series of joins in both
-  orders.
+- That `merge_versions` builds just as much if its maps are swapped, reuses a map's part wherever
+  the result has just that part's entries, and otherwise takes equal parts from each map in turn.
+  test/joins.stet times series of joins in both orders.
 - The order in which closures are called, that each is called once for a key, their failures, and
   the answers of closures that edit something.
 - Comparing and printing maps.

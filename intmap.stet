@@ -7,6 +7,7 @@
 pub module
 
 import ./cell { Cell }
+import ./coin { Coin }
 import ./fault
 import ./merge { Pair, Sides }
 import ./row
@@ -389,7 +390,8 @@ fn IntMap.merged<V: Owned, E>(
     both,
   ]
 
-  var roots: Roots<V> = [none; zone.count], fits_right = true, is_changed = false
+  var roots: Roots<V> = [none; zone.count], fits_right = [false; zone.count]
+  var is_changed = false, coin = Coin.new()
   for at in 0..zone.count {
     invariant are_valid(roots)
     invariant if merge.skips_equal_trees(sides, are_equal) {
@@ -403,7 +405,7 @@ fn IntMap.merged<V: Owned, E>(
         if zone.of(key) < at {
           (a, b) = (value_in(@roots, key), value_in(right.roots, key))
           merge.is_merged(key, a, b, value_in(roots, key), sides, merge.is_exact(are_equal), both)
-            and if fits_right {
+            and if fits_right[zone.of(key)] {
               merge.is_merged(key, a, b, b, sides, merge.is_exact(are_equal), both)
             }
         }
@@ -411,17 +413,24 @@ fn IntMap.merged<V: Owned, E>(
     }
 
     merged = match (@roots[at], right.roots[at]) {
-      (some(ours), some(theirs)) => merge.merge(ours, theirs, sides, are_equal, both)
+      (some(ours), some(theirs)) => merge.merge(ours, theirs, sides, edit coin, are_equal, both)
       (ours, theirs) => merge.one_sided(ours, theirs, sides)
     }
 
-    fits_right = fits_right and merged.fits_right()
-    is_changed = is_changed or merged is :right
+    fits_right[at] = merged.fits_right()
+    is_changed = is_changed or merged.changes_left()
     roots[at] = merged.outcome(right.roots[at]).applied_to_optional(@roots[at])
   }
 
-  // A merge that changes nothing reuses the left map, even if the right one is equal to it.
-  if fits_right and is_changed { right } else { IntMap { roots } }
+  // Equal zones are picked as a branch's equal halves are. So a merge that changes nothing reuses
+  // the left map, even if the right one is equal to it.
+  if is_changed and (fits_right.all(fits => fits) or coin.picks_right()) {
+    for at in 0..zone.count {
+      if fits_right[at] { roots[at] = right.roots[at] }
+    }
+  }
+
+  IntMap { roots }
 }
 
 // Goes through the entries in ascending order of key, without copying them.

@@ -775,3 +775,19 @@ test "as a difference moves, merge_versions takes an equal branch from each map 
 
   expect marks.size == 2
 }
+
+// A value can be as slow to compare as a branch.
+test "within a block, it takes an equal row or entry from each map in turn" {
+  far = each(8, 16)
+  var marks = Set<u64>()
+  for members in 1..32 {
+    differing = IntMap.of_pairs(subset([0, 1, 2, 3, 4], members, 0))
+    left = differing.map_values((_, _) => 1.0).with_entry(far, 0.0)
+    right = differing.map_values((_, _) => 2.0).with_entry(far, -0.0)
+    marks.add(
+      (try left.merge_versions(right, :keep, :keep, :keep, (_, _, _) => :drop).get(far)).bits()
+    )
+  }
+
+  expect marks.size == 2
+}

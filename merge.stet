@@ -2,6 +2,7 @@
 part proofs/merge
 
 import ./cell { Cell }
+import ./coin { Coin }
 import ./fault
 import ./outcome { Outcome }
 import ./row { Cells, Places, Row }
@@ -31,6 +32,7 @@ pub data Sides {
 pub type Merged<Part: Owned> = edited(Outcome<Part>) | right | either
 
 pub inline fn Merged.fits_right(self) -> Bool { self is :right | :either }
+pub inline fn Merged.changes_left(self) -> Bool { self is not :edited(:unchanged) | :either }
 
 // The same, as an edit of the left part.
 pub inline fn Merged.outcome(take self, right: Frozen<Part>?) -> Outcome<Part> {
@@ -72,6 +74,7 @@ pub fn merge<V: Owned, E>(
   left: Tree<V>,
   right: Tree<V>,
   sides: Sides,
+  edit coin: Coin,
   are_equal: fn(Pair<V>) -> Bool,
   both: fn(Int, V, V) -> Choice<V> fails E,
 ) -> Merged<Node<V>> fails E {
@@ -112,7 +115,7 @@ pub fn merge<V: Owned, E>(
 
   proof equal_trees_have_equal_values(left, right)
   if shortcut(left, right, sides, are_equal) is some(side) { return of_equal(side, sides) }
-  merge_unequal(left, right, sides, are_equal, both)
+  merge_unequal(left, right, sides, edit coin, are_equal, both)
 }
 
 // Merges two trees that have no shortcut.
@@ -120,6 +123,7 @@ fn merge_unequal<V: Owned, E>(
   left: Tree<V>,
   right: Tree<V>,
   sides: Sides,
+  edit coin: Coin,
   are_equal: fn(Pair<V>) -> Bool,
   both: fn(Int, V, V) -> Choice<V> fails E,
 ) -> Merged<Node<V>> fails E {
@@ -144,8 +148,12 @@ fn merge_unequal<V: Owned, E>(
 
   claim if are_valid { fault.broken never called } except [are_equal, both]
 
-  if not are_aligned(left, right) { return merge_misaligned(left, right, sides, are_equal, both) }
-  :branch(ours) = left.body else return merge_ends(left, right, sides, are_equal, both)
+  coin.stir(left.middle +% right.middle)
+  if not are_aligned(left, right) {
+    return merge_misaligned(left, right, sides, edit coin, are_equal, both)
+  }
+
+  :branch(ours) = left.body else return merge_ends(left, right, sides, edit coin, are_equal, both)
   :branch(theirs) = right.body else fault.broken("a branch spans more than a block")
 
   // Finding two halves equal usually takes one step, but finding them unequal takes a walk to the
@@ -165,16 +173,16 @@ fn merge_unequal<V: Owned, E>(
     }
   }
 
-  lower: Merged<Node<V>> = if lower_side is some(side) {
+  var lower: Merged<Node<V>> = if lower_side is some(side) {
     of_equal(side, sides)
   } else {
-    merge_unequal(ours.lower, theirs.lower, sides, are_equal, both)
+    merge_unequal(ours.lower, theirs.lower, sides, edit coin, are_equal, both)
   }
 
-  upper: Merged<Node<V>> = if upper_side is some(side) {
+  var upper: Merged<Node<V>> = if upper_side is some(side) {
     of_equal(side, sides)
   } else {
-    merge_unequal(ours.upper, theirs.upper, sides, are_equal, both)
+    merge_unequal(ours.upper, theirs.upper, sides, edit coin, are_equal, both)
   }
 
   proof if are_valid {
@@ -185,6 +193,7 @@ fn merge_unequal<V: Owned, E>(
   }
 
   if lower.fits_right() and upper.fits_right() { return :right }
+  pick_equal_half(edit lower, edit upper, coin)
   :edited(ours.rebuilt(left.middle, lower.outcome(theirs.lower), upper.outcome(theirs.upper)))
 }
 
@@ -193,6 +202,7 @@ fn merge_misaligned<V: Owned, E>(
   left: Tree<V>,
   right: Tree<V>,
   sides: Sides,
+  edit coin: Coin,
   are_equal: fn(Pair<V>) -> Bool,
   both: fn(Int, V, V) -> Choice<V> fails E,
 ) -> Merged<Node<V>> fails E {
@@ -220,7 +230,14 @@ fn merge_misaligned<V: Owned, E>(
   proof span.nested_or_apart(left.middle, right.middle)
   if left.body is :branch(outer) and left.covers(right) {
     is_lower = right.middle < left.middle
-    inner = merge(if is_lower { outer.lower } else { outer.upper }, right, sides, are_equal, both)
+    inner = merge(
+      if is_lower { outer.lower } else { outer.upper },
+      right,
+      sides,
+      edit coin,
+      are_equal,
+      both,
+    )
     if inner.fits_right() and sides.left_only is :drop { return :right }
     return :edited(
       if is_lower {
@@ -234,7 +251,7 @@ fn merge_misaligned<V: Owned, E>(
   if right.body is :branch(outer) and right.covers(left) {
     is_lower = left.middle < right.middle
     half = if is_lower { outer.lower } else { outer.upper }
-    inner = merge(left, half, sides, are_equal, both)
+    inner = merge(left, half, sides, edit coin, are_equal, both)
     if sides.right_only is :drop { return :edited(inner.outcome(half)) }
     if inner.fits_right() { return :right }
     return :edited(
@@ -278,6 +295,16 @@ fn of_equal<Part: Owned>(side: Side, sides: Sides) -> Merged<Part> {
   if side is :keep and sides.keeps_either { :either } else { :edited(whole(side)) }
 }
 
+// If a branch or a block has to be built anyway, a half that's equal can come from either map.
+inline fn pick_equal_half<Part: Owned>(
+  edit lower: Merged<Part>,
+  edit upper: Merged<Part>,
+  coin: Coin,
+) {
+  if lower is :either and upper.changes_left() and coin.picks_right() { lower = :right }
+  if upper is :either and lower.changes_left() and coin.picks_right() { upper = :right }
+}
+
 // The merge of a part that at most one of the maps has.
 pub inline fn one_sided<Part: Owned>(
   left: Frozen<Part>?,
@@ -301,6 +328,7 @@ fn merge_ends<V: Owned, E>(
   left: Tree<V>,
   right: Tree<V>,
   sides: Sides,
+  edit coin: Coin,
   are_equal: fn(Pair<V>) -> Bool,
   both: fn(Int, V, V) -> Choice<V> fails E,
 ) -> Merged<Node<V>> fails E {
@@ -314,7 +342,7 @@ fn merge_ends<V: Owned, E>(
 
   match (left.body, right.body) {
     (:block(ours), :block(theirs)) =>
-      merge_blocks(left.middle, ours, theirs, sides, are_equal, both)
+      merge_blocks(left.middle, ours, theirs, sides, edit coin, are_equal, both)
     (:leaf(ours), :leaf(theirs)) if ours.key() == theirs.key() => {
       match both(ours.key(), ours.value(), theirs.value()) {
         :left => :edited(:unchanged)
@@ -323,7 +351,15 @@ fn merge_ends<V: Owned, E>(
         :value(value) => :edited(:replaced(tree.leaf(Cell.new(ours.key(), value))))
       }
     }
-    else => merge_blocks(left.middle, left.as_block(), right.as_block(), sides, are_equal, both)
+    else => merge_blocks(
+      left.middle,
+      left.as_block(),
+      right.as_block(),
+      sides,
+      edit coin,
+      are_equal,
+      both,
+    )
   }
 }
 
@@ -332,6 +368,7 @@ fn merge_blocks<V: Owned, E>(
   left: Block<V>,
   right: Block<V>,
   sides: Sides,
+  edit coin: Coin,
   are_equal: fn(Pair<V>) -> Bool,
   both: fn(Int, V, V) -> Choice<V> fails E,
 ) -> Merged<Node<V>> fails E {
@@ -366,19 +403,20 @@ fn merge_blocks<V: Owned, E>(
     none
   }
 
-  lower: Merged<Row<V>> = if lower_side is some(side) {
+  var lower: Merged<Row<V>> = if lower_side is some(side) {
     of_equal(side, sides)
   } else {
-    merge_rows(left.lower, right.lower, sides, are_equal, both)
+    merge_rows(left.lower, right.lower, sides, edit coin, are_equal, both)
   }
 
-  upper: Merged<Row<V>> = if upper_side is some(side) {
+  var upper: Merged<Row<V>> = if upper_side is some(side) {
     of_equal(side, sides)
   } else {
-    merge_rows(left.upper, right.upper, sides, are_equal, both)
+    merge_rows(left.upper, right.upper, sides, edit coin, are_equal, both)
   }
 
   if lower.fits_right() and upper.fits_right() { return :right }
+  pick_equal_half(edit lower, edit upper, coin)
   :edited(tree.rebuilt_block(middle, left, lower.outcome(right.lower), upper.outcome(right.upper)))
 }
 
@@ -396,6 +434,7 @@ fn merge_rows<V: Owned, E>(
   left: Frozen<Row<V>>?,
   right: Frozen<Row<V>>?,
   sides: Sides,
+  edit coin: Coin,
   are_equal: fn(Pair<V>) -> Bool,
   both: fn(Int, V, V) -> Choice<V> fails E,
 ) -> Merged<Row<V>> fails E {
@@ -449,6 +488,7 @@ fn merge_rows<V: Owned, E>(
     asked &= ~equal
   }
 
+  coin.stir(asked | (ours.filled ^ theirs.filled))
   draft.ask(ours, theirs, asked, both)
   filled = draft.kept | draft.taken | draft.made
   prove if are_marked {
@@ -470,8 +510,9 @@ fn merge_rows<V: Owned, E>(
   if filled == ours.filled and filled == draft.kept { return :edited(:unchanged) }
   if filled == theirs.filled and filled == draft.taken | either { return :right }
   if filled == 0 { return :edited(:emptied) }
-  ours.copy_to(edit draft.cells, draft.kept)
-  theirs.copy_to(edit draft.cells, draft.taken)
+  picked: Places = if coin.picks_right() { either } else { 0 }
+  ours.copy_to(edit draft.cells, draft.kept & ~picked)
+  theirs.copy_to(edit draft.cells, draft.taken | picked)
   prove if are_marked { row.marks(filled, draft.cells) }
   prove every low: Int {
     if ours.is_valid(low) and theirs.is_valid(low) { row.are_in_place(draft.cells, low) }

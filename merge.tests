@@ -1,5 +1,16 @@
 import ./samples { trap, trap_row }
 
+fn merge_of<V: Owned>(
+  left: Tree<V>,
+  right: Tree<V>,
+  sides: Sides,
+  are_equal: fn(Pair<V>) -> Bool,
+  both: fn(Int, V, V) -> Choice<V>,
+) -> Merged<Node<V>> {
+  var coin = Coin.new()
+  merge(left, right, sides, edit coin, are_equal, both)
+}
+
 fn tree_of(from: Int, to: Int) -> Tree<Int> {
   var root = tree.leaf(Cell.new(from, 0))
   for key in from + 1..to { root = tree.with_entry(root, Cell.new(key, 0)) }
@@ -9,7 +20,7 @@ fn tree_of(from: Int, to: Int) -> Tree<Int> {
 // How many pairs of nodes, rows or entries a merge looks at. It asks whether each pair is equal.
 fn visits(left: Tree<Int>, right: Tree<Int>, sides: Sides) -> Int {
   var count = 0
-  _ = merge(
+  _ = merge_of(
     left,
     right,
     Sides { ..sides, equal: :keep },
@@ -37,7 +48,7 @@ test "a one-sided branch is kept or dropped without a look inside it" {
 
 test "a merge that changes nothing on the left builds nothing" {
   sides = Sides { left_only: :keep, right_only: each(Side.all) }
-  merged = merge(tree_of(-50, 50), tree_of(-7, 20), sides, _ => false, (_, _, _) => :left)
+  merged = merge_of(tree_of(-50, 50), tree_of(-7, 20), sides, _ => false, (_, _, _) => :left)
   expect merged is :edited(:unchanged)
 }
 
@@ -47,7 +58,7 @@ fn found_unequal(key: Int) -> Int {
   after = tree.with_entry(before, Cell.new(key, 1))
   var count = 0
   sides = Sides { left_only: :keep, right_only: :keep, equal: :keep }
-  _ = merge(
+  _ = merge_of(
     before,
     after,
     sides,
@@ -97,13 +108,13 @@ fn expect_no_trap_is_sprung(parts: [Part], tree_of_parts: fn(Kept, u8) -> Tree<u
   skipping = Sides { ..sides, equal: kept.both }
   either = Sides { ..skipping, keeps_either: true }
   var results: List<Merged<Node<u8>>> = [
-    merge(left, right, either, pair => pair.is_equal(), (_, _, _) => choice),
-    merge(left, right, skipping, pair => pair.is_equal_group(), (_, _, _) => choice),
+    merge_of(left, right, either, pair => pair.is_equal(), (_, _, _) => choice),
+    merge_of(left, right, skipping, pair => pair.is_equal_group(), (_, _, _) => choice),
   ]
 
   // The general merge asks about every key that both trees have.
   if not parts.has(:shared) {
-    results.push(merge(left, right, sides, _ => false, (_, _, _) => choice))
+    results.push(merge_of(left, right, sides, _ => false, (_, _, _) => choice))
   }
 
   for merged in take results {
