@@ -9,7 +9,7 @@ pub module
 import ./cell { Cell }
 import ./coin { Coin }
 import ./fault
-import ./merge { Pair, Sides }
+import ./merge { Pair, Sides, Tie }
 import ./row
 import ./tree { Node, Tree }
 import ./zone
@@ -291,8 +291,8 @@ pub fn IntMap.merge_versions<V: Owned + Equal, E>(
 
   claim if are_valid(@roots) { fault.broken never called } except [different]
 
-  sides = Sides { left_only, right_only, equal, keeps_either: true }
-  @merged(right, sides, pair => pair.is_equal(), different)
+  tie: Tie = if equal is :keep { :keep_either } else { :drop }
+  @merged(right, Sides { left_only, right_only, equal: tie }, pair => pair.is_equal(), different)
 }
 
 // The entries of both maps. A key that both have gets this map's value.
@@ -350,9 +350,10 @@ fn IntMap.merged_by_key<V: Owned + Equal>(
   right_only: Side,
   both: Side,
 ) -> IntMap<V> {
+  tie: Tie = if both is :keep { :keep_left } else { :drop }
   @merged(
     right,
-    Sides { left_only, right_only, equal: both },
+    Sides { left_only, right_only, equal: tie },
     pair => pair.is_equal_group(),
     (_, _, _) => if both is :keep { :left } else { :drop },
   )

@@ -16,14 +16,11 @@ pub type Side = keep | drop
 // they take less time and memory than a `:value` that's equal to it.
 pub type Choice<V: Owned> = left | right | drop | value(V)
 
-// `equal` is for the entries that are equal in both maps. If it's none, values aren't compared. Of
-// two equal entries, the left one is kept, unless the merge `keeps_either`.
-pub data Sides {
-  left_only: Side,
-  right_only: Side,
-  equal: Side? = none,
-  keeps_either: Bool = false,
-}
+// What a merge does with the entries that are equal in both maps.
+pub type Tie = keep_left | keep_either | drop
+
+// If `equal` is none, values aren't compared.
+pub data Sides { left_only: Side, right_only: Side, equal: Tie? = none }
 
 // What a merge makes of the same part of two maps: an edit of the left part, just the right part,
 // or either of two parts that are equal. So a result can be made of the largest parts that each map
@@ -114,7 +111,7 @@ pub fn merge<V: Owned, E>(
   claim if are_valid { fault.broken never called } except [are_equal, both]
 
   proof equal_trees_have_equal_values(left, right)
-  if shortcut(left, right, sides, are_equal) is some(side) { return of_equal(side, sides) }
+  if shortcut(left, right, sides, are_equal) is some(tie) { return of_equal(tie) }
   merge_unequal(left, right, sides, edit coin, are_equal, both)
 }
 
@@ -160,27 +157,27 @@ fn merge_unequal<V: Owned, E>(
   // first difference. If one pair is equal, the other can't be, and is spared that walk. The pair
   // that's further from 0 goes first, since that's seldom where the busy keys are.
   proof if are_valid { equal_halves_make_equal_trees(left, right) }
-  var lower_side: Side? = none, upper_side: Side? = none
+  var lower_tie: Tie? = none, upper_tie: Tie? = none
   if left.middle > 0 {
-    upper_side = shortcut(ours.upper, theirs.upper, sides, are_equal)
-    if upper_side is none {
-      lower_side = shortcut(ours.lower, theirs.lower, sides, are_equal)
+    upper_tie = shortcut(ours.upper, theirs.upper, sides, are_equal)
+    if upper_tie is none {
+      lower_tie = shortcut(ours.lower, theirs.lower, sides, are_equal)
     }
   } else {
-    lower_side = shortcut(ours.lower, theirs.lower, sides, are_equal)
-    if lower_side is none {
-      upper_side = shortcut(ours.upper, theirs.upper, sides, are_equal)
+    lower_tie = shortcut(ours.lower, theirs.lower, sides, are_equal)
+    if lower_tie is none {
+      upper_tie = shortcut(ours.upper, theirs.upper, sides, are_equal)
     }
   }
 
-  var lower: Merged<Node<V>> = if lower_side is some(side) {
-    of_equal(side, sides)
+  var lower: Merged<Node<V>> = if lower_tie is some(tie) {
+    of_equal(tie)
   } else {
     merge_unequal(ours.lower, theirs.lower, sides, edit coin, are_equal, both)
   }
 
-  var upper: Merged<Node<V>> = if upper_side is some(side) {
-    of_equal(side, sides)
+  var upper: Merged<Node<V>> = if upper_tie is some(tie) {
+    of_equal(tie)
   } else {
     merge_unequal(ours.upper, theirs.upper, sides, edit coin, are_equal, both)
   }
@@ -230,14 +227,8 @@ fn merge_misaligned<V: Owned, E>(
   proof span.nested_or_apart(left.middle, right.middle)
   if left.body is :branch(outer) and left.covers(right) {
     is_lower = right.middle < left.middle
-    inner = merge(
-      if is_lower { outer.lower } else { outer.upper },
-      right,
-      sides,
-      edit coin,
-      are_equal,
-      both,
-    )
+    half = if is_lower { outer.lower } else { outer.upper }
+    inner = merge(half, right, sides, edit coin, are_equal, both)
     if inner.fits_right() and sides.left_only is :drop { return :right }
     return :edited(
       if is_lower {
@@ -278,9 +269,9 @@ inline fn shortcut<V: Owned>(
   right: Tree<V>,
   sides: Sides,
   are_equal: fn(Pair<V>) -> Bool,
-) -> Side? {
-  side = try sides.equal
-  if are_equal(:trees(left, right)) { side } else { none }
+) -> Tie? {
+  tie = try sides.equal
+  if are_equal(:trees(left, right)) { tie } else { none }
 }
 
 fn whole<Part: Owned>(side: Side) -> Outcome<Part> {
@@ -291,8 +282,12 @@ fn whole<Part: Owned>(side: Side) -> Outcome<Part> {
 }
 
 // The merge of two parts that are equal.
-fn of_equal<Part: Owned>(side: Side, sides: Sides) -> Merged<Part> {
-  if side is :keep and sides.keeps_either { :either } else { :edited(whole(side)) }
+fn of_equal<Part: Owned>(tie: Tie) -> Merged<Part> {
+  match tie {
+    :keep_left => :edited(:unchanged)
+    :keep_either => :either
+    :drop => :edited(:emptied)
+  }
 }
 
 // If a branch or a block has to be built anyway, a half that's equal can come from either map.
@@ -396,21 +391,21 @@ fn merge_blocks<V: Owned, E>(
   claim if are_valid { fault.broken never called } except [are_equal, both]
 
   // The blocks aren't equal, so if their lower rows are, the upper ones needn't be compared.
-  lower_side = row_shortcut(left.lower, right.lower, sides, are_equal)
-  upper_side = if lower_side is none {
+  lower_tie = row_shortcut(left.lower, right.lower, sides, are_equal)
+  upper_tie = if lower_tie is none {
     row_shortcut(left.upper, right.upper, sides, are_equal)
   } else {
     none
   }
 
-  var lower: Merged<Row<V>> = if lower_side is some(side) {
-    of_equal(side, sides)
+  var lower: Merged<Row<V>> = if lower_tie is some(tie) {
+    of_equal(tie)
   } else {
     merge_rows(left.lower, right.lower, sides, edit coin, are_equal, both)
   }
 
-  var upper: Merged<Row<V>> = if upper_side is some(side) {
-    of_equal(side, sides)
+  var upper: Merged<Row<V>> = if upper_tie is some(tie) {
+    of_equal(tie)
   } else {
     merge_rows(left.upper, right.upper, sides, edit coin, are_equal, both)
   }
@@ -425,9 +420,9 @@ inline fn row_shortcut<V: Owned>(
   right: Frozen<Row<V>>?,
   sides: Sides,
   are_equal: fn(Pair<V>) -> Bool,
-) -> Side? {
-  side = try sides.equal
-  if are_equal(:rows(try left, try right)) { side } else { none }
+) -> Tie? {
+  tie = try sides.equal
+  if are_equal(:rows(try left, try right)) { tie } else { none }
 }
 
 fn merge_rows<V: Owned, E>(
@@ -481,10 +476,10 @@ fn merge_rows<V: Owned, E>(
   }
 
   var asked = ours.filled & theirs.filled, either: Places = 0
-  if sides.equal is some(side) {
+  if sides.equal is some(tie) {
     equal = equal_places(ours, theirs, are_equal)
-    draft.kept |= side.of(equal)
-    if sides.keeps_either { either = side.of(equal) }
+    if tie is not :drop { draft.kept |= equal }
+    if tie is :keep_either { either = equal }
     asked &= ~equal
   }
 
@@ -745,12 +740,18 @@ pub spec fn is_chosen<V: Owned, E>(
   both: fn(Int, V, V) -> Choice<V> fails E,
 ) -> Bool {
   was_asked = if both(key, a, b) returns choice { identical(merged, choice.applied_to(a, b)) }
-  if sides.equal is some(side) and a == b {
-    identical(merged, side.applied_to(some(a)))
-      or (sides.keeps_either and identical(merged, side.applied_to(some(b))))
-      or (was_asked and not finds_equal)
+  if sides.equal is some(tie) and a == b {
+    tie.allows(a, b, merged) or (was_asked and not finds_equal)
   } else {
     was_asked
+  }
+}
+
+pub spec fn Tie.allows<V>(self, a: V, b: V, merged: V?) -> Bool {
+  match self {
+    :keep_left => identical(merged, some(a))
+    :keep_either => identical(merged, some(a)) or identical(merged, some(b))
+    :drop => merged is none
   }
 }
 

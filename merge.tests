@@ -23,7 +23,7 @@ fn visits(left: Tree<Int>, right: Tree<Int>, sides: Sides) -> Int {
   _ = merge_of(
     left,
     right,
-    Sides { ..sides, equal: :keep },
+    Sides { ..sides, equal: :keep_either },
     _ => {
       count += 1
       false
@@ -57,7 +57,7 @@ fn found_unequal(key: Int) -> Int {
   before = tree_of(0, 1024)
   after = tree.with_entry(before, Cell.new(key, 1))
   var count = 0
-  sides = Sides { left_only: :keep, right_only: :keep, equal: :keep }
+  sides = Sides { left_only: :keep, right_only: :keep, equal: :keep_either }
   _ = merge_of(
     before,
     after,
@@ -105,10 +105,10 @@ fn expect_no_trap_is_sprung(parts: [Part], tree_of_parts: fn(Kept, u8) -> Tree<u
   kept = Kept { left_only: each(Side.all), right_only: each(Side.all), both: each(Side.all) }
   choice: Choice<u8> = if kept.both is :keep { :left } else { :drop }
   sides = Sides { left_only: kept.left_only, right_only: kept.right_only }
-  skipping = Sides { ..sides, equal: kept.both }
-  either = Sides { ..skipping, keeps_either: true }
+  tie: Tie = if kept.both is :keep { each(Tie.keep_left, Tie.keep_either) } else { :drop }
+  skipping = Sides { ..sides, equal: tie }
   var results: List<Merged<Node<u8>>> = [
-    merge_of(left, right, either, pair => pair.is_equal(), (_, _, _) => choice),
+    merge_of(left, right, skipping, pair => pair.is_equal(), (_, _, _) => choice),
     merge_of(left, right, skipping, pair => pair.is_equal_group(), (_, _, _) => choice),
   ]
 
