@@ -5,6 +5,7 @@ proof fn first_entry<V: Owned>(cells: [Cell<V>?], place: Int) {
   require 0 <= place < cells.size, every at in 0..place { cells[at] is none }
   claim if cells[place] is some(cell) { identical(entries_in(cells).first(), some(cell.entry())) }
 
+  // Each later place adds its entry at the end, so the first one stays first.
   prove every end in place + 1..=cells.size {
     if cells[place] is some(cell) {
       identical(entries_in(cells[..end]).first(), some(cell.entry()))
