@@ -2,16 +2,17 @@
 
 ## Open questions
 - Is it acceptable that rule 8 has a limit, where the two maps have equal branches that were built
-  separately (README.md, Merging)? A merge can't tell those from shared ones, or which map is stored.
-  These times are for 40,000 joins into a map of 40,000 keys.
+  separately (README.md, Merging)? A merge can't tell those from shared ones, or which map is
+  stored. These times are for 40,000 joins into a map of 40,000 keys.
   - If the maps are wholly equal, the result has to be the left one, since nothing changed. So if
-    each step stores a value that its key already has, it takes 6 s, and 30 ms with the stored map on
-    the right. Returning the right map would only turn that round.
+    each step stores a value that its key already has, it takes 6 s, and 30 ms with the stored map
+    on the right. Returning the right map would only turn that round.
   - If the stored map also has a key of its own, it's reused whole on either side, and both orders
     take 6 s. Rebuilding it around the incoming map's branches would take 40 ms, but that's what
     fills the memory of an analyzer that stores a state at each point.
   - If both maps add something to the result, at the same keys every time, then the same map's equal
-    branches are picked every time. One order takes 11 s and the other 50 ms, and the keys say which.
+    branches are picked every time. One order takes 11 s and the other 50 ms, and the keys say
+    which.
 
 ## Rules that must always hold
 1. A key gives me the value that I last stored under it, and editing one key changes no other.

@@ -50,8 +50,8 @@ then shares that part with the map that it came from.
 For two versions of one map, use `merge_versions`. It keeps or drops the entries that are `equal` in
 both, and calls `different` for the other shared keys. It skips a branch that the maps share, so its
 time depends on how much has been rebuilt in each, and not on their size. Branches that are equal
-but were built separately have to be compared. `union`, `intersection` and `difference` are built on
-it, so they need values that have `==`. For other values, call `merge`.
+but were built separately have to be compared. `union`, `intersection` and `difference` skip in the
+same way, so they need values that have `==`. For other values, call `merge`.
 
 **`merge_versions` may keep either of two equal values,** so 0.0 and -0.0 may give either zero. If
 you need to tell equal values apart, call `merge`, which gives the very value that you chose.
@@ -70,9 +70,9 @@ edits that change nothing, or carry on from each result, as in `state = join(sto
 
 **A running `union` or `intersection` needs each new version on the left,** as in
 `seen = state.union(seen)`. They give this map's very value, so they share what's equal with this
-map only. With `seen = seen.union(state)`, `seen` ends up sharing no branches with `state`, and every
-merge compares the two in full. For 80,000 steps that each add a key, that's 12 s in place of 30 ms.
-Write this in its place, or for `intersection`, the same with `:drop` for the one-sided keys:
+map only. With `seen = seen.union(state)`, `seen` ends up sharing no branches with `state`, and
+every merge compares the two in full. For 80,000 steps that each add a key, that's 12 s in place of
+30 ms. Write this in its place, or for `intersection`, the same with `:drop` for the one-sided keys:
 
 ```stet
 seen = seen.merge_versions(
