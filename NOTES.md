@@ -1,22 +1,11 @@
 # Notes
 
 ## Open questions
-- Is it acceptable that rule 8 has a limit, where the two maps have equal branches that were built
-  separately (README.md, Merging)? A merge can't tell those from shared ones, or which map is
-  stored. These times are for 40,000 joins into a map of 40,000 keys.
-  - If the maps are wholly equal, the result has to be the left one, since nothing changed. So if
-    each step stores a value that its key already has, it takes 6 s, and 30 ms with the stored map
-    on the right. Returning the right map would only turn that round.
-  - If the stored map also has a key of its own, it's reused whole on either side, and both orders
-    take 6 s. Rebuilding it around the incoming map's branches would take 40 ms, but that's what
-    fills the memory of an analyzer that stores a state at each point.
-  - If both maps add something to the result, at the same keys every time, then the same map's equal
-    branches are picked every time. One order takes 11 s and the other 50 ms, and the keys say
-    which.
+None.
 
 ## Rules that must always hold
 1. A key gives me the value that I last stored under it, and editing one key changes no other.
-2. No edit or merge changes a version that I already have.
+2. No edit, merge or carry changes a version that I already have.
 3. A merge gives each key just what I chose for its case: left only, right only or both. The only
    freedom is which of two equal values `merge_versions` keeps.
 4. Maps with the same keys have the same shape, however they were made.
@@ -26,9 +15,23 @@
    skips a shared one.
 8. Joining versions into a state that I keep costs about the same time and memory, whichever side
    the state is on. That's for `merge_versions` with `:left`, `:right` and `:drop`, and values whose
-   shared branches can be skipped. The open question above is the exception.
+   shared branches can be skipped. The exception is equal branches that were built separately
+   (README.md, Merging).
+9. The changes from one map to another are exactly the keys where they don't agree, in ascending
+   order. Two maps agree at a key if both lack it, or their values are equal. If I stop early, I
+   don't pay for the rest.
+10. One map is within another exactly when each of those keys passes. They're judged in ascending
+    order, up to the first that doesn't pass, and no map is built.
+11. A carry loses nobody's change silently. If only the edited map or only the target changed a key,
+    that change is kept. If they changed it differently, I decide, once for each key and in
+    ascending order. The only freedom is which of the equal values it keeps where I'm not asked.
+12. Those three calls skip shared branches as `merge_versions` does, with the same exception. The
+    test of being within allows or refuses a one-sided branch without visiting its entries. Where
+    the target shares a branch with the base, or both have no keys, a carry takes what the edited
+    map has there whole. A carry that changes nothing reuses the whole target.
 
 ## Other rules
-- A NaN is never equal, so `merge_versions` gives it to `different`.
+- A NaN is never equal, so `merge_versions` gives it to `different`. It agrees with nothing, so a
+  NaN that all three maps of a carry share is a conflict.
 - Importing the package adds nothing for a program to prove. So it has no `proved require`, which
   each importer's release would prove again for its own value types.
