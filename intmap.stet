@@ -11,12 +11,15 @@ import ./coin { Coin }
 import ./fault
 import ./merge { Pair, Sides, Tie }
 import ./row
+import ./subtree { Subtree }
 import ./tree { Node, Tree }
+import ./within { Verdicts }
 import ./zone
 
 pub type Entry<V: Owned> = cell.Entry<V>
 pub type Side = merge.Side
 pub type Choice<V: Owned> = merge.Choice<V>
+pub type Verdict = within.Verdict
 
 // There's a tree for each zone that has a key.
 type Roots<V: Owned> = [Tree<V>?; zone.count]
@@ -432,6 +435,33 @@ fn IntMap.merged<V: Owned, E>(
   }
 
   IntMap { roots }
+}
+
+// Whether this map, which is the left one, is within `right`: that is, whether every key passes.
+// A key that only one map has passes if its side is allowed, and one whose values are equal always
+// does. `passes` is called for the other keys, with the key, the left value and the right value.
+//
+// Keys are judged in ascending order, up to the first that doesn't pass. A one-sided branch is
+// judged without being visited, and a shared one is skipped as in `merge_versions`.
+//
+//     state.is_within(stored, left_only: :refuse, right_only: :allow, passes: (_, a, b) => a <= b)
+pub fn IntMap.is_within<V: Owned + Equal, E>(
+  self,
+  right: IntMap<V>,
+  left_only: Verdict,
+  right_only: Verdict,
+  passes: fn(Int, V, V) -> Bool fails E,
+) -> Bool fails E {
+  verdicts = Verdicts { left_only, right_only }
+  for at in 0..zone.count {
+    if not within.is_within(@subtree(at), right.subtree(at), verdicts, passes) { return false }
+  }
+
+  true
+}
+
+fn IntMap.subtree(self, at: zone.Zone) -> Subtree<V> {
+  if @roots[at] is some(root) { :tree(root) } else { :empty }
 }
 
 // Goes through the entries in ascending order of key, without copying them.

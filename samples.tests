@@ -1,7 +1,9 @@
 // Keys and maps for generated tests.
 import ./cell { Cell }
+import ./intmap { IntMap }
 import ./row { Row }
 import ./span { Middle }
+import ./subtree { Subtree }
 import ./tree { Block, Tree }
 
 // Keys drawn from all the Ints would seldom meet or share a branch. So most are near a landmark,
@@ -53,4 +55,95 @@ pub fn trap<V: Owned>(middle: Middle) -> Tree<V> {
   var below = tree.block(middle, Block { lower: trap_row<V>(), upper: trap_row<V>() })
   for _ in 0..40 { below = tree.branch(middle, below, below) }
   below
+}
+
+// A tree over four parts of 1,024 keys. Between them, the choices of parts give spans that are the
+// same, nested either way round, and apart.
+pub fn tree_of_parts<V: Owned>(part: fn(Int) -> Tree<V>?) -> Tree<V>? {
+  joined(2048, joined(1024, part(0), part(1)), joined(3072, part(2), part(3)))
+}
+
+fn joined<V: Owned>(middle: Middle, lower: Tree<V>?, upper: Tree<V>?) -> Tree<V>? {
+  tree.joined(middle, lower, upper).applied_to_optional(none)
+}
+
+// A block whose parts are its two rows.
+pub fn block_of_parts<V: Owned>(part: fn(Int) -> Frozen<Row<V>>?) -> Tree<V>? {
+  rows = Block { lower: part(0), upper: part(1) }
+  if rows.lower is none and rows.upper is none { none } else { tree.block(16, rows) }
+}
+
+pub fn subtree_of<V: Owned>(root: Tree<V>?) -> Subtree<V> {
+  if root is some(whole) { :tree(whole) } else { :empty }
+}
+
+// There are few values, so that they're often equal.
+pub table Value | whole: Int | float: F64 {
+  zero          | 0          | 0.0
+  negative_zero | 0          | -0.0
+  one           | 1          | 1.0
+  two           | 2          | 2.0
+  nan           | 3          | 0.0 / 0.0
+}
+
+// Gives a value to a few keys that are the same distance apart, or removes them.
+pub data Write { first: Key, count: WriteCount, gap: Gap, value: Value? }
+pub type WriteCount = Int where 1 <= it <= 5
+
+pub table Gap | keys: Int {
+  key         | 1
+  row         | 16
+  block       | 32
+  far         | 1 << 20
+}
+
+// Three versions of one map. One that's `rebuilt` shares no branches with the others.
+pub data Family { start: List<Write>, versions: [Version; 3] }
+pub data Version { writes: List<Write>, is_rebuilt: Bool }
+
+pub fn Family.maps<V: Owned + Copy>(self, value_of: fn(Value) -> V) -> List<IntMap<V>> {
+  start = written(IntMap<V>.new(), @start, value_of)
+  @versions.map(version => {
+    map = written(start, version.writes, value_of)
+    if version.is_rebuilt { map.map_values((_, value) => value) } else { map }
+  })
+}
+
+fn written<V: Owned>(start: IntMap<V>, writes: [Write], value_of: fn(Value) -> V) -> IntMap<V> {
+  var map = start
+  for write in writes {
+    for at in 0..write.count {
+      key = write.first.number() +% at * write.gap.keys
+      map = if write.value is some(new) {
+        map.with_entry(key, value_of(new))
+      } else {
+        map.without(key)
+      }
+    }
+  }
+
+  map
+}
+
+// The keys that any of the maps has, in ascending order.
+pub fn keys_of<V: Owned>(maps: [IntMap<V>]) -> List<Int> {
+  Set.of(maps.flat_map(map => map.keys())).keys().sorted()
+}
+
+// Sets of keys that meet in a row, in a block, under branches, and in no zone.
+pub const small_worlds = [
+  [0, 15, 16, 31],
+  [-33, -32, -17, -1],
+  [0, 64, 96, 1 << 20],
+  [Int.min_value(), -1, 0, Int.max_value()],
+]
+
+// Every map that has 1, 2 or nothing under each of the keys.
+pub fn every_map(keys: [Int]) -> List<IntMap<Int>> {
+  var maps: List<IntMap<Int>> = [IntMap.new()]
+  for key in keys {
+    maps = maps.flat_map(map => [map, map.with_entry(key, 1), map.with_entry(key, 2)])
+  }
+
+  maps
 }

@@ -43,6 +43,11 @@ pub fn middle_between(lesser: Int, greater: Int) -> Middle {
   (greater >> bit) << bit
 }
 
+// The middle of the smallest span that covers both of these.
+pub fn around(a: Middle, b: Middle) -> Middle {
+  middle_between(min(low(a), low(b)), max(high(a), high(b)))
+}
+
 // Whether the span around `inner` is inside one half of the span around `outer`.
 pub spec fn is_in_a_half(inner: Middle, outer: Middle) -> Bool {
   (low(outer) <= low(inner) and high(inner) < outer)

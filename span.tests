@@ -9,6 +9,15 @@ test middle_between {
   Int.max_value() - 1, Int.max_value() => Int.max_value()
 }
 
+test around {
+  0b1010, 0b1010 => 0b1010
+  0b1001, 0b1100 => 0b1100
+  0b1100, 0b1001 => 0b1100
+  0b1001, 0b1111 => 0b1100
+  -1, 1          => 0
+  0, 16          => 0
+}
+
 expect middle_between(Int.min_value(), Int.min_value() + 1) == Int.min_value() + 1
 expect (low(0b1010), high(0b1010)) == (0b1000, 0b1011)
 expect (low(-6), high(-6)) == (-8, -5)

@@ -1,0 +1,92 @@
+// Lines up the same keys of several maps, without building anything.
+//
+// A walk cuts all of its subtrees at one middle, that of the smallest span that covers them. So a
+// branch that two maps share is met in both at once, before either has been cut.
+import ./cell { Cell }
+import ./fault
+import ./merge { Pair }
+import ./row { Place, Places, Row }
+import ./span { Middle }
+import ./tree { Tree }
+
+// What a map has in some span.
+pub type Subtree<V: Owned> = empty | tree(read Tree<V>)
+
+// What a map has in the span of one row. A leaf has no rows, so its entry stands alone.
+pub type Strip<V: Owned> = empty | row(read Frozen<Row<V>>) | single(read Cell<V>)
+
+// It takes one step if they're shared, and otherwise stops at their first difference.
+pub fn Subtree.is_equal<V: Owned + Equal>(self, other: Subtree<V>) -> Bool {
+  match (self, other) {
+    (:tree(a), :tree(b)) => Pair.trees(a, b).is_equal()
+    (:empty, :empty) => true
+    else => false
+  }
+}
+
+// Where to cut two subtrees. They can't both be empty.
+pub fn middle_of<V: Owned>(a: Subtree<V>, b: Subtree<V>) -> Middle {
+  match (a, b) {
+    (:tree(x), :tree(y)) => span.around(x.middle, y.middle)
+    (:tree(only), :empty) | (:empty, :tree(only)) => only.middle
+    (:empty, :empty) => fault.broken("two empty subtrees are equal")
+  }
+}
+
+// Whether a cut here gives strips, and not halves.
+pub fn is_in_a_block(middle: Middle) -> Bool { middle == tree.block_middle(middle) }
+
+// What's below `middle`, and the rest. Its span has to cover this one, and be larger than a block.
+pub fn Subtree.halves(self, middle: Middle) -> (Subtree<V>, Subtree<V>) {
+  :tree(node) = self else return (:empty, :empty)
+  if node.middle < middle { return (self, :empty) }
+  if node.middle > middle { return (:empty, self) }
+  :branch(halves) = node.body else fault.broken("only a branch spans more than a block")
+  (:tree(halves.lower), :tree(halves.upper))
+}
+
+// The same, for a subtree that's within one block.
+pub fn Subtree.strips(self) -> (Strip<V>, Strip<V>) {
+  :tree(node) = self else return (:empty, :empty)
+  match node.body {
+    :block(rows) => (
+      if rows.lower is some(lower) { :row(lower) } else { :empty },
+      if rows.upper is some(upper) { :row(upper) } else { :empty },
+    )
+    :leaf(cell) if cell.key() < node.middle => (:single(cell), :empty)
+    :leaf(cell) => (:empty, :single(cell))
+    :branch(_) => fault.broken("a branch spans more than a block")
+  }
+}
+
+// The places that have an entry.
+pub fn Strip.filled(self) -> Places {
+  match self {
+    :empty => 0
+    :row(whole) => whole.filled
+    :single(cell) => row.just(row.place_of(cell.key()))
+  }
+}
+
+pub fn Strip.cell(self, place: Place) -> read Cell<V>? {
+  match self {
+    :empty => none
+    :row(whole) => if whole.filled & row.just(place) != 0 { whole.cell(place) } else { none }
+    :single(cell) => if row.place_of(cell.key()) == place { cell } else { none }
+  }
+}
+
+pub fn Strip.is_equal<V: Owned + Equal>(self, other: Strip<V>) -> Bool {
+  if self is :row(a) and other is :row(b) { return Pair.rows(a, b).is_equal() }
+  if @filled() != other.filled() { return false }
+
+  // One of them has at most one entry.
+  place = Place.of(@filled().trailing_zeros()) else return true
+  @cell(place) == other.cell(place)
+}
+
+// The claims are written in terms of these definitions, which are never compiled.
+
+pub spec fn Subtree.node_count(self) -> Int {
+  if self is :tree(node) { node.node_count() } else { 0 }
+}
