@@ -7,11 +7,12 @@
 pub module
 
 import ./cell { Cell }
+import ./changes
 import ./coin { Coin }
 import ./fault
 import ./merge { Pair, Sides, Tie }
 import ./row
-import ./subtree { Subtree }
+import ./subtree
 import ./tree { Node, Tree }
 import ./within { Verdicts }
 import ./zone
@@ -19,6 +20,9 @@ import ./zone
 pub type Entry<V: Owned> = cell.Entry<V>
 pub type Side = merge.Side
 pub type Choice<V: Owned> = merge.Choice<V>
+pub type Changes<V: Owned> = changes.Changes<V>
+pub type Change<V: Owned> = changes.Change<V>
+pub type ChangeKind<V: Owned> = changes.Kind<V>
 pub type Verdict = within.Verdict
 
 // There's a tree for each zone that has a key.
@@ -437,6 +441,15 @@ fn IntMap.merged<V: Owned, E>(
   IntMap { roots }
 }
 
+// Goes through the keys where this map and `newer` don't agree, in ascending order. Two maps agree
+// at a key if both lack it, or their values are equal. Each change is found when it's asked for,
+// and a shared branch is skipped as in `merge_versions`.
+//
+//     for change in before.changes_to(after) { revisit(change.key) }
+pub fn IntMap.changes_to<V: Owned + Equal>(self, newer: IntMap<V>) -> Changes<V> {
+  changes.between(@roots, newer.roots)
+}
+
 // Whether this map, which is the left one, is within `right`: that is, whether every key passes.
 // A key that only one map has passes if its side is allowed, and one whose values are equal always
 // does. `passes` is called for the other keys, with the key, the left value and the right value.
@@ -454,14 +467,11 @@ pub fn IntMap.is_within<V: Owned + Equal, E>(
 ) -> Bool fails E {
   verdicts = Verdicts { left_only, right_only }
   for at in 0..zone.count {
-    if not within.is_within(@subtree(at), right.subtree(at), verdicts, passes) { return false }
+    (ours, theirs) = (subtree.of(@roots[at]), subtree.of(right.roots[at]))
+    if not within.is_within(ours, theirs, verdicts, passes) { return false }
   }
 
   true
-}
-
-fn IntMap.subtree(self, at: zone.Zone) -> Subtree<V> {
-  if @roots[at] is some(root) { :tree(root) } else { :empty }
 }
 
 // Goes through the entries in ascending order of key, without copying them.

@@ -507,6 +507,7 @@ fn expect_shared_branch_is_skipped<V: Owned + Equal>(take ours: V, take theirs: 
   expect left.union(right).size() == left.size()
   expect left.intersection(right).size() == left.size()
   expect left.difference(right).is_empty()
+  expect left.changes_to(right).map(change => change.key) == [2_000]
   expect left.is_within(right, :refuse, :refuse, (key, _, _) => key == 2_000)
 }
 

@@ -3,7 +3,6 @@ import ./cell { Cell }
 import ./intmap { IntMap }
 import ./row { Row }
 import ./span { Middle }
-import ./subtree { Subtree }
 import ./tree { Block, Tree }
 
 // Keys drawn from all the Ints would seldom meet or share a branch. So most are near a landmark,
@@ -71,10 +70,6 @@ fn joined<V: Owned>(middle: Middle, lower: Tree<V>?, upper: Tree<V>?) -> Tree<V>
 pub fn block_of_parts<V: Owned>(part: fn(Int) -> Frozen<Row<V>>?) -> Tree<V>? {
   rows = Block { lower: part(0), upper: part(1) }
   if rows.lower is none and rows.upper is none { none } else { tree.block(16, rows) }
-}
-
-pub fn subtree_of<V: Owned>(root: Tree<V>?) -> Subtree<V> {
-  if root is some(whole) { :tree(whole) } else { :empty }
 }
 
 // There are few values, so that they're often equal.

@@ -15,6 +15,10 @@ pub type Subtree<V: Owned> = empty | tree(read Tree<V>)
 // What a map has in the span of one row. A leaf has no rows, so its entry stands alone.
 pub type Strip<V: Owned> = empty | row(read Frozen<Row<V>>) | single(read Cell<V>)
 
+pub fn of<V: Owned>(root: Tree<V>?) -> Subtree<V> {
+  if root is some(whole) { :tree(whole) } else { :empty }
+}
+
 // It takes one step if they're shared, and otherwise stops at their first difference.
 pub fn Subtree.is_equal<V: Owned + Equal>(self, other: Subtree<V>) -> Bool {
   match (self, other) {

@@ -8,7 +8,7 @@ pub type Verdict = allow | refuse
 pub data Verdicts { left_only: Verdict, right_only: Verdict }
 
 // Whether every key passes. They're judged in ascending order, up to the first that doesn't.
-// allow(deep-input): each half has a smaller span, so this is at most 60 calls deep
+// allow(may-not-terminate): each half has a smaller span, so this is at most 60 calls deep
 pub fn is_within<V: Owned + Equal, E>(
   left: Subtree<V>,
   right: Subtree<V>,

@@ -1,7 +1,7 @@
 import sim
 import ./cell { Cell }
 import ./intmap { IntMap }
-import ./samples { Family, block_of_parts, every_map, keys_of, small_worlds, subtree_of }
+import ./samples { Family, block_of_parts, every_map, keys_of, small_worlds }
 import ./samples { trap, trap_row, tree_of_parts }
 import ./tree { Tree }
 
@@ -130,7 +130,7 @@ fn expect_no_trap_is_sprung(parts: [Part], tree_without: fn(Part, Int) -> Tree<I
   verdicts = Verdicts { left_only: each(Verdict.all), right_only: each(Verdict.all) }
   is_refused = (parts.has(:left_only) and verdicts.left_only is :refuse)
     or (parts.has(:right_only) and verdicts.right_only is :refuse)
-  answer = is_within(subtree_of(left), subtree_of(right), verdicts, (_, a, b) => a <= b)
+  answer = is_within(subtree.of(left), subtree.of(right), verdicts, (_, a, b) => a <= b)
   expect answer == not is_refused
 }
 

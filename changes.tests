@@ -1,0 +1,123 @@
+import ./intmap { IntMap }
+import ./samples { Family, block_of_parts, every_map, keys_of, small_worlds }
+import ./samples { trap, trap_row, tree_of_parts }
+
+fn described<V: Owned + Equal + Shown>(older: IntMap<V>, newer: IntMap<V>) -> List<Text> {
+  older.changes_to(newer).map(change => match change.kind {
+    :added(new) => "{change.key} added {new}"
+    :removed(was) => "{change.key} removed {was}"
+    :changed(was, new) => "{change.key} from {was} to {new}"
+  })
+}
+
+test "changes come in signed order, each with its values" {
+  (least, greatest) = (Int.min_value(), Int.max_value())
+  older = IntMap<Int>.of_pairs([(least, 1), (-3, 30), (0, 5), (7, 70)])
+  newer = IntMap<Int>.of_pairs([(-3, 31), (0, 5), (9, 90), (greatest, 2)])
+  expect described(older, newer)
+    == ["{least} removed 1", "-3 from 30 to 31", "7 removed 70", "9 added 90", "{greatest} added 2"]
+  expect described(newer, older)
+    == ["{least} added 1", "-3 from 31 to 30", "7 added 70", "9 removed 90", "{greatest} removed 2"]
+
+  expect described(older, IntMap<Int>.of_pairs([(7, 70), (0, 5), (-3, 30), (least, 1)])) == []
+  expect described(IntMap<Int>.new(), IntMap<Int>.new()) == []
+}
+
+test "two zeros are no change, and a NaN is one, even from a map to itself" {
+  older = IntMap<F64>.of_pairs([(1, 0.0), (2, 0.0 / 0.0)])
+  newer = IntMap<F64>.of_pairs([(1, -0.0), (2, 0.0 / 0.0)])
+  expect described(older, each(newer, older)) == ["2 from NaN to NaN"]
+}
+
+test "a value of none is added or removed like any other" {
+  older = IntMap<Int?>.of_pairs([(1, none), (2, none)])
+  changes = older.changes_to(IntMap<Int?>.of_pairs([(2, 5), (3, none)])).list()
+  expect changes.map(change => change.key) == [1, 2, 3]
+  expect changes[0].kind is :removed(_) and changes[1].kind is :changed(_, _)
+  expect changes[2].kind is :added(_)
+}
+
+// The same list, one key at a time.
+fn plain_changes<V: Owned + Equal + Shown>(older: IntMap<V>, newer: IntMap<V>) -> List<Text> {
+  keys_of([older, newer]).filter_map(key => match (older.get(key), newer.get(key)) {
+    (some(was), some(new)) if was != new => some("{key} from {was} to {new}")
+    (some(was), none) => some("{key} removed {was}")
+    (none, some(new)) => some("{key} added {new}")
+    else => none
+  })
+}
+
+test "the changes are those of a plain version" (family: Family) {
+  wholes = family.maps(value => value.whole)
+  expect described(wholes[0], wholes[1]) == plain_changes(wholes[0], wholes[1])
+
+  floats = family.maps(value => value.float)
+  expect described(floats[0], floats[1]) == plain_changes(floats[0], floats[1])
+}
+
+test "every pair of maps over four keys has the changes of a plain version" {
+  maps = every_map(each(small_worlds))
+  for older in maps {
+    for newer in maps {
+      expect described(older, newer) == plain_changes(older, newer)
+    }
+  }
+}
+
+// `==` skips nothing for a type that has its own test. This one panics on a value that's too late.
+type Wary { number: Int, is_too_late: Bool }
+
+Wary is Equal {
+  fn equals(self, other: Self) -> Bool {
+    if @is_too_late or other.is_too_late { panic("a later value was compared") }
+    @number == other.number
+  }
+}
+
+fn wary_up_to(last: Int, map: IntMap<Int>) -> IntMap<Wary> {
+  map.map_values((key, number) => Wary { number, is_too_late: key > last })
+}
+
+test "no value is compared after the last change that was taken" (family: Family) {
+  maps = family.maps(value => value.whole)
+  for taken, change in maps[0].changes_to(maps[1]).list() {
+    (older, newer) = (wary_up_to(change.key, maps[0]), wary_up_to(change.key, maps[1]))
+    expect older.changes_to(newer).get(taken)?.key == change.key
+  }
+}
+
+// What two trees have in one part of their range. Only a `changed` part has a real entry, and the
+// rest are traps.
+type Part = neither | older_only | newer_only | shared | changed
+
+// Takes the changes that come before any one-sided part. `tree_without` builds a tree that lacks
+// one kind of part, with a value for its real entries.
+fn expect_no_trap_is_sprung(parts: [Part], width: Int, tree_without: fn(Part, Int) -> Tree<Int>?) {
+  older: [Tree<Int>?; zone.count] = [none, none, tree_without(:newer_only, 1), none]
+  newer: [Tree<Int>?; zone.count] = [none, none, tree_without(:older_only, 2), none]
+  var changes = between(older, newer)
+  for at, part in parts {
+    if part is :older_only | :newer_only { return }
+    if part is :changed { expect changes.next()?.key == width * at }
+  }
+
+  expect changes.next()?.key is none
+}
+
+test "it goes into no branch that's shared, or that comes after the last change taken" {
+  parts = [each(Part.all), each(Part.all), each(Part.all), each(Part.all)]
+  traps = List.filled_by(4, at => trap<Int>(1024 * at + 512))
+  expect_no_trap_is_sprung(parts, 1024, (lacked, value) => tree_of_parts<Int>(at => {
+    if parts[at] is :neither or parts[at] == lacked { return none }
+    some(if parts[at] is :changed { tree.leaf(Cell.new(1024 * at, value)) } else { traps[at] })
+  }))
+}
+
+test "it goes into no row that's shared, or that comes after the last change taken" {
+  parts = [each(Part.all), each(Part.all)]
+  traps = [trap_row<Int>(), trap_row<Int>()]
+  expect_no_trap_is_sprung(parts, 16, (lacked, value) => block_of_parts<Int>(at => {
+    if parts[at] is :neither or parts[at] == lacked { return none }
+    some(if parts[at] is :changed { row.of_one(Cell.new(16 * at, value)) } else { traps[at] })
+  }))
+}
