@@ -6,6 +6,7 @@
 
 pub module
 
+import ./carry
 import ./cell { Cell }
 import ./changes
 import ./coin { Coin }
@@ -24,6 +25,7 @@ pub type Changes<V: Owned> = changes.Changes<V>
 pub type Change<V: Owned> = changes.Change<V>
 pub type ChangeKind<V: Owned> = changes.Kind<V>
 pub type Verdict = within.Verdict
+pub type Resolution<V: Owned> = carry.Resolution<V>
 
 // There's a tree for each zone that has a key.
 type Roots<V: Owned> = [Tree<V>?; zone.count]
@@ -472,6 +474,35 @@ pub fn IntMap.is_within<V: Owned + Equal, E>(
   }
 
   true
+}
+
+// Returns this map, which is the target, with the changes that lead from `base` to `edited`. For
+// each key, the first rule that fits decides:
+//
+// 1. If the base and the edited map agree, it stays as in the target.
+// 2. If the target agrees with the base, it becomes as in the edited map.
+// 3. If the target agrees with the edited map, it stays as in the target.
+// 4. Otherwise `resolve` is called with the key, and what the base, the edited map and the target
+//    have there. That's once for each such key, in ascending order.
+//
+// Under the first three, it may keep any of the maps' values that's equal to the one named. A
+// branch that any two of the maps share is settled at once, as in `merge_versions`.
+//
+//     after = state.carry(base: on_entry, edited: on_exit, resolve: (_, _, _, _) => :drop)
+pub fn IntMap.carry<V: Owned + Equal, E>(
+  self,
+  base: IntMap<V>,
+  edited: IntMap<V>,
+  resolve: fn(Int, read V?, read V?, read V?) -> Resolution<V> fails E,
+) -> IntMap<V> fails E {
+  var roots: Roots<V> = [none; zone.count]
+  for at in 0..zone.count {
+    (was, now) = (subtree.of(base.roots[at]), subtree.of(edited.roots[at]))
+    outcome = carry.carry(was, now, subtree.of(@roots[at]), resolve)
+    roots[at] = outcome.applied_to_optional(@roots[at])
+  }
+
+  IntMap { roots }
 }
 
 // Goes through the entries in ascending order of key, without copying them.

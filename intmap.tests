@@ -438,6 +438,15 @@ test "values don't have to be copied" {
   expect merged.iter().map(entry => entry.value.number) == [1, 4, 3]
 }
 
+test "values that own memory are lent to the changes and to the closures" {
+  base = IntMap<Text>.of_pairs([(1, "a")])
+  (edited, target) = (base.with_entry(1, "b"), base.with_entry(1, "c"))
+  expect base.changes_to(edited).first()?.kind is :changed("a", "b")
+  expect base.is_within(edited, :refuse, :refuse, (_, a, b) => a < b)
+  carried = target.carry(base, edited, (_, a, b, c) => :value("{a else ""}{b else ""}{c else ""}"))
+  expect carried.get(1) == "abc"
+}
+
 test "a map can be a key" (pairs: Pairs) {
   map = IntMap.of_pairs(numbered(pairs))
   expect Set.of([map]).has(IntMap.of_pairs(pairs_of(map).reversed()))
@@ -509,6 +518,7 @@ fn expect_shared_branch_is_skipped<V: Owned + Equal>(take ours: V, take theirs: 
   expect left.difference(right).is_empty()
   expect left.changes_to(right).map(change => change.key) == [2_000]
   expect left.is_within(right, :refuse, :refuse, (key, _, _) => key == 2_000)
+  expect base.carry(left, right, (_, _, _, _) => :edited).size() == left.size()
 }
 
 type Fact = unknown | between(Int, Int) | named(Text) | fields(IntMap<Fact>)

@@ -19,6 +19,10 @@ pub fn of<V: Owned>(root: Tree<V>?) -> Subtree<V> {
   if root is some(whole) { :tree(whole) } else { :empty }
 }
 
+pub fn Subtree.to_tree(self) -> Tree<V>? {
+  if self is :tree(whole) { whole } else { none }
+}
+
 // It takes one step if they're shared, and otherwise stops at their first difference.
 pub fn Subtree.is_equal<V: Owned + Equal>(self, other: Subtree<V>) -> Bool {
   match (self, other) {
@@ -77,6 +81,15 @@ pub fn Strip.cell(self, place: Place) -> read Cell<V>? {
     :empty => none
     :row(whole) => if whole.filled & row.just(place) != 0 { whole.cell(place) } else { none }
     :single(cell) => if row.place_of(cell.key()) == place { cell } else { none }
+  }
+}
+
+// This only has to build a row for a single entry.
+pub fn Strip.to_row(self) -> Frozen<Row<V>>? {
+  match self {
+    :empty => none
+    :row(whole) => whole
+    :single(cell) => row.of_one(cell)
   }
 }
 
