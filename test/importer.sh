@@ -22,9 +22,22 @@ fn main() {
 
   sizes = merged.filter((key, _) => outer.has(key)).map_values((_, map) => map.size())
   Console.print("{sizes}")
+
+  carried = merged.carry(outer, outer.without(1), (key, _, _, _) => {
+    Log.line("carrying {key}")
+    :target
+  })
+
+  is_covered = outer.is_within(carried, :allow, :refuse, (key, a, b) => {
+    Log.line("comparing {key}")
+    a.is_within(b, :refuse, :allow, (_, x, y) => x <= y)
+  })
+
+  Console.print("{is_covered} {outer.changes_to(carried).map(change => change.key)}")
 }
 END
 
 report=$(stet prove -v 2>&1) || { echo "$report"; exit 1; }
 if echo "$report" | grep '^Proved\|^deps/.*: proved'; then exit 1; fi
-test "$(stet run src/main.stet)" = "IntMap { 1: 2, 2: 2 }"
+test "$(stet run src/main.stet)" = "IntMap { 1: 2, 2: 2 }
+true [1, 2]"
