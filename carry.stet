@@ -1,32 +1,56 @@
 // Carries the changes from a base map to an edited one onto a target.
 import ./cell { Cell }
-import ./outcome { Outcome }
 import ./row { Cells, Places, Row }
 import ./span { Middle }
 import ./subtree { Strip, Subtree }
-import ./tree { Block, Edit }
+import ./tree { Block, Node, Tree }
 
 // What a key gets if the edited map and the target changed it differently. `:target` and `:edited`
 // leave it as it is in that map, which may not have it.
 pub type Resolution<V: Owned> = target | edited | drop | value(V)
 
-// Returns what the carry makes of `target`.
+// What a carry makes of the same part of three maps. It only builds a part that's neither map's, or
+// a series of carries would leave the target with branches that are equal to the edited map's but
+// not shared, and would have to compare those each time.
+pub type Carried<Part: Owned> = target | edited | built(Frozen<Part>?)
+
+pub fn tree_of<V: Owned>(
+  take carried: Carried<Node<V>>,
+  edited: Subtree<V>,
+  target: Subtree<V>,
+) -> Tree<V>? {
+  match take carried {
+    :target => target.to_tree()
+    :edited => edited.to_tree()
+    :built(part) => part
+  }
+}
+
+fn row_of<V: Owned>(
+  take carried: Carried<Row<V>>,
+  edited: Strip<V>,
+  target: Strip<V>,
+) -> Frozen<Row<V>>? {
+  match take carried {
+    :target => target.to_row()
+    :edited => edited.to_row()
+    :built(part) => part
+  }
+}
+
 // allow(may-not-terminate): each half has a smaller span, so this is at most 60 calls deep
 pub fn carry<V: Owned + Equal, E>(
   base: Subtree<V>,
   edited: Subtree<V>,
   target: Subtree<V>,
   resolve: fn(Int, read V?, read V?, read V?) -> Resolution<V> fails E,
-) -> Edit<V> fails E {
+) -> Carried<Node<V>> fails E {
   decreases base.node_count() + edited.node_count() + target.node_count()
 
   // The first test has to come before the second, so that the target is reused if nothing changed.
-  if base.is_equal(edited) { return :unchanged }
-  if target.is_equal(base) {
-    return if edited is :tree(whole) { :replaced(whole) } else { :emptied }
-  }
-
-  if target.is_equal(edited) { return :unchanged }
+  if base.is_equal(edited) { return :target }
+  if target.is_equal(base) { return :edited }
+  if target.is_equal(edited) { return :target }
 
   middle = span.around(subtree.middle_of(base, edited), subtree.middle_of(base, target))
   if subtree.is_in_a_block(middle) { return carry_block(middle, base, edited, target, resolve) }
@@ -34,12 +58,16 @@ pub fn carry<V: Owned + Equal, E>(
   (was, now, ours) = (base.halves(middle), edited.halves(middle), target.halves(middle))
   lower = carry(was.0, now.0, ours.0, resolve)
   upper = carry(was.1, now.1, ours.1, resolve)
-  if lower is :unchanged and upper is :unchanged { return :unchanged }
-  tree.joined(
-    middle,
-    lower.applied_to_optional(ours.0.to_tree()),
-    upper.applied_to_optional(ours.1.to_tree()),
-  )
+  match (lower, upper) {
+    (:target, :target) => :target
+    (:edited, :edited) => :edited
+    (:target, :edited) if ours.0.is_equal(now.0) => :edited
+    (:edited, :target) if ours.1.is_equal(now.1) => :edited
+    else => {
+      joined = tree.joined(middle, tree_of(lower, now.0, ours.0), tree_of(upper, now.1, ours.1))
+      :built(joined.applied_to_optional(none))
+    }
+  }
 }
 
 fn carry_block<V: Owned + Equal, E>(
@@ -48,12 +76,22 @@ fn carry_block<V: Owned + Equal, E>(
   edited: Subtree<V>,
   target: Subtree<V>,
   resolve: fn(Int, read V?, read V?, read V?) -> Resolution<V> fails E,
-) -> Edit<V> fails E {
+) -> Carried<Node<V>> fails E {
   (was, now, ours) = (base.strips(), edited.strips(), target.strips())
   lower = carry_strip(middle - row.width, was.0, now.0, ours.0, resolve)
   upper = carry_strip(middle, was.1, now.1, ours.1, resolve)
-  if lower is :unchanged and upper is :unchanged { return :unchanged }
-  tree.rebuilt_block(middle, Block { lower: ours.0.to_row(), upper: ours.1.to_row() }, lower, upper)
+  match (lower, upper) {
+    (:target, :target) => :target
+    (:edited, :edited) => :edited
+    (:target, :edited) if ours.0.is_equal(now.0) => :edited
+    (:edited, :target) if ours.1.is_equal(now.1) => :edited
+    else => {
+      rows = Block { lower: row_of(lower, now.0, ours.0), upper: row_of(upper, now.1, ours.1) }
+      :built(
+        if rows.lower is none and rows.upper is none { none } else { tree.block(middle, rows) }
+      )
+    }
+  }
 }
 
 // The strips are for the keys from `low` on.
@@ -63,31 +101,40 @@ fn carry_strip<V: Owned + Equal, E>(
   edited: Strip<V>,
   target: Strip<V>,
   resolve: fn(Int, read V?, read V?, read V?) -> Resolution<V> fails E,
-) -> Outcome<Row<V>> fails E {
-  if base.is_equal(edited) { return :unchanged }
-  if target.is_equal(base) {
-    return if edited.to_row() is some(whole) { :replaced(whole) } else { :emptied }
-  }
+) -> Carried<Row<V>> fails E {
+  if base.is_equal(edited) { return :target }
+  if target.is_equal(base) { return :edited }
+  if target.is_equal(edited) { return :target }
 
-  if target.is_equal(edited) { return :unchanged }
-
-  var filled: Places = 0, cells: Cells<V> = [none; row.width], is_changed = false
+  var filled: Places = 0, cells: Cells<V> = [none; row.width]
+  var fits_target = true, fits_edited = true
   for place in row.ascending(base.filled() | edited.filled() | target.filled()) {
     (now, ours) = (edited.cell(place), target.cell(place))
-    resolution = decide(low + place, base.cell(place), now, ours, resolve)
-    is_changed = is_changed or not (resolution is :target or (resolution is :drop and ours is none))
-    cells[place] = match take resolution {
-      :target => ours
-      :edited => now
-      :drop => none
-      :value(value) => Cell.new(low + place, value)
+    match take decide(low + place, base.cell(place), now, ours, resolve) {
+      :target => {
+        cells[place] = ours
+        fits_edited = fits_edited and ours == now
+      }
+      :edited => {
+        cells[place] = now
+        fits_target = false
+      }
+      :drop => {
+        fits_target = fits_target and ours is none
+        fits_edited = fits_edited and now is none
+      }
+      :value(value) => {
+        cells[place] = Cell.new(low + place, value)
+        (fits_target, fits_edited) = (false, false)
+      }
     }
 
     if cells[place] is not none { filled |= row.just(place) }
   }
 
-  if not is_changed { return :unchanged }
-  if filled == 0 { :emptied } else { :replaced(row.of(filled, cells)) }
+  if fits_target { return :target }
+  if fits_edited { return :edited }
+  :built(if filled == 0 { none } else { row.of(filled, cells) })
 }
 
 // The rules for one key, of which the first that fits decides.

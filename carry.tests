@@ -216,6 +216,27 @@ test "a carry onto the base builds nothing" (family: Family) {
   expect built == 0 and carried == maps[1]
 }
 
+test "a carry whose result is the edited map builds nothing" (family: Family) {
+  // The target has changes of its own, but only at keys that the edited map changed too.
+  maps = family.maps(value => value.whole)
+  var target = maps[0]
+  for change in maps[0].changes_to(maps[1]) {
+    target = if maps[2].get(change.key) is some(value) {
+      target.with_entry(change.key, value)
+    } else {
+      target.without(change.key)
+    }
+  }
+
+  var carried = target
+  built = sim.bytes_allocated(() => {
+    carried =
+      target.carry(maps[0], maps[1], (_, _, now, _) => if now is none { :drop } else { :edited })
+  })
+
+  expect built == 0 and carried == maps[1]
+}
+
 // What each tree has in one part of its range, and what the carry should give there. Only an
 // `entry` is real, and the trees that have a `trap` share it.
 type Content = nothing | trap | entry(Int)
@@ -236,10 +257,11 @@ table Part     | contents: [Content; 4] {
 // `tree_for` builds the base, the edited tree, the target or the result, by its number.
 fn expect_no_trap_is_sprung(tree_for: fn(Int) -> Tree<Int>?) {
   (base, edited, target) = (tree_for(0), tree_for(1), tree_for(2))
-  outcome = carry(subtree.of(base), subtree.of(edited), subtree.of(target), (_, _, _, _) => :edited)
+  (now, ours) = (subtree.of(edited), subtree.of(target))
+  carried = tree_of(carry(subtree.of(base), now, ours, (_, _, _, _) => :edited), now, ours)
 
   // If `expect` compared the trees, it might try to print a trap.
-  is_right = are_equal(outcome.applied_to_optional(target), tree_for(3))
+  is_right = are_equal(carried, tree_for(3))
   expect is_right
 }
 

@@ -497,9 +497,9 @@ pub fn IntMap.carry<V: Owned + Equal, E>(
 ) -> IntMap<V> fails E {
   var roots: Roots<V> = [none; zone.count]
   for at in 0..zone.count {
-    (was, now) = (subtree.of(base.roots[at]), subtree.of(edited.roots[at]))
-    outcome = carry.carry(was, now, subtree.of(@roots[at]), resolve)
-    roots[at] = outcome.applied_to_optional(@roots[at])
+    (now, ours) = (subtree.of(edited.roots[at]), subtree.of(@roots[at]))
+    roots[at] =
+      carry.tree_of(carry.carry(subtree.of(base.roots[at]), now, ours, resolve), now, ours)
   }
 
   IntMap { roots }

@@ -116,8 +116,27 @@ fn time_unrelated_maps() {
   })
 }
 
+// Each step's change is a conflict, which the edited map wins. That only stays quick if the target
+// goes on sharing its branches with the versions.
+fn time_running_carry() {
+  steps = 100_000
+  var version = filled(steps, 0), target = filled(steps, 2), key = 0
+  each_carry = timed("carry, of each version's change in turn", steps, () => {
+    next = version.with_entry(key, 1)
+    target = target.carry(version, next, (_, _, _, _) => :edited)
+    (version, key) = (next, key + 1)
+    target.size() == steps
+  })
+
+  expect_total(target, steps)
+  if each_carry > 50us {
+    fail Wrong { problem: "a running carry stopped sharing its branches" }
+  }
+}
+
 fn main() {
   time_close_versions()
   time_one_sided_branch()
   time_unrelated_maps()
+  time_running_carry()
 }
