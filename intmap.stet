@@ -467,8 +467,37 @@ pub fn IntMap.is_within<V: Owned + Equal, E>(
   right_only: Verdict,
   passes: fn(Int, V, V) -> Bool fails E,
 ) -> Bool fails E {
+  // If the answer is yes, every key passes, and if it's no, there's one that doesn't.
+  spec given = Verdicts { left_only, right_only }
+  claim if succeeds and result {
+    every key: Int {
+      within.is_judged(key, @get(key), right.get(key), given, passes, true)
+    }
+  }
+
+  claim if succeeds and not result {
+    any key: Int {
+      within.is_judged(key, @get(key), right.get(key), given, passes, false)
+    }
+  }
+
+  claim if are_valid(@roots) { fault.broken never called } except [passes]
+
   verdicts = Verdicts { left_only, right_only }
   for at in 0..zone.count {
+    invariant every key: Int {
+      if zone.of(key) < at {
+        within.is_judged(
+          key,
+          value_in(@roots, key),
+          value_in(right.roots, key),
+          verdicts,
+          passes,
+          true,
+        )
+      }
+    }
+
     (ours, theirs) = (subtree.of(@roots[at]), subtree.of(right.roots[at]))
     if not within.is_within(ours, theirs, verdicts, passes) { return false }
   }

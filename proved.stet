@@ -4,7 +4,7 @@
 // floats, which can be equal without being identical, and aren't always equal to themselves. And
 // they give it closures that take each answer from a list, and so may answer in any way at all.
 import ./fault
-import ./intmap { Choice, IntMap, Side }
+import ./intmap { Choice, IntMap, Side, Verdict }
 import ./tree
 
 pub type Floats = IntMap<F64>
@@ -72,4 +72,27 @@ pub fn merged_with(
   both: pure fn(Int, F64, F64) -> Choice<F64>,
 ) -> [Floats; 2] {
   [a.merge(b, left_only, right_only, both), a.merge_versions(b, left_only, right_only, equal, both)]
+}
+
+pub fn judged(
+  a: Floats,
+  b: Floats,
+  left_only: Verdict,
+  right_only: Verdict,
+  edit answers: List<Bool>,
+) -> Bool {
+  claim never panics except [fault.broken, "deep recursion", "deep values"]
+  claim terminates
+
+  a.is_within(b, left_only, right_only, (_, _, _) => answers.pop() else false)
+}
+
+pub fn judged_with(
+  a: Floats,
+  b: Floats,
+  left_only: Verdict,
+  right_only: Verdict,
+  passes: pure fn(Int, F64, F64) -> Bool,
+) -> Bool {
+  a.is_within(b, left_only, right_only, passes)
 }

@@ -45,7 +45,16 @@ pub fn middle_between(lesser: Int, greater: Int) -> Middle {
 
 // The middle of the smallest span that covers both of these.
 pub fn around(a: Middle, b: Middle) -> Middle {
-  middle_between(min(low(a), low(b)), max(high(a), high(b)))
+  claim (result == a or is_in_a_half(a, result)) and (result == b or is_in_a_half(b, result))
+  claim result == a or result == b or (a < result) != (b < result)
+
+  proof nested_or_apart(a, b)
+  if low(a) <= low(b) and high(b) <= high(a) { return a }
+  if low(b) <= low(a) and high(a) <= high(b) { return b }
+  middle = middle_between(min(a, b), max(a, b))
+  proof nested_or_apart(a, middle)
+  proof nested_or_apart(b, middle)
+  middle
 }
 
 // Whether the span around `inner` is inside one half of the span around `outer`.

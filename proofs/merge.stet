@@ -13,7 +13,7 @@ pub proof fn ends_after_merging<V: Owned>(left: Tree<V>, right: Tree<V>, outcome
 }
 
 // Equal values needn't be identical, as 0.0 and -0.0 aren't.
-proof fn equal_trees_have_equal_values<V: Owned>(left: Tree<V>, right: Tree<V>) {
+pub proof fn equal_trees_have_equal_values<V: Owned>(left: Tree<V>, right: Tree<V>) {
   claim if left == right {
     every key: Int { left.value_at(key) == right.value_at(key) }
   }
