@@ -1,5 +1,6 @@
 // Carries the changes from a base map to an edited one onto a target.
 import ./cell { Cell }
+import ./fault
 import ./row { Cells, Places, Row }
 import ./span { Middle }
 import ./subtree { Strip, Subtree }
@@ -46,6 +47,16 @@ pub fn carry<V: Owned + Equal, E>(
   resolve: fn(Int, read V?, read V?, read V?) -> Resolution<V> fails E,
 ) -> Carried<Node<V>> fails E {
   decreases base.node_count() + edited.node_count() + target.node_count()
+  spec are_valid = base.is_valid() and edited.is_valid() and target.is_valid()
+  claim if succeeds and are_valid { has_only_their_keys(result, edited, target) }
+  claim if succeeds and are_valid {
+    every key: Int {
+      (now, ours) = (edited.value_at(key), target.value_at(key))
+      is_carried(key, base.value_at(key), now, ours, value_in_tree(result, now, ours, key), resolve)
+    }
+  }
+
+  claim if are_valid { fault.broken never called } except [resolve]
 
   // The first test has to come before the second, so that the target is reused if nothing changed.
   if base.is_equal(edited) { return :target }
@@ -53,11 +64,21 @@ pub fn carry<V: Owned + Equal, E>(
   if target.is_equal(edited) { return :target }
 
   middle = span.around(subtree.middle_of(base, edited), subtree.middle_of(base, target))
+  proof tree.only_branches_span_blocks(subtree.middle_of(base, edited), middle)
+  prove if are_valid {
+    base.can_be_cut(middle) and edited.can_be_cut(middle) and target.can_be_cut(middle)
+  }
+
   if subtree.is_in_a_block(middle) { return carry_block(middle, base, edited, target, resolve) }
 
   (was, now, ours) = (base.halves(middle), edited.halves(middle), target.halves(middle))
   lower = carry(was.0, now.0, ours.0, resolve)
   upper = carry(was.1, now.1, ours.1, resolve)
+  proof if are_valid {
+    stays_in(lower, now.0, ours.0, span.low(middle), middle - 1)
+    stays_in(upper, now.1, ours.1, middle, span.high(middle))
+  }
+
   match (lower, upper) {
     (:target, :target) => :target
     (:edited, :edited) => :edited
@@ -77,6 +98,20 @@ fn carry_block<V: Owned + Equal, E>(
   target: Subtree<V>,
   resolve: fn(Int, read V?, read V?, read V?) -> Resolution<V> fails E,
 ) -> Carried<Node<V>> fails E {
+  spec are_valid = tree.is_block(middle)
+    and base.can_be_cut(middle)
+    and edited.can_be_cut(middle)
+    and target.can_be_cut(middle)
+  claim if succeeds and are_valid { has_only_their_keys(result, edited, target) }
+  claim if succeeds and are_valid {
+    every key: Int {
+      (now, ours) = (edited.value_at(key), target.value_at(key))
+      is_carried(key, base.value_at(key), now, ours, value_in_tree(result, now, ours, key), resolve)
+    }
+  }
+
+  claim if are_valid { fault.broken never called } except [resolve]
+
   (was, now, ours) = (base.strips(), edited.strips(), target.strips())
   lower = carry_strip(middle - row.width, was.0, now.0, ours.0, resolve)
   upper = carry_strip(middle, was.1, now.1, ours.1, resolve)
@@ -102,6 +137,24 @@ fn carry_strip<V: Owned + Equal, E>(
   target: Strip<V>,
   resolve: fn(Int, read V?, read V?, read V?) -> Resolution<V> fails E,
 ) -> Carried<Row<V>> fails E {
+  spec are_valid = base.is_valid(low) and edited.is_valid(low) and target.is_valid(low)
+  claim if succeeds and are_valid and result is :built(some(built)) {
+    built.is_valid(low) and every key: Int {
+      if edited.value_at(key) is none and target.value_at(key) is none {
+        built.value_at(key) is none
+      }
+    }
+  }
+
+  claim if succeeds and are_valid {
+    every key: Int {
+      (now, ours) = (edited.value_at(key), target.value_at(key))
+      is_carried(key, base.value_at(key), now, ours, value_in_row(result, now, ours, key), resolve)
+    }
+  }
+
+  claim if are_valid { fault.broken never called } except [resolve]
+
   if base.is_equal(edited) { return :target }
   if target.is_equal(base) { return :edited }
   if target.is_equal(edited) { return :target }
@@ -109,6 +162,30 @@ fn carry_strip<V: Owned + Equal, E>(
   var filled: Places = 0, cells: Cells<V> = [none; row.width]
   var fits_target = true, fits_edited = true
   for place in row.ascending(base.filled() | edited.filled() | target.filled()) {
+    invariant row.marks(filled, cells)
+    invariant every at in 0..row.width {
+      if row.has(_rest.rest, at) { cells[at] is none }
+    }
+
+    invariant if are_valid {
+      row.are_in_place(cells, low) and every key: Int {
+        if edited.value_at(key) is none and target.value_at(key) is none {
+          row.value_in(cells, key) is none
+        }
+      }
+    }
+
+    invariant if are_valid {
+      every key: Int {
+        if not row.has(_rest.rest, row.place_of(key)) {
+          (a, b, c) = (base.value_at(key), edited.value_at(key), target.value_at(key))
+          is_carried(key, a, b, c, row.value_in(cells, key), resolve)
+            and (if fits_target { is_carried(key, a, b, c, c, resolve) })
+            and (if fits_edited { is_carried(key, a, b, c, b, resolve) })
+        }
+      }
+    }
+
     (now, ours) = (edited.cell(place), target.cell(place))
     match take decide(low + place, base.cell(place), now, ours, resolve) {
       :target => {
@@ -149,4 +226,91 @@ fn decide<V: Owned + Equal, E>(
   if target == base { return :edited }
   if target == edited { return :target }
   resolve(key, base?.value(), edited?.value(), target?.value())
+}
+
+// The claims are written in terms of these definitions, which are never compiled.
+
+// Whether `carried` is what the rules give a key that has these values.
+pub spec fn is_carried<V: Owned, E>(
+  key: Int,
+  base: V?,
+  edited: V?,
+  target: V?,
+  carried: V?,
+  resolve: fn(Int, read V?, read V?, read V?) -> Resolution<V> fails E,
+) -> Bool {
+  if base != edited and target != base and target != edited {
+    return if resolve(key, base, edited, target) returns resolution {
+      identical(carried, resolution.applied_to(edited, target))
+    }
+  }
+
+  (named, other) = if base != edited and target == base {
+    (edited, target)
+  } else {
+    (target, edited)
+  }
+
+  identical(carried, named) or (identical(carried, other) and other == named)
+}
+
+pub spec fn Resolution.applied_to(self, edited: V?, target: V?) -> V? {
+  match self {
+    :target => target
+    :edited => edited
+    :drop => none
+    :value(value) => value
+  }
+}
+
+// A key's value in what was carried, given its value in each of the two maps.
+pub spec fn value_in_tree<V: Owned>(
+  carried: Carried<Node<V>>,
+  edited: V?,
+  target: V?,
+  key: Int,
+) -> V? {
+  match carried {
+    :target => target
+    :edited => edited
+    :built(part) => tree.value_of(part, key)
+  }
+}
+
+spec fn value_in_row<V: Owned>(carried: Carried<Row<V>>, edited: V?, target: V?, key: Int) -> V? {
+  match carried {
+    :target => target
+    :edited => edited
+    :built(part) => tree.value_in(part, key)
+  }
+}
+
+// Whether any new tree is valid, and has no key that both of these lack.
+pub spec fn has_only_their_keys<V: Owned>(
+  carried: Carried<Node<V>>,
+  edited: Subtree<V>,
+  target: Subtree<V>,
+) -> Bool {
+  if carried is :built(some(built)) {
+    built.is_valid() and every key: Int {
+      if edited.value_at(key) is none and target.value_at(key) is none {
+        built.value_at(key) is none
+      }
+    }
+  }
+}
+
+pub proof fn stays_in<V: Owned>(
+  carried: Carried<Node<V>>,
+  edited: Subtree<V>,
+  target: Subtree<V>,
+  from: Int,
+  to: Int,
+) {
+  require edited.is_in(from, to),
+    target.is_in(from, to),
+    has_only_their_keys(carried, edited, target)
+  claim if carried is :built(some(built)) { built.is_in(from, to) }
+
+  if carried is :built(some(built)) { tree.has_its_ends(built) }
 }

@@ -524,8 +524,24 @@ pub fn IntMap.carry<V: Owned + Equal, E>(
   edited: IntMap<V>,
   resolve: fn(Int, read V?, read V?, read V?) -> Resolution<V> fails E,
 ) -> IntMap<V> fails E {
+  claim if succeeds {
+    every key: Int {
+      carry.is_carried(key, base.get(key), edited.get(key), @get(key), result.get(key), resolve)
+    }
+  }
+
+  claim if are_valid(@roots) { fault.broken never called } except [resolve]
+
   var roots: Roots<V> = [none; zone.count]
   for at in 0..zone.count {
+    invariant are_valid(roots)
+    invariant every key: Int {
+      if zone.of(key) < at {
+        (a, b, c) = (value_in(base.roots, key), value_in(edited.roots, key), value_in(@roots, key))
+        carry.is_carried(key, a, b, c, value_in(roots, key), resolve)
+      }
+    }
+
     (now, ours) = (subtree.of(edited.roots[at]), subtree.of(@roots[at]))
     roots[at] =
       carry.tree_of(carry.carry(subtree.of(base.roots[at]), now, ours, resolve), now, ours)

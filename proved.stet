@@ -4,7 +4,7 @@
 // floats, which can be equal without being identical, and aren't always equal to themselves. And
 // they give it closures that take each answer from a list, and so may answer in any way at all.
 import ./fault
-import ./intmap { Choice, IntMap, Side, Verdict }
+import ./intmap { Choice, IntMap, Resolution, Side, Verdict }
 import ./tree
 
 pub type Floats = IntMap<F64>
@@ -95,4 +95,45 @@ pub fn judged_with(
   passes: pure fn(Int, F64, F64) -> Bool,
 ) -> Bool {
   a.is_within(b, left_only, right_only, passes)
+}
+
+pub fn carried(
+  base: Floats,
+  edited: Floats,
+  target: Floats,
+  edit answers: List<Resolution<F64>>,
+) -> Floats {
+  claim never panics except [fault.broken, tree.branch, "deep recursion", "deep values"]
+  claim terminates
+
+  target.carry(base, edited, (_, _, _, _) => answers.pop() else :drop)
+}
+
+pub fn carried_with(
+  base: Floats,
+  edited: Floats,
+  target: Floats,
+  resolve: pure fn(Int, F64?, F64?, F64?) -> Resolution<F64>,
+) -> Floats {
+  target.carry(base, edited, (key, a, b, c) => resolve(key, a, b, c))
+}
+
+// Nobody's change is lost without the closure being asked. A key has what the edited map has if
+// only that changed it, and what the target has if only that did. Otherwise, unless they agree, it
+// has what the closure gave.
+pub fn carried_or_marked(
+  base: IntMap<Int>,
+  edited: IntMap<Int>,
+  target: IntMap<Int>,
+  mark: Int,
+) -> IntMap<Int> {
+  claim every key: Int {
+    (was, now, ours) = (base.get(key), edited.get(key), target.get(key))
+    (if now != was and ours == was { result.get(key) == now })
+      and (if ours != was and now == was { result.get(key) == ours })
+      and (if now == ours { result.get(key) == ours })
+      and (if now != was and ours != was and now != ours { result.get(key) == mark })
+  }
+
+  target.carry(base, edited, (_, _, _, _) => :value(mark))
 }
