@@ -449,6 +449,10 @@ fn IntMap.merged<V: Owned, E>(
 //
 //     for change in before.changes_to(after) { revisit(change.key) }
 pub fn IntMap.changes_to<V: Owned + Equal>(self, newer: IntMap<V>) -> Changes<V> {
+  claim result.is_valid() and every key: Int {
+    identical(result.remaining_at(key), changes.difference<V>(@get(key), newer.get(key)))
+  }
+
   changes.between(@roots, newer.roots)
 }
 

@@ -4,7 +4,7 @@
 // floats, which can be equal without being identical, and aren't always equal to themselves. And
 // they give it closures that take each answer from a list, and so may answer in any way at all.
 import ./fault
-import ./intmap { Choice, IntMap, Resolution, Side, Verdict }
+import ./intmap { Change, Changes, Choice, IntMap, Resolution, Side, Verdict }
 import ./tree
 
 pub type Floats = IntMap<F64>
@@ -74,6 +74,43 @@ pub fn merged_with(
   [a.merge(b, left_only, right_only, both), a.merge_versions(b, left_only, right_only, equal, both)]
 }
 
+pub fn next_change(edit changes: Changes<F64>) -> Change<F64>? {
+  claim never panics except [fault.broken, "deep values"]
+  claim terminates
+
+  changes.next()
+}
+
+// Taking all the changes gives just the keys where the maps don't agree, once each and in order.
+pub fn changed_keys(older: Floats, newer: Floats) -> List<Int> {
+  claim every key: Int { result.has(key) == (older.get(key) != newer.get(key)) }
+  claim every j in 0..result.size {
+    every i in 0..j { result[i] < result[j] }
+  }
+
+  var keys = List<Int>()
+  for change in older.changes_to(newer) {
+    invariant _rest.is_valid()
+    invariant every j in 0..keys.size {
+      every i in 0..j { keys[i] < keys[j] }
+    }
+
+    invariant every key: Int {
+      (keys.has(key) or _rest.remaining_at(key) is not none) == (older.get(key) != newer.get(key))
+    }
+
+    invariant every key: Int {
+      if _rest.remaining_at(key) is not none {
+        every done in keys { done < key }
+      }
+    }
+
+    keys.push(change.key)
+  }
+
+  keys
+}
+
 pub fn judged(
   a: Floats,
   b: Floats,
@@ -95,6 +132,16 @@ pub fn judged_with(
   passes: pure fn(Int, F64, F64) -> Bool,
 ) -> Bool {
   a.is_within(b, left_only, right_only, passes)
+}
+
+// A loop is never taken to be done while the stored state lacks a key or has a lesser value, and
+// always is otherwise.
+pub fn is_covered(incoming: IntMap<Int>, stored: IntMap<Int>) -> Bool {
+  claim result == every key: Int {
+    if incoming.get(key) is some(value) { stored.get(key) is some(limit) and value <= limit }
+  }
+
+  incoming.is_within(stored, :refuse, :allow, (_, a, b) => a <= b)
 }
 
 pub fn carried(

@@ -45,6 +45,10 @@ pub Ascending is Iterator {
       old @rest == 0
     }
 
+    claim if result is some(place) {
+      every other in 0..place { not has(old @rest, other) }
+    }
+
     claim if result is not none { @rest.count_ones() == (old @rest).count_ones() - 1 } by bits
 
     if @rest == 0 { return none }
