@@ -1,6 +1,6 @@
 // Times the changes, the test of being within and the carry on maps of a million entries. It checks
 // each answer, and fails if work that should skip most of a map is about as slow as visiting it.
-import intmap { IntMap, Verdict }
+import intmap { IntMap, Resolution, Verdict }
 
 type Facts = IntMap<Int>
 
@@ -48,8 +48,21 @@ fn at_most(left: Facts, right: Facts, right_only: Verdict) -> (Bool, Int) {
   (answer, calls)
 }
 
+// Gives this answer for each conflict, and returns how many there were too.
+fn carried(base: Facts, edited: Facts, target: Facts, answer: Resolution<Int>) -> (Facts, Int) {
+  var conflicts = 0
+  map = target.carry(base, edited, (_, _, _, _) => {
+    conflicts += 1
+    answer
+  })
+
+  (map, conflicts)
+}
+
 fn without_conflicts(base: Facts, edited: Facts, target: Facts) -> Facts {
-  target.carry(base, edited, (key, _, _, _) => panic("{key} is no conflict"))
+  (map, conflicts) = carried(base, edited, target, :drop)
+  if conflicts > 0 { panic("there should be no conflict") }
+  map
 }
 
 fn time_close_versions() {
@@ -112,7 +125,8 @@ fn time_unrelated_maps() {
     () => at_most(zeros, ones, :refuse) == (true, size),
   )
   _ = timed("carry, with a million conflicts", 1, () => {
-    twos.carry(zeros, ones, (_, _, _, _) => :value(3)).size() == size
+    (map, conflicts) = carried(zeros, ones, twos, :value(3))
+    map.size() == size and conflicts == size
   })
 }
 
@@ -123,7 +137,7 @@ fn time_running_carry() {
   var version = filled(steps, 0), target = filled(steps, 2), key = 0
   each_carry = timed("carry, of each version's change in turn", steps, () => {
     next = version.with_entry(key, 1)
-    target = target.carry(version, next, (_, _, _, _) => :edited)
+    target = carried(version, next, target, :edited).0
     (version, key) = (next, key + 1)
     target.size() == steps
   })
