@@ -36,6 +36,9 @@ demo/main.stet is a small constant propagator that uses it.
 | `merge(right, left_only, right_only, both)` | The general merge |
 | `merge_versions(right, left_only, right_only, equal, different)` | The same, skipping what the maps agree on |
 | `union(other)`, `intersection(other)`, `difference(other)` | Merges by key. The values come from this map where it has one. |
+| `changes_to(newer)` | The changes from this map to that one, one at a time |
+| `is_within(right, left_only, right_only, passes)` | Whether every key where the two maps don't agree passes |
+| `carry(base, edited, resolve)` | A version with the changes that lead from `base` to `edited` |
 
 Maps can be compared with `==` and printed, if their values can. Closures are called in ascending
 order of key, and if one fails, so does the call.
@@ -91,6 +94,70 @@ even inside a `Frozen`. Then all four calls compare the shared values in full, w
 thousand times as long, and is slower than `merge`. So hold a set of numbers as an `IntMap<()>` or
 a sorted `List`, and a float as its `bits()`.
 
+## Comparing versions, and carrying their changes
+
+These three calls take any maps whose values have `==`, related or not. Two maps *agree* at a key if
+both lack it, or their values are equal. So 0.0 agrees with -0.0, and a NaN agrees with nothing.
+
+```stet
+import local/intmap { IntMap }
+
+fn main() {
+  before = IntMap<Int>.of_pairs([(1, 10), (2, 20), (3, 30)])
+  after = before.with_entry(2, 25).without(3).with_entry(4, 40)
+
+  // Which variables changed?
+  lines = before.changes_to(after).map(change => match change.kind {
+    :added(new) => "{change.key} is new, with {new}"
+    :removed(was) => "{change.key} had {was}"
+    :changed(was, new) => "{change.key} went from {was} to {new}"
+  })
+
+  Console.print(lines.join("; "))  // 2 went from 20 to 25; 3 had 30; 4 is new, with 40
+
+  // Does the stored state cover the incoming one?
+  stored = IntMap<Int>.of_pairs([(1, 10), (2, 99), (4, 40), (5, 50)])
+  is_done = after.is_within(stored, left_only: :refuse, right_only: :allow, passes: (_, a, b) => {
+    a <= b
+  })
+
+  Console.print("{is_done}")  // true
+
+  // What does another state become under the same changes? Both changed key 2.
+  other = before.with_entry(1, 11).with_entry(2, 22)
+  carried = other.carry(base: before, edited: after, resolve: (_, _, edited, target) => {
+    if edited is some(a) and target is some(b) { :value(a + b) } else { :drop }
+  })
+
+  Console.print("{carried}")  // IntMap { 1: 11, 2: 47, 4: 40 }
+}
+```
+
+**`changes_to`** gives a change for each key where the maps don't agree, in signed order. It's an
+iterator that borrows both maps, and finds each change only when you ask for it.
+
+**`is_within`** says whether every key passes. `left_only` and `right_only` are each `:allow` or
+`:refuse`, and apply to whole branches, whose entries aren't visited. A key where the maps agree
+passes, and `passes(key, left, right)` is called for the rest. Keys are judged in ascending order,
+up to the first that doesn't pass, and nothing is built.
+
+**`carry`** is called on the target. For each key, the first rule that fits decides:
+
+1. If the base and the edited map agree, it stays as in the target, present or absent.
+2. If the target agrees with the base, it becomes as in the edited map.
+3. If the target agrees with the edited map, it stays as in the target.
+4. Otherwise it's a conflict. `resolve(key, base, edited, target)` gets each map's value or none,
+   and returns `:target`, `:edited`, `:drop` or `:value(v)`.
+
+Under the first three it may keep either of two equal values, but a conflict gets the very value
+that you chose. Prefer `:target` or `:edited` to an equal `:value`, which counts as a change and
+isn't shared. Wherever the target shares a branch with the base, or both have no keys, the carry
+takes what the edited map has there whole. A carry that changes nothing reuses the whole target.
+
+All three skip shared branches as `merge_versions` does, and have both of its limits (see Merging).
+They compare equal branches that were built separately, which for a carry means those of any two of
+its maps. And they only skip for the same types of value.
+
 ## Layout
 
 Every branch tests the highest bit where its keys differ. Two things make the paths shorter, and
@@ -120,6 +187,14 @@ random order.
 | `merge_versions` of maps that differ in six keys | | 18 µs |
 | `merge` that adds every pair of values | | 95 ms |
 
+These are from test/versions.stet, for maps of a million consecutive entries.
+
+| | `changes_to` | `is_within` | `carry` |
+|-|-:|-:|-:|
+| Versions that differ in three keys | 3 µs | 3 µs | 2 µs |
+| A million keys on one side only | 200 ns for the first | 20 ns | 60 ns |
+| Maps that differ at every key | 1 µs for the first three, 13 ms for all | 10 ms for all | 35 ms |
+
 An entry whose value is an Int takes about 45 bytes if the keys are consecutive, and about 150 if
 they're far apart. The worst case is keys that are 16 apart, since each then has a row to itself and
 takes about 245.
@@ -130,6 +205,11 @@ takes about 245.
   that they should, and no other key appears or changes. A new map has no keys.
 - **Merges.** All five give each key just what was chosen for its case. Where `merge_versions` keeps
   a key whose values are equal, it gives the left one or the right one.
+- **Changes.** `changes_to` gives just the keys where the maps don't agree, once each, in signed
+  order, and each with the values that the maps have there.
+- **Within.** If `is_within` says yes, every key passes, and if it says no, some key doesn't.
+- **Carries** give each key what the four rules say. So a change that only one map made is kept, and
+  a key that they changed differently gets your answer.
 - **Shape.** Every map is well formed, and maps with the same keys have the same shape.
 - **Iteration** gives just the entries that `get` finds, once each, in signed order. `size`,
   `is_empty`, `keys`, `first` and `last` agree with it.
@@ -141,18 +221,18 @@ takes about 245.
   without reading its entries. (If just one is left in its block, that's read to make a leaf.)
 - **Equal branches.** `merge_versions`, `union`, `intersection` and `difference` go into no pair of
   branches that are equal. How long it takes to find them equal isn't proved (see Merging).
-- **No edit, merge, lookup or step of an iteration panics or runs forever.** The checks on rows,
-  blocks and spans are still there at run time, and are proved never to fail.
+- **No edit, merge, carry, lookup, `is_within` or step of an iteration panics or runs forever.** The
+  checks on rows, blocks and spans are still there at run time, and are proved never to fail.
 
 An old version can't change, because the language doesn't allow a shared `Frozen` to.
 
 ### Where the proofs stop
 
 - **Value types.** A generic function is proved for one type at a time. What each call returns is
-  proved for `Int` values, and for `F64` too in `of_pairs`, `with_entry`, `without` and the merges.
-  That the edits and merges end, and that those with a closure never panic, is proved for `F64`
-  (proved.stet). To rely on a claim for your own type, put a claim on your function that makes the
-  call.
+  proved for `Int` values, and for `F64` too in `of_pairs`, `with_entry`, `without`, the merges,
+  `changes_to`, `is_within` and `carry`. That the edits, the merges and those three end, and that
+  the three and the others with a closure never panic, is proved for `F64` (proved.stet). To rely on
+  a claim for your own type, put a claim on your function that makes the call.
 - **Closures.** What a call gives each key is proved for closures that edit nothing and use no
   ports, and for calls in which the closure doesn't fail. Panics and ending are proved for closures
   that take their answers from a list. Your own closure can still panic or run forever.
@@ -172,10 +252,18 @@ An old version can't change, because the language doesn't allow a shared `Frozen
 - That `merge_versions` builds just as much if its maps are swapped, reuses a map's part wherever
   the result has just that part's entries, and otherwise takes equal parts from each map in turn.
   test/joins.stet times series of joins in both orders.
+- All that's said of the cost of `changes_to`, `is_within` and `carry`: that they skip shared and
+  one-sided branches, that no value is compared after the last change that you take, that
+  `is_within` builds nothing, and that a carry builds nothing if it gives just the target or the
+  edited map. The tests use traps and count bytes, and test/versions.stet times them.
+- That `is_within` stops at the first key that doesn't pass, and that no closure is called for a
+  key that doesn't need it.
 - The order in which closures are called, that each is called once for a key, their failures, and
   the answers of closures that edit something.
 - Comparing and printing maps.
 - That tasks can edit and merge one map at the same time.
-- That a program which imports the package has nothing of it to prove.
+- That a program which imports the package has nothing of it to prove, and that the two programs
+  above print what their comments say.
 
-The tests also compare the edits, the merges and whole analyses with plain versions on `Map`s.
+The tests also compare the edits, the merges and whole analyses with plain versions on `Map`s, and
+the changes, `is_within` and `carry` with versions that go a key at a time.

@@ -1,0 +1,21 @@
+#!/bin/sh
+# Runs each program in README.md as an importer would, and checks that it prints what the comments
+# after its prints say.
+set -eu
+package=$PWD
+program=$(mktemp -d)
+trap 'rm -rf "$program"' EXIT
+cd "$program"
+stet new . tool empty > /dev/null
+stet add "$package" local/intmap > /dev/null
+
+awk '/^```/ { name = "" } name { print > name } /^```stet/ { name = "block" ++count }' \
+  "$package/README.md"
+
+programs=$(grep -l '^fn main' block*)
+for block in $programs; do
+  cp "$block" src/main.stet
+  sed -n 's|^ *Console\.print(.*)  *// ||p' "$block" > expected
+  stet run src/main.stet > printed
+  diff expected printed
+done
