@@ -453,6 +453,9 @@ pub fn IntMap.changes_to<V: Owned + Equal>(self, newer: IntMap<V>) -> Changes<V>
     identical(result.remaining_at(key), changes.difference<V>(@get(key), newer.get(key)))
   }
 
+  claim never panics
+  claim terminates
+
   changes.between(@roots, newer.roots)
 }
 
