@@ -311,6 +311,4 @@ pub proof fn stays_in<V: Owned>(
     target.is_in(from, to),
     has_only_their_keys(carried, edited, target)
   claim if carried is :built(some(built)) { built.is_in(from, to) }
-
-  if carried is :built(some(built)) { tree.has_its_ends(built) }
 }

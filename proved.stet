@@ -90,11 +90,6 @@ pub fn changed_keys(older: Floats, newer: Floats) -> List<Int> {
 
   var keys = List<Int>()
   for change in older.changes_to(newer) {
-    invariant _rest.is_valid()
-    invariant every j in 0..keys.size {
-      every i in 0..j { keys[i] < keys[j] }
-    }
-
     invariant every key: Int {
       (keys.has(key) or _rest.remaining_at(key) is not none) == (older.get(key) != newer.get(key))
     }

@@ -48,7 +48,7 @@ pub fn around(a: Middle, b: Middle) -> Middle {
   claim (result == a or is_in_a_half(a, result)) and (result == b or is_in_a_half(b, result))
   claim result == a or result == b or (a < result) != (b < result)
 
-  proof nested_or_apart(a, b)
+  proof nested_or_apart(a, b)  // So if neither covers the other, they don't overlap.
   if low(a) <= low(b) and high(b) <= high(a) { return a }
   if low(b) <= low(a) and high(a) <= high(b) { return b }
   middle = middle_between(min(a, b), max(a, b))
