@@ -191,9 +191,9 @@ These are from test/versions.stet, for maps of a million consecutive entries.
 
 | | `changes_to` | `is_within` | `carry` |
 |-|-:|-:|-:|
-| Versions that differ in three keys | 3 µs | 3 µs | 2 µs |
+| Versions that differ in three keys | 4 µs | 3 µs | 2 µs |
 | A million keys on one side only | 200 ns for the first | 20 ns | 60 ns |
-| Maps that differ at every key | 1 µs for the first three, 13 ms for all | 10 ms for all | 35 ms |
+| Maps that differ at every key | 1 µs for the first three, 25 ms for all | 10 ms for all | 35 ms |
 
 An entry whose value is an Int takes about 45 bytes if the keys are consecutive, and about 150 if
 they're far apart. The worst case is keys that are 16 apart, since each then has a row to itself and
