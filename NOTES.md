@@ -29,6 +29,9 @@ None.
     test of being within allows or refuses a one-sided branch without visiting its entries. Where
     the target shares a branch with the base, or both have no keys, a carry takes what the edited
     map has there whole. A carry that changes nothing reuses the whole target.
+13. `only_keys_of` and `without_keys_of` split my map by another's keys, whatever that one stores.
+    Each of my entries is in just one of the two results, with its very value, and no other key is
+    in either. Neither map's values have to be ones that can be compared or copied.
 
 ## Other rules
 - A NaN is never equal, so `merge_versions` gives it to `different`. It agrees with nothing, so a
