@@ -12,6 +12,7 @@ import ./changes
 import ./coin { Coin }
 import ./fault
 import ./merge { Pair, Sides, Tie }
+import ./restrict { Kept }
 import ./row
 import ./subtree
 import ./tree { Node, Tree }
@@ -438,6 +439,35 @@ fn IntMap.merged<V: Owned, E>(
     for at in 0..zone.count {
       if fits_right[at] { roots[at] = right.roots[at] }
     }
+  }
+
+  IntMap { roots }
+}
+
+// The entries of this map whose keys `other` has too. It's `intersection` for maps of any two
+// types, such as facts and an `IntMap<()>` of variables. Only `other`'s keys count, and no value is
+// compared or copied. So a one-sided branch isn't visited, but a shared one is.
+pub fn IntMap.only_keys_of<V: Owned, W: Owned>(self, other: IntMap<W>) -> IntMap<V> {
+  @restricted(other, kept: :both)
+}
+
+// The entries of this map whose keys `other` doesn't have. It's `difference` for maps of any two
+// types, and gives just the entries that `only_keys_of` leaves out.
+pub fn IntMap.without_keys_of<V: Owned, W: Owned>(self, other: IntMap<W>) -> IntMap<V> {
+  @restricted(other, kept: :left_only)
+}
+
+fn IntMap.restricted<V: Owned, W: Owned>(self, right: IntMap<W>, kept: Kept) -> IntMap<V> {
+  var roots: Roots<V> = [none; zone.count]
+  for at in 0..zone.count {
+    ours = @roots[at] else continue
+    outcome: tree.Edit<V> = if right.roots[at] is some(theirs) {
+      restrict.restrict(ours, theirs, kept)
+    } else {
+      kept.of_one_sided()
+    }
+
+    roots[at] = outcome.applied_to(ours)
   }
 
   IntMap { roots }

@@ -1,4 +1,4 @@
-// The one merge that every public merge is made from.
+// The one merge that every public merge of two maps of one type is made from.
 part proofs/merge
 
 import ./cell { Cell }
@@ -259,7 +259,7 @@ fn merge_misaligned<V: Owned, E>(
 
 // A merge asks this once for each pair of nodes that it doesn't skip, so that a claim can count
 // them.
-inline fn are_aligned<V: Owned>(left: Tree<V>, right: Tree<V>) -> Bool {
+pub inline fn are_aligned<V: Owned, W: Owned>(left: Tree<V>, right: Tree<W>) -> Bool {
   left.middle == right.middle
 }
 

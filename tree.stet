@@ -197,7 +197,7 @@ pub fn Node.low(self) -> Int { span.low(@middle) }
 pub fn Node.high(self) -> Int { span.high(@middle) }
 
 // Whether all of the other node's span is in this one's.
-pub fn Node.covers(self, other: Node<V>) -> Bool {
+pub fn Node.covers<V: Owned, W: Owned>(self, other: Node<W>) -> Bool {
   @low() <= other.low() and other.high() <= @high()
 }
 
