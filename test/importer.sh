@@ -12,6 +12,8 @@ stet add "$package" local/intmap > /dev/null
 cat > src/main.stet <<'END'
 import local/intmap { IntMap }
 
+unique type Lock { number: Int }
+
 fn main() {
   inner = IntMap<Text>.of_pairs([(7, "a"), (-2, "b")])
   outer = IntMap<IntMap<Text>>.of_pairs([(1, inner), (2, inner.without(7))])
@@ -34,10 +36,14 @@ fn main() {
   })
 
   Console.print("{is_covered} {outer.changes_to(carried).map(change => change.key)}")
+
+  locks = IntMap.of_pairs([1, 2, 3].map(key => (key, Lock { number: key })))
+  Console.print("{locks.only_keys_of(outer).keys()} {inner.without_keys_of(locks).keys()}")
 }
 END
 
 report=$(stet prove -v 2>&1) || { echo "$report"; exit 1; }
 if echo "$report" | grep '^Proved\|^deps/.*: proved'; then exit 1; fi
 test "$(stet run src/main.stet)" = "IntMap { 1: 2, 2: 2 }
-true [1, 2]"
+true [1, 2]
+[1, 2] [-2, 7]"

@@ -91,6 +91,50 @@ fn time_running_union(map: IntMap<Int>, visiting: Duration) {
   check(each_merge * 1000 < visiting, "a running union stopped sharing its branches")
 }
 
+fn set_of(keys: [Int]) -> IntMap<()> { IntMap.of_pairs(keys.map(key => (key, ()))) }
+
+// Keeps and drops by the right map's keys, of which the left has `in_both`. Returns each call's
+// time.
+fn time_by_keys<V: Owned, W: Owned>(
+  title: Str,
+  rounds: Int,
+  left: IntMap<V>,
+  right: IntMap<W>,
+  in_both: Int,
+) -> Duration {
+  var kept = 0, rest = 0
+  each_call = timed(title, 2 * rounds, () => {
+    for _ in 0..rounds {
+      kept += left.only_keys_of(right).size()
+      rest += left.without_keys_of(right).size()
+    }
+  })
+
+  check(kept == rounds * in_both, "{title}: only_keys_of has the wrong size")
+  check(rest == rounds * (left.size() - in_both), "{title}: without_keys_of has the wrong size")
+  each_call
+}
+
+fn time_sets(map: IntMap<Int>, keys: [Int], visiting: Duration) {
+  _ = time_by_keys(
+    "keeping or dropping, by half of the keys",
+    1,
+    map,
+    set_of(keys[..size / 2]),
+    size / 2,
+  )
+
+  (few, branch) = (set_of(keys[..3]), set_of(keys.filter(key => key >> 16 == 2)))
+  around = map.without_keys_of(branch)
+  times = [
+    time_by_keys("by three keys", version_count, map, few, 3),
+    time_by_keys("three keys, by the map", version_count, few, map, 3),
+    time_by_keys("by a branch that it lacks", version_count, around, branch, 0),
+  ]
+
+  check(times.all(time => time * 1000 < visiting), "by a set: a one-sided branch was visited")
+}
+
 fn time_merges(map: IntMap<Int>, keys: [Int]) {
   var total = 0
   visiting = timed("merge, adding every pair of values", 1, () => {
@@ -117,6 +161,7 @@ fn time_merges(map: IntMap<Int>, keys: [Int]) {
   time_versions("intersection", versions, visiting, size, (a, b) => a.intersection(b))
   time_versions("difference", versions, visiting, 0, (a, b) => a.difference(b))
   time_running_union(map, visiting)
+  time_sets(map, keys, visiting)
 }
 
 fn main() {
