@@ -36,6 +36,7 @@ demo/main.stet is a small constant propagator that uses it.
 | `merge(right, left_only, right_only, both)` | The general merge |
 | `merge_versions(right, left_only, right_only, equal, different)` | The same, skipping what the maps agree on |
 | `union(other)`, `intersection(other)`, `difference(other)` | Merges by key. The values come from this map where it has one. |
+| `only_keys_of(other)`, `without_keys_of(other)` | The intersection and the difference, with a map of any type, such as a set |
 | `changes_to(newer)` | The changes from this map to that one, one at a time |
 | `is_within(right, left_only, right_only, passes)` | Whether every key where the two maps don't agree passes |
 | `carry(base, edited, resolve)` | A version with the changes that lead from `base` to `edited` |
@@ -54,7 +55,8 @@ For two versions of one map, use `merge_versions`. It keeps or drops the entries
 both, and calls `different` for the other shared keys. It skips a branch that the maps share, so its
 time depends on how much has been rebuilt in each, and not on their size. Branches that are equal
 but were built separately have to be compared. `union`, `intersection` and `difference` skip in the
-same way, so they need values that have `==`. For other values, call `merge`.
+same way, so they need values that have `==`. For other values, call `merge`, or the two calls
+in the next section.
 
 **`merge_versions` may keep either of two equal values,** so 0.0 and -0.0 may give either zero. If
 you need to tell equal values apart, call `merge`, which gives the very value that you chose.
@@ -93,6 +95,40 @@ contain a float, a `Set`, a `Map`, a `Deque`, a stored function or a type with i
 even inside a `Frozen`. Then all four calls compare the shared values in full, which can take a
 thousand times as long, and is slower than `merge`. So hold a set of numbers as an `IntMap<()>` or
 a sorted `List`, and a float as its `bits()`.
+
+## Keeping or dropping by a set
+
+A set is a map whose entries hold nothing, an `IntMap<()>`. `only_keys_of(other)` gives this map's
+entries whose keys `other` has, and `without_keys_of(other)` gives the rest.
+
+```stet
+import local/intmap { IntMap }
+
+fn set_of(variables: [Int]) -> IntMap<()> {
+  IntMap.of_pairs(variables.map(variable => (variable, ())))
+}
+
+fn main() {
+  facts = IntMap<Int>.of_pairs([(1, 10), (2, 20), (3, 30), (4, 40)])
+
+  // After a block, keep the facts of the variables that are still live.
+  live = set_of([2, 4, 9])
+  after_block = facts.only_keys_of(live)
+  Console.print("{after_block}")  // IntMap { 2: 20, 4: 40 }
+
+  // After a call, drop the facts of those that it may overwrite.
+  overwritten = set_of([1, 4])
+  Console.print("{after_block.without_keys_of(overwritten)}")  // IntMap { 2: 20 }
+}
+```
+
+`other` can hold any type of value, and only its keys count. The result has this map's very values,
+and neither map's values have to be ones that can be compared or copied.
+
+As in any merge, a one-sided branch is kept or dropped without a visit to its entries, and what
+doesn't change is shared with this map. But these two compare nothing, so they can't skip a branch
+that the maps share. For two versions of one map, `intersection` and `difference` are faster, if
+skipping works for their values.
 
 ## Comparing versions, and carrying their changes
 
@@ -186,6 +222,8 @@ random order.
 | `merge` of two halves whose spans overlap | | 200 ns |
 | `merge_versions` of maps that differ in six keys | | 18 µs |
 | `merge` that adds every pair of values | | 95 ms |
+| `only_keys_of`, `without_keys_of`, by a set of three keys | | 0.8 µs |
+| The same, by a random half of the keys | | 50 ms |
 
 These are from test/versions.stet, for maps of a million consecutive entries.
 
@@ -262,7 +300,7 @@ An old version can't change, because the language doesn't allow a shared `Frozen
   the answers of closures that edit something.
 - Comparing and printing maps.
 - That tasks can edit and merge one map at the same time.
-- That a program which imports the package has nothing of it to prove, and that the two programs
+- That a program which imports the package has nothing of it to prove, and that the three programs
   above print what their comments say.
 
 The tests also compare the edits, the merges and whole analyses with plain versions on `Map`s, and
