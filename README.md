@@ -241,8 +241,12 @@ takes about 245.
 
 - **Edits.** `of_pairs`, `with_entry`, `without`, `filter` and `map_values` give each key the value
   that they should, and no other key appears or changes. A new map has no keys.
-- **Merges.** All five give each key just what was chosen for its case. Where `merge_versions` keeps
-  a key whose values are equal, it gives the left one or the right one.
+- **Merges.** `merge`, `merge_versions`, `union`, `intersection` and `difference` give each key just
+  what was chosen for its case. Where `merge_versions` keeps a key whose values are equal, it gives
+  the left one or the right one.
+- **Keeping and dropping by a set.** `only_keys_of` gives just the entries whose keys the other map
+  has, and `without_keys_of` just the rest. So each entry is in one of the two results, with its
+  very value, and no other key is in either. They count as merges in the rest of this list.
 - **Changes.** `changes_to` gives just the keys where the maps don't agree, once each, in signed
   order, and each with the values that the maps have there.
 - **Within.** If `is_within` says yes, every key passes, and if it says no, some key doesn't.
@@ -269,8 +273,9 @@ An old version can't change, because the language doesn't allow a shared `Frozen
 - **Value types.** A generic function is proved for one type at a time. What each call returns is
   proved for `Int` values, and for `F64` too in `of_pairs`, `with_entry`, `without`, the merges,
   `changes_to`, `is_within` and `carry`. That the edits, the merges and those three end, and that
-  the three and the others with a closure never panic, is proved for `F64` (proved.stet). To rely on
-  a claim for your own type, put a claim on your function that makes the call.
+  the three and the others with a closure never panic, is proved for `F64` (proved.stet). For
+  `only_keys_of` and `without_keys_of`, those are the left map's types, and the right map is a set.
+  To rely on a claim for your own type, put a claim on your function that makes the call.
 - **Closures.** What a call gives each key is proved for closures that edit nothing and use no
   ports, and for calls in which the closure doesn't fail. Panics and ending are proved for closures
   that take their answers from a list. Your own closure can still panic or run forever.
@@ -298,6 +303,8 @@ An old version can't change, because the language doesn't allow a shared `Frozen
   key that doesn't need it.
 - The order in which closures are called, that each is called once for a key, their failures, and
   the answers of closures that edit something.
+- `only_keys_of` and `without_keys_of` for other types, such as those that can't be compared or
+  copied.
 - Comparing and printing maps.
 - That tasks can edit and merge one map at the same time.
 - That a program which imports the package has nothing of it to prove, and that the three programs

@@ -448,18 +448,57 @@ fn IntMap.merged<V: Owned, E>(
 // types, such as facts and an `IntMap<()>` of variables. Only `other`'s keys count, and no value is
 // compared or copied. So a one-sided branch isn't visited, but a shared one is.
 pub fn IntMap.only_keys_of<V: Owned, W: Owned>(self, other: IntMap<W>) -> IntMap<V> {
+  claim every key: Int {
+    identical(result.get(key), if other.has(key) { @get(key) } else { none })
+  }
+
+  claim Cell.entry.calls.size <= most_reads(@roots, other.roots, zone.count)
+
+  claim if are_valid(@roots) { fault.broken never called }
+  claim never panics except [fault.broken, tree.branch, "deep recursion"]
+
   @restricted(other, kept: :both)
 }
 
 // The entries of this map whose keys `other` doesn't have. It's `difference` for maps of any two
 // types, and gives just the entries that `only_keys_of` leaves out.
 pub fn IntMap.without_keys_of<V: Owned, W: Owned>(self, other: IntMap<W>) -> IntMap<V> {
+  claim every key: Int {
+    identical(result.get(key), if other.has(key) { none } else { @get(key) })
+  }
+
+  claim Cell.entry.calls.size <= most_reads(@roots, other.roots, zone.count)
+
+  claim if are_valid(@roots) { fault.broken never called }
+  claim never panics except [fault.broken, tree.branch, "deep recursion"]
+
   @restricted(other, kept: :left_only)
 }
 
 fn IntMap.restricted<V: Owned, W: Owned>(self, right: IntMap<W>, kept: Kept) -> IntMap<V> {
+  claim every key: Int {
+    identical(
+      value_in(result.roots, key),
+      kept.applied_to(value_in(@roots, key), value_in(right.roots, key) is not none),
+    )
+  }
+
+  claim Cell.entry.calls.size <= most_reads(@roots, right.roots, zone.count)
+  claim if are_valid(@roots) { fault.broken never called }
+
   var roots: Roots<V> = [none; zone.count]
   for at in 0..zone.count {
+    invariant are_valid(roots) and every later in at..zone.count { roots[later] is none }
+    invariant Cell.entry.calls.size <= most_reads(@roots, right.roots, at)
+    invariant every key: Int {
+      if zone.of(key) < at {
+        identical(
+          value_in(roots, key),
+          kept.applied_to(value_in(@roots, key), value_in(right.roots, key) is not none),
+        )
+      }
+    }
+
     ours = @roots[at] else continue
     outcome: tree.Edit<V> = if right.roots[at] is some(theirs) {
       restrict.restrict(ours, theirs, kept)
@@ -716,7 +755,7 @@ spec fn value_in<V: Owned>(roots: Roots<V>, key: Int) -> V? {
 }
 
 // The entries that a merge may read in the first `count` zones.
-spec fn most_reads<V: Owned>(left: Roots<V>, right: Roots<V>, count: Int) -> Int {
+spec fn most_reads<V: Owned, W: Owned>(left: Roots<V>, right: Roots<W>, count: Int) -> Int {
   if not 0 < count <= zone.count { return 0 }
   visits = match (left[count - 1], right[count - 1]) {
     (some(ours), some(theirs)) => merge.pairs_to_visit(ours, theirs)

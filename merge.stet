@@ -628,7 +628,7 @@ const reads_per_row = reads_per_key * row.width
 pub const reads_per_visit = 2 * reads_per_row + 8
 
 // The pairs of nodes that a merge may visit. It never goes below two whose spans don't overlap.
-pub spec fn pairs_to_visit<V: Owned>(left: Tree<V>, right: Tree<V>) -> Int {
+pub spec fn pairs_to_visit<V: Owned, W: Owned>(left: Tree<V>, right: Tree<W>) -> Int {
   decreases left.height() + right.height()
   claim result >= 1
 

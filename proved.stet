@@ -5,7 +5,8 @@
 // they give it closures that take each answer from a list, and so may answer in any way at all.
 import ./fault
 import ./intmap { Change, Changes, Choice, IntMap, Resolution, Side, Verdict }
-import ./tree
+import ./merge
+import ./tree { Tree }
 
 pub type Floats = IntMap<F64>
 
@@ -19,6 +20,36 @@ pub fn merged_by_key(a: Floats, b: Floats) -> [Floats; 3] {
   claim terminates
 
   [a.union(b), a.intersection(b), a.difference(b)]
+}
+
+// Each fact is in just one of the two parts, with its very value, and no other key is in either.
+pub fn split(facts: Floats, variables: IntMap<()>) -> (Floats, Floats) {
+  claim every key: Int {
+    (inside, outside) = (result.0.get(key), result.1.get(key))
+    (inside is none or outside is none) and identical(inside else outside, facts.get(key))
+  }
+
+  claim terminates
+
+  (facts.only_keys_of(variables), facts.without_keys_of(variables))
+}
+
+// A live variable never loses its fact unless it's overwritten, and no other fact stays.
+pub fn still_known(facts: IntMap<Int>, live: IntMap<()>, overwritten: IntMap<()>) -> IntMap<Int> {
+  claim every key: Int {
+    result.get(key)
+      == if live.has(key) and not overwritten.has(key) { facts.get(key) } else { none }
+  }
+
+  facts.only_keys_of(live).without_keys_of(overwritten)
+}
+
+// The limit on a merge's visits holds for a set on the right too.
+pub proof fn visits_by_a_set_are_limited(facts: Tree<Int>, variables: Tree<()>) {
+  require facts.is_valid(), variables.is_valid()
+  claim merge.pairs_to_visit(facts, variables) <= 129 * min(facts.size, variables.size)
+
+  merge.visits_are_limited(facts, variables)
 }
 
 pub fn filtered(map: Floats, edit answers: List<Bool>) -> Floats {

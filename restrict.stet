@@ -2,10 +2,12 @@
 //
 // It visits the pairs of nodes that merge.stet does. But it can't take a part of the right tree, or
 // compare one with a part of the left.
+import ./cell { Cell }
 import ./fault
 import ./merge { Side }
 import ./outcome { Outcome }
 import ./row { Places, Row }
+import ./span
 import ./subtree { Subtree }
 import ./tree { Edit, Tree }
 
@@ -18,6 +20,20 @@ pub fn Kept.of_one_sided<Part: Owned>(self) -> Outcome<Part> {
 }
 
 pub fn restrict<V: Owned, W: Owned>(left: Tree<V>, right: Tree<W>, kept: Kept) -> Edit<V> {
+  decreases left.height() + right.height()
+  spec are_valid = left.is_valid() and right.is_valid()
+  claim if are_valid { is_restricted(left, right, result, kept) }
+  claim if are_valid { tree.is_within(result, left.least(), left.greatest()) } by {
+    tree.ends_after_removing(left, result)
+  }
+
+  spec most_visits = merge.pairs_to_visit(left, right)
+  claim if are_valid { merge.are_aligned.calls.size <= most_visits }
+  claim if are_valid { Cell.entry.calls.size <= merge.reads_per_visit * most_visits }
+
+  claim if are_valid { fault.broken never called }
+
+  proof span.nested_or_apart(left.middle, right.middle)
   if merge.are_aligned(left, right) {
     :branch(ours) = left.body else return restrict_end(left, right, kept)
     :branch(theirs) = right.body else fault.broken("a branch spans more than a block")
@@ -43,6 +59,14 @@ pub fn restrict<V: Owned, W: Owned>(left: Tree<V>, right: Tree<W>, kept: Kept) -
 
 // The same, for two blocks or leaves that have the same span.
 fn restrict_end<V: Owned, W: Owned>(left: Tree<V>, right: Tree<W>, kept: Kept) -> Edit<V> {
+  spec are_valid = left.is_valid()
+    and right.is_valid()
+    and left.middle == right.middle
+    and tree.is_block(left.middle)
+  claim if are_valid { is_restricted(left, right, result, kept) }
+  claim if are_valid { Cell.entry.calls.size <= merge.reads_per_visit }
+  claim if are_valid { fault.broken never called }
+
   (lower, upper) = Subtree.tree(right).strips()
   match left.body {
     :block(rows) => tree.rebuilt_block(
@@ -64,4 +88,26 @@ fn restrict_end<V: Owned, W: Owned>(left: Tree<V>, right: Tree<W>, kept: Kept) -
 fn restrict_row<V: Owned>(left: Frozen<Row<V>>?, right: Places, kept: Kept) -> Outcome<Row<V>> {
   ours = left else return :unchanged
   ours.only(if kept is :both { right } else { ~right })
+}
+
+// The claims are written in terms of these definitions, which are never compiled.
+
+// What's left of a key's value, given whether the right side has the key too.
+pub spec fn Kept.applied_to<V>(self, value: V?, is_on_right: Bool) -> V? {
+  if is_on_right == (self is :both) { value } else { none }
+}
+
+// Whether the outcome is valid, and has just the left tree's entries that are to be kept.
+pub spec fn is_restricted<V: Owned, W: Owned>(
+  left: Tree<V>,
+  right: Tree<W>,
+  outcome: Edit<V>,
+  kept: Kept,
+) -> Bool {
+  tree.stays_valid(outcome) and every key: Int {
+    identical(
+      tree.value_after(outcome, left.value_at(key), key),
+      kept.applied_to(left.value_at(key), right.value_at(key) is not none),
+    )
+  }
 }

@@ -36,7 +36,7 @@ proof fn equal_halves_make_equal_trees<V: Owned>(left: Tree<V>, right: Tree<V>) 
 
 // There's just one visit if the spans don't overlap, and however large one tree is, the other's
 // size limits them.
-pub proof fn visits_are_limited<V: Owned>(left: Tree<V>, right: Tree<V>) {
+pub proof fn visits_are_limited<V: Owned, W: Owned>(left: Tree<V>, right: Tree<W>) {
   require left.is_valid(), right.is_valid()
   decreases left.height() + right.height()
   claim if left.high() < right.low() or right.high() < left.low() {

@@ -130,7 +130,7 @@ proof fn ends_after_adding<V: Owned>(before: Node<V>, key: Int, after: Node<V>) 
   keys_are_in_range(after, key)
 }
 
-proof fn ends_after_removing<V: Owned>(before: Node<V>, outcome: Edit<V>) {
+pub proof fn ends_after_removing<V: Owned>(before: Node<V>, outcome: Edit<V>) {
   require before.is_valid(), stays_valid(outcome), adds_no_key(outcome, before)
   claim is_within(outcome, before.least(), before.greatest())
 }
