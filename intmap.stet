@@ -446,7 +446,7 @@ fn IntMap.merged<V: Owned, E>(
 
 // The entries of this map whose keys `other` has too. It's `intersection` for maps of any two
 // types, such as facts and an `IntMap<()>` of variables. Only `other`'s keys count, and no value is
-// compared or copied. So a one-sided branch isn't visited, but a shared one is.
+// compared or copied. It doesn't visit a one-sided branch, but can't skip a shared one.
 pub fn IntMap.only_keys_of<V: Owned, W: Owned>(self, other: IntMap<W>) -> IntMap<V> {
   claim every key: Int {
     identical(result.get(key), if other.has(key) { @get(key) } else { none })
