@@ -257,10 +257,9 @@ takes about 245.
   `is_empty`, `keys`, `first` and `last` agree with it.
 - **A lookup** tests at most 64 branches.
 - **One-sided branches.** A merge never goes below two nodes whose spans don't overlap. (A span is
-  the range of all the Ints that start with the bits that a branch's keys share.) However large one
-  tree is, it visits no more than 129 pairs of nodes for each entry of the other. It reads a key or
-  a value at most 136 times for each pair that it may visit, and keeps or drops a one-sided row
-  without reading its entries. (If just one is left in its block, that's read to make a leaf.)
+  the range of all the Ints that start with the bits that a branch's keys share.) So however large
+  one map is, a merge visits at most 129 pairs of nodes for each entry of the other. It reads a key
+  or a value at most 136 times for each pair that it may visit.
 - **Equal branches.** `merge_versions`, `union`, `intersection` and `difference` go into no pair of
   branches that are equal. How long it takes to find them equal isn't proved (see Merging).
 - **No edit, merge, carry, lookup, `is_within` or step of an iteration panics or runs forever.** The
@@ -270,12 +269,16 @@ An old version can't change, because the language doesn't allow a shared `Frozen
 
 ### Where the proofs stop
 
-- **Value types.** A generic function is proved for one type at a time. What each call returns is
-  proved for `Int` values, and for `F64` too in `of_pairs`, `with_entry`, `without`, the merges,
-  `changes_to`, `is_within` and `carry`. That the edits, the merges and those three end, and that
-  the three and the others with a closure never panic, is proved for `F64` (proved.stet). For
-  `only_keys_of` and `without_keys_of`, those are the left map's types, and the right map is a set.
-  To rely on a claim for your own type, put a claim on your function that makes the call.
+- **Value types.** A generic function is proved for one type of value at a time (proved.stet).
+  - What each call returns is proved for `Int`. It's proved for `F64` too in `of_pairs`,
+    `with_entry`, `without`, the merges, `changes_to`, `is_within` and `carry`.
+  - That a call ends and doesn't panic is proved for `Int` in lookups and iteration, and for `F64`
+    in the rest.
+  - `only_keys_of` and `without_keys_of` are proved with a set as the other map.
+- **Your own claims.** To rely on a rule for your own type, put a claim on your function that makes
+  the call. That doesn't work yet for `with_entry`, `carry`, `changes_to` or `is_within`. **And a
+  program that has any claim can't be released if it calls `with_entry` or `carry`.** That's a bug,
+  which REVIEWS.md describes.
 - **Closures.** What a call gives each key is proved for closures that edit nothing and use no
   ports, and for calls in which the closure doesn't fail. Panics and ending are proved for closures
   that take their answers from a list. Your own closure can still panic or run forever.
@@ -290,6 +293,8 @@ An old version can't change, because the language doesn't allow a shared `Frozen
 - That a shared branch is skipped in one step, for the types of value that allow it, and that no
   merge walks a one-sided branch or compares its values. The tests put traps in those branches, and
   test/scale.stet times the public merges on a million entries.
+- That a merge keeps or drops a one-sided row of 16 keys without reading its entries. (If just one
+  is left in its block, that's read to make a leaf.)
 - That a `without`, a `filter` or a merge that changes nothing reuses the whole map. (`with_entry`,
   `map_values`, `:right` and `:value` count as changes, even if the value is equal to the old one.)
 - That `merge_versions` builds just as much if its maps are swapped, reuses a map's part wherever
@@ -307,8 +312,8 @@ An old version can't change, because the language doesn't allow a shared `Frozen
   copied.
 - Comparing and printing maps.
 - That tasks can edit and merge one map at the same time.
-- That a program which imports the package has nothing of it to prove, and that the three programs
-  above print what their comments say.
+- That a program with no claims of its own has nothing of the package to prove.
+- That the three programs above print what their comments say.
 
 The tests also compare the edits, the merges and whole analyses with plain versions on `Map`s, and
 the changes, `is_within` and `carry` with versions that go a key at a time.
