@@ -272,8 +272,8 @@ An old version can't change, because the language doesn't allow a shared `Frozen
 - **Value types.** A generic function is proved for one type of value at a time (proved.stet).
   - What each call returns is proved for `Int`. It's proved for `F64` too in `of_pairs`,
     `with_entry`, `without`, the merges, `changes_to`, `is_within` and `carry`.
-  - That a call ends and doesn't panic is proved for `Int` in lookups and iteration, and for `F64`
-    in the rest.
+  - The rule against panics and running forever is proved for `Int` in `get` and `iter`, and for
+    `F64` in the edits, the merges, `changes_to`, `is_within` and `carry`.
   - `only_keys_of` and `without_keys_of` are proved with a set as the other map.
 - **Your own claims.** To rely on a rule for your own type, put a claim on your function that makes
   the call. That doesn't work yet for `with_entry`, `carry`, `changes_to` or `is_within`. **And a
