@@ -2,12 +2,7 @@
 # Checks that a program which imports the package has nothing of the package's to prove, even if
 # its closures use ports and make merges of their own.
 set -eu
-package=$PWD
-program=$(mktemp -d)
-trap 'rm -rf "$program"' EXIT
-cd "$program"
-stet new . tool empty > /dev/null
-stet add "$package" local/intmap > /dev/null
+. test/shell/new_importer.sh
 
 cat > src/main.stet <<'END'
 import local/intmap { IntMap }

@@ -2,12 +2,7 @@
 # Runs each program in README.md as an importer would, and checks that it prints what the comments
 # after its prints say.
 set -eu
-package=$PWD
-program=$(mktemp -d)
-trap 'rm -rf "$program"' EXIT
-cd "$program"
-stet new . tool empty > /dev/null
-stet add "$package" local/intmap > /dev/null
+. test/shell/new_importer.sh
 
 awk '/^```/ { name = "" } name { print > name } /^```stet/ { name = "block" ++count }' \
   "$package/README.md"
