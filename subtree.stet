@@ -71,6 +71,7 @@ pub fn Subtree.halves(self, middle: Middle) -> (Subtree<V>, Subtree<V>) {
   }
 
   :tree(node) = self else return (:empty, :empty)
+  proof if node.is_valid() { tree.keys_are_in_span(node) }  // So they're on its middle's side.
   if node.middle < middle { return (self, :empty) }
   if node.middle > middle { return (:empty, self) }
   :branch(halves) = node.body else fault.broken("only a branch spans more than a block")

@@ -119,7 +119,7 @@ pub proof fn has_its_ends<V: Owned>(node: Node<V>) {
 }
 
 proof fn ends_after_adding<V: Owned>(before: Node<V>, key: Int, after: Node<V>) {
-  require before.is_valid(), after.is_valid()
+  require before.is_valid(), after.is_valid(), Int.min_value() <= key <= Int.max_value()
   require every other: Int {
     (after.value_at(other) is none) == (other != key and before.value_at(other) is none)
   }
