@@ -245,13 +245,9 @@ pub spec fn is_carried<V: Owned, E>(
     }
   }
 
-  (named, other) = if base != edited and target == base {
-    (edited, target)
-  } else {
-    (target, edited)
-  }
-
-  identical(carried, named) or (identical(carried, other) and other == named)
+  // Each `==` is one that the rules make, since a value's own may not be symmetric or transitive.
+  (identical(carried, target) and (base == edited or target == edited))
+    or (identical(carried, edited) and (target == base or target == edited))
 }
 
 pub spec fn Resolution.applied_to(self, edited: V?, target: V?) -> V? {

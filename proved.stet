@@ -188,6 +188,15 @@ pub fn carried_with(
   target: Floats,
   resolve: pure fn(Int, F64?, F64?, F64?) -> Resolution<F64>,
 ) -> Floats {
+  // Without a conflict, a key has the value that its rule names, or the other map's equal one.
+  claim every key: Int {
+    (was, now, ours) = (base.get(key), edited.get(key), target.get(key))
+    (named, other) = if was != now and ours == was { (now, ours) } else { (ours, now) }
+    if was == now or ours == was or ours == now {
+      identical(result.get(key), named) or (identical(result.get(key), other) and other == named)
+    }
+  }
+
   target.carry(base, edited, (key, a, b, c) => resolve(key, a, b, c))
 }
 
