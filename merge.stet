@@ -126,8 +126,9 @@ fn merge_unequal<V: Owned, E>(
 ) -> Merged<Node<V>> fails E {
   spec are_valid = left.is_valid() and right.is_valid()
   claim if succeeds and are_valid { has_only_their_keys(result.outcome(right), left, right) }
+  spec finds_equal = is_exact(are_equal) and not are_equal(:trees(left, right))
   claim if succeeds and are_valid and is_sound(are_equal) {
-    are_merged(left, right, result, sides, is_exact(are_equal) and left != right, both)
+    are_merged(left, right, result, sides, finds_equal, both)
   }
 
   claim if are_valid {
@@ -156,7 +157,6 @@ fn merge_unequal<V: Owned, E>(
   // Finding two halves equal usually takes one step, but finding them unequal takes a walk to the
   // first difference. If one pair is equal, the other can't be, and is spared that walk. The pair
   // that's further from 0 goes first, since that's seldom where the busy keys are.
-  proof if are_valid { equal_halves_make_equal_trees(left, right) }
   var lower_tie: Tie? = none, upper_tie: Tie? = none
   if left.middle > 0 {
     upper_tie = shortcut(ours.upper, theirs.upper, sides, are_equal)
@@ -329,8 +329,9 @@ fn merge_ends<V: Owned, E>(
 ) -> Merged<Node<V>> fails E {
   spec are_valid = left.is_valid() and right.is_valid() and left.middle == right.middle
   claim if succeeds and are_valid { has_only_their_keys(result.outcome(right), left, right) }
+  spec finds_equal = is_exact(are_equal) and not are_equal(:trees(left, right))
   claim if succeeds and are_valid and is_sound(are_equal) {
-    are_merged(left, right, result, sides, is_exact(are_equal) and left != right, both)
+    are_merged(left, right, result, sides, finds_equal, both)
   }
 
   claim if are_valid { Cell.entry.calls.size <= reads_per_visit } except [are_equal, both]
@@ -667,7 +668,7 @@ pub spec fn unequal_pairs<V: Owned>(left: Tree<V>, right: Tree<V>) -> Int {
 }
 
 pub spec fn skips_equal_trees<V: Owned>(sides: Sides, are_equal: fn(Pair<V>) -> Bool) -> Bool {
-  sides.equal is not none and every a: Tree<V> {
+  sides.equal is not none and goes_by_parts(are_equal) and every a: Tree<V> {
     every b: Tree<V> { are_equal(:trees(a, b)) == (a == b) }
   }
 }
@@ -679,10 +680,27 @@ pub spec fn is_sound<V: Owned>(are_equal: fn(Pair<V>) -> Bool) -> Bool {
   }
 }
 
-// Whether it passes all of those.
+// Whether it passes all equal entries, and goes by those for a tree.
 pub spec fn is_exact<V: Owned>(are_equal: fn(Pair<V>) -> Bool) -> Bool {
-  every pair: Pair<V> {
-    if pair.has_equal_parts() { are_equal(pair) }
+  goes_by_parts(are_equal) and every a: Cell<V>, b: Cell<V> {
+    if a == b { are_equal(:cells(a, b)) }
+  }
+}
+
+// Whether it passes two branches or leaves if it passes what's in them. That's true of `==`, but if
+// the values hold a Map or a Set, the prover can only show it of the `==` that code runs.
+spec fn goes_by_parts<V: Owned>(are_equal: fn(Pair<V>) -> Bool) -> Bool {
+  every a: Tree<V>, b: Tree<V> {
+    if a.is_valid() and b.is_valid() and a.middle == b.middle {
+      has_equal_parts = match (a.body, b.body) {
+        (:branch(x), :branch(y)) =>
+          are_equal(:trees(x.lower, y.lower)) and are_equal(:trees(x.upper, y.upper))
+        (:leaf(x), :leaf(y)) => are_equal(:cells(x, y))
+        else => false
+      }
+
+      if has_equal_parts { are_equal(:trees(a, b)) }
+    }
   }
 }
 

@@ -24,16 +24,6 @@ pub proof fn equal_trees_have_equal_values<V: Owned>(left: Tree<V>, right: Tree<
   }
 }
 
-proof fn equal_halves_make_equal_trees<V: Owned>(left: Tree<V>, right: Tree<V>) {
-  require left.is_valid(), right.is_valid(), left.middle == right.middle
-  claim if left.body is :branch(ours)
-      and right.body is :branch(theirs)
-      and ours.lower == theirs.lower
-      and ours.upper == theirs.upper {
-    left == right
-  }
-}
-
 // There's just one visit if the spans don't overlap, and however large one tree is, the other's
 // size limits them.
 pub proof fn visits_are_limited<V: Owned, W: Owned>(left: Tree<V>, right: Tree<W>) {
