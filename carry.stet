@@ -72,6 +72,18 @@ pub fn carry<V: Owned + Equal, E>(
   if subtree.is_in_a_block(middle) { return carry_block(middle, base, edited, target, resolve) }
 
   (was, now, ours) = (base.halves(middle), edited.halves(middle), target.halves(middle))
+
+  // The cut is above the blocks, and leaves valid halves.
+  prove if are_valid {
+    tree.spans_blocks(middle)
+      and was.0.is_valid()
+      and now.0.is_valid()
+      and ours.0.is_valid()
+      and was.1.is_valid()
+      and now.1.is_valid()
+      and ours.1.is_valid()
+  }
+
   lower = carry(was.0, now.0, ours.0, resolve)
   upper = carry(was.1, now.1, ours.1, resolve)
   proof if are_valid {
@@ -85,8 +97,33 @@ pub fn carry<V: Owned + Equal, E>(
     (:target, :edited) if ours.0.is_equal(now.0) => :edited
     (:edited, :target) if ours.1.is_equal(now.1) => :edited
     else => {
-      joined = tree.joined(middle, tree_of(lower, now.0, ours.0), tree_of(upper, now.1, ours.1))
-      :built(joined.applied_to_optional(none))
+      spec parts = (lower, upper)
+      (first, second) = (tree_of(lower, now.0, ours.0), tree_of(upper, now.1, ours.1))
+
+      // Each part stays in its own half.
+      prove if are_valid {
+        (if first is some(half) { half.is_in(span.low(middle), middle - 1) })
+          and (if second is some(half) { half.is_in(middle, span.high(middle)) })
+      }
+
+      built = tree.joined(middle, first, second).applied_to_optional(none)
+
+      // So each key has what its half gave it.
+      prove if are_valid {
+        (if built is some(whole) { whole.is_valid() }) and every key: Int {
+          identical(
+            tree.value_of(built, key),
+            value_in_tree(
+              if key < middle { parts.0 } else { parts.1 },
+              edited.value_at(key),
+              target.value_at(key),
+              key,
+            ),
+          )
+        }
+      }
+
+      :built(built)
     }
   }
 }
@@ -115,6 +152,17 @@ fn carry_block<V: Owned + Equal, E>(
   (was, now, ours) = (base.strips(), edited.strips(), target.strips())
   lower = carry_strip(middle - row.width, was.0, now.0, ours.0, resolve)
   upper = carry_strip(middle, was.1, now.1, ours.1, resolve)
+  spec parts = (lower, upper)
+
+  // Each key is carried by its own row.
+  prove if are_valid {
+    every key: Int {
+      (a, b, c) = (base.value_at(key), edited.value_at(key), target.value_at(key))
+      part = if key < middle { parts.0 } else { parts.1 }
+      is_carried(key, a, b, c, value_in_row(part, b, c, key), resolve)
+    }
+  }
+
   match (lower, upper) {
     (:target, :target) => :target
     (:edited, :edited) => :edited
@@ -122,6 +170,19 @@ fn carry_block<V: Owned + Equal, E>(
     (:edited, :target) if ours.1.is_equal(now.1) => :edited
     else => {
       rows = Block { lower: row_of(lower, now.0, ours.0), upper: row_of(upper, now.1, ours.1) }
+      prove if are_valid { rows.is_valid(middle) }  // Each part stays in its own row.
+
+      // So each key has what its row gave it.
+      prove if are_valid {
+        every key: Int {
+          part = if key < middle { parts.0 } else { parts.1 }
+          identical(
+            rows.value_at(key),
+            value_in_row(part, edited.value_at(key), target.value_at(key), key),
+          )
+        }
+      }
+
       :built(
         if rows.lower is none and rows.upper is none { none } else { tree.block(middle, rows) }
       )
@@ -186,8 +247,17 @@ fn carry_strip<V: Owned + Equal, E>(
       }
     }
 
-    (now, ours) = (edited.cell(place), target.cell(place))
-    match take decide(low + place, base.cell(place), now, ours, resolve) {
+    (was, now, ours) = (base.cell(place), edited.cell(place), target.cell(place))
+    spec key_here = low + place
+
+    // The cells that are compared are this key's.
+    prove if are_valid {
+      is_entry(was, key_here, base.value_at(key_here))
+        and is_entry(now, key_here, edited.value_at(key_here))
+        and is_entry(ours, key_here, target.value_at(key_here))
+    }
+
+    match take decide(low + place, was, now, ours, resolve) {
       :target => {
         cells[place] = ours
         fits_edited = fits_edited and ours == now
@@ -207,6 +277,14 @@ fn carry_strip<V: Owned + Equal, E>(
     }
 
     if cells[place] is not none { filled |= row.just(place) }
+
+    // That settles this key, and no other has changed.
+    prove if are_valid {
+      (a, b, c) = (base.value_at(key_here), edited.value_at(key_here), target.value_at(key_here))
+      is_carried(key_here, a, b, c, row.value_in(cells, key_here), resolve)
+        and (if fits_target { is_carried(key_here, a, b, c, c, resolve) })
+        and (if fits_edited { is_carried(key_here, a, b, c, b, resolve) })
+    }
   }
 
   if fits_target { return :target }
@@ -248,6 +326,12 @@ pub spec fn is_carried<V: Owned, E>(
   // Each `==` is one that the rules make, since a value's own may not be symmetric or transitive.
   (identical(carried, target) and (base == edited or target == edited))
     or (identical(carried, edited) and (target == base or target == edited))
+}
+
+// Whether the slot has just this key's entry, or is empty if the key has no value.
+spec fn is_entry<V: Owned>(slot: read Cell<V>?, key: Int, value: V?) -> Bool {
+  cell = slot else return value is none
+  cell.key() == key and identical(value, some(cell.value()))
 }
 
 pub spec fn Resolution.applied_to(self, edited: V?, target: V?) -> V? {

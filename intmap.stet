@@ -77,6 +77,7 @@ pub fn IntMap.of_pairs(take pairs: List<(Int, V)>) -> IntMap<V> {
     proof cell.value_is_in_a_part(cells[..to], from)
     prove cell.are_sorted(cells[from..to])
     if from < to { roots[at] = tree.of_sorted(cells[from..to]) }
+    proof keys_decide_zone(roots[at], at)  // It has only the keys of those cells.
     from = to
   }
 
@@ -180,6 +181,8 @@ pub fn IntMap.filter<V: Owned, E>(self, keep: fn(Int, V) -> Bool fails E) -> Int
 
   var roots: Roots<V> = [none; zone.count]
   for at, slot in @roots {
+    // The zones that are done are valid, and the rest are empty.
+    invariant are_valid(roots) and every later in at..zone.count { roots[later] is none }
     invariant every key: Int {
       if zone.of(key) < at {
         cell.is_filtered(key, value_in(@roots, key), value_in(roots, key), keep)
@@ -437,6 +440,8 @@ fn IntMap.merged<V: Owned, E>(
   // the left map, even if the right one is equal to it.
   if is_changed and (fits_right.all(fits => fits) or coin.picks_right()) {
     for at in 0..zone.count {
+      invariant are_valid(roots)  // Either map's tree is valid for its zone.
+
       if fits_right[at] { roots[at] = right.roots[at] }
     }
   }
@@ -621,6 +626,7 @@ pub fn IntMap.carry<V: Owned + Equal, E>(
     (now, ours) = (subtree.of(edited.roots[at]), subtree.of(@roots[at]))
     roots[at] =
       carry.tree_of(carry.carry(subtree.of(base.roots[at]), now, ours, resolve), now, ours)
+    proof keys_decide_zone(roots[at], at)  // It has only the keys of those two trees.
   }
 
   IntMap { roots }
@@ -814,6 +820,20 @@ spec fn last_value<V: Owned>(pairs: [(Int, V)], key: Int) -> V? {
 
   last = pairs.last() else return none
   if last.0 == key { last.1 } else { last_value(pairs[..pairs.size - 1], key) }
+}
+
+// A tree that has only one zone's keys starts and ends in that zone.
+proof fn keys_decide_zone<V: Owned>(slot: Tree<V>?, at: zone.Zone) {
+  require if slot is some(root) { root.is_valid() }
+  require every key: Int {
+    if tree.value_of(slot, key) is not none { zone.of(key) == at }
+  }
+
+  claim if slot is some(root) {
+    zone.of(root.least()) == at and zone.of(root.greatest()) == at
+  }
+
+  if slot is some(root) { tree.has_its_ends(root) }
 }
 
 // Iteration gives just the entries that `get` finds, once each, in ascending order of key.

@@ -411,6 +411,20 @@ fn merge_blocks<V: Owned, E>(
     merge_rows(left.upper, right.upper, sides, edit coin, are_equal, both)
   }
 
+  // The lower rows are merged, whether or not they were skipped.
+  prove if are_valid and is_sound(are_equal) {
+    are_rows_merged(left.lower, right.lower, lower, sides, is_exact(are_equal), both)
+  } by {
+    equal_rows_have_equal_values(left.lower, right.lower)
+  }
+
+  // So are the upper ones.
+  prove if are_valid and is_sound(are_equal) {
+    are_rows_merged(left.upper, right.upper, upper, sides, is_exact(are_equal), both)
+  } by {
+    equal_rows_have_equal_values(left.upper, right.upper)
+  }
+
   if lower.fits_right() and upper.fits_right() { return :right }
   pick_equal_half(edit lower, edit upper, coin)
   :edited(tree.rebuilt_block(middle, left, lower.outcome(right.lower), upper.outcome(right.upper)))

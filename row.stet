@@ -66,6 +66,8 @@ pub inline fn of<V: Owned>(filled: Places, take cells: Cells<V>) -> Frozen<Row<V
   claim result.size == filled.count_ones()
   claim if marks(filled, cells) { result.size == result.entries().size }
 
+  // Each entry has a bit in `filled`.
+  proof if marks(filled, cells) { places_count_entries(filled, cells, width) }
   Frozen.of(Row { filled, size: u8(filled.count_ones()), cells })
 }
 

@@ -99,6 +99,13 @@ fn is_strip_within<V: Owned + Equal, E>(
     }
 
     spec key = low + place
+
+    // The cells that were compared are this key's.
+    prove if are_valid {
+      identical(left.cell(place)?.value(), left.value_at(key))
+        and identical(right.cell(place)?.value(), right.value_at(key))
+    }
+
     prove if are_valid {
       is_judged(key, left.value_at(key), right.value_at(key), verdicts, passes, has_passed)
     }

@@ -24,6 +24,28 @@ pub proof fn equal_trees_have_equal_values<V: Owned>(left: Tree<V>, right: Tree<
   }
 }
 
+proof fn equal_rows_have_equal_values<V: Owned>(left: Frozen<Row<V>>?, right: Frozen<Row<V>>?) {
+  claim if left is some(a) and right is some(b) and a == b {
+    every key: Int { a.value_at(key) == b.value_at(key) }
+  }
+}
+
+// The same as `are_merged`, for rows.
+spec fn are_rows_merged<V: Owned, E>(
+  left: Frozen<Row<V>>?,
+  right: Frozen<Row<V>>?,
+  merged: Merged<Row<V>>,
+  sides: Sides,
+  finds_equal: Bool,
+  both: fn(Int, V, V) -> Choice<V> fails E,
+) -> Bool {
+  every key: Int {
+    (a, b) = (tree.value_in(left, key), tree.value_in(right, key))
+    is_merged(key, a, b, row.value_after(merged.outcome(right), a, key), sides, finds_equal, both)
+      and if merged is :either { is_merged(key, a, b, b, sides, finds_equal, both) }
+  }
+}
+
 // There's just one visit if the spans don't overlap, and however large one tree is, the other's
 // size limits them.
 pub proof fn visits_are_limited<V: Owned, W: Owned>(left: Tree<V>, right: Tree<W>) {

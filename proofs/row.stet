@@ -18,6 +18,20 @@ proof fn last_entry<V: Owned>(cells: [Cell<V>?], place: Int) {
   claim if cells[place] is some(cell) { identical(entries_in(cells).last(), some(cell.entry())) }
 }
 
+// The cells before `end` have an entry for each of their places that's filled.
+proof fn places_count_entries<V: Owned>(filled: Places, cells: Cells<V>, end: Int) {
+  require marks(filled, cells), 0 <= end <= width
+  claim entries_in(cells[..end]).size == count_before(filled, end)
+
+  if end > 0 { places_count_entries(filled, cells, end - 1) }
+}
+
+spec fn count_before(places: Places, end: Int) -> Int {
+  claim if end == width { result == places.count_ones() }
+
+  if end <= 0 { 0 } else { count_before(places, end - 1) + Int(has(places, end - 1)) }
+}
+
 // A valid row's entries are just those that its lookups find, in ascending order of key.
 pub proof fn entries_match_lookups<V: Owned>(row: Row<V>, low: Int) {
   require row.is_valid(low)
