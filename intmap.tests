@@ -100,8 +100,25 @@ test "iteration gives each entry once, in order" (pairs: Pairs) {
   expect map.last().map(entry => (entry.key, entry.value)) == expected.last()
 }
 
-expect "{IntMap<Text>.of_pairs([(2, "b"), (-1, "a")])}" == `IntMap { -1: a, 2: b }`
-expect "{IntMap<Text>.new()}" == `IntMap {}`
+fn printed<V: Owned + Shown>(take pairs: List<(Int, V)>) -> Text { "{IntMap.of_pairs(pairs)}" }
+
+test "texts and characters are printed in quotes, and escaped" {
+  expect printed<Text>([(2, "b"), (-1, "a")]) == `IntMap { -1: "a", 2: "b" }`
+  expect printed<Text>([(1, "a, 2: b")]) == `IntMap { 1: "a, 2: b" }`
+  expect printed<Text>([(1, "a"), (2, "b")]) == `IntMap { 1: "a", 2: "b" }`
+  expect printed<Text>([(1, "")]) == `IntMap { 1: "" }`
+  expect printed<Char>([(1, 'a')]) == `IntMap { 1: 'a' }`
+  expect printed<Text>([(1, "say \"hi\"\n")]) == `IntMap { 1: "say \"hi\"\n" }`
+  expect printed([(1, IntMap<Text>.of_pairs([(7, "a")]))]) == `IntMap { 1: IntMap { 7: "a" } }`
+}
+
+test "other values are printed as they are by themselves" {
+  expect printed<Text>([]) == `IntMap {}`
+  expect printed<Int>([(3, 30), (-2, 20)]) == `IntMap { -2: 20, 3: 30 }`
+  expect printed<Bool>([(1, true)]) == `IntMap { 1: true }`
+  expect printed<F64>([(1, 1.5)]) == `IntMap { 1: 1.5 }`
+  expect printed<List<Text>>([(1, ["a", "b"])]) == `IntMap { 1: ["a", "b"] }`
+}
 
 // Comparing the trees checks the shape and the stored sizes, as well as the entries.
 fn expect_matches(map: IntMap<u8>, model: Map<Int, u8>) {
