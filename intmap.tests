@@ -120,6 +120,38 @@ test "other values are printed as they are by themselves" {
   expect printed<List<Text>>([(1, ["a", "b"])]) == `IntMap { 1: ["a", "b"] }`
 }
 
+fn expect_printed_as_a_map<V: Owned + Copy + Shown>(pairs: [(Key, V)]) {
+  sorted = pairs.map(((key, value)) => (key.number(), value)).sorted_by(pair => pair.0)
+  expect printed(sorted) == "Int{Map.of_pairs(sorted)}"
+}
+
+type Name = distinct Text
+type Label { words: Text }
+
+Label is Shown {
+  fn text(self) -> Text { @words }
+}
+
+test "a value prints as it does in a standard Map" (
+  texts: List<(Key, Text)>,
+  characters: List<(Key, Char)>,
+  numbers: List<(Key, (u8, F64?))>,
+) {
+  expect_printed_as_a_map(texts)
+  expect_printed_as_a_map(characters)
+  expect_printed_as_a_map(numbers)
+  expect_printed_as_a_map(texts.map(((key, text)) => (key, Name(text))))
+  expect_printed_as_a_map(texts.map(((key, text)) => (key, Frozen.of(text))))
+  expect_printed_as_a_map(texts.map(((key, text)) => (key, Fact.named(text))))
+  expect_printed_as_a_map(texts.map(((key, text)) => (key, Label { words: text })))
+}
+
+test "maps of texts print the same only if they're equal" (a: Text, b: Text) {
+  expect printed<Text>([(1, "{a}, 2: {b}")]) != printed<Text>([(1, a), (2, b)])
+  expect printed<Text>([(1, "{a}\", 2: \"{b}")]) != printed<Text>([(1, a), (2, b)])
+  expect (printed<Text>([(1, a)]) == printed<Text>([(1, b)])) == (a == b)
+}
+
 // Comparing the trees checks the shape and the stored sizes, as well as the entries.
 fn expect_matches(map: IntMap<u8>, model: Map<Int, u8>) {
   expect pairs_of(map) == sorted_pairs(model) and map.size() == model.size
