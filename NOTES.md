@@ -32,6 +32,7 @@ None.
 13. `only_keys_of` and `without_keys_of` split my map by another's keys, whatever that one stores.
     Each of my entries is in just one of the two results, with its very value, and no other key is
     in either. Neither map's values have to be ones that can be compared or copied.
+14. A value prints in my map as it does in a standard `Map`.
 
 ## Other rules
 - A NaN is never equal, so `merge_versions` gives it to `different`. It agrees with nothing, so a

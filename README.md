@@ -41,8 +41,9 @@ demo/main.stet is a small constant propagator that uses it.
 | `is_within(right, left_only, right_only, passes)` | Whether every key where the two maps don't agree passes |
 | `carry(base, edited, resolve)` | A version with the changes that lead from `base` to `edited` |
 
-Maps can be compared with `==` and printed, if their values can. Closures are called in ascending
-order of key, and if one fails, so does the call.
+Maps can be compared with `==` and printed, if their values can. A value prints as it does in a
+standard `Map`, so texts and characters are quoted and escaped: `IntMap { 1: "a", 2: "" }`. Closures
+are called in ascending order of key, and if one fails, so does the call.
 
 ## Merging
 

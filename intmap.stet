@@ -736,12 +736,12 @@ pub fn IntMap.last(self) -> read Entry<V>? {
   none
 }
 
-// A map prints as in `IntMap { -1: a, 2: b }`.
+// A map prints as a standard Map does, apart from its name: `IntMap { -1: "a", 2: "b" }`.
 IntMap<V: Owned + Shown> is Shown {
   fn text(self) -> Text {
-    if @is_empty() { return "IntMap \{}" }
-    entries = @iter().map(entry => "{entry.key}: {entry.value}")
-    "IntMap \{ {entries.join(", ")} }"
+    var standard = Map<Int, read V>()
+    for entry in @iter() { standard[entry.key] = entry.value }
+    "Int{standard}"
   }
 }
 
