@@ -12,11 +12,13 @@ None.
 5. Iteration gives me every entry once, from the most negative key to the most positive.
 6. No lookup tests more than 64 branches.
 7. A merge keeps or drops a one-sided branch without visiting its entries, and `merge_versions`
-   skips a shared one.
+   skips a shared one. So do `union`, `intersection` and `difference`. Shared branches are skipped
+   in native and Wasm builds, for the types of value that README.md names, but not in JavaScript or
+   Go.
 8. Joining versions into a state that I keep costs about the same time and memory, whichever side
-   the state is on. That's for `merge_versions` with `:left`, `:right` and `:drop`, and values whose
-   shared branches can be skipped. The exception is equal branches that were built separately
-   (README.md, Merging).
+   the state is on. That's for `merge_versions` with `:left`, `:right` and `:drop`, and values and
+   builds whose shared branches can be skipped. The exception is equal branches that were built
+   separately (README.md, Merging).
 9. The changes from one map to another are exactly the keys where they don't agree, in ascending
    order. Two maps agree at a key if both lack it, or their values are equal. If I stop early, I
    don't pay for the rest.
@@ -25,10 +27,11 @@ None.
 11. A carry loses nobody's change silently. If only the edited map or only the target changed a key,
     that change is kept. If they changed it differently, I decide, once for each key and in
     ascending order. The only freedom is which of the equal values it keeps where I'm not asked.
-12. Those three calls skip shared branches as `merge_versions` does, with the same exception. The
-    test of being within allows or refuses a one-sided branch without visiting its entries. Where
-    the target shares a branch with the base, or both have no keys, a carry takes what the edited
-    map has there whole. A carry that changes nothing reuses the whole target.
+12. Those three calls skip shared branches as `merge_versions` does, with the same exception, and so
+    not in JavaScript or Go. The test of being within allows or refuses a one-sided branch without
+    visiting its entries. Where the target shares a branch with the base, or both have no keys, a
+    carry takes what the edited map has there whole. A carry that changes nothing reuses the whole
+    target.
 13. `only_keys_of` and `without_keys_of` split my map by another's keys, whatever that one stores.
     Each of my entries is in just one of the two results, with its very value, and no other key is
     in either. Neither map's values have to be ones that can be compared or copied.

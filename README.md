@@ -54,10 +54,10 @@ then shares that part with the map that it came from.
 
 For two versions of one map, use `merge_versions`. It keeps or drops the entries that are `equal` in
 both, and calls `different` for the other shared keys. It skips a branch that the maps share, so its
-time depends on how much has been rebuilt in each, and not on their size. Branches that are equal
-but were built separately have to be compared. `union`, `intersection` and `difference` skip in the
-same way, so they need values that have `==`. For other values, call `merge`, or the two calls
-in the next section.
+time depends on how much has been rebuilt in each, and not on their size. That's in native and Wasm
+builds, and not in JavaScript or Go (see below). Branches that are equal but were built separately
+have to be compared. `union`, `intersection` and `difference` skip in the same way, so they need
+values that have `==`. For other values, call `merge`, or the two calls in the next section.
 
 **`merge_versions` may keep either of two equal values,** so 0.0 and -0.0 may give either zero. If
 you need to tell equal values apart, call `merge`, which gives the very value that you chose.
@@ -97,6 +97,26 @@ even inside a `Frozen`. Then all four calls compare the shared values in full, w
 thousand times as long, and is slower than `merge`. So hold a set of numbers as an `IntMap<()>` or
 a sorted `List`, and a float as its `bits()`.
 
+**Skipping depends on the kind of build too.** Only `==` can find that a branch is shared, and in
+the JavaScript and Go that Stet generates, it always looks inside.
+
+| Build | Skips shared branches |
+|-|-|
+| A native program: a development build, a plain one or a release | Yes |
+| A library for C, Python or Rust | Yes |
+| Wasm: `--target wasm32-wasip1` or `--lib wasm` | Yes |
+| JavaScript: `--js`, `--lib js` or a web page | **No** |
+| Go: `--lib go` | **No** |
+
+Libraries for Swift and Kotlin are native code too, but haven't been tested.
+
+Where nothing is skipped, the answers are the same, but `merge_versions`, `union`, `intersection`,
+`difference`, `changes_to`, `is_within` and `carry` take as long as the maps are large. In
+JavaScript that's 1 to 5 ms a call for 100,000 entries, so 20,000 joins take minutes. So build as
+Wasm for JavaScript, which a page can do for just its heavy modules, and give Go a C library.
+Otherwise prefer `merge`, `only_keys_of` and `without_keys_of`, which compare nothing. A one-sided
+branch is kept or dropped without a visit in every build.
+
 ## Keeping or dropping by a set
 
 A set is a map whose entries hold nothing, an `IntMap<()>`. `only_keys_of(other)` gives this map's
@@ -129,7 +149,7 @@ and neither map's values have to be ones that can be compared or copied.
 As in any merge, a one-sided branch is kept or dropped without a visit to its entries, and what
 doesn't change is shared with this map. But these two compare nothing, so they can't skip a branch
 that the maps share. For two versions of one map, `intersection` and `difference` are faster, if
-skipping works for their values.
+skipping works for their values and in your kind of build.
 
 ## Comparing versions, and carrying their changes
 
@@ -191,9 +211,9 @@ that you chose. Prefer `:target` or `:edited` to an equal `:value`, which counts
 isn't shared. Wherever the target shares a branch with the base, or both have no keys, the carry
 takes what the edited map has there whole. A carry that changes nothing reuses the whole target.
 
-All three skip shared branches as `merge_versions` does, and have both of its limits (see Merging).
+All three skip shared branches as `merge_versions` does, and have all of its limits (see Merging).
 They compare equal branches that were built separately, which for a carry means those of any two of
-its maps. And they only skip for the same types of value.
+its maps. They only skip for the same types of value, and never in a JavaScript or Go build.
 
 ## Layout
 
@@ -209,8 +229,9 @@ Versions share each entry, so a value is never copied, however large it is.
 
 ## Speed
 
-bench/main.stet is an interval analysis of 100 functions with 3,000 branches each, which keeps every
-joined version until its function is done. It takes about 5.9 s and 25 MB.
+These times are for native builds. bench/main.stet is an interval analysis of 100 functions with
+3,000 branches each, which keeps every joined version until its function is done. It takes about
+5.9 s and 25 MB.
 
 These are from test/scale.stet, on the same machine, for a map of Ints whose keys are used in a
 random order.
@@ -293,7 +314,8 @@ An old version can't change, because the language doesn't allow a shared `Frozen
 
 - That a shared branch is skipped in one step, for the types of value that allow it, and that no
   merge walks a one-sided branch or compares its values. The tests put traps in those branches, and
-  test/scale.stet times the public merges on a million entries.
+  test/scale.stet times the public merges on a million entries. test/builds.sh times every call that
+  skips, in each kind of build that does.
 - That a merge keeps or drops a one-sided row of 16 keys without reading its entries. (If just one
   is left in its block, that's read to make a leaf.)
 - That a `without`, a `filter` or a merge that changes nothing reuses the whole map. (`with_entry`,

@@ -270,7 +270,8 @@ pub fn IntMap.merge<V: Owned, E>(
 //
 // Nothing is skipped if the values contain a float, a Set, a Map, a Deque, a stored function or a
 // type with its own `equals`, since `==` compares all of those in full. Then `merge` is faster.
-// The same goes for `union`, `intersection` and `difference`.
+// Nor is anything skipped in a JavaScript or Go build, whatever the values are. The same goes for
+// `union`, `intersection` and `difference`.
 pub fn IntMap.merge_versions<V: Owned + Equal, E>(
   self,
   right: IntMap<V>,

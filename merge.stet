@@ -62,6 +62,7 @@ pub inline fn Pair.is_equal_group<V: Owned + Equal>(self) -> Bool {
 // `==` doesn't look inside a Frozen that both sides point to, but only if it's a field of what's
 // being compared. So a tree or a row is put in one of these. It does look inside if the Frozen
 // could hold something that isn't equal to itself, such as a float or a type with its own `equals`.
+// In JavaScript and Go it always does, and Stet has no other way to tell that a part is shared.
 data Held<Part: Owned> { part: read Frozen<Part> }
 
 // Returns what the merge makes of `left`. `are_equal` stands for `==`, which V may not have.
