@@ -35,7 +35,7 @@ demo/main.stet is a small constant propagator that uses it.
 | `iter()`, `keys()`, `first()`, `last()` | Entries (each has a `key` and a `value`) or keys, in signed order |
 | `merge(right, left_only, right_only, both)` | The general merge |
 | `merge_versions(right, left_only, right_only, equal, different)` | The same, skipping what the maps agree on |
-| `union(other)`, `intersection(other)`, `difference(other)` | Merges by key. The values come from this map where it has one. |
+| `union(other)`, `intersection(other)`, `difference(other)` | Merges by key. The values come from this map where it has one. They compare values (see Merging). |
 | `only_keys_of(other)`, `without_keys_of(other)` | The intersection and the difference, with a map of any type, such as a set |
 | `changes_to(newer)` | The changes from this map to that one, one at a time |
 | `is_within(right, left_only, right_only, passes)` | Whether every key where the two maps don't agree passes |
@@ -58,6 +58,20 @@ time depends on how much has been rebuilt in each, and not on their size. That's
 builds, and not in JavaScript or Go (see below). Branches that are equal but were built separately
 have to be compared. `union`, `intersection` and `difference` skip in the same way, so they need
 values that have `==`. For other values, call `merge`, or the two calls in the next section.
+
+**`union`, `intersection` and `difference` compare values,** though no value affects which keys they
+give. `==` is their only way to find a shared branch, and on one that isn't shared, it goes into the
+values. So they can take as long as `==` does on your values, even on maps of one entry. On two
+expressions that were built separately, by doing `x = x + x` 28 times, that's about 2 s, and it
+doubles with each step. On values that are nested a million deep, it runs out of stack, which stops
+the program. For such values, use these calls. They give the same maps and compare nothing, but
+can't skip a shared branch.
+
+| In place of | Call |
+|-|-|
+| `a.union(b)` | `a.merge(b, :keep, :keep, (_, _, _) => :left)` |
+| `a.intersection(b)` | `a.only_keys_of(b)` |
+| `a.difference(b)` | `a.without_keys_of(b)` |
 
 **`merge_versions` may keep either of two equal values,** so 0.0 and -0.0 may give either zero. If
 you need to tell equal values apart, call `merge`, which gives the very value that you chose.
@@ -333,6 +347,8 @@ An old version can't change, because the language doesn't allow a shared `Frozen
   the answers of closures that edit something.
 - `only_keys_of` and `without_keys_of` for other types, such as those that can't be compared or
   copied.
+- That `merge`, `only_keys_of` and `without_keys_of` answer at once on values that are too slow or
+  too deep to compare (test/values.sh).
 - Comparing and printing maps.
 - That tasks can edit and merge one map at the same time.
 - That a program with no claims of its own has nothing of the package to prove.

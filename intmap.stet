@@ -313,6 +313,9 @@ pub fn IntMap.merge_versions<V: Owned + Equal, E>(
 //
 // The result shares what's equal with this map only, and so does that of `intersection`. To merge
 // a series of versions into one result, put each version on the left, or use `merge_versions`.
+//
+// It compares values to find the shared branches, so it can take as long as their `==`, or run out
+// of stack as that can. `merge(other, :keep, :keep, (_, _, _) => :left)` compares none.
 pub fn IntMap.union<V: Owned + Equal>(self, other: IntMap<V>) -> IntMap<V> {
   claim every key: Int { identical(result.get(key), @get(key) else other.get(key)) }
 
@@ -325,7 +328,8 @@ pub fn IntMap.union<V: Owned + Equal>(self, other: IntMap<V>) -> IntMap<V> {
   @merged_by_key(other, left_only: :keep, right_only: :keep, both: :keep)
 }
 
-// The entries of this map whose keys `other` has too.
+// The entries of this map whose keys `other` has too. It compares values as `union` does, and
+// `only_keys_of` compares none.
 pub fn IntMap.intersection<V: Owned + Equal>(self, other: IntMap<V>) -> IntMap<V> {
   claim every key: Int {
     identical(result.get(key), if other.has(key) { @get(key) } else { none })
@@ -340,7 +344,8 @@ pub fn IntMap.intersection<V: Owned + Equal>(self, other: IntMap<V>) -> IntMap<V
   @merged_by_key(other, left_only: :drop, right_only: :drop, both: :keep)
 }
 
-// The entries of this map whose keys `other` doesn't have.
+// The entries of this map whose keys `other` doesn't have. It compares values as `union` does, and
+// `without_keys_of` compares none.
 pub fn IntMap.difference<V: Owned + Equal>(self, other: IntMap<V>) -> IntMap<V> {
   claim every key: Int {
     identical(result.get(key), if other.has(key) { none } else { @get(key) })
