@@ -1,7 +1,9 @@
 # Notes
 
 ## Open questions
-None.
+- Rule 15 doesn't hold yet for a value that holds an `IntMap` of its own type, in `carry` and
+  `is_within` (README.md, Where the proofs stop). Their claims are proved for such a type inside
+  this project, but not in an importer, and the cause wasn't found. Does any program need that?
 
 ## Rules that must always hold
 1. A key gives me the value that I last stored under it, and editing one key changes no other.
@@ -36,9 +38,11 @@ None.
     Each of my entries is in just one of the two results, with its very value, and no other key is
     in either. Neither map's values have to be ones that can be compared or copied.
 14. A value prints in my map as it does in a standard `Map`.
+15. Using the package never stops my program's true claims from being proved, or my program from
+    being released.
 
 ## Other rules
 - A NaN is never equal, so `merge_versions` gives it to `different`. It agrees with nothing, so a
   NaN that all three maps of a carry share is a conflict.
-- Importing the package adds nothing for a program to prove. So it has no `proved require`, which
-  each importer's release would prove again for its own value types.
+- Importing the package adds nothing to prove for a program that has no claims. So it has no
+  `proved require`, which each importer's release would prove again for its own value types.

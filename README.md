@@ -312,9 +312,11 @@ An old version can't change, because the language doesn't allow a shared `Frozen
     `F64` in the edits, the merges, `changes_to`, `is_within` and `carry`.
   - `only_keys_of` and `without_keys_of` are proved with a set as the other map.
 - **Your own claims.** To rely on a rule for your own type, put a claim on your function that makes
-  the call. That doesn't work yet for `with_entry`, `carry`, `changes_to` or `is_within`. **And a
-  program that has any claim can't be released if it calls `with_entry` or `carry`.** That's a bug,
-  which REVIEWS.md describes.
+  the call. A program that has any claim proves again those of the package's that it needs, for its
+  own types, which takes about a minute the first time. One kind of value is known not to get
+  through, which is a type that holds an `IntMap` of itself, such as a `Fact` with a case
+  `fields(IntMap<Fact>)`. For that, a claim about what `is_within` gives isn't proved, and a program
+  that has a claim can't be released if it calls `carry`.
 - **Closures.** What a call gives each key is proved for closures that edit nothing and use no
   ports, and for calls in which the closure doesn't fail. Panics and ending are proved for closures
   that take their answers from a list. Your own closure can still panic or run forever.
@@ -352,6 +354,9 @@ An old version can't change, because the language doesn't allow a shared `Frozen
 - Comparing and printing maps.
 - That tasks can edit and merge one map at the same time.
 - That a program with no claims of its own has nothing of the package to prove.
+- That a program with claims is released (test/release.sh), and can prove them from what each call
+  claims. slow/claims.sh tries every call with twelve types of value. The gate doesn't run it, so
+  run it after changing any code or proof, or pruning one.
 - That the three programs above print what their comments say.
 
 The tests also compare the edits, the merges and whole analyses with plain versions on `Map`s, and
