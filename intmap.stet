@@ -72,7 +72,7 @@ pub fn IntMap.of_pairs(take pairs: List<(Int, V)>) -> IntMap<V> {
 
     to = cells.partition_point(entry => zone.of(entry.key()) <= at)
     prove every i in 0..cells.size { (i < to) == (zone.of(cells[i].key()) <= at) }
-    prove from <= to
+    prove from <= to  // So this zone's cells are those between them.
     proof cell.value_is_in_a_part(cells, to)
     proof cell.value_is_in_a_part(cells[..to], from)
     prove cell.are_sorted(cells[from..to])
@@ -839,7 +839,7 @@ proof fn keys_decide_zone<V: Owned>(slot: Tree<V>?, at: zone.Zone) {
     zone.of(root.least()) == at and zone.of(root.greatest()) == at
   }
 
-  if slot is some(root) { tree.has_its_ends(root) }
+  if slot is some(root) { tree.has_its_ends(root) }  // Its ends are two of its keys.
 }
 
 // Iteration gives just the entries that `get` finds, once each, in ascending order of key.

@@ -2,7 +2,7 @@
 # A program that has a claim proves the package's claims again, for its own values and closures, and
 # without the proofs in proofs/found/. This checks that it can, for every call and many kinds of
 # value. Run it from the package's folder after changing any code or proof there. It takes about
-# 20 minutes.
+# 15 minutes.
 set -eu
 . test/shell/new_importer.sh
 
