@@ -126,7 +126,7 @@ Libraries for Swift and Kotlin are native code too, but haven't been tested.
 
 Where nothing is skipped, the answers are the same, but `merge_versions`, `union`, `intersection`,
 `difference`, `changes_to`, `is_within` and `carry` take as long as the maps are large. In
-JavaScript that's 1 to 5 ms a call for 100,000 entries, so 20,000 joins take minutes. So build as
+JavaScript that's 1 to 10 ms a call for 100,000 entries, so 20,000 joins take minutes. So build as
 Wasm for JavaScript, which a page can do for just its heavy modules, and give Go a C library.
 Otherwise prefer `merge`, `only_keys_of` and `without_keys_of`, which compare nothing. A one-sided
 branch is kept or dropped without a visit in every build.
