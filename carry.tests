@@ -1,6 +1,7 @@
 import sim
 import ./intmap { IntMap }
-import ./samples { Family, block_of_parts, keys_of, small_worlds, trap, trap_row, tree_of_parts }
+import ./samples { Family, block_of_parts, keys_of, set_of, small_worlds }
+import ./samples { trap, trap_row, tree_of_parts }
 import ./tree { Tree }
 
 type Facts = IntMap<Int>
@@ -72,6 +73,28 @@ test "a conflict gets the very value that was chosen, even if the target's is eq
   base = IntMap<F64>.of_pairs([(1, 1.0)])
   carried = base.with_entry(1, 0.0).carry(base, base.without(1), (_, _, _, _) => :value(-0.0))
   expect carried.get(1)?.bits() == (-0.0).bits()
+}
+
+test "a value of none isn't taken for a missing entry" {
+  base = IntMap<Int?>.of_pairs([(1, 5), (2, none)])
+  edited = IntMap<Int?>.of_pairs([(1, none), (3, none)])
+  target = IntMap<Int?>.of_pairs([(2, none), (4, 4)])
+  var asked = List<Int>()
+  carried = target.carry(base, edited, (key, was, now, ours) => {
+    asked.push(key)
+    expect was is some(some(5)) and now is some(none) and ours is none
+    :edited
+  })
+
+  expect asked == [1]
+  expect carried == IntMap<Int?>.of_pairs([(1, none), (3, none), (4, 4)])
+}
+
+test "the changes from one set to another are carried onto a third" {
+  (s, t) = (set_of([1, 2, 64]), set_of([-7, 1, 64]))
+  expect s.changes_to(t).map(change => change.key) == [-7, 2]
+  carried = set_of([1, 9, 64]).carry(s, t, (_, _, _, _) => panic("there's no conflict"))
+  expect carried.keys() == [-7, 1, 9, 64]
 }
 
 // The same call, one key at a time.

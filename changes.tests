@@ -37,6 +37,14 @@ test "a value of none is added or removed like any other" {
   expect changes[2].kind is :added(_)
 }
 
+test "after the last change, it gives none however often it's asked" {
+  a = IntMap<Int>.of_pairs([(1, 10), (2, 20), (40, 30)])
+  b = IntMap<Int>.of_pairs([(1, 11), (2, 21), (40, 31), (50, 5)])
+  var changes = a.changes_to(b)
+  for key in [1, 2, 40, 50] { expect changes.next()?.key == key }
+  for _ in 0..3 { expect changes.next() is none }
+}
+
 // The same list, one key at a time.
 fn plain_changes<V: Owned + Equal + Shown>(older: IntMap<V>, newer: IntMap<V>) -> List<Text> {
   keys_of([older, newer]).filter_map(key => match (older.get(key), newer.get(key)) {

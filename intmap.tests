@@ -1,7 +1,7 @@
 import cores
 import random { Rng }
 import sim
-import ./samples { Key, Pairs, numbered, trap }
+import ./samples { Key, Pairs, numbered, set_of, trap }
 
 test "storing a value leaves the earlier version as it was" {
   before = IntMap<Text>.of_pairs([(1, "one"), (-1, "minus one")])
@@ -98,6 +98,33 @@ test "iteration gives each entry once, in order" (pairs: Pairs) {
   expect pairs_of(map) == expected
   expect map.first().map(entry => (entry.key, entry.value)) == expected.first()
   expect map.last().map(entry => (entry.key, entry.value)) == expected.last()
+}
+
+// It has a key in each zone but the one below 0, and at both ends of the Ints.
+fn letters() -> IntMap<Text> {
+  IntMap.of_pairs([
+    (Int.max_value(), "d"),
+    (0, "c"),
+    (Int.min_value(), "a"),
+    (-4_294_967_297, "b"),
+    (4_294_967_296, "e"),
+  ])
+}
+
+test "an iterator goes on with its own version after another is made" {
+  map = letters()
+  var entries = map.iter()
+  expect entries.next()?.key == Int.min_value()
+  later = map.without(0).with_entry(-1, "x")
+  rest = (take entries).map(entry => entry.key)
+  expect rest == [-4_294_967_297, 0, 4_294_967_296, Int.max_value()]
+  expect later.keys() == [Int.min_value(), -4_294_967_297, -1, 4_294_967_296, Int.max_value()]
+}
+
+test "the largest keys are printed in full, and in signed order" {
+  expect "{letters()}"
+    == `IntMap { -9223372036854775808: "a", -4294967297: "b", 0: "c", 4294967296: "e", `
+      + `9223372036854775807: "d" }`
 }
 
 fn printed<V: Owned + Shown>(take pairs: List<(Int, V)>) -> Text { "{IntMap.of_pairs(pairs)}" }
@@ -313,6 +340,21 @@ test "a merge stops at its closure's first failure" {
   }) fails Refused { key: -2 }
 }
 
+test "a merge that fails asks about no later key, and leaves both maps as they were" {
+  a = IntMap<Int>.of_pairs([(1, 10), (2, 20), (40, 30)])
+  b = IntMap<Int>.of_pairs([(1, 11), (2, 21), (40, 31), (50, 5)])
+  var asked = List<Int>()
+  expect a.merge(b, :keep, :keep, (key, x, y) => {
+    asked.push(key)
+    if key == 2 { fail Refused { key } }
+    :value(x + y)
+  }) fails Refused { key: 2 }
+
+  expect asked == [1, 2]
+  expect "{a}" == `IntMap { 1: 10, 2: 20, 40: 30 }`
+  expect "{b}" == `IntMap { 1: 11, 2: 21, 40: 31, 50: 5 }`
+}
+
 // A map, and two later versions of it that share its nodes. An edit with no value removes its key.
 data Versions { base: Pairs, left: List<(Key, u8?)>, right: List<(Key, u8?)> }
 
@@ -362,6 +404,13 @@ test "union, intersection and difference agree with those of Maps" (versions: Ve
 
   unshared = pairs_of(left).filter(((key, _)) => not right.has(key))
   expect_matches(left.difference(right), Map.of_pairs(unshared))
+}
+
+test "sets have a union, an intersection and a difference" {
+  (s, t) = (set_of([1, 2, 64]), set_of([-7, 1, 64]))
+  expect s.union(t).keys() == [-7, 1, 2, 64]
+  expect s.intersection(t).keys() == [1, 64]
+  expect s.difference(t).keys() == [2]
 }
 
 test "a value that isn't equal to itself is different, even in a shared branch" {
@@ -676,6 +725,24 @@ test "a join keeps or drops each kind of key as it's told" {
   expect_join(:drop, :keep, :keep, [(1, 10), (2, 25), (4, 40)])
   expect_join(:drop, :keep, :drop, [(2, 25), (4, 40)])
   expect_join(:drop, :drop, :keep, [(1, 10), (2, 25)])
+}
+
+test "a join of maps of maps asks only about what differs, at each level" {
+  inner = IntMap<Int>.of_pairs([(0, 1), (8, 2)])
+  other = IntMap<Int>.of_pairs([(0, 1), (8, 5), (16, 7)])
+  left = IntMap.of_pairs([(1, inner), (2, inner)])
+  right = IntMap.of_pairs([(1, inner), (2, other), (3, IntMap<Int>.new())])
+  var outer_asked = List<Int>(), inner_asked = List<Int>()
+  joined = left.merge_versions(right, :keep, :keep, :keep, (key, ours, theirs) => {
+    outer_asked.push(key)
+    :value(ours.merge_versions(theirs, :drop, :drop, :keep, (field, a, b) => {
+      inner_asked.push(field)
+      larger(field, a, b)
+    }))
+  })
+
+  expect outer_asked == [2] and inner_asked == [8]
+  expect "{joined}" == `IntMap { 1: IntMap { 0: 1, 8: 2 }, 2: IntMap { 0: 1, 8: 5 }, 3: IntMap {} }`
 }
 
 test "merge_versions finds two zeros equal, and asks about two NaNs" {

@@ -1,10 +1,8 @@
 import sim
 import ./cell { Cell }
 import ./intmap { IntMap }
-import ./samples { Family, block_of_parts, every_map, small_worlds }
+import ./samples { Family, block_of_parts, every_map, set_of, small_worlds }
 import ./samples { trap, trap_row, tree_of_parts }
-
-fn set_of(keys: [Int]) -> IntMap<()> { IntMap.of_pairs(keys.map(key => (key, ()))) }
 
 test "a map is split by a set, and a set by a map" {
   facts = IntMap<Int>.of_pairs([(1, 10), (2, 20), (3, 30), (4, 40)])

@@ -35,6 +35,8 @@ pub fn numbered(pairs: Pairs) -> List<(Int, u8)> {
   pairs.map(((key, value)) => (key.number(), value))
 }
 
+pub fn set_of(keys: [Int]) -> IntMap<()> { IntMap.of_pairs(keys.map(key => (key, ()))) }
+
 // A tree has at least one entry.
 pub type TreeKeys = List<Key> where it.size >= 1
 

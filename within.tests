@@ -1,7 +1,7 @@
 import sim
 import ./cell { Cell }
 import ./intmap { IntMap }
-import ./samples { Family, block_of_parts, every_map, keys_of, small_worlds }
+import ./samples { Family, block_of_parts, every_map, keys_of, set_of, small_worlds }
 import ./samples { trap, trap_row, tree_of_parts }
 import ./tree { Tree }
 
@@ -46,6 +46,12 @@ test "two zeros pass without the test, and a NaN doesn't, even against itself" {
   })
 
   expect asked == [2]
+}
+
+test "a set is within another by its keys, whatever the test says" {
+  (s, t) = (set_of([1, 2, 64]), set_of([-7, 1, 64]))
+  expect s.is_within(s.union(t), left_only: :refuse, right_only: :allow, passes: (_, _, _) => false)
+  expect not s.is_within(t, left_only: :refuse, right_only: :allow, passes: (_, _, _) => true)
 }
 
 data Refused { key: Int }
