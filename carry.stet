@@ -361,7 +361,7 @@ spec fn value_in_row<V: Owned>(carried: Carried<Row<V>>, edited: V?, target: V?,
   match carried {
     :target => target
     :edited => edited
-    :built(part) => tree.value_in(part, key)
+    :built(part) => row.value_of(part, key)
   }
 }
 

@@ -34,7 +34,7 @@ pub fn between<V: Owned>(
     result.is_valid() and every key: Int {
       identical(
         result.remaining_at(key),
-        difference(
+        change_between(
           tree.value_of(older[zone.of(key)], key),
           tree.value_of(newer[zone.of(key)], key),
         ),
@@ -47,11 +47,11 @@ pub fn between<V: Owned>(
     invariant if are_valid {
       are_in_order(pending) and every key: Int {
         identical(
-          difference_in(pending, key),
+          change_in(pending, key),
           if zone.of(key) < at {
             none
           } else {
-            difference(
+            change_between(
               tree.value_of(older[zone.of(key)], key),
               tree.value_of(newer[zone.of(key)], key),
             )
@@ -89,9 +89,8 @@ pub Changes<V: Owned + Equal> is Iterator {
 
     loop {
       invariant if was.is_valid() {
-        are_in_order(@pending) and every key: Int {
-          identical(difference_in(@pending, key), was.remaining_at(key))
-        }
+        are_in_order(@pending)
+          and every key: Int { identical(change_in(@pending, key), was.remaining_at(key)) }
       }
 
       decreases (cuts_in(@pending), @pending.size)
@@ -121,12 +120,12 @@ fn cut<V: Owned>(take older: Subtree<V>, take newer: Subtree<V>) -> (Step<V>, St
       and result.1.is_valid()
       and every key: Int {
         identical(
-          difference(older.value_at(key), newer.value_at(key)),
-          result.0.difference_at(key) else result.1.difference_at(key),
+          change_between(older.value_at(key), newer.value_at(key)),
+          result.0.change_at(key) else result.1.change_at(key),
         )
       }
       and every a: Int, b: Int {
-        if result.0.difference_at(a) is not none and result.1.difference_at(b) is not none { a < b }
+        if result.0.change_at(a) is not none and result.1.change_at(b) is not none { a < b }
       }
   }
 
@@ -150,16 +149,16 @@ fn Strips.next_change<V: Owned + Equal>(edit self) -> Change<V>? {
   claim if was.is_valid() {
     if result is some(change) {
       @is_valid()
-        and identical(was.difference_at(change.key), some(change.values()))
+        and identical(was.change_at(change.key), some(change.values()))
         and every key: Int {
-          (if key < change.key { was.difference_at(key) is none })
+          (if key < change.key { was.change_at(key) is none })
             and identical(
-              @difference_at(key),
-              if key <= change.key { none } else { was.difference_at(key) },
+              @change_at(key),
+              if key <= change.key { none } else { was.change_at(key) },
             )
         }
     } else {
-      every key: Int { was.difference_at(key) is none }
+      every key: Int { was.change_at(key) is none }
     }
   }
 
@@ -170,7 +169,7 @@ fn Strips.next_change<V: Owned + Equal>(edit self) -> Change<V>? {
   while places.next() is some(place) {
     invariant if was.is_valid() {
       every key: Int {
-        identical(Strips { ..was, places }.difference_at(key), was.difference_at(key))
+        identical(Strips { ..was, places }.change_at(key), was.change_at(key))
       }
     }
 
@@ -197,7 +196,7 @@ fn kind_of_change<V: Owned + Equal>(older: read Cell<V>?, newer: read Cell<V>?) 
 // The claims are written in terms of these definitions, which are never compiled.
 
 // What the older map and the newer one have at a key, if they don't agree.
-pub spec fn difference<V: Owned>(older: V?, newer: V?) -> (V?, V?)? {
+pub spec fn change_between<V: Owned>(older: V?, newer: V?) -> (V?, V?)? {
   if older == newer { none } else { (older, newer) }
 }
 
@@ -211,21 +210,21 @@ pub spec fn Change.values(self) -> (V?, V?) {
 }
 
 // The values of the change at this key, if that's still to come.
-pub spec fn Changes.remaining_at(self, key: Int) -> (V?, V?)? { difference_in(@pending, key) }
+pub spec fn Changes.remaining_at(self, key: Int) -> (V?, V?)? { change_in(@pending, key) }
 
 // This isn't a claim on Changes, for the reason that's given at `Node.is_valid`.
 pub spec fn Changes.is_valid(self) -> Bool { are_in_order(@pending) }
 
-spec fn difference_in<V: Owned>(pending: [Step<V>], key: Int) -> (V?, V?)? {
+spec fn change_in<V: Owned>(pending: [Step<V>], key: Int) -> (V?, V?)? {
   next = pending.last() else return none
-  next.difference_at(key) else difference_in(pending[..pending.size - 1], key)
+  next.change_at(key) else change_in(pending[..pending.size - 1], key)
 }
 
 spec fn are_in_order<V: Owned>(pending: [Step<V>]) -> Bool {
   next = pending.last() else return true
   later = pending[..pending.size - 1]
   next.is_valid() and are_in_order(later) and every a: Int, b: Int {
-    if next.difference_at(a) is not none and difference_in(later, b) is not none { a < b }
+    if next.change_at(a) is not none and change_in(later, b) is not none { a < b }
   }
 }
 
@@ -249,18 +248,18 @@ spec fn Step.is_valid(self) -> Bool {
   }
 }
 
-spec fn Step.difference_at(self, key: Int) -> (V?, V?)? {
+spec fn Step.change_at(self, key: Int) -> (V?, V?)? {
   match self {
-    :subtrees(older, newer) => difference(older.value_at(key), newer.value_at(key))
-    :strips(strips) => strips.difference_at(key)
+    :subtrees(older, newer) => change_between(older.value_at(key), newer.value_at(key))
+    :strips(strips) => strips.change_at(key)
   }
 }
 
 spec fn Strips.is_valid(self) -> Bool { @older.is_valid(@low) and @newer.is_valid(@low) }
 
-spec fn Strips.difference_at(self, key: Int) -> (V?, V?)? {
+spec fn Strips.change_at(self, key: Int) -> (V?, V?)? {
   if @places is some(left) and not row.has(left.rest, row.place_of(key)) { return none }
-  difference(@older.value_at(key), @newer.value_at(key))
+  change_between(@older.value_at(key), @newer.value_at(key))
 }
 
 spec fn are_in_zones<V: Owned>(roots: [Tree<V>?; zone.count]) -> Bool {

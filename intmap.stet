@@ -530,7 +530,7 @@ fn IntMap.restricted<V: Owned, W: Owned>(self, right: IntMap<W>, kept: Kept) -> 
 //     for change in before.changes_to(after) { revisit(change.key) }
 pub fn IntMap.changes_to<V: Owned + Equal>(self, newer: IntMap<V>) -> Changes<V> {
   claim result.is_valid() and every key: Int {
-    identical(result.remaining_at(key), changes.difference<V>(@get(key), newer.get(key)))
+    identical(result.remaining_at(key), changes.change_between<V>(@get(key), newer.get(key)))
   }
 
   claim never panics

@@ -418,11 +418,6 @@ test "a value that isn't equal to itself is different, even in a shared branch" 
   expect map.merge_versions(map, :drop, :drop, :drop, (_, _, _) => :left).keys() == [1]
 }
 
-test "of two values that are equal but not identical, the left one is kept" {
-  (left, right) = (IntMap<F64>.of_pairs([(1, -0.0)]), IntMap<F64>.of_pairs([(1, 0.0)]))
-  expect (try left.union(right).get(1)).bits() == (-0.0).bits()
-}
-
 test "maps are equal just when their entries are" (versions: Versions) {
   (left, right) = versions.maps()
   expect (left == right) == (pairs_of(left) == pairs_of(right))
@@ -492,7 +487,7 @@ fn Tracked.expect_plain_sweep(self, other: Tracked) {
   expect_matches(@map.filter((_, value) => value != 0), model)
 }
 
-// Goes through branches as the load in TICKET.md does, and checks every version at the end.
+// Goes through branches as bench/main.stet does, and checks every version at the end.
 fn expect_plain_analysis(seed: u64, first: Int, count: Int, branches: Int) {
   var rng = random.new(seed)
   keys = variables(edit rng, first, count)

@@ -83,7 +83,7 @@ pub fn merge<V: Owned, E>(
   }
 
   claim if succeeds and are_valid {
-    tree.is_within(
+    tree.stays_between(
       result.outcome(right),
       min(left.least(), right.least()),
       max(left.greatest(), right.greatest()),
@@ -452,7 +452,7 @@ fn merge_rows<V: Owned, E>(
   claim every low: Int {
     if succeeds and row.is_absent_or_valid(left, low) and row.is_absent_or_valid(right, low) {
       row.stays_valid(result.outcome(right), low) and every key: Int {
-        if tree.value_in(left, key) is none and tree.value_in(right, key) is none {
+        if row.value_of(left, key) is none and row.value_of(right, key) is none {
           row.value_after(result.outcome(right), none, key) is none
         }
       }
@@ -465,7 +465,7 @@ fn merge_rows<V: Owned, E>(
         and row.is_absent_or_valid(right, low)
         and is_sound(are_equal) {
       every key: Int {
-        (a, b) = (tree.value_in(left, key), tree.value_in(right, key))
+        (a, b) = (row.value_of(left, key), row.value_of(right, key))
         merged = row.value_after(result.outcome(right), a, key)
         is_merged(key, a, b, merged, sides, is_exact(are_equal), both)
       }

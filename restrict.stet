@@ -23,7 +23,7 @@ pub fn restrict<V: Owned, W: Owned>(left: Tree<V>, right: Tree<W>, kept: Kept) -
   decreases left.height() + right.height()
   spec are_valid = left.is_valid() and right.is_valid()
   claim if are_valid { is_restricted(left, right, result, kept) }
-  claim if are_valid { tree.is_within(result, left.least(), left.greatest()) } by {
+  claim if are_valid { tree.stays_between(result, left.least(), left.greatest()) } by {
     tree.ends_after_removing(left, result)
   }
 

@@ -315,6 +315,8 @@ pub spec fn marks<V: Owned>(filled: Places, cells: Cells<V>) -> Bool {
 
 pub spec fn Row.value_at(self, key: Int) -> V? { value_in(@cells, key) }
 
+pub spec fn value_of<V: Owned>(row: Frozen<Row<V>>?, key: Int) -> V? { (try row).value_at(key) }
+
 pub spec fn value_in<V: Owned>(cells: Cells<V>, key: Int) -> V? {
   (try cells[place_of(key)]).value_at(key)
 }

@@ -326,8 +326,8 @@ pub inline fn Branch.rebuilt(
   take upper: Edit<V>,
 ) -> Edit<V> {
   claim if @is_valid(middle)
-      and is_within(lower, span.low(middle), middle - 1)
-      and is_within(upper, middle, span.high(middle)) {
+      and stays_between(lower, span.low(middle), middle - 1)
+      and stays_between(upper, middle, span.high(middle)) {
     stays_valid(result) and every key: Int {
       identical(
         value_after(result, @value_at(middle, key), key),
@@ -372,11 +372,11 @@ pub fn rebuilt_block<V: Owned>(
   claim if rows.is_valid(middle)
       and row.stays_valid(lower, middle - row.width)
       and row.stays_valid(upper, middle) {
-    is_within(result, middle - row.width, middle + row.width - 1) and every key: Int {
+    stays_between(result, middle - row.width, middle + row.width - 1) and every key: Int {
       identical(
         value_after(result, rows.value_at(key), key),
-        row.value_after(lower, value_in(rows.lower, key), key)
-          else row.value_after(upper, value_in(rows.upper, key), key),
+        row.value_after(lower, row.value_of(rows.lower, key), key)
+          else row.value_after(upper, row.value_of(rows.upper, key), key),
       )
     }
   }
@@ -410,7 +410,7 @@ pub fn Node.without(self, key: Int) -> Edit<V> {
     }
   }
 
-  claim if @is_valid() { is_within(result, @least(), @greatest()) } by {
+  claim if @is_valid() { stays_between(result, @least(), @greatest()) } by {
     ends_after_removing(self, result)
   }
 
@@ -441,7 +441,7 @@ pub fn Node.without(self, key: Int) -> Edit<V> {
 
 pub fn Node.filter<V: Owned, E>(self, keep: fn(Int, V) -> Bool fails E) -> Edit<V> fails E {
   claim if succeeds and @is_valid() { stays_valid(result) and adds_no_key(result, self) }
-  claim if succeeds and @is_valid() { is_within(result, @least(), @greatest()) } by {
+  claim if succeeds and @is_valid() { stays_between(result, @least(), @greatest()) } by {
     ends_after_removing(self, result)
   }
 
@@ -550,10 +550,8 @@ pub spec fn Node.value_at(self, key: Int) -> V? {
 }
 
 pub spec fn Block.value_at(self, key: Int) -> V? {
-  value_in(@lower, key) else value_in(@upper, key)
+  row.value_of(@lower, key) else row.value_of(@upper, key)
 }
-
-pub spec fn value_in<V: Owned>(half: Frozen<Row<V>>?, key: Int) -> V? { (try half).value_at(key) }
 
 // The key's value after an edit that had this outcome, given its value before.
 pub spec fn value_after<V: Owned>(outcome: Edit<V>, before: V?, key: Int) -> V? {
@@ -619,7 +617,7 @@ pub spec fn adds_no_key<V: Owned>(outcome: Edit<V>, original: Node<V>) -> Bool {
 }
 
 // Whether any new tree is valid, and has only keys in this range.
-pub spec fn is_within<V: Owned>(outcome: Edit<V>, from: Int, to: Int) -> Bool {
+pub spec fn stays_between<V: Owned>(outcome: Edit<V>, from: Int, to: Int) -> Bool {
   if outcome is :replaced(tree) { tree.is_in(from, to) }
 }
 

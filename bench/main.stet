@@ -1,5 +1,5 @@
-// The load in TICKET.md: an interval analysis of 100 functions. It prints a digest of every answer,
-// which is the same for any correct map, and logs where the time went.
+// Times an interval analysis of 100 functions. It prints a digest of every answer, which is the
+// same for any correct map, and logs where the time went.
 //
 //     stet build bench/main.stet -o tmp/bench && tmp/bench [VARIABLES [STRIDE]]
 //

@@ -3,7 +3,7 @@ part of merge
 
 pub proof fn ends_after_merging<V: Owned>(left: Tree<V>, right: Tree<V>, outcome: Edit<V>) {
   require left.is_valid(), right.is_valid(), has_only_their_keys(outcome, left, right)
-  claim tree.is_within(
+  claim tree.stays_between(
     outcome,
     min(left.least(), right.least()),
     max(left.greatest(), right.greatest()),
@@ -40,7 +40,7 @@ spec fn are_rows_merged<V: Owned, E>(
   both: fn(Int, V, V) -> Choice<V> fails E,
 ) -> Bool {
   every key: Int {
-    (a, b) = (tree.value_in(left, key), tree.value_in(right, key))
+    (a, b) = (row.value_of(left, key), row.value_of(right, key))
     is_merged(key, a, b, row.value_after(merged.outcome(right), a, key), sides, finds_equal, both)
       and if merged is :either { is_merged(key, a, b, b, sides, finds_equal, both) }
   }

@@ -132,7 +132,7 @@ proof fn ends_after_adding<V: Owned>(before: Node<V>, key: Int, after: Node<V>) 
 
 pub proof fn ends_after_removing<V: Owned>(before: Node<V>, outcome: Edit<V>) {
   require before.is_valid(), stays_valid(outcome), adds_no_key(outcome, before)
-  claim is_within(outcome, before.least(), before.greatest())
+  claim stays_between(outcome, before.least(), before.greatest())
 }
 
 pub proof fn keys_decide_shape<V: Owned, W: Owned>(a: Node<V>, b: Node<W>) {
