@@ -11,12 +11,14 @@ import ./cell { Cell }
 import ./changes
 import ./coin { Coin }
 import ./fault
-import ./merge { Pair, Sides, Tie }
+import ./merge { Sides, Tie }
+import ./pair { Pair }
 import ./restrict { Kept }
 import ./row
 import ./subtree
 import ./tree { Node, Tree }
 import ./within { Verdicts }
+import ./work
 import ./zone
 
 pub type Entry<V: Owned> = cell.Entry<V>
@@ -301,7 +303,7 @@ pub fn IntMap.merge_versions<V: Owned + Equal, E>(
 
   // It goes into no branch that's equal in both maps.
   spec most_visits = unequal_pairs(@roots, right.roots, zone.count)
-  claim merge.are_aligned.calls.size <= most_visits except [different]
+  claim work.are_aligned.calls.size <= most_visits except [different]
 
   claim if are_valid(@roots) { fault.broken never called } except [different]
 
@@ -320,7 +322,7 @@ pub fn IntMap.union<V: Owned + Equal>(self, other: IntMap<V>) -> IntMap<V> {
   claim every key: Int { identical(result.get(key), @get(key) else other.get(key)) }
 
   claim Cell.entry.calls.size <= most_reads(@roots, other.roots, zone.count)
-  claim merge.are_aligned.calls.size <= unequal_pairs(@roots, other.roots, zone.count)
+  claim work.are_aligned.calls.size <= unequal_pairs(@roots, other.roots, zone.count)
 
   claim if are_valid(@roots) { fault.broken never called }
   claim never panics except [fault.broken, tree.branch, "deep recursion", "deep values"]
@@ -336,7 +338,7 @@ pub fn IntMap.intersection<V: Owned + Equal>(self, other: IntMap<V>) -> IntMap<V
   }
 
   claim Cell.entry.calls.size <= most_reads(@roots, other.roots, zone.count)
-  claim merge.are_aligned.calls.size <= unequal_pairs(@roots, other.roots, zone.count)
+  claim work.are_aligned.calls.size <= unequal_pairs(@roots, other.roots, zone.count)
 
   claim if are_valid(@roots) { fault.broken never called }
   claim never panics except [fault.broken, tree.branch, "deep recursion", "deep values"]
@@ -352,7 +354,7 @@ pub fn IntMap.difference<V: Owned + Equal>(self, other: IntMap<V>) -> IntMap<V> 
   }
 
   claim Cell.entry.calls.size <= most_reads(@roots, other.roots, zone.count)
-  claim merge.are_aligned.calls.size <= unequal_pairs(@roots, other.roots, zone.count)
+  claim work.are_aligned.calls.size <= unequal_pairs(@roots, other.roots, zone.count)
 
   claim if are_valid(@roots) { fault.broken never called }
   claim never panics except [fault.broken, tree.branch, "deep recursion", "deep values"]
@@ -400,7 +402,7 @@ fn IntMap.merged<V: Owned, E>(
   }
 
   claim if merge.skips_equal_trees(sides, are_equal) {
-    merge.are_aligned.calls.size <= unequal_pairs(@roots, right.roots, zone.count)
+    work.are_aligned.calls.size <= unequal_pairs(@roots, right.roots, zone.count)
   } except [are_equal, both]
 
   claim if are_valid(@roots) { fault.broken never called } except [are_equal, both]
@@ -415,7 +417,7 @@ fn IntMap.merged<V: Owned, E>(
   for at in 0..zone.count {
     invariant are_valid(roots)
     invariant if merge.skips_equal_trees(sides, are_equal) {
-      merge.are_aligned.calls.size <= unequal_pairs(@roots, right.roots, at)
+      work.are_aligned.calls.size <= unequal_pairs(@roots, right.roots, at)
     }
 
     invariant Cell.entry.calls.size <= most_reads(@roots, right.roots, at)
@@ -770,18 +772,18 @@ spec fn value_in<V: Owned>(roots: Roots<V>, key: Int) -> V? {
 spec fn most_reads<V: Owned, W: Owned>(left: Roots<V>, right: Roots<W>, count: Int) -> Int {
   if not 0 < count <= zone.count { return 0 }
   visits = match (left[count - 1], right[count - 1]) {
-    (some(ours), some(theirs)) => merge.pairs_to_visit(ours, theirs)
+    (some(ours), some(theirs)) => work.pairs_to_visit(ours, theirs)
     else => 0
   }
 
-  most_reads(left, right, count - 1) + merge.reads_per_visit * visits
+  most_reads(left, right, count - 1) + work.reads_per_visit * visits
 }
 
 // The pairs of nodes in the first `count` zones that a merge of versions has to go into.
 spec fn unequal_pairs<V: Owned>(left: Roots<V>, right: Roots<V>, count: Int) -> Int {
   if not 0 < count <= zone.count { return 0 }
   in_trees = match (left[count - 1], right[count - 1]) {
-    (some(ours), some(theirs)) => merge.unequal_pairs(ours, theirs)
+    (some(ours), some(theirs)) => work.unequal_pairs(ours, theirs)
     else => 0
   }
 

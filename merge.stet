@@ -5,9 +5,12 @@ import ./cell { Cell }
 import ./coin { Coin }
 import ./fault
 import ./outcome { Outcome }
+import ./pair { Pair }
 import ./row { Cells, Places, Row }
 import ./span { Middle }
 import ./tree { Block, Edit, Node, Tree }
+import ./work { are_aligned, pairs_to_visit, unequal_pairs }
+import ./work { reads_per_key, reads_per_row, reads_per_visit }
 
 // What a merge does with a whole group of entries, which it then has no need to visit.
 pub type Side = keep | drop
@@ -39,31 +42,6 @@ pub inline fn Merged.outcome(take self, right: Frozen<Part>?) -> Outcome<Part> {
     :either => :unchanged
   }
 }
-
-// The same part of the left map and the right one.
-pub type Pair<V: Owned> =
-  | trees(read Tree<V>, read Tree<V>)
-  | rows(read Frozen<Row<V>>, read Frozen<Row<V>>)
-  | cells(read Cell<V>, read Cell<V>)
-
-pub inline fn Pair.is_equal<V: Owned + Equal>(self) -> Bool {
-  match self {
-    :trees(a, b) => Held { part: a } == Held { part: b }
-    :rows(a, b) => Held { part: a } == Held { part: b }
-    :cells(a, b) => a == b
-  }
-}
-
-// The same, for a merge that has no need to compare single entries.
-pub inline fn Pair.is_equal_group<V: Owned + Equal>(self) -> Bool {
-  self is not :cells(_, _) and @is_equal()
-}
-
-// `==` doesn't look inside a Frozen that both sides point to, but only if it's a field of what's
-// being compared. So a tree or a row is put in one of these. It does look inside if the Frozen
-// could hold something that isn't equal to itself, such as a float or a type with its own `equals`.
-// In JavaScript and Go it always does, and Stet has no other way to tell that a part is shared.
-data Held<Part: Owned> { part: read Frozen<Part> }
 
 // Returns what the merge makes of `left`. `are_equal` stands for `==`, which V may not have.
 //
@@ -111,7 +89,7 @@ pub fn merge<V: Owned, E>(
 
   claim if are_valid { fault.broken never called } except [are_equal, both]
 
-  proof equal_trees_have_equal_values(left, right)
+  proof pair.equal_trees_have_equal_values(left, right)
   if shortcut(left, right, sides, are_equal) is some(tie) { return of_equal(tie) }
   merge_unequal(left, right, sides, edit coin, are_equal, both)
 }
@@ -184,8 +162,8 @@ fn merge_unequal<V: Owned, E>(
   }
 
   proof if are_valid {
-    equal_trees_have_equal_values(ours.lower, theirs.lower)
-    equal_trees_have_equal_values(ours.upper, theirs.upper)
+    pair.equal_trees_have_equal_values(ours.lower, theirs.lower)
+    pair.equal_trees_have_equal_values(ours.upper, theirs.upper)
     ends_after_merging(ours.lower, theirs.lower, lower.outcome(theirs.lower))
     ends_after_merging(ours.upper, theirs.upper, upper.outcome(theirs.upper))
   }
@@ -256,12 +234,6 @@ fn merge_misaligned<V: Owned, E>(
   }
 
   apart(left, right, sides)
-}
-
-// A merge asks this once for each pair of nodes that it doesn't skip, so that a claim can count
-// them.
-pub inline fn are_aligned<V: Owned, W: Owned>(left: Tree<V>, right: Tree<W>) -> Bool {
-  left.middle == right.middle
 }
 
 // The choice for two trees that are equal, if the merge has one.
@@ -416,14 +388,14 @@ fn merge_blocks<V: Owned, E>(
   prove if are_valid and is_sound(are_equal) {
     are_rows_merged(left.lower, right.lower, lower, sides, is_exact(are_equal), both)
   } by {
-    equal_rows_have_equal_values(left.lower, right.lower)
+    pair.equal_rows_have_equal_values(left.lower, right.lower)
   }
 
   // So are the upper ones.
   prove if are_valid and is_sound(are_equal) {
     are_rows_merged(left.upper, right.upper, upper, sides, is_exact(are_equal), both)
   } by {
-    equal_rows_have_equal_values(left.upper, right.upper)
+    pair.equal_rows_have_equal_values(left.upper, right.upper)
   }
 
   if lower.fits_right() and upper.fits_right() { return :right }
@@ -628,59 +600,6 @@ fn apart<V: Owned>(left: Tree<V>, right: Tree<V>, sides: Sides) -> Merged<Node<V
 }
 
 // The claims are written in terms of these definitions, which are never compiled.
-
-spec fn Pair.has_equal_parts(self) -> Bool {
-  match self {
-    :trees(a, b) => a == b
-    :rows(a, b) => a == b
-    :cells(a, b) => a == b
-  }
-}
-
-// Limits on the calls of `Cell.entry`, which is the only way to read a key or a value. They're for
-// a key that both sides have, for a pair of rows, and for a pair of blocks or leaves.
-const reads_per_key = 4
-const reads_per_row = reads_per_key * row.width
-pub const reads_per_visit = 2 * reads_per_row + 8
-
-// The pairs of nodes that a merge may visit. It never goes below two whose spans don't overlap.
-pub spec fn pairs_to_visit<V: Owned, W: Owned>(left: Tree<V>, right: Tree<W>) -> Int {
-  decreases left.height() + right.height()
-  claim result >= 1
-
-  if left.high() < right.low() or right.high() < left.low() { return 1 }
-  if left.middle == right.middle {
-    :branch(ours) = left.body else return 1
-    :branch(theirs) = right.body else return 1
-    1 + pairs_to_visit(ours.lower, theirs.lower) + pairs_to_visit(ours.upper, theirs.upper)
-  } else if left.body is :branch(outer) and left.covers(right) {
-    1 + pairs_to_visit(if right.middle < left.middle { outer.lower } else { outer.upper }, right)
-  } else if right.body is :branch(outer) {
-    1 + pairs_to_visit(left, if left.middle < right.middle { outer.lower } else { outer.upper })
-  } else {
-    1
-  }
-}
-
-// The pairs that are left of those, if it never goes into two equal trees.
-pub spec fn unequal_pairs<V: Owned>(left: Tree<V>, right: Tree<V>) -> Int {
-  decreases left.height() + right.height()
-  claim 0 <= result <= pairs_to_visit(left, right)
-
-  if left == right { return 0 }
-  if left.high() < right.low() or right.high() < left.low() { return 1 }
-  if left.middle == right.middle {
-    :branch(ours) = left.body else return 1
-    :branch(theirs) = right.body else return 1
-    1 + unequal_pairs(ours.lower, theirs.lower) + unequal_pairs(ours.upper, theirs.upper)
-  } else if left.body is :branch(outer) and left.covers(right) {
-    1 + unequal_pairs(if right.middle < left.middle { outer.lower } else { outer.upper }, right)
-  } else if right.body is :branch(outer) {
-    1 + unequal_pairs(left, if left.middle < right.middle { outer.lower } else { outer.upper })
-  } else {
-    1
-  }
-}
 
 pub spec fn skips_equal_trees<V: Owned>(sides: Sides, are_equal: fn(Pair<V>) -> Bool) -> Bool {
   sides.equal is not none and goes_by_parts(are_equal) and every a: Tree<V> {

@@ -5,8 +5,8 @@
 // they give it closures that take each answer from a list, and so may answer in any way at all.
 import ./fault
 import ./intmap { Change, Changes, Choice, IntMap, Resolution, Side, Verdict }
-import ./merge
 import ./tree { Tree }
+import ./work
 
 pub type Floats = IntMap<F64>
 
@@ -47,9 +47,9 @@ pub fn still_known(facts: IntMap<Int>, live: IntMap<()>, overwritten: IntMap<()>
 // The limit on a merge's visits holds for a set on the right too.
 pub proof fn visits_by_a_set_are_limited(facts: Tree<Int>, variables: Tree<()>) {
   require facts.is_valid(), variables.is_valid()
-  claim merge.pairs_to_visit(facts, variables) <= 129 * min(facts.size, variables.size)
+  claim work.pairs_to_visit(facts, variables) <= 129 * min(facts.size, variables.size)
 
-  merge.visits_are_limited(facts, variables)
+  work.visits_are_limited(facts, variables)
 }
 
 pub fn filtered(map: Floats, edit answers: List<Bool>) -> Floats {

@@ -4,12 +4,12 @@
 // compare one with a part of the left.
 import ./cell { Cell }
 import ./fault
-import ./merge { Side }
 import ./outcome { Outcome }
 import ./row { Places, Row }
 import ./span
 import ./subtree { Subtree }
 import ./tree { Edit, Tree }
+import ./work
 
 // Which of the left tree's entries are kept: those whose keys both trees have, or the rest.
 pub type Kept = both | left_only
@@ -27,14 +27,14 @@ pub fn restrict<V: Owned, W: Owned>(left: Tree<V>, right: Tree<W>, kept: Kept) -
     tree.ends_after_removing(left, result)
   }
 
-  spec most_visits = merge.pairs_to_visit(left, right)
-  claim if are_valid { merge.are_aligned.calls.size <= most_visits }
-  claim if are_valid { Cell.entry.calls.size <= merge.reads_per_visit * most_visits }
+  spec most_visits = work.pairs_to_visit(left, right)
+  claim if are_valid { work.are_aligned.calls.size <= most_visits }
+  claim if are_valid { Cell.entry.calls.size <= work.reads_per_visit * most_visits }
 
   claim if are_valid { fault.broken never called }
 
   proof span.nested_or_apart(left.middle, right.middle)
-  if merge.are_aligned(left, right) {
+  if work.are_aligned(left, right) {
     :branch(ours) = left.body else return restrict_end(left, right, kept)
     :branch(theirs) = right.body else fault.broken("a branch spans more than a block")
     lower = restrict(ours.lower, theirs.lower, kept)
@@ -64,7 +64,7 @@ fn restrict_end<V: Owned, W: Owned>(left: Tree<V>, right: Tree<W>, kept: Kept) -
     and left.middle == right.middle
     and tree.is_block(left.middle)
   claim if are_valid { is_restricted(left, right, result, kept) }
-  claim if are_valid { Cell.entry.calls.size <= merge.reads_per_visit }
+  claim if are_valid { Cell.entry.calls.size <= work.reads_per_visit }
   claim if are_valid { fault.broken never called }
 
   (lower, upper) = Subtree.tree(right).strips()

@@ -4,7 +4,7 @@
 // branch that two maps share is met in both at once, before either has been cut.
 import ./cell { Cell }
 import ./fault
-import ./merge { Pair }
+import ./pair { Pair }
 import ./row { Place, Places, Row }
 import ./span { Middle }
 import ./tree { Tree }
@@ -31,7 +31,7 @@ pub fn Subtree.is_equal<V: Owned + Equal>(self, other: Subtree<V>) -> Bool {
 
   claim if self is :empty and other is :empty { result }
 
-  proof if self is :tree(a) and other is :tree(b) { merge.equal_trees_have_equal_values(a, b) }
+  proof if self is :tree(a) and other is :tree(b) { pair.equal_trees_have_equal_values(a, b) }
   match (self, other) {
     (:tree(a), :tree(b)) => Pair.trees(a, b).is_equal()
     (:empty, :empty) => true

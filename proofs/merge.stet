@@ -12,24 +12,6 @@ pub proof fn ends_after_merging<V: Owned>(left: Tree<V>, right: Tree<V>, outcome
   if outcome is :replaced(merged) { tree.has_its_ends(merged) }
 }
 
-// Equal values needn't be identical, as 0.0 and -0.0 aren't.
-pub proof fn equal_trees_have_equal_values<V: Owned>(left: Tree<V>, right: Tree<V>) {
-  claim if left == right {
-    every key: Int { left.value_at(key) == right.value_at(key) }
-  }
-
-  if left.body is :branch(ours) and right.body is :branch(theirs) {
-    equal_trees_have_equal_values(ours.lower, theirs.lower)
-    equal_trees_have_equal_values(ours.upper, theirs.upper)
-  }
-}
-
-proof fn equal_rows_have_equal_values<V: Owned>(left: Frozen<Row<V>>?, right: Frozen<Row<V>>?) {
-  claim if left is some(a) and right is some(b) and a == b {
-    every key: Int { a.value_at(key) == b.value_at(key) }
-  }
-}
-
 // The same as `are_merged`, for rows.
 spec fn are_rows_merged<V: Owned, E>(
   left: Frozen<Row<V>>?,
@@ -43,34 +25,6 @@ spec fn are_rows_merged<V: Owned, E>(
     (a, b) = (row.value_of(left, key), row.value_of(right, key))
     is_merged(key, a, b, row.value_after(merged.outcome(right), a, key), sides, finds_equal, both)
       and if merged is :either { is_merged(key, a, b, b, sides, finds_equal, both) }
-  }
-}
-
-// There's just one visit if the spans don't overlap, and however large one tree is, the other's
-// size limits them.
-pub proof fn visits_are_limited<V: Owned, W: Owned>(left: Tree<V>, right: Tree<W>) {
-  require left.is_valid(), right.is_valid()
-  decreases left.height() + right.height()
-  claim if left.high() < right.low() or right.high() < left.low() {
-    pairs_to_visit(left, right) == 1
-  }
-
-  claim pairs_to_visit(left, right)
-    <= 1 + left.height() + right.height() + 129 * (min(left.size, right.size) - 1)
-
-  if left.body is :branch(ours) {
-    visits_are_limited(ours.lower, right)
-    visits_are_limited(ours.upper, right)
-  }
-
-  if right.body is :branch(theirs) {
-    visits_are_limited(left, theirs.lower)
-    visits_are_limited(left, theirs.upper)
-  }
-
-  if left.body is :branch(ours) and right.body is :branch(theirs) {
-    visits_are_limited(ours.lower, theirs.lower)
-    visits_are_limited(ours.upper, theirs.upper)
   }
 }
 
