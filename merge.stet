@@ -105,6 +105,8 @@ fn merge_unequal<V: Owned, E>(
 ) -> Merged<Node<V>> fails E {
   spec are_valid = left.is_valid() and right.is_valid()
   claim if succeeds and are_valid { has_only_their_keys(result.outcome(right), left, right) }
+
+  // It takes the trees to be unequal, so it only finds their equal entries if that's so.
   spec finds_equal = is_exact(are_equal) and not are_equal(:trees(left, right))
   claim if succeeds and are_valid and is_sound(are_equal) {
     are_merged(left, right, result, sides, finds_equal, both)
@@ -421,28 +423,40 @@ fn apart<V: Owned>(left: Tree<V>, right: Tree<V>, sides: Sides) -> Merged<Node<V
 
 // The claims are written in terms of these definitions, which are never compiled.
 
-pub spec fn skips_equal_trees<V: Owned>(sides: Sides, are_equal: fn(Pair<V>) -> Bool) -> Bool {
-  sides.equal is not none and goes_by_parts(are_equal) and every a: Tree<V> {
-    every b: Tree<V> { are_equal(:trees(a, b)) == (a == b) }
-  }
-}
+// What a merge claims depends on its `are_equal`, which may meet any of three conditions.
+//
+//     The public calls       Their `are_equal`  is_sound  skips_equal_trees  is_exact
+//     merge                  passes nothing     yes       no                 no
+//     union, intersection,   `is_equal_group`   yes       yes                no
+//       difference
+//     merge_versions         `is_equal`         yes       yes                yes
 
-// Whether this test only passes parts that are equal.
+// Whether it only passes parts that are equal. Then each key gets what was chosen for it.
 pub spec fn is_sound<V: Owned>(are_equal: fn(Pair<V>) -> Bool) -> Bool {
   every pair: Pair<V> {
     if are_equal(pair) { pair.has_equal_parts() }
   }
 }
 
-// Whether it passes all equal entries, and goes by those for a tree.
+// Whether it passes all equal trees, and the merge has a choice for those. Then none is visited.
+pub spec fn skips_equal_trees<V: Owned>(sides: Sides, are_equal: fn(Pair<V>) -> Bool) -> Bool {
+  sides.equal is not none and goes_by_parts(are_equal) and every a: Tree<V> {
+    every b: Tree<V> { are_equal(:trees(a, b)) == (a == b) }
+  }
+}
+
+// Whether it passes all equal entries. Then no key whose values are equal is left to `both`. The
+// definitions of a merged key take this answer as their `finds_equal`.
 pub spec fn is_exact<V: Owned>(are_equal: fn(Pair<V>) -> Bool) -> Bool {
   goes_by_parts(are_equal) and every a: Cell<V>, b: Cell<V> {
     if a == b { are_equal(:cells(a, b)) }
   }
 }
 
-// Whether it passes two branches or leaves if it passes what's in them. That's true of `==`, but if
-// the values hold a Map or a Set, the prover can only show it of the `==` that code runs.
+// Whether it passes two branches or leaves if it passes what's in them. Both of the conditions
+// above need this, since `merge_unequal` doesn't test the last part of two trees that didn't pass.
+// It's true of `==`, but if the values hold a Map or a Set, the prover can only show it of the `==`
+// that code runs.
 spec fn goes_by_parts<V: Owned>(are_equal: fn(Pair<V>) -> Bool) -> Bool {
   every a: Tree<V>, b: Tree<V> {
     if a.is_valid() and b.is_valid() and a.middle == b.middle {
