@@ -1,10 +1,10 @@
 // Goes through the keys where two maps don't agree.
 import ./cell { Cell }
 import ./fault
+import ./roots { Roots }
 import ./row { Ascending }
 import ./span
 import ./subtree { Strip, Subtree }
-import ./tree { Tree }
 import ./zone
 
 pub data Change<V: Owned> { key: Int, kind: Kind<V> }
@@ -24,20 +24,13 @@ data Strips<V: Owned> { low: Low, older: Strip<V>, newer: Strip<V>, places: Asce
 
 type Low = Int where it <= Int.max_value() - (row.width - 1)
 
-// Each map is given as its tree in each zone.
-pub fn between<V: Owned>(
-  older: [Tree<V>?; zone.count],
-  newer: [Tree<V>?; zone.count],
-) -> Changes<V> {
-  spec are_valid = are_in_zones(older) and are_in_zones(newer)
+pub fn between<V: Owned>(older: Roots<V>, newer: Roots<V>) -> Changes<V> {
+  spec are_valid = roots.are_valid(older) and roots.are_valid(newer)
   claim if are_valid {
     result.is_valid() and every key: Int {
       identical(
         result.remaining_at(key),
-        change_between(
-          tree.value_of(older[zone.of(key)], key),
-          tree.value_of(newer[zone.of(key)], key),
-        ),
+        change_between(roots.value_in(older, key), roots.value_in(newer, key)),
       )
     }
   }
@@ -51,10 +44,7 @@ pub fn between<V: Owned>(
           if zone.of(key) < at {
             none
           } else {
-            change_between(
-              tree.value_of(older[zone.of(key)], key),
-              tree.value_of(newer[zone.of(key)], key),
-            )
+            change_between(roots.value_in(older, key), roots.value_in(newer, key))
           },
         )
       }
@@ -260,12 +250,4 @@ spec fn Strips.is_valid(self) -> Bool { @older.is_valid(@low) and @newer.is_vali
 spec fn Strips.change_at(self, key: Int) -> (V?, V?)? {
   if @places is some(left) and not row.has(left.rest, row.place_of(key)) { return none }
   change_between(@older.value_at(key), @newer.value_at(key))
-}
-
-spec fn are_in_zones<V: Owned>(roots: [Tree<V>?; zone.count]) -> Bool {
-  every at in 0..zone.count {
-    if roots[at] is some(root) {
-      root.is_valid() and zone.of(root.least()) == at and zone.of(root.greatest()) == at
-    }
-  }
 }

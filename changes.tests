@@ -1,6 +1,7 @@
 import ./intmap { IntMap }
 import ./samples { Family, block_of_parts, every_map, keys_of, small_worlds }
 import ./samples { trap, trap_row, tree_of_parts }
+import ./tree { Tree }
 
 fn described<V: Owned + Equal + Shown>(older: IntMap<V>, newer: IntMap<V>) -> List<Text> {
   older.changes_to(newer).map(change => match change.kind {
@@ -101,8 +102,8 @@ type Part = neither | older_only | newer_only | shared | changed
 // Takes the changes that come before any one-sided part. `tree_without` builds a tree that lacks
 // one kind of part, with a value for its real entries.
 fn expect_no_trap_is_sprung(parts: [Part], width: Int, tree_without: fn(Part, Int) -> Tree<Int>?) {
-  older: [Tree<Int>?; zone.count] = [none, none, tree_without(:newer_only, 1), none]
-  newer: [Tree<Int>?; zone.count] = [none, none, tree_without(:older_only, 2), none]
+  older: Roots<Int> = [none, none, tree_without(:newer_only, 1), none]
+  newer: Roots<Int> = [none, none, tree_without(:older_only, 2), none]
   var changes = between(older, newer)
   for at, part in parts {
     if part is :older_only | :newer_only { return }

@@ -14,6 +14,7 @@ import ./fault
 import ./merge { Sides, Tie }
 import ./pair { Pair }
 import ./restrict { Kept }
+import ./roots { Roots, are_valid, keys_decide_zone, value_in }
 import ./row
 import ./subtree
 import ./tree { Node, Tree }
@@ -29,9 +30,6 @@ pub type Change<V: Owned> = changes.Change<V>
 pub type ChangeKind<V: Owned> = changes.Kind<V>
 pub type Verdict = within.Verdict
 pub type Resolution<V: Owned> = carry.Resolution<V>
-
-// There's a tree for each zone that has a key.
-type Roots<V: Owned> = [Tree<V>?; zone.count]
 
 pub type IntMap<V: Owned> { roots: Roots<V> }
   claim are_valid(@roots)
@@ -755,19 +753,6 @@ IntMap<V: Owned + Shown> is Shown {
 
 // The claims above are written in terms of these definitions, which are never compiled.
 
-// Each tree is well formed, and has only the keys of its own zone.
-spec fn are_valid<V: Owned>(roots: Roots<V>) -> Bool {
-  every at in 0..zone.count {
-    if roots[at] is some(root) {
-      root.is_valid() and zone.of(root.least()) == at and zone.of(root.greatest()) == at
-    }
-  }
-}
-
-spec fn value_in<V: Owned>(roots: Roots<V>, key: Int) -> V? {
-  tree.value_of(roots[zone.of(key)], key)
-}
-
 // The entries that a merge may read in the first `count` zones.
 spec fn most_reads<V: Owned, W: Owned>(left: Roots<V>, right: Roots<W>, count: Int) -> Int {
   if not 0 < count <= zone.count { return 0 }
@@ -828,20 +813,6 @@ spec fn last_value<V: Owned>(pairs: [(Int, V)], key: Int) -> V? {
 
   last = pairs.last() else return none
   if last.0 == key { last.1 } else { last_value(pairs[..pairs.size - 1], key) }
-}
-
-// A tree that has only one zone's keys starts and ends in that zone.
-proof fn keys_decide_zone<V: Owned>(slot: Tree<V>?, at: zone.Zone) {
-  require if slot is some(root) { root.is_valid() }
-  require every key: Int {
-    if tree.value_of(slot, key) is not none { zone.of(key) == at }
-  }
-
-  claim if slot is some(root) {
-    zone.of(root.least()) == at and zone.of(root.greatest()) == at
-  }
-
-  if slot is some(root) { tree.has_its_ends(root) }  // Its ends are two of its keys.
 }
 
 // Iteration gives just the entries that `get` finds, once each, in ascending order of key.
