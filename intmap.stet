@@ -9,12 +9,9 @@ pub module
 import ./carry
 import ./cell { Cell }
 import ./changes
-import ./coin { Coin }
 import ./fault
 import ./merge { Sides, Tie }
-import ./pair { Pair }
-import ./restrict { Kept }
-import ./roots { Roots, are_valid, keys_decide_zone, value_in }
+import ./roots { Roots, are_valid, keys_decide_zone, most_reads, unequal_pairs, value_in }
 import ./row
 import ./subtree
 import ./tree { Node, Tree }
@@ -257,7 +254,8 @@ pub fn IntMap.merge<V: Owned, E>(
 
   claim if are_valid(@roots) { fault.broken never called } except [both]
 
-  @merged(right, Sides { left_only, right_only }, _ => false, both)
+  sides = Sides { left_only, right_only }
+  IntMap { roots: roots.merged(@roots, right.roots, sides, _ => false, both) }
 }
 
 // A merge that skips what the two maps agree on. The entries that are equal in both are kept or
@@ -306,7 +304,8 @@ pub fn IntMap.merge_versions<V: Owned + Equal, E>(
   claim if are_valid(@roots) { fault.broken never called } except [different]
 
   tie: Tie = if equal is :keep { :keep_either } else { :drop }
-  @merged(right, Sides { left_only, right_only, equal: tie }, pair => pair.is_equal(), different)
+  sides = Sides { left_only, right_only, equal: tie }
+  IntMap { roots: roots.merged(@roots, right.roots, sides, pair => pair.is_equal(), different) }
 }
 
 // The entries of both maps. A key that both have gets this map's value.
@@ -325,7 +324,8 @@ pub fn IntMap.union<V: Owned + Equal>(self, other: IntMap<V>) -> IntMap<V> {
   claim if are_valid(@roots) { fault.broken never called }
   claim never panics except [fault.broken, tree.branch, "deep recursion", "deep values"]
 
-  @merged_by_key(other, left_only: :keep, right_only: :keep, both: :keep)
+  kept = roots.merged_by_key(@roots, other.roots, left_only: :keep, right_only: :keep, both: :keep)
+  IntMap { roots: kept }
 }
 
 // The entries of this map whose keys `other` has too. It compares values as `union` does, and
@@ -341,7 +341,8 @@ pub fn IntMap.intersection<V: Owned + Equal>(self, other: IntMap<V>) -> IntMap<V
   claim if are_valid(@roots) { fault.broken never called }
   claim never panics except [fault.broken, tree.branch, "deep recursion", "deep values"]
 
-  @merged_by_key(other, left_only: :drop, right_only: :drop, both: :keep)
+  kept = roots.merged_by_key(@roots, other.roots, left_only: :drop, right_only: :drop, both: :keep)
+  IntMap { roots: kept }
 }
 
 // The entries of this map whose keys `other` doesn't have. It compares values as `union` does, and
@@ -357,102 +358,8 @@ pub fn IntMap.difference<V: Owned + Equal>(self, other: IntMap<V>) -> IntMap<V> 
   claim if are_valid(@roots) { fault.broken never called }
   claim never panics except [fault.broken, tree.branch, "deep recursion", "deep values"]
 
-  @merged_by_key(other, left_only: :keep, right_only: :drop, both: :drop)
-}
-
-// A merge that keeps the left entry for every key that both maps have, or for none. It skips the
-// parts that they share, but has no need to compare the values in a row.
-fn IntMap.merged_by_key<V: Owned + Equal>(
-  self,
-  right: IntMap<V>,
-  left_only: Side,
-  right_only: Side,
-  both: Side,
-) -> IntMap<V> {
-  tie: Tie = if both is :keep { :keep_left } else { :drop }
-  @merged(
-    right,
-    Sides { left_only, right_only, equal: tie },
-    pair => pair.is_equal_group(),
-    (_, _, _) => if both is :keep { :left } else { :drop },
-  )
-}
-
-fn IntMap.merged<V: Owned, E>(
-  self,
-  right: IntMap<V>,
-  sides: Sides,
-  are_equal: fn(Pair<V>) -> Bool,
-  both: fn(Int, V, V) -> Choice<V> fails E,
-) -> IntMap<V> fails E {
-  claim if succeeds and merge.is_sound(are_equal) {
-    every key: Int {
-      merge.is_merged(
-        key,
-        value_in(@roots, key),
-        value_in(right.roots, key),
-        value_in(result.roots, key),
-        sides,
-        merge.is_exact(are_equal),
-        both,
-      )
-    }
-  }
-
-  claim if merge.skips_equal_trees(sides, are_equal) {
-    work.are_aligned.calls.size <= unequal_pairs(@roots, right.roots, zone.count)
-  } except [are_equal, both]
-
-  claim if are_valid(@roots) { fault.broken never called } except [are_equal, both]
-
-  claim Cell.entry.calls.size <= most_reads(@roots, right.roots, zone.count) except [
-    are_equal,
-    both,
-  ]
-
-  var roots: Roots<V> = [none; zone.count], fits_right = [false; zone.count]
-  var is_changed = false, coin = Coin.new()
-  for at in 0..zone.count {
-    invariant are_valid(roots)
-    invariant if merge.skips_equal_trees(sides, are_equal) {
-      work.are_aligned.calls.size <= unequal_pairs(@roots, right.roots, at)
-    }
-
-    invariant Cell.entry.calls.size <= most_reads(@roots, right.roots, at)
-
-    invariant if merge.is_sound(are_equal) {
-      every key: Int {
-        if zone.of(key) < at {
-          (a, b) = (value_in(@roots, key), value_in(right.roots, key))
-          merge.is_merged(key, a, b, value_in(roots, key), sides, merge.is_exact(are_equal), both)
-            and if fits_right[zone.of(key)] {
-              merge.is_merged(key, a, b, b, sides, merge.is_exact(are_equal), both)
-            }
-        }
-      }
-    }
-
-    merged = match (@roots[at], right.roots[at]) {
-      (some(ours), some(theirs)) => merge.merge(ours, theirs, sides, edit coin, are_equal, both)
-      (ours, theirs) => merge.one_sided(ours, theirs, sides)
-    }
-
-    fits_right[at] = merged.fits_right()
-    is_changed = is_changed or merged.changes_left()
-    roots[at] = merged.outcome(right.roots[at]).applied_to_optional(@roots[at])
-  }
-
-  // Equal zones are picked as a branch's equal halves are. So a merge that changes nothing reuses
-  // the left map, even if the right one is equal to it.
-  if is_changed and (fits_right.all(fits => fits) or coin.picks_right()) {
-    for at in 0..zone.count {
-      invariant are_valid(roots)  // Either map's tree is valid for its zone.
-
-      if fits_right[at] { roots[at] = right.roots[at] }
-    }
-  }
-
-  IntMap { roots }
+  kept = roots.merged_by_key(@roots, other.roots, left_only: :keep, right_only: :drop, both: :drop)
+  IntMap { roots: kept }
 }
 
 // The entries of this map whose keys `other` has too. It's `intersection` for maps of any two
@@ -468,7 +375,7 @@ pub fn IntMap.only_keys_of<V: Owned, W: Owned>(self, other: IntMap<W>) -> IntMap
   claim if are_valid(@roots) { fault.broken never called }
   claim never panics except [fault.broken, tree.branch, "deep recursion"]
 
-  @restricted(other, kept: :both)
+  IntMap { roots: roots.restricted(@roots, other.roots, kept: :both) }
 }
 
 // The entries of this map whose keys `other` doesn't have. It's `difference` for maps of any two
@@ -483,44 +390,7 @@ pub fn IntMap.without_keys_of<V: Owned, W: Owned>(self, other: IntMap<W>) -> Int
   claim if are_valid(@roots) { fault.broken never called }
   claim never panics except [fault.broken, tree.branch, "deep recursion"]
 
-  @restricted(other, kept: :left_only)
-}
-
-fn IntMap.restricted<V: Owned, W: Owned>(self, right: IntMap<W>, kept: Kept) -> IntMap<V> {
-  claim every key: Int {
-    identical(
-      value_in(result.roots, key),
-      kept.applied_to(value_in(@roots, key), value_in(right.roots, key) is not none),
-    )
-  }
-
-  claim Cell.entry.calls.size <= most_reads(@roots, right.roots, zone.count)
-  claim if are_valid(@roots) { fault.broken never called }
-
-  var roots: Roots<V> = [none; zone.count]
-  for at in 0..zone.count {
-    invariant are_valid(roots) and every later in at..zone.count { roots[later] is none }
-    invariant Cell.entry.calls.size <= most_reads(@roots, right.roots, at)
-    invariant every key: Int {
-      if zone.of(key) < at {
-        identical(
-          value_in(roots, key),
-          kept.applied_to(value_in(@roots, key), value_in(right.roots, key) is not none),
-        )
-      }
-    }
-
-    ours = @roots[at] else continue
-    outcome: tree.Edit<V> = if right.roots[at] is some(theirs) {
-      restrict.restrict(ours, theirs, kept)
-    } else {
-      kept.of_one_sided()
-    }
-
-    roots[at] = outcome.applied_to(ours)
-  }
-
-  IntMap { roots }
+  IntMap { roots: roots.restricted(@roots, other.roots, kept: :left_only) }
 }
 
 // Goes through the keys where this map and `newer` don't agree, in ascending order. Two maps agree
@@ -752,28 +622,6 @@ IntMap<V: Owned + Shown> is Shown {
 }
 
 // The claims above are written in terms of these definitions, which are never compiled.
-
-// The entries that a merge may read in the first `count` zones.
-spec fn most_reads<V: Owned, W: Owned>(left: Roots<V>, right: Roots<W>, count: Int) -> Int {
-  if not 0 < count <= zone.count { return 0 }
-  visits = match (left[count - 1], right[count - 1]) {
-    (some(ours), some(theirs)) => work.pairs_to_visit(ours, theirs)
-    else => 0
-  }
-
-  most_reads(left, right, count - 1) + work.reads_per_visit * visits
-}
-
-// The pairs of nodes in the first `count` zones that a merge of versions has to go into.
-spec fn unequal_pairs<V: Owned>(left: Roots<V>, right: Roots<V>, count: Int) -> Int {
-  if not 0 < count <= zone.count { return 0 }
-  in_trees = match (left[count - 1], right[count - 1]) {
-    (some(ours), some(theirs)) => work.unequal_pairs(ours, theirs)
-    else => 0
-  }
-
-  unequal_pairs(left, right, count - 1) + in_trees
-}
 
 // What iteration gives.
 pub spec fn IntMap.entries(self) -> [Entry<V>] {
