@@ -10,16 +10,17 @@ import ./carry
 import ./cell { Cell }
 import ./changes
 import ./fault
+import ./iter
 import ./merge { Sides, Tie }
 import ./roots { Roots, are_valid, keys_decide_zone, most_reads, unequal_pairs, value_in }
-import ./row
 import ./subtree
-import ./tree { Node, Tree }
+import ./tree { Tree }
 import ./within { Verdicts }
 import ./work
 import ./zone
 
 pub type Entry<V: Owned> = cell.Entry<V>
+pub type Iter<V: Owned> = iter.Iter<V>
 pub type Side = merge.Side
 pub type Choice<V: Owned> = merge.Choice<V>
 pub type Changes<V: Owned> = changes.Changes<V>
@@ -516,63 +517,7 @@ pub fn IntMap.iter(self) -> Iter<V> {
 
   claim never panics
 
-  var pending = List<read Node<V>>()
-  for slot in reverse @roots {
-    if slot is some(root) { pending.push(root.value) }
-  }
-
-  Iter { cells: [], later_cells: [], pending }
-}
-
-// What's still to come is the rest of a row, then the other row of its block, and then the subtrees
-// in `pending`, which has the next one last.
-pub type Iter<V: Owned> { cells: [Cell<V>?], later_cells: [Cell<V>?], pending: List<read Node<V>> }
-
-pub Iter<V> is Iterator {
-  fn next(edit self) -> read Entry<V>? {
-    claim if result is some(entry) {
-      identical((old self).remaining(), [entry] + @remaining())
-    } else {
-      (old self).remaining().size == 0
-    }
-
-    claim never panics
-    claim terminates
-
-    loop {
-      invariant identical((old self).remaining(), @remaining())
-      decreases (nodes_in(@pending), @later_cells.size)
-
-      while @cells.size > 0 {
-        proof row.starts_with_its_first(@cells)
-        slot = @cells[0]
-        @cells = @cells[1..]
-        if slot is some(cell) { return cell.entry() }
-      }
-
-      if @later_cells.size > 0 {
-        (@cells, @later_cells) = (@later_cells, [])
-        continue
-      }
-
-      spec nodes_left = nodes_in(@pending)
-      var at = try @pending.pop()
-      while at.body is :branch(halves) {
-        invariant identical((old self).remaining(), at.entries() + entries_of(@pending))
-        invariant at.node_count() + nodes_in(@pending) <= nodes_left
-        decreases at.height()
-
-        @pending.push(halves.upper.value)
-        at = halves.lower.value
-      }
-
-      if at.body is :leaf(cell) { return cell.entry() }
-      if at.body is :block(rows) {
-        if rows.lower is some(lower) { @cells = lower.cells }
-        if rows.upper is some(upper) { @later_cells = upper.cells }
-      }
-    }
-  }
+  iter.of(@roots)
 }
 
 // The keys, in ascending order.
@@ -624,29 +569,7 @@ IntMap<V: Owned + Shown> is Shown {
 // The claims above are written in terms of these definitions, which are never compiled.
 
 // What iteration gives.
-pub spec fn IntMap.entries(self) -> [Entry<V>] {
-  entries_in(@roots[0]) + entries_in(@roots[1]) + entries_in(@roots[2]) + entries_in(@roots[3])
-}
-
-spec fn entries_in<V: Owned>(slot: Tree<V>?) -> [Entry<V>] {
-  if slot is some(root) { root.entries() } else { [] }
-}
-
-pub spec fn Iter.remaining(self) -> [Entry<V>] {
-  row.entries_in(@cells) + row.entries_in(@later_cells) + entries_of(@pending)
-}
-
-spec fn entries_of<V: Owned>(pending: [read Node<V>]) -> [Entry<V>] {
-  next = pending.last() else return []
-  next.entries() + entries_of(pending[..pending.size - 1])
-}
-
-spec fn nodes_in<V: Owned>(pending: [read Node<V>]) -> Int {
-  claim result >= 0
-
-  next = pending.last() else return 0
-  next.node_count() + nodes_in(pending[..pending.size - 1])
-}
+pub spec fn IntMap.entries(self) -> [Entry<V>] { roots.entries(@roots) }
 
 spec fn last_value<V: Owned>(pairs: [(Int, V)], key: Int) -> V? {
   claim if result is some(value) {
@@ -684,7 +607,7 @@ pub proof fn entries_match_lookups<V: Owned>(map: IntMap<V>) {
 }
 
 proof fn zone_matches_lookups<V: Owned>(map: IntMap<V>, at: zone.Zone) {
-  spec entries = entries_in(map.roots[at])
+  spec entries = tree.entries_of(map.roots[at])
   claim cell.ascend(entries)
   claim every entry in entries {
     zone.of(entry.key) == at and identical(value_in(map.roots, entry.key), some(entry.value))

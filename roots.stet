@@ -1,5 +1,5 @@
 // A map's trees, and the merges that go through all of them.
-import ./cell { Cell }
+import ./cell { Cell, Entry }
 import ./coin { Coin }
 import ./fault
 import ./merge { Choice, Side, Sides, Tie }
@@ -167,6 +167,14 @@ pub spec fn are_valid<V: Owned>(roots: Roots<V>) -> Bool {
 
 pub spec fn value_in<V: Owned>(roots: Roots<V>, key: Int) -> V? {
   tree.value_of(roots[zone.of(key)], key)
+}
+
+// The entries, from first to last.
+pub spec fn entries<V: Owned>(roots: Roots<V>) -> [Entry<V>] {
+  tree.entries_of(roots[0])
+    + tree.entries_of(roots[1])
+    + tree.entries_of(roots[2])
+    + tree.entries_of(roots[3])
 }
 
 // The entries that a merge may read in the first `count` zones.

@@ -573,6 +573,10 @@ pub spec fn Node.entries(self) -> [Entry<V>] {
   }
 }
 
+pub spec fn entries_of<V: Owned>(tree: Tree<V>?) -> [Entry<V>] {
+  if tree is some(root) { root.entries() } else { [] }
+}
+
 pub spec fn Block.entries(self) -> [Entry<V>] { entries_in(@lower) + entries_in(@upper) }
 
 spec fn entries_in<V: Owned>(half: Frozen<Row<V>>?) -> [Entry<V>] {
