@@ -16,6 +16,27 @@ pub fn Cell.entry(self) -> read Entry<V> { @shared[0] }
 pub fn Cell.key(self) -> Int { @entry().key }
 pub fn Cell.value(self) -> read V { @entry().value }
 
+// The last entry for each key. The pairs have to be in order of key.
+pub fn last_of_each<V: Owned>(take pairs: List<(Int, V)>) -> List<Cell<V>> {
+  spec are_in_order = (old pairs).sorted((a, b) => a.0 < b.0)
+  claim if are_in_order { are_sorted(result) }
+  claim every key: Int { identical(value_in(result, key), last_value(old pairs, key)) }
+
+  var cells = List<Cell<V>>()
+  cells.reserve_exact(pairs.size)
+  for done, (key, value) in take pairs {
+    invariant if cells.last() is some(last) { done > 0 and last.key() == (old pairs)[done - 1].0 }
+    invariant every other: Int {
+      identical(value_in(cells, other), last_value((old pairs)[..done], other))
+    }
+
+    if cells.last()?.key() == key { cells.pop() }
+    cells.push(Cell.new(key, value))
+  }
+
+  cells
+}
+
 // The claims are written in terms of these definitions, which are never compiled.
 
 // The key's value, if this is its entry.
@@ -29,6 +50,22 @@ pub spec fn value_in<V: Owned>(cells: [Cell<V>], key: Int) -> V? {
 
   last = cells.last() else return none
   last.value_at(key) else value_in(cells[..cells.size - 1], key)
+}
+
+// The value in the key's last pair.
+pub spec fn last_value<V: Owned>(pairs: [(Int, V)], key: Int) -> V? {
+  claim if result is some(value) {
+    any i in 0..pairs.size {
+      pairs[i].0 == key
+        and identical(pairs[i].1, value)
+        and every j in i + 1..pairs.size { pairs[j].0 != key }
+    }
+  } else {
+    every pair in pairs { pair.0 != key }
+  }
+
+  last = pairs.last() else return none
+  if last.0 == key { last.1 } else { last_value(pairs[..pairs.size - 1], key) }
 }
 
 pub proof fn value_is_in_a_part<V: Owned>(cells: [Cell<V>], split: Int) {

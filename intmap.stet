@@ -6,6 +6,8 @@
 
 pub module
 
+part proofs/intmap
+
 import ./carry
 import ./cell { Cell }
 import ./changes
@@ -14,7 +16,7 @@ import ./iter
 import ./merge { Sides, Tie }
 import ./roots { Roots, are_valid, keys_decide_zone, most_reads, unequal_pairs, value_in }
 import ./subtree
-import ./tree { Tree }
+import ./tree
 import ./within { Verdicts }
 import ./work
 import ./zone
@@ -43,7 +45,7 @@ pub fn IntMap.new() -> IntMap<V> {
 
 // If a key comes more than once, its last value is kept.
 pub fn IntMap.of_pairs(take pairs: List<(Int, V)>) -> IntMap<V> {
-  claim every key: Int { identical(result.get(key), last_value(old pairs, key)) }
+  claim every key: Int { identical(result.get(key), cell.last_value(old pairs, key)) }
 
   claim fault.broken never called
   claim never panics except [fault.broken, tree.branch, "deep recursion"]
@@ -51,10 +53,10 @@ pub fn IntMap.of_pairs(take pairs: List<(Int, V)>) -> IntMap<V> {
   // The sort is stable, so a key's last value is still its last.
   pairs.sort_by_int(pair => pair.0)
   prove every key: Int {
-    identical(last_value(pairs, key), last_value(old pairs, key))
+    identical(cell.last_value(pairs, key), cell.last_value(old pairs, key))
   }
 
-  cells = last_of_each(pairs)
+  cells = cell.last_of_each(pairs)
   var roots: Roots<V> = [none; zone.count], from = 0
   for at in 0..zone.count {
     invariant are_valid(roots) and 0 <= from <= cells.size
@@ -80,29 +82,6 @@ pub fn IntMap.of_pairs(take pairs: List<(Int, V)>) -> IntMap<V> {
   }
 
   IntMap { roots }
-}
-
-// The last entry for each key. The pairs have to be in order of key.
-fn last_of_each<V: Owned>(take pairs: List<(Int, V)>) -> List<Cell<V>> {
-  spec are_sorted = (old pairs).sorted((a, b) => a.0 < b.0)
-  claim if are_sorted { cell.are_sorted(result) }
-  claim every key: Int {
-    identical(cell.value_in(result, key), last_value(old pairs, key))
-  }
-
-  var cells = List<Cell<V>>()
-  cells.reserve_exact(pairs.size)
-  for done, (key, value) in take pairs {
-    invariant if cells.last() is some(last) { done > 0 and last.key() == (old pairs)[done - 1].0 }
-    invariant every other: Int {
-      identical(cell.value_in(cells, other), last_value((old pairs)[..done], other))
-    }
-
-    if cells.last()?.key() == key { cells.pop() }
-    cells.push(Cell.new(key, value))
-  }
-
-  cells
 }
 
 // The number of entries, in constant time.
@@ -560,92 +539,13 @@ pub fn IntMap.last(self) -> read Entry<V>? {
 // A map prints as a standard Map does, apart from its name: `IntMap { -1: "a", 2: "b" }`.
 IntMap<V: Owned + Shown> is Shown {
   fn text(self) -> Text {
+    // A Map quotes a text or a character, and `"{value}"` doesn't. Generic code can't ask which
+    // types those are, so a Map of borrowed values does the printing. "Int" completes its "Map".
     var standard = Map<Int, read V>()
     for entry in @iter() { standard[entry.key] = entry.value }
     "Int{standard}"
   }
 }
 
-// The claims above are written in terms of these definitions, which are never compiled.
-
-// What iteration gives.
+// What iteration gives, for use in claims. It's never compiled.
 pub spec fn IntMap.entries(self) -> [Entry<V>] { roots.entries(@roots) }
-
-spec fn last_value<V: Owned>(pairs: [(Int, V)], key: Int) -> V? {
-  claim if result is some(value) {
-    any i in 0..pairs.size {
-      pairs[i].0 == key
-        and identical(pairs[i].1, value)
-        and every j in i + 1..pairs.size { pairs[j].0 != key }
-    }
-  } else {
-    every pair in pairs { pair.0 != key }
-  }
-
-  last = pairs.last() else return none
-  if last.0 == key { last.1 } else { last_value(pairs[..pairs.size - 1], key) }
-}
-
-// Iteration gives just the entries that `get` finds, once each, in ascending order of key.
-pub proof fn entries_match_lookups<V: Owned>(map: IntMap<V>) {
-  spec entries = map.entries()
-  claim every j in 0..entries.size {
-    every i in 0..j { entries[i].key < entries[j].key }
-  }
-
-  claim every entry in entries { identical(map.get(entry.key), some(entry.value)) }
-  claim every key: Int {
-    if map.has(key) {
-      any entry in entries { entry.key == key }
-    }
-  }
-
-  zone_matches_lookups(map, 0)
-  zone_matches_lookups(map, 1)
-  zone_matches_lookups(map, 2)
-  zone_matches_lookups(map, 3)
-}
-
-proof fn zone_matches_lookups<V: Owned>(map: IntMap<V>, at: zone.Zone) {
-  spec entries = tree.entries_of(map.roots[at])
-  claim cell.ascend(entries)
-  claim every entry in entries {
-    zone.of(entry.key) == at and identical(value_in(map.roots, entry.key), some(entry.value))
-  }
-
-  claim every key: Int {
-    if zone.of(key) == at and value_in(map.roots, key) is not none {
-      any entry in entries { entry.key == key }
-    }
-  }
-
-  if map.roots[at] is some(root) {
-    tree.entries_ascend(root)
-    tree.entries_are_found(root)
-    prove every key: Int {
-      if root.value_at(key) is not none {
-        any entry in entries { entry.key == key }
-      }
-    } by {
-      tree.entries_are_complete(root, key)
-    }
-  }
-}
-
-// Maps with the same keys have the same shape, however they were made.
-pub proof fn keys_decide_shape<V: Owned, W: Owned>(a: IntMap<V>, b: IntMap<W>) {
-  require every key: Int { a.has(key) == b.has(key) }
-  claim every at in 0..zone.count {
-    match (a.roots[at], b.roots[at]) {
-      (some(x), some(y)) => tree.have_same_shape(x, y)
-      (x, y) => x is none and y is none
-    }
-  } by {
-    prove every key: Int {
-      (tree.value_of(a.roots[at], key) is none) == (tree.value_of(b.roots[at], key) is none)
-    }
-
-    if b.roots[at] is some(y) { prove tree.value_of(b.roots[at], y.least()) is not none }
-    if a.roots[at] is some(x) and b.roots[at] is some(y) { tree.keys_decide_shape(x, y) }
-  }
-}
