@@ -3,7 +3,8 @@ import ./cell { Cell }
 import ./fault
 import ./row { Cells, Places, Row }
 import ./span { Middle }
-import ./subtree { Strip, Subtree }
+import ./strip { Strip }
+import ./subtree { Subtree }
 import ./tree { Block, Node, Tree }
 
 // What a key gets if the edited map and the target changed it differently. `:target` and `:edited`

@@ -4,7 +4,8 @@ import ./fault
 import ./roots { Roots }
 import ./row { Ascending }
 import ./span
-import ./subtree { Strip, Subtree }
+import ./strip { Strip }
+import ./subtree { Subtree }
 import ./zone
 
 pub data Change<V: Owned> { key: Int, kind: Kind<V> }

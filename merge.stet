@@ -8,6 +8,7 @@ import ./outcome { Outcome }
 import ./pair { Pair }
 import ./row { Cells, Places, Row }
 import ./span { Middle }
+import ./strip
 import ./tree { Block, Edit, Node, Tree }
 import ./work { are_aligned, pairs_to_visit, unequal_pairs }
 import ./work { reads_per_key, reads_per_row, reads_per_visit }
@@ -319,8 +320,8 @@ fn merge_ends<V: Owned, E>(
     }
     else => merge_blocks(
       left.middle,
-      left.as_block(),
-      right.as_block(),
+      strip.block_of(left),
+      strip.block_of(right),
       sides,
       edit coin,
       are_equal,

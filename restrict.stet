@@ -7,7 +7,7 @@ import ./fault
 import ./outcome { Outcome }
 import ./row { Places, Row }
 import ./span
-import ./subtree { Subtree }
+import ./strip
 import ./tree { Edit, Tree }
 import ./work
 
@@ -67,7 +67,7 @@ fn restrict_end<V: Owned, W: Owned>(left: Tree<V>, right: Tree<W>, kept: Kept) -
   claim if are_valid { Cell.entry.calls.size <= work.reads_per_visit }
   claim if are_valid { fault.broken never called }
 
-  (lower, upper) = Subtree.tree(right).strips()
+  (lower, upper) = strip.of(right)
   match left.body {
     :block(rows) => tree.rebuilt_block(
       left.middle,

@@ -1,19 +1,21 @@
-// Lines up the same keys of several maps, without building anything.
+// Lines up the same keys of several maps, without building anything. A new call should use this.
 //
 // A walk cuts all of its subtrees at one middle, that of the smallest span that covers them. So a
-// branch that two maps share is met in both at once, before either has been cut.
-import ./cell { Cell }
+// branch that two maps share is met in both at once, before either has been cut. One step serves
+// for any number of maps, and whatever their spans are.
+//
+// Only merge.stet and restrict.stet line trees up another way, by cases on two spans. They need to
+// for the limits that they claim in work.stet, where two spans that don't overlap take just one
+// visit. A cut would go on, and pair each of those trees with an empty one.
 import ./fault
 import ./pair { Pair }
-import ./row { Place, Places, Row }
+import ./row
 import ./span { Middle }
+import ./strip { Strip }
 import ./tree { Tree }
 
 // What a map has in some span.
 pub type Subtree<V: Owned> = empty | tree(read Tree<V>)
-
-// What a map has in the span of one row. A leaf has no rows, so its entry stands alone.
-pub type Strip<V: Owned> = empty | row(read Frozen<Row<V>>) | single(read Cell<V>)
 
 pub fn of<V: Owned>(root: Tree<V>?) -> Subtree<V> {
   if root is some(whole) { :tree(whole) } else { :empty }
@@ -92,56 +94,7 @@ pub fn Subtree.strips(self) -> (Strip<V>, Strip<V>) {
   }
 
   :tree(node) = self else return (:empty, :empty)
-  match node.body {
-    :block(rows) => (
-      if rows.lower is some(lower) { :row(lower) } else { :empty },
-      if rows.upper is some(upper) { :row(upper) } else { :empty },
-    )
-    :leaf(cell) if cell.key() < node.middle => (:single(cell), :empty)
-    :leaf(cell) => (:empty, :single(cell))
-    :branch(_) => fault.broken("a branch spans more than a block")
-  }
-}
-
-// The places that have an entry.
-pub fn Strip.filled(self) -> Places {
-  match self {
-    :empty => 0
-    :row(whole) => whole.filled
-    :single(cell) => row.just(row.place_of(cell.key()))
-  }
-}
-
-pub fn Strip.cell(self, place: Place) -> read Cell<V>? {
-  match self {
-    :empty => none
-    :row(whole) => if whole.filled & row.just(place) != 0 { whole.cell(place) } else { none }
-    :single(cell) => if row.place_of(cell.key()) == place { cell } else { none }
-  }
-}
-
-// This only has to build a row for a single entry.
-pub fn Strip.to_row(self) -> Frozen<Row<V>>? {
-  match self {
-    :empty => none
-    :row(whole) => whole
-    :single(cell) => row.of_one(cell)
-  }
-}
-
-pub fn Strip.is_equal<V: Owned + Equal>(self, other: Strip<V>) -> Bool {
-  claim every low: Int {
-    if result and @is_valid(low) and other.is_valid(low) {
-      every key: Int { @value_at(key) == other.value_at(key) }
-    }
-  }
-
-  if self is :row(a) and other is :row(b) { return Pair.rows(a, b).is_equal() }
-  if @filled() != other.filled() { return false }
-
-  // One of them has at most one entry.
-  place = Place.of(@filled().trailing_zeros()) else return true
-  @cell(place) == other.cell(place)
+  strip.of(node)
 }
 
 // The claims are written in terms of these definitions, which are never compiled.
@@ -171,26 +124,4 @@ pub spec fn Subtree.can_be_cut(self, middle: Middle) -> Bool {
         and (node.middle == middle
           or (tree.spans_blocks(middle) and span.is_in_a_half(node.middle, middle)))
     }
-}
-
-// Whether it's well formed, and is for the row that starts at `low`.
-pub spec fn Strip.is_valid(self, low: Int) -> Bool {
-  row.is_start(low) and match self {
-    :empty => true
-    :row(whole) => whole.is_valid(low)
-    :single(cell) => row.start_of(cell.key()) == low
-  }
-}
-
-pub spec fn Strip.value_at(self, key: Int) -> V? {
-  match self {
-    :empty => none
-    :row(whole) => whole.value_at(key)
-    :single(cell) => cell.value_at(key)
-  }
-}
-
-pub proof fn has_an_entry<V: Owned>(strip: Strip<V>, low: Int) {
-  require strip.is_valid(low)
-  claim strip is :empty or strip.value_at(low + strip.filled().trailing_zeros()) is not none
 }

@@ -107,21 +107,6 @@ fn block_of_one<V: Owned>(take cell: Cell<V>) -> Block<V> {
   }
 }
 
-// The rows of a block, or of a leaf that's treated as one.
-pub fn Node.as_block(self) -> Block<V> {
-  claim if @is_valid() {
-    result.is_valid(@middle)
-      and not result.is_empty()
-      and every key: Int { identical(result.value_at(key), @value_at(key)) }
-  }
-
-  match @body {
-    :block(rows) => rows
-    :leaf(cell) => block_of_one(cell)
-    :branch(_) => fault.broken("a branch spans more than a block")
-  }
-}
-
 fn first_row<V: Owned>(rows: Block<V>) -> read Row<V> {
   (rows.lower else rows.upper else fault.broken("a block has a row")).value
 }

@@ -1,7 +1,8 @@
 // Tests whether one map is within another.
 import ./fault
 import ./row
-import ./subtree { Strip, Subtree }
+import ./strip { Strip }
+import ./subtree { Subtree }
 import ./tree
 
 // Whether the keys that only one map has pass.
@@ -74,8 +75,8 @@ fn is_strip_within<V: Owned + Equal, E>(
   claim if are_valid { fault.broken never called } except [passes]
 
   proof if are_valid {
-    subtree.has_an_entry(left, low)
-    subtree.has_an_entry(right, low)
+    strip.has_an_entry(left, low)
+    strip.has_an_entry(right, low)
   }
 
   if left.is_equal(right) { return true }
