@@ -5,7 +5,7 @@ import ./row { Cells, Places, Row }
 import ./span { Middle }
 import ./strip { Strip }
 import ./subtree { Subtree }
-import ./tree { Block, Node, Tree }
+import ./tree { Node, Tree }
 
 // What a key gets if the edited map and the target changed it differently. `:target` and `:edited`
 // leave it as it is in that map, which may not have it.
@@ -92,40 +92,26 @@ pub fn carry<V: Owned + Equal, E>(
     stays_in(upper, now.1, ours.1, middle, span.high(middle))
   }
 
+  whole: Carried<Node<V>>? =
+    reused(lower, upper, () => ours.0.is_equal(now.0), () => ours.1.is_equal(now.1))
+  if take whole is some(carried) { return carried }
+  :built(tree.of_halves(middle, tree_of(lower, now.0, ours.0), tree_of(upper, now.1, ours.1)))
+}
+
+// The map that gives both of these halves, if one does. A half that's the target's can count as the
+// edited map's, if the two are equal there. That's only tested when it would settle the whole.
+inline fn reused<V: Owned, Part: Owned>(
+  lower: Carried<Part>,
+  upper: Carried<Part>,
+  is_lower_equal: fn() -> Bool,
+  is_upper_equal: fn() -> Bool,
+) -> Carried<Node<V>>? {
   match (lower, upper) {
     (:target, :target) => :target
     (:edited, :edited) => :edited
-    (:target, :edited) if ours.0.is_equal(now.0) => :edited
-    (:edited, :target) if ours.1.is_equal(now.1) => :edited
-    else => {
-      spec parts = (lower, upper)
-      (first, second) = (tree_of(lower, now.0, ours.0), tree_of(upper, now.1, ours.1))
-
-      // Each part stays in its own half.
-      prove if are_valid {
-        (if first is some(half) { half.is_in(span.low(middle), middle - 1) })
-          and (if second is some(half) { half.is_in(middle, span.high(middle)) })
-      }
-
-      built = tree.joined(middle, first, second).applied_to_optional(none)
-
-      // So each key has what its half gave it.
-      prove if are_valid {
-        (if built is some(whole) { whole.is_valid() }) and every key: Int {
-          identical(
-            tree.value_of(built, key),
-            value_in_tree(
-              if key < middle { parts.0 } else { parts.1 },
-              edited.value_at(key),
-              target.value_at(key),
-              key,
-            ),
-          )
-        }
-      }
-
-      :built(built)
-    }
+    (:target, :edited) if is_lower_equal() => :edited
+    (:edited, :target) if is_upper_equal() => :edited
+    else => none
   }
 }
 
@@ -164,31 +150,10 @@ fn carry_block<V: Owned + Equal, E>(
     }
   }
 
-  match (lower, upper) {
-    (:target, :target) => :target
-    (:edited, :edited) => :edited
-    (:target, :edited) if ours.0.is_equal(now.0) => :edited
-    (:edited, :target) if ours.1.is_equal(now.1) => :edited
-    else => {
-      rows = Block { lower: row_of(lower, now.0, ours.0), upper: row_of(upper, now.1, ours.1) }
-      prove if are_valid { rows.is_valid(middle) }  // Each part stays in its own row.
-
-      // So each key has what its row gave it.
-      prove if are_valid {
-        every key: Int {
-          part = if key < middle { parts.0 } else { parts.1 }
-          identical(
-            rows.value_at(key),
-            value_in_row(part, edited.value_at(key), target.value_at(key), key),
-          )
-        }
-      }
-
-      :built(
-        if rows.lower is none and rows.upper is none { none } else { tree.block(middle, rows) }
-      )
-    }
-  }
+  whole: Carried<Node<V>>? =
+    reused(lower, upper, () => ours.0.is_equal(now.0), () => ours.1.is_equal(now.1))
+  if take whole is some(carried) { return carried }
+  :built(tree.of_rows(middle, row_of(lower, now.0, ours.0), row_of(upper, now.1, ours.1)))
 }
 
 // The strips are for the keys from `low` on.

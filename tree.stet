@@ -347,6 +347,40 @@ pub inline fn joined<V: Owned>(
   :replaced(branch(middle, first, second))
 }
 
+// The same, as a tree.
+pub inline fn of_halves<V: Owned>(
+  middle: Middle,
+  take lower: Tree<V>?,
+  take upper: Tree<V>?,
+) -> Tree<V>? {
+  claim if spans_blocks(middle)
+      and (if lower is some(half) { half.is_in(span.low(middle), middle - 1) })
+      and (if upper is some(half) { half.is_in(middle, span.high(middle)) }) {
+    (if result is some(whole) { whole.is_valid() }) and every key: Int {
+      identical(value_of(result, key), value_of(if key < middle { lower } else { upper }, key))
+    }
+  }
+
+  joined(middle, lower, upper).applied_to_optional(none)
+}
+
+// The tree for a block's two rows, either of which may be empty.
+pub inline fn of_rows<V: Owned>(
+  middle: Middle,
+  take lower: Frozen<Row<V>>?,
+  take upper: Frozen<Row<V>>?,
+) -> Tree<V>? {
+  claim if is_block(middle)
+      and row.is_absent_or_valid(lower, middle - row.width)
+      and row.is_absent_or_valid(upper, middle) {
+    (if result is some(whole) { whole.is_valid() }) and every key: Int {
+      identical(value_of(result, key), row.value_of(if key < middle { lower } else { upper }, key))
+    }
+  }
+
+  if lower is none and upper is none { none } else { block(middle, Block { lower, upper }) }
+}
+
 // The outcome for a block, given the outcome for each of its rows.
 pub fn rebuilt_block<V: Owned>(
   middle: Middle,
