@@ -285,6 +285,10 @@ pub fn IntMap.merge_versions<V: Owned + Equal, E>(
 
   tie: Tie = if equal is :keep { :keep_either } else { :drop }
   sides = Sides { left_only, right_only, equal: tie }
+
+  // Its test meets the conditions of the merge's claims.
+  prove merge.is_exact<V>(pair => pair.is_equal())
+  prove merge.skips_equal_trees<V>(sides, pair => pair.is_equal())  // So it skips equal branches.
   IntMap { roots: roots.merged(@roots, right.roots, sides, pair => pair.is_equal(), different) }
 }
 
