@@ -1,8 +1,7 @@
 import sim
 import ./intmap { IntMap }
-import ./samples { Family, block_of_parts, keys_of, set_of, small_worlds }
-import ./samples { trap, trap_row, tree_of_parts }
-import ./tree { Tree }
+import ./samples { Family, keys_of, set_of, small_worlds }
+import ./traps { Content, Scale, Traps, expect_same }
 
 type Facts = IntMap<Int>
 
@@ -260,11 +259,8 @@ test "a carry whose result is the edited map builds nothing" (family: Family) {
   expect built == 0 and carried == maps[1]
 }
 
-// What each tree has in one part of its range, and what the carry should give there. Only an
-// `entry` is real, and the trees that have a `trap` share it.
-type Content = nothing | trap | entry(Int)
-
-table Part     | contents: [Content; 4] {
+// What the base, the edited map and the target have in one part, and what the carry should give.
+table Case     | contents: [Content<Int>; 4] {
   unused       | [:nothing, :nothing, :nothing, :nothing]
   shared       | [:trap, :trap, :trap, :trap]
   added        | [:nothing, :trap, :nothing, :trap]
@@ -277,40 +273,16 @@ table Part     | contents: [Content; 4] {
   conflict     | [:entry(1), :entry(2), :entry(3), :entry(2)]
 }
 
-// `tree_for` builds the base, the edited tree, the target or the result, by its number.
-fn expect_no_trap_is_sprung(tree_for: fn(Int) -> Tree<Int>?) {
-  (base, edited, target) = (tree_for(0), tree_for(1), tree_for(2))
-  (now, ours) = (subtree.of(edited), subtree.of(target))
-  carried = tree_of(carry(subtree.of(base), now, ours, (_, _, _, _) => :edited), now, ours)
+test "it goes into no part that two of the maps share, or both lack" {
+  scale = each(Scale.all)
+  traps = Traps<Int>.new(scale)
 
-  // If `expect` compared the trees, it might try to print a trap.
-  is_right = are_equal(carried, tree_for(3))
-  expect is_right
-}
-
-fn are_equal(a: Tree<Int>?, b: Tree<Int>?) -> Bool { subtree.of(a).is_equal(subtree.of(b)) }
-
-test "it goes into no branch that two of the maps share, or both lack" {
-  traps = List.filled_by(4, at => trap<Int>(1024 * at + 512))
-  first = [each(Part.all), each(Part.all)]
-  for third in Part.all {
-    for fourth in Part.all {
-      parts = [first[0], first[1], third, fourth]
-      expect_no_trap_is_sprung(map => tree_of_parts<Int>(at => match parts[at].contents[map] {
-        :nothing => none
-        :trap => some(traps[at])
-        :entry(value) => some(tree.leaf(Cell.new(1024 * at, value)))
-      }))
-    }
+  // There are too many layouts for each to be a run of its own.
+  first = each(Case.all)
+  for cases in scale.layouts(Case.all).filter(layout => layout[0] == first) {
+    trees = List.filled_by(4, map => traps.tree_of(cases.map(case => case.contents[map])))
+    (base, edited, target) = (subtree.of(trees[0]), subtree.of(trees[1]), subtree.of(trees[2]))
+    carried = carry(base, edited, target, (_, _, _, _) => :edited)
+    expect_same(tree_of(carried, edited, target), trees[3])
   }
-}
-
-test "it goes into no row that two of the maps share, or both lack" {
-  parts = [each(Part.all), each(Part.all)]
-  traps = [trap_row<Int>(), trap_row<Int>()]
-  expect_no_trap_is_sprung(map => block_of_parts<Int>(at => match parts[at].contents[map] {
-    :nothing => none
-    :trap => some(traps[at])
-    :entry(value) => some(row.of_one(Cell.new(16 * at, value)))
-  }))
 }

@@ -1,7 +1,6 @@
 import ./intmap { IntMap }
-import ./samples { Family, block_of_parts, every_map, keys_of, small_worlds }
-import ./samples { trap, trap_row, tree_of_parts }
-import ./tree { Tree }
+import ./samples { Family, every_map, keys_of, small_worlds }
+import ./traps { Part, Scale, Traps, in_left, in_right }
 
 fn described<V: Owned + Equal + Shown>(older: IntMap<V>, newer: IntMap<V>) -> List<Text> {
   older.changes_to(newer).map(change => match change.kind {
@@ -95,38 +94,18 @@ test "no value is compared after the last change that was taken" (family: Family
   }
 }
 
-// What two trees have in one part of their range. Only a `changed` part has a real entry, and the
-// rest are traps.
-type Part = neither | older_only | newer_only | shared | changed
+test "it goes into no part that's shared, or that comes after the last change taken" {
+  scale = each(Scale.all)
+  (parts, traps) = (each(scale.layouts(Part.all)), Traps<Int>.new(scale))
+  older: Roots<Int> = [none, none, traps.tree_with(parts, in_left, 1), none]
+  newer: Roots<Int> = [none, none, traps.tree_with(parts, in_right, 2), none]
 
-// Takes the changes that come before any one-sided part. `tree_without` builds a tree that lacks
-// one kind of part, with a value for its real entries.
-fn expect_no_trap_is_sprung(parts: [Part], width: Int, tree_without: fn(Part, Int) -> Tree<Int>?) {
-  older: Roots<Int> = [none, none, tree_without(:newer_only, 1), none]
-  newer: Roots<Int> = [none, none, tree_without(:older_only, 2), none]
+  // It takes the changes that come before any one-sided part.
   var changes = between(older, newer)
   for at, part in parts {
-    if part is :older_only | :newer_only { return }
-    if part is :changed { expect changes.next()?.key == width * at }
+    if part is :left_only | :right_only { return }
+    if part is :changed { expect changes.next()?.key == scale.start(at) }
   }
 
   expect changes.next()?.key is none
-}
-
-test "it goes into no branch that's shared, or that comes after the last change taken" {
-  parts = [each(Part.all), each(Part.all), each(Part.all), each(Part.all)]
-  traps = List.filled_by(4, at => trap<Int>(1024 * at + 512))
-  expect_no_trap_is_sprung(parts, 1024, (lacked, value) => tree_of_parts<Int>(at => {
-    if parts[at] is :neither or parts[at] == lacked { return none }
-    some(if parts[at] is :changed { tree.leaf(Cell.new(1024 * at, value)) } else { traps[at] })
-  }))
-}
-
-test "it goes into no row that's shared, or that comes after the last change taken" {
-  parts = [each(Part.all), each(Part.all)]
-  traps = [trap_row<Int>(), trap_row<Int>()]
-  expect_no_trap_is_sprung(parts, 16, (lacked, value) => block_of_parts<Int>(at => {
-    if parts[at] is :neither or parts[at] == lacked { return none }
-    some(if parts[at] is :changed { row.of_one(Cell.new(16 * at, value)) } else { traps[at] })
-  }))
 }

@@ -1,7 +1,8 @@
 import cores
 import random { Rng }
 import sim
-import ./samples { Key, Pairs, numbered, set_of, trap }
+import ./samples { Key, Pairs, numbered, set_of }
+import ./traps { trap }
 
 test "storing a value leaves the earlier version as it was" {
   before = IntMap<Text>.of_pairs([(1, "one"), (-1, "minus one")])

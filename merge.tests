@@ -1,4 +1,4 @@
-import ./samples { trap, trap_row }
+import ./traps { Part, Scale, Traps, expect_same, in_left, in_right }
 
 fn merge_of<V: Owned>(
   left: Tree<V>,
@@ -77,35 +77,25 @@ test "a half isn't compared if the other one shows that it has the difference" {
   expect found_unequal(1024 - 32) == 8
 }
 
-// What two trees have in one part of their range. A merge has no need to look in a part that only
-// one has, or that they share, so those are traps. A part that's `changed` has one real entry, with
-// a different value in each tree.
-type Part = neither | left_only | right_only | shared | changed
-
-// What a merge is to keep. For `changed` parts, it keeps the left entry.
-data Kept { left_only: Side, right_only: Side, both: Side }
-
-fn Kept.has(self, part: Part) -> Bool {
-  match part {
+// The kinds of part that a merge is to keep. Of those that are `changed`, it keeps the left entry.
+fn kept_parts(sides: Sides, both: Side) -> List<Part> {
+  Part.all.filter(part => match part {
     :neither => false
-    :left_only => @left_only is :keep
-    :right_only => @right_only is :keep
-    :shared | :changed => @both is :keep
-  }
+    :left_only => sides.left_only is :keep
+    :right_only => sides.right_only is :keep
+    :shared | :changed => both is :keep
+  })
 }
 
-const as_left = Kept { left_only: :keep, right_only: :drop, both: :keep }
-const as_right = Kept { left_only: :drop, right_only: :keep, both: :keep }
+test "no merge goes into a one-sided part, and only the general one into a shared part" {
+  scale = each(Scale.all)
+  (parts, traps) = (each(scale.layouts(Part.all)), Traps<u8>.new(scale))
+  left = traps.tree_with(parts, in_left, 1) else return
+  right = traps.tree_with(parts, in_right, 2) else return
 
-// Tries each kind of merge on two trees. `tree_of_parts` builds one from the parts that are kept,
-// and the value for its real entries.
-fn expect_no_trap_is_sprung(parts: [Part], tree_of_parts: fn(Kept, u8) -> Tree<u8>?) {
-  left = tree_of_parts(as_left, 1) else return
-  right = tree_of_parts(as_right, 2) else return
-  kept = Kept { left_only: each(Side.all), right_only: each(Side.all), both: each(Side.all) }
-  choice: Choice<u8> = if kept.both is :keep { :left } else { :drop }
-  sides = Sides { left_only: kept.left_only, right_only: kept.right_only }
-  tie: Tie = if kept.both is :keep { each(Tie.keep_left, Tie.keep_either) } else { :drop }
+  (sides, both) = (Sides { left_only: each(Side.all), right_only: each(Side.all) }, each(Side.all))
+  choice: Choice<u8> = if both is :keep { :left } else { :drop }
+  tie: Tie = if both is :keep { each(Tie.keep_left, Tie.keep_either) } else { :drop }
   skipping = Sides { ..sides, equal: tie }
   var results: List<Merged<Node<u8>>> = [
     merge_of(left, right, skipping, pair => pair.is_equal(), (_, _, _) => choice),
@@ -117,42 +107,8 @@ fn expect_no_trap_is_sprung(parts: [Part], tree_of_parts: fn(Kept, u8) -> Tree<u
     results.push(merge_of(left, right, sides, _ => false, (_, _, _) => choice))
   }
 
+  expected = traps.tree_with(parts, kept_parts(sides, both), 1)
   for merged in take results {
-    // If `expect` compared the trees, it might try to print a trap.
-    is_right = merged.outcome(right).applied_to(left) == tree_of_parts(kept, 1)
-    expect is_right
+    expect_same(merged.outcome(right).applied_to(left), expected)
   }
-}
-
-fn joined(middle: Int, lower: Tree<u8>?, upper: Tree<u8>?) -> Tree<u8>? {
-  tree.joined(middle, lower, upper).applied_to_optional(none)
-}
-
-// Each part has 1,024 keys. Between them, the cases have spans that are the same, nested either way
-// round, and apart.
-test "no merge goes into a one-sided branch, and only the general one into a shared branch" {
-  parts = [each(Part.all), each(Part.all), each(Part.all), each(Part.all)]
-  traps = List.filled_by(4, at => trap<u8>(1024 * at + 512))
-  expect_no_trap_is_sprung(parts, (kept, value) => {
-    trees: List<Tree<u8>?> = List.filled_by(4, at => {
-      if not kept.has(parts[at]) { return none }
-      some(if parts[at] is :changed { tree.leaf(Cell.new(1024 * at, value)) } else { traps[at] })
-    })
-
-    joined(2048, joined(1024, trees[0], trees[1]), joined(3072, trees[2], trees[3]))
-  })
-}
-
-test "no merge goes into a one-sided row, and only the general one into a shared row" {
-  parts = [each(Part.all), each(Part.all)]
-  traps = [trap_row<u8>(), trap_row<u8>()]
-  expect_no_trap_is_sprung(parts, (kept, value) => {
-    rows: List<Frozen<Row<u8>>?> = List.filled_by(2, at => {
-      if not kept.has(parts[at]) { return none }
-      some(if parts[at] is :changed { row.of_one(Cell.new(16 * at, value)) } else { traps[at] })
-    })
-
-    if rows.all(half => half is none) { return none }
-    some(tree.block(16, Block { lower: rows[0], upper: rows[1] }))
-  })
 }

@@ -1,8 +1,7 @@
 import sim
-import ./cell { Cell }
 import ./intmap { IntMap }
-import ./samples { Family, block_of_parts, every_map, set_of, small_worlds }
-import ./samples { trap, trap_row, tree_of_parts }
+import ./samples { Family, every_map, set_of, small_worlds }
+import ./traps { Part, Scale, Traps, expect_same, in_left, in_right }
 
 test "a map is split by a set, and a set by a map" {
   facts = IntMap<Int>.of_pairs([(1, 10), (2, 20), (3, 30), (4, 40)])
@@ -102,53 +101,14 @@ test "a split that keeps every entry builds nothing" (family: Family) {
   expect built == 0
 }
 
-// Which trees have keys in one part of their range. Where both do, they have one real entry. The
-// other parts are traps.
-type Part = neither | left_only | right_only | both
-
-// `left_with` builds a tree that has just the kinds of part that it's given.
-fn expect_no_trap_is_sprung(left_with: fn([Part]) -> Tree<Int>?, right: Tree<()>?) {
-  left = left_with([:left_only, :both]) else return
-  keys = right else return
-
-  // If `expect` compared the trees, it might try to print a trap.
-  is_right = restrict(left, keys, :both).applied_to(left) == left_with([:both])
-    and restrict(left, keys, :left_only).applied_to(left) == left_with([:left_only])
-  expect is_right
-}
-
-test "it goes into no one-sided branch" {
-  parts = [each(Part.all), each(Part.all), each(Part.all), each(Part.all)]
-  traps = List.filled_by(4, at => trap<Int>(1024 * at + 512))
-  right = tree_of_parts<()>(at => match parts[at] {
-    :both => tree.leaf(Cell.new(1024 * at, ()))
-    :right_only => trap<()>(1024 * at + 512)
-    else => none
-  })
-
-  expect_no_trap_is_sprung(
-    kinds => tree_of_parts<Int>(at => {
-      if not kinds.has(parts[at]) { return none }
-      some(if parts[at] is :both { tree.leaf(Cell.new(1024 * at, 1)) } else { traps[at] })
-    }),
-    right,
-  )
-}
-
-test "it goes into no one-sided row" {
-  parts = [each(Part.all), each(Part.all)]
-  traps = [trap_row<Int>(), trap_row<Int>()]
-  right = block_of_parts<()>(at => match parts[at] {
-    :both => row.of_one(Cell.new(16 * at, ()))
-    :right_only => trap_row<()>()
-    else => none
-  })
-
-  expect_no_trap_is_sprung(
-    kinds => block_of_parts<Int>(at => {
-      if not kinds.has(parts[at]) { return none }
-      some(if parts[at] is :both { row.of_one(Cell.new(16 * at, 1)) } else { traps[at] })
-    }),
-    right,
-  )
+test "it goes into no one-sided part" {
+  // Trees of two types can't share a part.
+  scale = each(Scale.all)
+  parts = each(scale.layouts(Part.all.filter(part => part is not :shared)))
+  traps = Traps<Int>.new(scale)
+  left = traps.tree_with(parts, in_left, 1) else return
+  right = Traps<()>.new(scale).tree_with(parts, in_right, ()) else return
+  (inside, outside) = (restrict(left, right, :both), restrict(left, right, :left_only))
+  expect_same(inside.applied_to(left), traps.tree_with(parts, [:changed], 1))
+  expect_same(outside.applied_to(left), traps.tree_with(parts, [:left_only], 1))
 }

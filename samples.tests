@@ -1,9 +1,7 @@
 // Keys and maps for generated tests.
 import ./cell { Cell }
 import ./intmap { IntMap }
-import ./row { Row }
-import ./span { Middle }
-import ./tree { Block, Tree }
+import ./tree { Tree }
 
 // Keys drawn from all the Ints would seldom meet or share a branch. So most are near a landmark,
 // where long runs of bits change at once.
@@ -45,33 +43,6 @@ pub fn tree_with(keys: TreeKeys) -> Tree<Int> {
   var root = tree.leaf(Cell.new(keys[0].number(), 0))
   for key in keys[1..] { root = tree.with_entry(root, Cell.new(key.number(), 0)) }
   root
-}
-
-// A row that says it's full, but has no entries. So a visit to any of them panics.
-pub fn trap_row<V: Owned>() -> Frozen<Row<V>> { row.of<V>(0xffff, [none; row.width]) }
-
-// A branch that's only sound on the outside. A visit to any of its entries panics, and a walk that
-// doesn't read them, such as `==`, has 2^40 paths to go down.
-pub fn trap<V: Owned>(middle: Middle) -> Tree<V> {
-  var below = tree.block(middle, Block { lower: trap_row<V>(), upper: trap_row<V>() })
-  for _ in 0..40 { below = tree.branch(middle, below, below) }
-  below
-}
-
-// A tree over four parts of 1,024 keys. Between them, the choices of parts give spans that are the
-// same, nested either way round, and apart.
-pub fn tree_of_parts<V: Owned>(part: fn(Int) -> Tree<V>?) -> Tree<V>? {
-  joined(2048, joined(1024, part(0), part(1)), joined(3072, part(2), part(3)))
-}
-
-fn joined<V: Owned>(middle: Middle, lower: Tree<V>?, upper: Tree<V>?) -> Tree<V>? {
-  tree.joined(middle, lower, upper).applied_to_optional(none)
-}
-
-// A block whose parts are its two rows.
-pub fn block_of_parts<V: Owned>(part: fn(Int) -> Frozen<Row<V>>?) -> Tree<V>? {
-  rows = Block { lower: part(0), upper: part(1) }
-  if rows.lower is none and rows.upper is none { none } else { tree.block(16, rows) }
 }
 
 // There are few values, so that they're often equal.

@@ -1,9 +1,7 @@
 import sim
-import ./cell { Cell }
 import ./intmap { IntMap }
-import ./samples { Family, block_of_parts, every_map, keys_of, set_of, small_worlds }
-import ./samples { trap, trap_row, tree_of_parts }
-import ./tree { Tree }
+import ./samples { Family, every_map, keys_of, set_of, small_worlds }
+import ./traps { Part, Scale, Traps, in_left, in_right }
 
 // The answer by "at most", and the keys that the test was called for.
 fn judged(
@@ -126,34 +124,13 @@ test "nothing is built" (family: Family) {
   ) == 0
 }
 
-// What two trees have in one part of their range. Only a `changed` part has a real entry, and the
-// rest are traps.
-type Part = neither | left_only | right_only | shared | changed
-
-// `tree_without` builds a tree that lacks one kind of part, with a value for its real entries.
-fn expect_no_trap_is_sprung(parts: [Part], tree_without: fn(Part, Int) -> Tree<Int>?) {
-  (left, right) = (tree_without(:right_only, 1), tree_without(:left_only, 2))
+test "it goes into no part that's one-sided or shared" {
+  scale = each(Scale.all)
+  (parts, traps) = (each(scale.layouts(Part.all)), Traps<Int>.new(scale))
+  (left, right) = (traps.tree_with(parts, in_left, 1), traps.tree_with(parts, in_right, 2))
   verdicts = Verdicts { left_only: each(Verdict.all), right_only: each(Verdict.all) }
   is_refused = (parts.has(:left_only) and verdicts.left_only is :refuse)
     or (parts.has(:right_only) and verdicts.right_only is :refuse)
   answer = is_within(subtree.of(left), subtree.of(right), verdicts, (_, a, b) => a <= b)
   expect answer == not is_refused
-}
-
-test "it goes into no branch that's one-sided or shared" {
-  parts = [each(Part.all), each(Part.all), each(Part.all), each(Part.all)]
-  traps = List.filled_by(4, at => trap<Int>(1024 * at + 512))
-  expect_no_trap_is_sprung(parts, (lacked, value) => tree_of_parts<Int>(at => {
-    if parts[at] is :neither or parts[at] == lacked { return none }
-    some(if parts[at] is :changed { tree.leaf(Cell.new(1024 * at, value)) } else { traps[at] })
-  }))
-}
-
-test "it goes into no row that's one-sided or shared" {
-  parts = [each(Part.all), each(Part.all)]
-  traps = [trap_row<Int>(), trap_row<Int>()]
-  expect_no_trap_is_sprung(parts, (lacked, value) => block_of_parts<Int>(at => {
-    if parts[at] is :neither or parts[at] == lacked { return none }
-    some(if parts[at] is :changed { row.of_one(Cell.new(16 * at, value)) } else { traps[at] })
-  }))
 }
