@@ -41,6 +41,7 @@ pub fn block_of<V: Owned>(node: Node<V>) -> Block<V> {
       and every key: Int { identical(result.value_at(key), node.value_at(key)) }
   }
 
+  if node.body is :block(rows) { return rows }  // This is quicker than taking it apart.
   (lower, upper) = of(node)
   Block { lower: lower.to_row(), upper: upper.to_row() }
 }
