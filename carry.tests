@@ -1,6 +1,6 @@
 import sim
 import ./intmap { IntMap }
-import ./samples { Family, keys_of, set_of, small_worlds }
+import ./samples { Family, Refused, keys_of, set_of, small_worlds }
 import ./traps { Content, Scale, Traps, expect_same }
 
 type Facts = IntMap<Int>
@@ -41,8 +41,6 @@ test "each conflict reaches the closure once, in order, and gets its answer" {
   expect target.carry(base, edited, (_, _, _, _) => :edited) == edited
   expect target.carry(base, edited, (_, _, _, _) => :drop).is_empty()
 }
-
-data Refused { key: Int }
 
 test "a carry stops at its closure's first failure" {
   (base, edited, target) = conflicting()

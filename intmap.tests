@@ -1,7 +1,7 @@
 import cores
 import random { Rng }
 import sim
-import ./samples { Key, Pairs, numbered, set_of }
+import ./samples { Family, Gap, Key, Pairs, Refused, Write, byte_of, numbered, set_of, written }
 import ./traps { trap }
 
 test "storing a value leaves the earlier version as it was" {
@@ -233,8 +233,6 @@ test "an edit that changes nothing builds nothing" {
   expect root.filter((_, _) => true) is :unchanged
 }
 
-data Refused { key: Int }
-
 test "filter and map_values stop at the least key that their closure fails on" {
   map = IntMap<u8>.of_pairs([(5, 1), (-9, 0), (-2, 1)])
   expect map.filter((key, value) => if value > 0 {
@@ -356,31 +354,16 @@ test "a merge that fails asks about no later key, and leaves both maps as they w
   expect "{b}" == `IntMap { 1: 11, 2: 21, 40: 31, 50: 5 }`
 }
 
-// A map, and two later versions of it that share its nodes. An edit with no value removes its key.
-data Versions { base: Pairs, left: List<(Key, u8?)>, right: List<(Key, u8?)> }
-
-fn Versions.maps(self) -> (IntMap<u8>, IntMap<u8>) {
-  base = IntMap.of_pairs(numbered(@base))
-  (edited(base, @left), edited(base, @right))
-}
-
-fn edited(base: IntMap<u8>, edits: [(Key, u8?)]) -> IntMap<u8> {
-  var map = base
-  for (key, value) in edits {
-    map = if value is some(stored) {
-      map.with_entry(key.number(), stored)
-    } else {
-      map.without(key.number())
-    }
-  }
-
-  map
+// Two versions of one map, which share its nodes.
+fn versions_of(family: Family) -> (IntMap<u8>, IntMap<u8>) {
+  maps = family.sharing_maps(byte_of)
+  (maps[0], maps[1])
 }
 
 fn model_of(map: IntMap<u8>) -> Map<Int, u8> { Map.of_pairs(pairs_of(map)) }
 
-test "merge_versions asks only about the values that differ" (versions: Versions) {
-  (left, right) = versions.maps()
+test "merge_versions asks only about the values that differ" (family: Family) {
+  (left, right) = versions_of(family)
   (left_only, right_only, equal) = (each(Side.all), each(Side.all), each(Side.all))
   var asked = List<Int>()
   merged = left.merge_versions(right, left_only, right_only, equal, (key, a, b) => {
@@ -396,8 +379,8 @@ test "merge_versions asks only about the values that differ" (versions: Versions
   expect asked == left.keys().filter(key => right.has(key) and left.get(key) != right.get(key))
 }
 
-test "union, intersection and difference agree with those of Maps" (versions: Versions) {
-  (left, right) = versions.maps()
+test "union, intersection and difference agree with those of Maps" (family: Family) {
+  (left, right) = versions_of(family)
   expect_matches(left.union(right), Map.of_pairs(pairs_of(right) + pairs_of(left)))
 
   shared = pairs_of(left).filter(((key, _)) => right.has(key))
@@ -419,8 +402,8 @@ test "a value that isn't equal to itself is different, even in a shared branch" 
   expect map.merge_versions(map, :drop, :drop, :drop, (_, _, _) => :left).keys() == [1]
 }
 
-test "maps are equal just when their entries are" (versions: Versions) {
-  (left, right) = versions.maps()
+test "maps are equal just when their entries are" (family: Family) {
+  (left, right) = versions_of(family)
   expect (left == right) == (pairs_of(left) == pairs_of(right))
   expect left == IntMap.of_pairs(pairs_of(left).reversed())
 }
@@ -591,13 +574,13 @@ test "a block that's filled and then emptied has the same shape as a new map at 
 
 test "tasks that edit and merge one map at once don't change it, or each other's versions" (
   start: Pairs,
-  edits: [List<(Key, u8?)>; 3],
+  writes: [List<Write>; 3],
 ) {
   base = IntMap.of_pairs(numbered(start))
-  versions = cores.map(edits, own => edited(base, own).union(base))
+  versions = cores.map(writes, own => written(base, own, byte_of).union(base))
   expect_matches(base, Map.of_pairs(numbered(start)))
   for at, version in versions {
-    alone = edited(IntMap.of_pairs(numbered(start)), edits[at])
+    alone = written(IntMap.of_pairs(numbered(start)), writes[at], byte_of)
     expect_matches(version, Map.of_pairs(numbered(start) + pairs_of(alone)))
   }
 }
@@ -767,82 +750,53 @@ test "union, intersection and merge give the very value that was chosen" {
   expect has_zeros(a.merge(b, :keep, :keep, (_, _, _) => :right), -0.0)
 }
 
-// Two maps with runs of entries that fill rows and branches, and what to do with their keys. The
-// closure's answers are repeated along the keys.
-data Merging {
-  runs: List<(Key, Run)>,
-  left_edits: List<(Key, Run, u8?)>,
-  right_edits: List<(Key, Run, u8?)>,
-  answers: [Answer; 2],
+// Each value is a whole number, and a zero whose sign shows the map that it came from.
+type Marked = IntMap<(Int, F64)>
+
+// Two versions of one map, which share nothing.
+fn marked_versions(family: Family) -> (Marked, Marked) {
+  maps = family.sharing_maps(value => value.whole)
+  (maps[0].map_values((_, n) => (n, 0.0)), maps[1].map_values((_, n) => (n, -0.0)))
 }
 
-data Run { count: Count, stride: Stride }
-type Count = Int where 1 <= it <= 6
 type Answer = left | right | drop
 
-table Stride | keys: Int {
-  key        | 1
-  row        | 16
-  block      | 32
-  far        | 1 << 20
-}
-
-fn Run.keys_from(self, first: Key) -> List<Int> {
-  List.filled_by(@count, at => first.number() +% at * @stride.keys)
-}
-
-// Each value is a whole number, and a zero with this sign, which shows the map that it came from.
-type Marked = IntMap<(u8, F64)>
-
-fn Merging.version(self, edits: [(Key, Run, u8?)], mark: F64) -> Marked {
-  var map = Marked.new()
-  for (first, run) in @runs {
-    for key in run.keys_from(first) { map = map.with_entry(key, (0, mark)) }
-  }
-
-  for (first, run, value) in edits {
-    for key in run.keys_from(first) {
-      map = if value is some(new) { map.with_entry(key, (new, mark)) } else { map.without(key) }
-    }
-  }
-
-  map
-}
-
-fn Merging.maps(self) -> (Marked, Marked) {
-  (@version(@left_edits, 0.0), @version(@right_edits, -0.0))
-}
-
-// Answers as the closure does, or as it would have to if the two maps were swapped.
-fn Merging.answer(self, key: Int, is_swapped: Bool) -> Choice<(u8, F64)> {
-  match (@answers[key.floor_mod(2)], is_swapped) {
+// The answers are repeated along the keys, and are turned round if the two maps are swapped.
+fn answer(answers: [Answer; 2], key: Int, is_swapped: Bool) -> Choice<(Int, F64)> {
+  match (answers[key.floor_mod(2)], is_swapped) {
     (:left, false) | (:right, true) => :left
     (:right, false) | (:left, true) => :right
     (:drop, _) => :drop
   }
 }
 
-test "merge_versions builds just as much if its maps are swapped" (merging: Merging) {
-  (a, b) = merging.maps()
+test "merge_versions builds just as much if its maps are swapped" (
+  family: Family,
+  answers: [Answer; 2],
+) {
+  (a, b) = marked_versions(family)
   (a_only, b_only, equal) = (each(Side.all), each(Side.all), each(Side.all))
   var merged = a, swapped = a
   built = sim.bytes_allocated(() => {
-    merged = a.merge_versions(b, a_only, b_only, equal, (key, _, _) => merging.answer(key, false))
+    merged = a.merge_versions(b, a_only, b_only, equal, (key, _, _) => answer(answers, key, false))
   })
 
   built_if_swapped = sim.bytes_allocated(() => {
-    swapped = b.merge_versions(a, b_only, a_only, equal, (key, _, _) => merging.answer(key, true))
+    swapped = b.merge_versions(a, b_only, a_only, equal, (key, _, _) => answer(answers, key, true))
   })
 
   expect merged == swapped
   expect built == built_if_swapped
 }
 
-test "where merge_versions gives just one map's entries, it reuses that map's" (merging: Merging) {
-  (left, right) = merging.maps()
+test "where merge_versions gives just one map's entries, it reuses that map's" (
+  family: Family,
+  answers: [Answer; 2],
+) {
+  (left, right) = marked_versions(family)
   (left_only, right_only) = (each(Side.all), each(Side.all))
   merged = left.merge_versions(right, left_only, right_only, :keep, (key, _, _) => {
-    merging.answer(key, false)
+    answer(answers, key, false)
   })
 
   if merged == left {
@@ -875,15 +829,15 @@ type Difference = dropped | one_for_each | chosen_from_each
 // either.
 test "as a difference moves, merge_versions takes an equal branch from each map in turn" (
   first: Key,
-  stride: Stride,
+  gap: Gap,
   difference: Difference,
 ) {
   // This is in another branch of the first key's zone, or in another zone.
   far = first.number() ^ each(1 << 30, Int.min_value())
   var marks = Set<u64>()
   for step in 0..32 {
-    key = first.number() ^ (step * stride.keys)
-    next = first.number() ^ ((step + 1) * stride.keys)
+    key = first.number() ^ (step * gap.keys)
+    next = first.number() ^ ((step + 1) * gap.keys)
     var left = Marked.of_pairs([(far, (0, 0.0)), (key, (1, 0.0))])
     var right = Marked.of_pairs([(far, (0, -0.0)), (next, (2, -0.0))])
     if difference is not :one_for_each {

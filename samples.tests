@@ -54,9 +54,11 @@ pub table Value | whole: Int | float: F64 {
   nan           | 3          | 0.0 / 0.0
 }
 
+pub fn byte_of(value: Value) -> u8 { u8(value.whole) }
+
 // Gives a value to a few keys that are the same distance apart, or removes them.
 pub data Write { first: Key, count: WriteCount, gap: Gap, value: Value? }
-pub type WriteCount = Int where 1 <= it <= 5
+pub type WriteCount = Int where 1 <= it <= 6
 
 pub table Gap | keys: Int {
   key         | 1
@@ -70,14 +72,21 @@ pub data Family { start: List<Write>, versions: [Version; 3] }
 pub data Version { writes: List<Write>, is_rebuilt: Bool }
 
 pub fn Family.maps<V: Owned + Copy>(self, value_of: fn(Value) -> V) -> List<IntMap<V>> {
-  start = written(IntMap<V>.new(), @start, value_of)
-  @versions.map(version => {
-    map = written(start, version.writes, value_of)
-    if version.is_rebuilt { map.map_values((_, value) => value) } else { map }
-  })
+  var maps = @sharing_maps(value_of)
+  for at, version in @versions {
+    if version.is_rebuilt { maps[at] = maps[at].map_values((_, value) => value) }
+  }
+
+  maps
 }
 
-fn written<V: Owned>(start: IntMap<V>, writes: [Write], value_of: fn(Value) -> V) -> IntMap<V> {
+// The same, but none is rebuilt.
+pub fn Family.sharing_maps<V: Owned>(self, value_of: fn(Value) -> V) -> List<IntMap<V>> {
+  start = written(IntMap<V>.new(), @start, value_of)
+  @versions.map(version => written(start, version.writes, value_of))
+}
+
+pub fn written<V: Owned>(start: IntMap<V>, writes: [Write], value_of: fn(Value) -> V) -> IntMap<V> {
   var map = start
   for write in writes {
     for at in 0..write.count {
@@ -115,3 +124,6 @@ pub fn every_map(keys: [Int]) -> List<IntMap<Int>> {
 
   maps
 }
+
+// What a closure fails with.
+pub data Refused { key: Int }

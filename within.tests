@@ -1,6 +1,6 @@
 import sim
 import ./intmap { IntMap }
-import ./samples { Family, every_map, keys_of, set_of, small_worlds }
+import ./samples { Family, Refused, every_map, keys_of, set_of, small_worlds }
 import ./traps { Part, Scale, Traps, in_left, in_right }
 
 // The answer by "at most", and the keys that the test was called for.
@@ -51,8 +51,6 @@ test "a set is within another by its keys, whatever the test says" {
   expect s.is_within(s.union(t), left_only: :refuse, right_only: :allow, passes: (_, _, _) => false)
   expect not s.is_within(t, left_only: :refuse, right_only: :allow, passes: (_, _, _) => true)
 }
-
-data Refused { key: Int }
 
 test "it fails at the least key that the test fails on" {
   left = IntMap<Int>.of_pairs([(5, 1), (-9, 0), (-2, 1)])
