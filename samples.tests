@@ -1,6 +1,7 @@
-// Keys and maps for generated tests.
+// Keys, maps and closures that the tests share.
+import random { Rng }
 import ./cell { Cell }
-import ./intmap { IntMap }
+import ./intmap { Choice, IntMap }
 import ./tree { Tree }
 
 // Keys drawn from all the Ints would seldom meet or share a branch. So most are near a landmark,
@@ -86,6 +87,12 @@ pub fn Family.sharing_maps<V: Owned>(self, value_of: fn(Value) -> V) -> List<Int
   @versions.map(version => written(start, version.writes, value_of))
 }
 
+// Two versions of one map, which share its nodes.
+pub fn versions_of(family: Family) -> (IntMap<u8>, IntMap<u8>) {
+  maps = family.sharing_maps(byte_of)
+  (maps[0], maps[1])
+}
+
 pub fn written<V: Owned>(start: IntMap<V>, writes: [Write], value_of: fn(Value) -> V) -> IntMap<V> {
   var map = start
   for write in writes {
@@ -123,6 +130,30 @@ pub fn every_map(keys: [Int]) -> List<IntMap<Int>> {
   }
 
   maps
+}
+
+// The entries for those of the keys whose bit is set in `members`.
+pub fn subset(keys: [Int], members: Int, value: u8) -> List<(Int, u8)> {
+  var pairs = List<(Int, u8)>()
+  for at, key in keys {
+    if (members >> at) & 1 == 1 { pairs.push((key, value)) }
+  }
+
+  pairs
+}
+
+// Mostly consecutive numbers from `first` on, with a tenth scattered over all the Ints.
+pub fn variables(edit rng: Rng, first: Int, count: Int) -> List<Int> {
+  List.filled_by(count, at => if rng.below(10) == 0 { Int.wrap(rng.next()) } else { first + at })
+}
+
+pub fn any_pair(edit rng: Rng, keys: [Int]) -> (Int, u8) {
+  (keys[rng.below(keys.size)], u8(rng.below(4)))
+}
+
+// The closure for a join that keeps the larger value.
+pub fn larger(_key: Int, left: Int, right: Int) -> Choice<Int> {
+  if left > right { :left } else { :right }
 }
 
 // What a closure fails with.
