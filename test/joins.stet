@@ -2,11 +2,10 @@
 // with the stored map on the left and then on the right, and has to cost about the same.
 import intmap { IntMap }
 import tasks
+import ./timing { Wrong }
 
 type Facts = IntMap<Int>
 type Order = stored_first | incoming_first
-
-data Wrong { problem: Text }
 
 // Keeps every key, with the larger of its values.
 fn Order.join(self, stored: Facts, incoming: Facts) -> Facts {

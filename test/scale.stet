@@ -2,26 +2,10 @@
 // each answer, and fails if work that should skip most of a map is about as slow as visiting it.
 import intmap { IntMap }
 import random
+import ./timing { check, timed }
 
 const size = 1_000_000
 const version_count = 5_000
-
-data Wrong { problem: Text }
-
-// Runs `work`, which makes `calls` calls, and returns the time that each took.
-fn timed(title: Str, calls: Int, work: fn()) -> Duration {
-  start = Clock.monotonic()
-  work()
-  total = Clock.monotonic() - start
-  Console.print(
-    "{title.pad_end(44)}{(total.micros() * 1000 / calls).with_commas().pad_start(12)} ns"
-  )
-  total / calls
-}
-
-fn check(holds: Bool, problem: Str) {
-  if not holds { fail Wrong { problem } }
-}
 
 fn time_single_entries(keys: [Int]) -> IntMap<Int> {
   count = keys.size

@@ -1,30 +1,28 @@
 // Times the changes, the test of being within and the carry on maps of a million entries. It checks
 // each answer, and fails if work that should skip most of a map is about as slow as visiting it.
 import intmap { IntMap, Resolution, Verdict }
+import ./timing { Wrong, timed }
 
 type Facts = IntMap<Int>
 
 const size = 1_000_000
 
-data Wrong { problem: Text }
-
 // Makes a call that returns whether its answer was right, and returns the time that it takes.
-fn timed(title: Str, calls: Int, is_right: fn() -> Bool) -> Duration {
-  start = Clock.monotonic()
-  for _ in 0..calls {
-    if not is_right() { fail Wrong { problem: "{title}: the answer is wrong" } }
-  }
-
-  total = Clock.monotonic() - start
-  Console.print(
-    "{title.pad_end(48)}{(total.micros() * 1000 / calls).with_commas().pad_start(12)} ns"
+fn time_checked(title: Str, calls: Int, is_right: fn() -> Bool) -> Duration {
+  timed(
+    title,
+    calls,
+    () => for _ in 0..calls {
+      if not is_right() { fail Wrong { problem: "{title}: the answer is wrong" } }
+    },
   )
-  total / calls
 }
 
 // Visiting the entries takes milliseconds. The margin is for a busy machine.
 fn expect_quick(title: Str, is_right: fn() -> Bool) {
-  if timed(title, 5_000, is_right) > 200us { fail Wrong { problem: "{title}: it's too slow" } }
+  if time_checked(title, 5_000, is_right) > 200us {
+    fail Wrong { problem: "{title}: it's too slow" }
+  }
 }
 
 fn expect_total(map: Facts, total: Int) {
@@ -118,13 +116,13 @@ fn time_unrelated_maps() {
   )
 
   twos = filled(size, 2)
-  _ = timed("a million changes", 1, () => ones.changes_to(zeros).count() == size)
-  _ = timed(
+  _ = time_checked("a million changes", 1, () => ones.changes_to(zeros).count() == size)
+  _ = time_checked(
     "is_within, after a million calls",
     1,
     () => at_most(zeros, ones, :refuse) == (true, size),
   )
-  _ = timed("carry, with a million conflicts", 1, () => {
+  _ = time_checked("carry, with a million conflicts", 1, () => {
     (map, conflicts) = carried(zeros, ones, twos, :value(3))
     map.size() == size and conflicts == size
   })
@@ -135,7 +133,7 @@ fn time_unrelated_maps() {
 fn time_running_carry() {
   steps = 100_000
   var version = filled(steps, 0), target = filled(steps, 2), key = 0
-  each_carry = timed("carry, of each version's change in turn", steps, () => {
+  each_carry = time_checked("carry, of each version's change in turn", steps, () => {
     next = version.with_entry(key, 1)
     target = carried(version, next, target, :edited).0
     (version, key) = (next, key + 1)
