@@ -208,6 +208,37 @@ fn main() {
 }
 END
 
+# Its values hold maps of their own type, so it can't call `carry`, and applies the changes itself.
+cat > nested.txt <<'END'
+import local/intmap { IntMap }
+
+type Fact = known(Int) | fields(IntMap<Fact>)
+
+fn twice(n: u8) -> Int {
+  claim result >= 0
+
+  2 * Int(n)
+}
+
+fn with_changes(base: IntMap<Fact>, edited: IntMap<Fact>, target: IntMap<Fact>) -> IntMap<Fact> {
+  var facts = target
+  for change in base.changes_to(edited) {
+    facts = match change.kind {
+      :added(new) | :changed(_, new) => facts.with_entry(change.key, new)
+      :removed(_) => facts.without(change.key)
+    }
+  }
+
+  facts
+}
+
+fn main() {
+  base = IntMap<Fact>.of_pairs([(1, :known(twice(2))), (2, :known(5))])
+  edited = base.without(1).with_entry(3, :fields(base))
+  Console.print("{with_changes(base, edited, base.with_entry(4, :known(6))).keys()}")
+}
+END
+
 # Takes the declarations of a type `Value`, and a value that's made from an Int `n`.
 expect_proved() {
   echo "$1"
@@ -234,6 +265,8 @@ expect_both 'pub type Value = Text' '"{n}"'
 expect_both 'pub data Value { low: Int, name: Text }' 'Value { low: n, name: "a" }'
 expect_both 'pub type Value = Set<Int>' 'Set.of([n])'
 expect_release closures.txt
+expect_release nested.txt
+test "$(out/main)" = "[2, 3, 4]"
 
 expect_proved 'pub type Value = Bool' 'n > 5'
 expect_proved 'pub type Value = ()' '_ = n'
