@@ -1,11 +1,110 @@
 # intmap
 
-An immutable map from `Int`s to values, for programs that keep thousands of slightly different maps
-and merge them all the time, as a program analyzer does. It's a big-endian Patricia tree, so it
-never rebalances, and its shape depends only on its keys. Every edit returns a new map, which shares
-all that didn't change with the old one.
+This package gives you an immutable map from `Int`s to values. It's for programs that keep thousands
+of slightly different maps and merge them all the time, as a program analyzer does with its facts
+about variables. Every edit returns a new map, which shares all that didn't change with the old one.
+So old versions are cheap to keep, and a merge of two versions can skip what they share.
 
-Add it to your project with `stet add PATH_TO_THIS_FOLDER local/intmap`, and then:
+Add it to your project with `stet add PATH_TO_THIS_FOLDER local/intmap`.
+
+## Joining versions until a state settles
+
+An analyzer goes round a loop, and joins what it finds into what it knew, until that changes
+nothing. This one works out how large each variable can get.
+
+```stet
+import local/intmap { IntMap }
+
+// Each variable has a number, and the map has the greatest value that it's been seen to have.
+type Bounds = IntMap<Int>
+
+const count = 1
+const previous = 2
+const limit = 3
+
+// The loop's body is `previous = count; count = min(count + 1, limit)`.
+fn after_body(bounds: Bounds) -> Bounds {
+  (now, most) = (bounds.get(count) else 0, bounds.get(limit) else 0)
+  bounds.with_entry(previous, now).with_entry(count, min(now + 1, most))
+}
+
+// Keeps every variable. The closure is only asked about those whose bounds differ.
+fn join(stored: Bounds, incoming: Bounds) -> Bounds {
+  stored.merge_versions(
+    incoming,
+    left_only: :keep,
+    right_only: :keep,
+    equal: :keep,
+    different: (_, a, b) => if a > b { :left } else { :right },
+  )
+}
+
+fn main() {
+  start = Bounds.of_pairs([(count, 0), (limit, 3)])
+  var state = start
+  loop {
+    next = join(state, after_body(state))
+    if next == state { break }
+    state = next
+  }
+
+  Console.print("{state}")  // IntMap { 1: 3, 2: 3, 3: 3 }
+
+  // The first version is still as it was.
+  Console.print("{start}")  // IntMap { 1: 0, 3: 3 }
+}
+```
+
+demo/main.stet is a small constant propagator that works in the same way.
+
+## Which call to choose
+
+| If you want to | Call |
+|-|-|
+| Join two versions of one map | `merge_versions(right, left_only, right_only, equal, different)` |
+| Decide every key that both maps have, or merge values that can't be compared | `merge(right, left_only, right_only, both)` |
+| Merge two versions by key alone, with this map's value where it has one | `union(other)`, `intersection(other)`, `difference(other)` |
+| Keep or drop the keys of a map of any type, such as a set | `only_keys_of(other)`, `without_keys_of(other)` |
+| Go through the changes from this map to another | `changes_to(newer)` |
+| Ask whether a stored state already covers this one | `is_within(right, left_only, right_only, passes)` |
+| Make the changes that lead from `base` to `edited` in this map too | `carry(base, edited, resolve)` |
+
+`merge`, `only_keys_of` and `without_keys_of` never compare values. The others need values that have
+`==`, which is how they find and skip a branch that the maps share. That makes them much faster on
+versions of one map, but only for some values and some kinds of build (see [Limits](#limits)).
+
+The remaining calls work on one map.
+
+| Call | What it returns |
+|-|-|
+| `IntMap<V>.new()`, `IntMap.of_pairs(pairs)` | A new map. If a key is repeated, its last value wins. |
+| `get(key)`, `has(key)` | The key's value or none, and whether it has one |
+| `size()`, `is_empty()` | The number of entries, and whether that's 0, in constant time |
+| `with_entry(key, value)`, `without(key)` | A version with that key set, or removed |
+| `filter(keep)`, `map_values(f)` | A version with fewer entries, or other values. The closure gets a key and its value. |
+| `iter()`, `keys()`, `first()`, `last()` | Entries (each has a `key` and a `value`) or keys, in signed order |
+
+Maps can be compared with `==` and printed, if their values can. A value prints as it does in a
+standard `Map`, so texts and characters are quoted and escaped: `IntMap { 1: "a", 2: "" }`. Closures
+are called in ascending order of key, and if one fails, so does the call.
+
+## Merging
+
+The map that you call a merge on is the left one. `left_only` and `right_only` say what becomes of
+the keys that only one map has, and are each `:keep` or `:drop`. They apply to whole branches, whose
+entries aren't visited.
+
+**`merge_versions`** keeps or drops the entries that are `equal` in both maps. For each other key
+that both have, `different(key, left, right)` returns `:left`, `:right`, `:drop` or `:value(v)`.
+Prefer `:left` or `:right` to an equal `:value`, since the result then shares that part with the map
+that it came from.
+
+It skips a branch that the maps share, so its time depends on how much has been rebuilt in each, and
+not on their size. It reuses the branches of both maps. So `stored = join(stored, incoming)` takes
+about the same time and memory as `join(incoming, stored)`, if the closure answers `:left`, `:right`
+or `:drop`. A merge that changes nothing reuses the whole left map.
+
+**`merge`** calls `both` for every key that both maps have, and takes the same four answers.
 
 ```stet
 import local/intmap { IntMap }
@@ -20,116 +119,6 @@ fn main() {
   Console.print("{sums}")  // IntMap { -2: 40, 3: 61, 7: 70 }
 }
 ```
-
-demo/main.stet is a small constant propagator that uses it.
-
-## Calls
-
-| Call | What it returns |
-|-|-|
-| `IntMap<V>.new()`, `IntMap.of_pairs(pairs)` | A new map. If a key is repeated, its last value wins. |
-| `get(key)`, `has(key)` | The key's value or none, and whether it has one |
-| `size()`, `is_empty()` | The number of entries, and whether that's 0, in constant time |
-| `with_entry(key, value)`, `without(key)` | A version with that key set, or removed |
-| `filter(keep)`, `map_values(f)` | A version with fewer entries, or other values. The closure gets a key and its value. |
-| `iter()`, `keys()`, `first()`, `last()` | Entries (each has a `key` and a `value`) or keys, in signed order |
-| `merge(right, left_only, right_only, both)` | The general merge |
-| `merge_versions(right, left_only, right_only, equal, different)` | The same, skipping what the maps agree on |
-| `union(other)`, `intersection(other)`, `difference(other)` | Merges by key. The values come from this map where it has one. They compare values (see Merging). |
-| `only_keys_of(other)`, `without_keys_of(other)` | The intersection and the difference, with a map of any type, such as a set |
-| `changes_to(newer)` | The changes from this map to that one, one at a time |
-| `is_within(right, left_only, right_only, passes)` | Whether every key where the two maps don't agree passes |
-| `carry(base, edited, resolve)` | A version with the changes that lead from `base` to `edited` |
-
-Maps can be compared with `==` and printed, if their values can. A value prints as it does in a
-standard `Map`, so texts and characters are quoted and escaped: `IntMap { 1: "a", 2: "" }`. Closures
-are called in ascending order of key, and if one fails, so does the call.
-
-## Merging
-
-`left_only` and `right_only` are each `:keep` or `:drop`. They apply to whole branches, whose
-entries aren't visited. For each key that both maps have, `both(key, left, right)` returns `:left`,
-`:right`, `:drop` or `:value(v)`. Prefer `:left` or `:right` to an equal `:value`, since the result
-then shares that part with the map that it came from.
-
-For two versions of one map, use `merge_versions`. It keeps or drops the entries that are `equal` in
-both, and calls `different` for the other shared keys. It skips a branch that the maps share, so its
-time depends on how much has been rebuilt in each, and not on their size. That's in native and Wasm
-builds, and not in JavaScript or Go (see below). Branches that are equal but were built separately
-have to be compared. `union`, `intersection` and `difference` skip in the same way, so they need
-values that have `==`. For other values, call `merge`, or the two calls in the next section.
-
-**`union`, `intersection` and `difference` compare values,** though no value affects which keys they
-give. `==` is their only way to find a shared branch, and on one that isn't shared, it goes into the
-values. So they can take as long as `==` does on your values, even on maps of one entry. On two
-expressions that were built separately, by doing `x = x + x` 28 times, that's about 2 s, and it
-doubles with each step. On values that are nested a million deep, it runs out of stack, which stops
-the program. For such values, use these calls. They give the same maps and compare nothing, but
-can't skip a shared branch.
-
-| In place of | Call |
-|-|-|
-| `a.union(b)` | `a.merge(b, :keep, :keep, (_, _, _) => :left)` |
-| `a.intersection(b)` | `a.only_keys_of(b)` |
-| `a.difference(b)` | `a.without_keys_of(b)` |
-
-**`merge_versions` may keep either of two equal values,** so 0.0 and -0.0 may give either zero. If
-you need to tell equal values apart, call `merge`, which gives the very value that you chose.
-
-In return, it reuses the branches of both maps. So `stored = join(stored, incoming)` takes about the
-same time and memory as `join(incoming, stored)`, if the closure answers `:left`, `:right` or
-`:drop`, apart from the limit that follows. A merge that changes nothing reuses the whole left map.
-
-**Equal branches that were built separately can stay apart,** and then every merge compares them.
-You get those by storing a value that a key already has, by adding a key and then removing it, or by
-making one edit in both maps. Joins bring them together again as the incoming versions change the
-stored map. But they don't inside a part of it that they leave as it was, and may not if the maps
-differ at the same keys every time. That can be slow in one order or in both: 40,000 joins that
-change nothing, each after storing an equal value under another key, take 6 s. To avoid it, skip the
-edits that change nothing, or carry on from each result, as in `state = join(stored, state)`.
-
-**A running `union` or `intersection` needs each new version on the left,** as in
-`seen = state.union(seen)`. They give this map's very value, so they share what's equal with this
-map only. With `seen = seen.union(state)`, `seen` ends up sharing no branches with `state`, and
-every merge compares the two in full. For 80,000 steps that each add a key, that's 12 s in place of
-30 ms. Write this in its place, or for `intersection`, the same with `:drop` for the one-sided keys:
-
-```stet
-seen = seen.merge_versions(
-  state,
-  left_only: :keep,
-  right_only: :keep,
-  equal: :keep,
-  different: (_, _, _) => :left,
-)
-```
-
-**Skipping depends on the type of the values.** It works for integers, Bools and text, and for
-lists, tuples, optionals, records, variants and `IntMap`s of those. It doesn't if a value can
-contain a float, a `Set`, a `Map`, a `Deque`, a stored function or a type with its own `equals`,
-even inside a `Frozen`. Then all four calls compare the shared values in full, which can take a
-thousand times as long, and is slower than `merge`. So hold a set of numbers as an `IntMap<()>` or
-a sorted `List`, and a float as its `bits()`.
-
-**Skipping depends on the kind of build too.** Only `==` can find that a branch is shared, and in
-the JavaScript and Go that Stet generates, it always looks inside.
-
-| Build | Skips shared branches |
-|-|-|
-| A native program: a development build, a plain one or a release | Yes |
-| A library for C, Python or Rust | Yes |
-| Wasm: `--target wasm32-wasip1` or `--lib wasm` | Yes |
-| JavaScript: `--js`, `--lib js` or a web page | **No** |
-| Go: `--lib go` | **No** |
-
-Libraries for Swift and Kotlin are native code too, but haven't been tested.
-
-Where nothing is skipped, the answers are the same, but `merge_versions`, `union`, `intersection`,
-`difference`, `changes_to`, `is_within` and `carry` take as long as the maps are large. In
-JavaScript that's 1 to 10 ms a call for 100,000 entries, so 20,000 joins take minutes. So build as
-Wasm for JavaScript, which a page can do for just its heavy modules, and give Go a C library.
-Otherwise prefer `merge`, `only_keys_of` and `without_keys_of`, which compare nothing. A one-sided
-branch is kept or dropped without a visit in every build.
 
 ## Keeping or dropping by a set
 
@@ -161,9 +150,7 @@ fn main() {
 and neither map's values have to be ones that can be compared or copied.
 
 As in any merge, a one-sided branch is kept or dropped without a visit to its entries, and what
-doesn't change is shared with this map. But these two compare nothing, so they can't skip a branch
-that the maps share. For two versions of one map, `intersection` and `difference` are faster, if
-skipping works for their values and in your kind of build.
+doesn't change is shared with this map.
 
 ## Comparing versions, and carrying their changes
 
@@ -225,14 +212,104 @@ that you chose. Prefer `:target` or `:edited` to an equal `:value`, which counts
 isn't shared. Wherever the target shares a branch with the base, or both have no keys, the carry
 takes what the edited map has there whole. A carry that changes nothing reuses the whole target.
 
-All three skip shared branches as `merge_versions` does, and have all of its limits (see Merging).
-They compare equal branches that were built separately, which for a carry means those of any two of
-its maps. They only skip for the same types of value, and never in a JavaScript or Go build.
+All three calls skip shared branches as `merge_versions` does.
+
+## Limits
+
+### Values
+
+- **A value that has a cleanup can't be stored.** The program doesn't compile.
+- **An `IntMap<()>` can't be printed,** though its `keys()` can.
+- **`merge_versions` may keep either of two equal values,** so 0.0 and -0.0 may give either zero. If
+  you need to tell equal values apart, call `merge`, which gives the very value that you chose.
+- **A NaN is never equal,** even in a shared branch. So `merge_versions` gives it to `different`,
+  and a NaN that all three maps of a carry share is a conflict.
+
+### Proofs in your program
+
+- **Few calls pass `must not panic`,** so use `must only panic explicitly`.
+- **A value that holds an `IntMap` of its own type is a limit for two calls.** An example is a
+  `Fact` with a case `fields(IntMap<Fact>)`. For such a type, a claim about what `is_within` gives
+  isn't proved, and a program that has any claim can't be released if it calls `carry`. That program
+  is released if it applies the changes from `changes_to` itself.
+
+### When shared branches aren't skipped
+
+The calls that skip are `merge_versions`, `union`, `intersection`, `difference`, `changes_to`,
+`is_within` and `carry`. Where they can't, the answers are the same, but they take as long as the
+maps are large. Then prefer `merge`, `only_keys_of` and `without_keys_of`. Those never skip a shared
+branch, but they compare nothing. A one-sided branch is always kept or dropped without a visit.
+
+**Skipping depends on the type of the values.** It works for integers, Bools and text, and for
+lists, tuples, optionals, records, variants and `IntMap`s of those. It doesn't if a value can
+contain a float, a `Set`, a `Map`, a `Deque`, a stored function or a type with its own `equals`,
+even inside a `Frozen`. Then the shared values are compared in full, which can take a thousand times
+as long, and is slower than `merge`. So hold a set of numbers as an `IntMap<()>` or a sorted `List`,
+and a float as its `bits()`.
+
+**Skipping depends on the kind of build too.** Only `==` can find that a branch is shared, and in
+the JavaScript and Go that Stet generates, it always looks inside.
+
+| Build | Skips shared branches |
+|-|-|
+| A native program: a development build, a plain one or a release | Yes |
+| A library for C, Python or Rust | Yes |
+| Wasm: `--target wasm32-wasip1` or `--lib wasm` | Yes |
+| JavaScript: `--js`, `--lib js` or a web page | **No** |
+| Go: `--lib go` | **No** |
+
+Libraries for Swift and Kotlin are native code too, but haven't been tested.
+
+In JavaScript a call takes 1 to 10 ms for 100,000 entries, so 20,000 joins take minutes. So build as
+Wasm for JavaScript, which a page can do for just its heavy modules, and give Go a C library.
+
+**Equal branches that were built separately have to be compared,** which for a carry means those of
+any two of its maps. You get them by storing a value that a key already has, by adding a key and
+then removing it, or by making one edit in both maps, such as keeping each by the same set.
+
+Joins bring them together again as the incoming versions change the stored map. But they don't
+inside a part of it that they leave as it was, and may not if the maps differ at the same keys every
+time. Then every merge compares them, which can be slow in one order or in both: 40,000 joins that
+change nothing, each after storing an equal value under another key, take 6 s. To avoid it, skip the
+edits that change nothing, or carry on from each result, as in `state = join(stored, state)`.
+
+### `union`, `intersection` and `difference`
+
+**`union`, `intersection` and `difference` compare values,** though no value affects which keys they
+give. `==` is their only way to find a shared branch, and on one that isn't shared, it goes into the
+values. So they can take as long as `==` does on your values, even on maps of one entry. On two
+expressions that were built separately, by doing `x = x + x` 28 times, that's about 2 s, and it
+doubles with each step. On values that are nested a million deep, it runs out of stack, which stops
+the program. For such values, use these calls. They give the same maps and compare nothing, but
+can't skip a shared branch.
+
+| In place of | Call |
+|-|-|
+| `a.union(b)` | `a.merge(b, :keep, :keep, (_, _, _) => :left)` |
+| `a.intersection(b)` | `a.only_keys_of(b)` |
+| `a.difference(b)` | `a.without_keys_of(b)` |
+
+**A running `union` or `intersection` needs each new version on the left,** as in
+`seen = state.union(seen)`. They give this map's very value, so they share what's equal with this
+map only. With `seen = seen.union(state)`, `seen` ends up sharing no branches with `state`, and
+every merge compares the two in full. For 80,000 steps that each add a key, that's 12 s in place of
+30 ms. Write this in its place, or for `intersection`, the same with `:drop` for the one-sided keys:
+
+```stet
+seen = seen.merge_versions(
+  state,
+  left_only: :keep,
+  right_only: :keep,
+  equal: :keep,
+  different: (_, _, _) => :left,
+)
+```
 
 ## Layout
 
-Every branch tests the highest bit where its keys differ. Two things make the paths shorter, and
-the keys alone still decide the shape.
+The map is a big-endian Patricia tree, in which every branch tests the highest bit where its keys
+differ. So it never rebalances, and its shape depends only on its keys. Two things make the paths
+shorter, and the keys alone still decide the shape.
 
 - The tree ends in blocks of 32 consecutive keys. A block holds its entries in two rows of 16, in
   place of five levels of branches. A key that's alone in its block is a leaf.
@@ -297,7 +374,7 @@ takes about 245.
   one map is, a merge visits at most 129 pairs of nodes for each entry of the other. It reads a key
   or a value at most 136 times for each pair that it may visit.
 - **Equal branches.** `merge_versions`, `union`, `intersection` and `difference` go into no pair of
-  branches that are equal. How long it takes to find them equal isn't proved (see Merging).
+  branches that are equal. How long it takes to find them equal isn't proved (see Limits).
 - **No edit, merge, carry, lookup, `is_within` or step of an iteration panics or runs forever.** The
   checks on rows, blocks and spans are still there at run time, and are proved never to fail.
 
@@ -313,10 +390,8 @@ An old version can't change, because the language doesn't allow a shared `Frozen
   - `only_keys_of` and `without_keys_of` are proved with a set as the other map.
 - **Your own claims.** To rely on a rule for your own type, put a claim on your function that makes
   the call. A program that has any claim proves again those of the package's that it needs, for its
-  own types, which takes about a minute the first time. One kind of value is known not to get
-  through, which is a type that holds an `IntMap` of itself, such as a `Fact` with a case
-  `fields(IntMap<Fact>)`. For that, a claim about what `is_within` gives isn't proved, and a program
-  that has a claim can't be released if it calls `carry`.
+  own types, which takes about a minute the first time. One kind of value doesn't get through (see
+  Limits).
 - **Closures.** What a call gives each key is proved for closures that edit nothing and use no
   ports, and for calls in which the closure doesn't fail. Panics and ending are proved for closures
   that take their answers from a list. Your own closure can still panic or run forever.
@@ -355,9 +430,42 @@ An old version can't change, because the language doesn't allow a shared `Frozen
 - That tasks can edit and merge one map at the same time.
 - That a program with no claims of its own has nothing of the package to prove.
 - That a program with claims is released (test/release.sh), and can prove them from what each call
-  claims. slow/claims.sh tries every call with twelve types of value. The gate doesn't run it, so
-  run it after changing any code or proof, or pruning one.
-- That the three programs above print what their comments say.
+  claims. slow/claims.sh tries every call with twelve types of value.
+- That a set's printing and a value with a cleanup are refused, and that a program which says
+  `must only panic explicitly` is accepted (test/limits.sh).
+- That the four programs above print what their comments say.
 
 The tests also compare the edits, the merges and whole analyses with plain versions on `Map`s, and
 the changes, `is_within` and `carry` with versions that go a key at a time.
+
+## Running the tests
+
+Run these from this folder.
+
+| Command | What it does |
+|-|-|
+| `stet test` | It runs the tests in the .tests files in a few seconds, and needs no other tool. |
+| `stet prove --thorough` | It proves the claims, which takes some minutes. Commit what it writes in proofs/found/. |
+| `stet test --thorough --scripts` | It tries more inputs, and runs the scripts in test/ too. |
+| `slow/claims.sh` | It proves and releases programs that import the package, in about 15 minutes. |
+
+A change has to pass the second and the third. The scripts need a POSIX shell and its usual tools,
+and test/builds.sh also needs `node`, `cc`, `python3` and `cargo`. Nothing runs slow/claims.sh for
+you, so run it after changing any code or proof. That includes `stet prove --prune`, which only sees
+this project's types, and keeps a step that importers need only if it has a comment.
+
+## Finding your way in the code
+
+| Files | What they hold |
+|-|-|
+| intmap.stet | The public calls, and what each claims |
+| roots.stet, zone.stet | A map's four trees |
+| tree.stet, span.stet, row.stet, cell.stet, outcome.stet | One tree, its parts and its edits |
+| merge.stet, merge_rows.stet, coin.stet, restrict.stet | The merges, and keeping or dropping by a set |
+| iter.stet, changes.stet, within.stet, carry.stet | Iteration, and the three calls on versions |
+| subtree.stet, strip.stet, pair.stet | Lining trees up, and finding a shared part. Start here to add a call on several maps. |
+| work.stet, fault.stet, proved.stet | The count of work, the only panic, and the calls that have the claims proved for more types |
+| samples.tests, model.tests, traps.tests | What the tests share |
+
+The definitions that a file's claims use are at its foot, and so are its lemmas, unless it has many.
+Those are in proofs/, with any definition that only they use.
