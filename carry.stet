@@ -92,26 +92,31 @@ pub fn carry<V: Owned + Equal, E>(
     stays_in(upper, now.1, ours.1, middle, span.high(middle))
   }
 
-  whole: Carried<Node<V>>? =
-    reused(lower, upper, () => ours.0.is_equal(now.0), () => ours.1.is_equal(now.1))
-  if take whole is some(carried) { return carried }
-  :built(tree.of_halves(middle, tree_of(lower, now.0, ours.0), tree_of(upper, now.1, ours.1)))
+  match source_of(lower, upper, () => ours.0.is_equal(now.0), () => ours.1.is_equal(now.1)) {
+    :target => :target
+    :edited => :edited
+    :neither =>
+      :built(tree.of_halves(middle, tree_of(lower, now.0, ours.0), tree_of(upper, now.1, ours.1)))
+  }
 }
 
-// The map that gives both of these halves, if one does. A half that's the target's can count as the
-// edited map's, if the two are equal there. That's only tested when it would settle the whole.
-inline fn reused<V: Owned, Part: Owned>(
+// The map whose own branch or block can be reused whole.
+type Source = target | edited | neither
+
+// A half that's the target's can count as the edited map's, if the two are equal there. That's only
+// tested when it would settle the whole.
+inline fn source_of<Part: Owned>(
   lower: Carried<Part>,
   upper: Carried<Part>,
   is_lower_equal: fn() -> Bool,
   is_upper_equal: fn() -> Bool,
-) -> Carried<Node<V>>? {
+) -> Source {
   match (lower, upper) {
     (:target, :target) => :target
     (:edited, :edited) => :edited
     (:target, :edited) if is_lower_equal() => :edited
     (:edited, :target) if is_upper_equal() => :edited
-    else => none
+    else => :neither
   }
 }
 
@@ -150,10 +155,12 @@ fn carry_block<V: Owned + Equal, E>(
     }
   }
 
-  whole: Carried<Node<V>>? =
-    reused(lower, upper, () => ours.0.is_equal(now.0), () => ours.1.is_equal(now.1))
-  if take whole is some(carried) { return carried }
-  :built(tree.of_rows(middle, row_of(lower, now.0, ours.0), row_of(upper, now.1, ours.1)))
+  match source_of(lower, upper, () => ours.0.is_equal(now.0), () => ours.1.is_equal(now.1)) {
+    :target => :target
+    :edited => :edited
+    :neither =>
+      :built(tree.of_rows(middle, row_of(lower, now.0, ours.0), row_of(upper, now.1, ours.1)))
+  }
 }
 
 // The strips are for the keys from `low` on.
